@@ -1,0 +1,33 @@
+const nose = Spot { x: 500, y: 500 }
+const near = Spot { x: 500, y: 570 }
+const far = Spot { x: 500, y: 571 }
+
+test "she knows her own pup only at close range" {
+  var search = Search(7)
+  expect search.sniff(7, nose, far) == :too_far
+  expect search.recognized is none
+  expect search.sniff(7, nose, near) == :hers
+  expect search.recognized == 7
+}
+
+test "a rejected pup can answer all it likes" {
+  var search = Search(7)
+  search.hear(3)
+  search.hear(4)
+  search.hear(3)
+  expect search.leads == [3, 4]
+  expect search.sniff(3, nose, near) == :stranger
+  search.hear(3)
+  expect search.leads == [4]
+  expect search.sniff(3, nose, near) == :already_rejected
+  expect search.rejected == [3]
+}
+
+test "a pup that she only lost track of can be heard again" {
+  var search = Search(7)
+  search.hear(3)
+  search.drop_lead(3)
+  expect search.leads.is_empty()
+  search.hear(3)
+  expect search.leads == [3]
+}
