@@ -1,0 +1,48 @@
+// The part of the beach that the window shows. It never looks past the beach's edges.
+import shading { Camera2d, Vec2, vec2 }
+import extra/gestures { Motion }
+import ./colony/beach
+
+const closest_span: F32 = 7
+
+// `span` is the side of a square with the same area as the view, in meters, so that a phone and a
+// wide screen show about as many seals. `window` is in CSS pixels.
+pub type Camera { pub readonly center: Vec2, span: F32, window: Vec2 }
+
+pub fn Camera.new() -> Camera {
+  Camera { center: vec2(36, 28), span: 27, window: vec2(960, 600) }
+}
+
+fn Camera.meters_per_pixel(self) -> F32 { @span / (@window.x * @window.y).sqrt() }
+
+pub fn Camera.view(self) -> Camera2d {
+  size = @window * @meters_per_pixel()
+  Camera2d { top_left: @center - size / 2, size }
+}
+
+pub fn Camera.place_under(self, pixel: Vec2) -> Vec2 {
+  @center + (pixel - @window / 2) * @meters_per_pixel()
+}
+
+pub fn Camera.resize(edit self, window: Vec2) {
+  @window = window.max(vec2(1, 1))
+  @keep_on_beach()
+}
+
+// Pans and zooms, so that what was under the gesture stays under it.
+pub fn Camera.move(edit self, motion: Motion) {
+  pixel = vec2(F32(motion.x), F32(motion.y))
+  held = @place_under(pixel - vec2(F32(motion.dx), F32(motion.dy)))
+  @span /= F32(max(motion.scale, 0.01))
+  @keep_on_beach()
+  @center += held - @place_under(pixel)
+  @keep_on_beach()
+}
+
+fn Camera.keep_on_beach(edit self) {
+  fit = beach.size / @window
+  widest_span = min(fit.x, fit.y) * (@window.x * @window.y).sqrt()
+  @span = min(max(@span, closest_span), widest_span)
+  half = @view().size / 2
+  @center = @center.max(half).min(beach.size - half)
+}

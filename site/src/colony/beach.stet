@@ -1,0 +1,46 @@
+// The lie of the land, in meters. The grass is at the top, and y runs down to the sea.
+import shading { Vec2, cos, noise, sin, smoothstep, vec2 }
+
+pub const size: Vec2 = vec2(72, 46)
+
+pub data Boulder { at: Vec2, radius: F32 }
+
+// They stand far enough apart that no seal can be wedged between two.
+pub const boulders: [Boulder; _] = [
+  Boulder { at: vec2(9, 14), radius: 1.5 },
+  Boulder { at: vec2(21.5, 27.5), radius: 1.1 },
+  Boulder { at: vec2(30, 11), radius: 1.3 },
+  Boulder { at: vec2(49, 21), radius: 1.4 },
+  Boulder { at: vec2(63, 12.5), radius: 1.1 },
+  Boulder { at: vec2(60, 38.5), radius: 1.7 },
+  Boulder { at: vec2(12, 40), radius: 1.4 },
+]
+
+// The y at which the sand meets a calm sea.
+pub fn shoreline(x: F32) -> F32 { 34.5 + cos(x * 0.087) * 1.6 + sin(x * 0.31) * 0.45 }
+
+// The y at which the sand meets the grass.
+pub fn grass_line(x: F32) -> F32 { 4.4 + cos(x * 0.087) * 1.3 + sin(x * 0.4 + 1) * 0.6 }
+
+// The nearest place, more or less, that's on dry sand and clear of the boulders.
+pub fn on_sand(at: Vec2) -> Vec2 {
+  x = at.x.clamp(0.8, size.x - 0.8)
+  off_boulders(vec2(x, min(max(at.y, grass_line(x) + 0.8), shoreline(x) - 1.4)), 0.25)
+}
+
+pub fn off_boulders(at: Vec2, margin: F32) -> Vec2 {
+  for boulder in boulders {
+    (away, clearance) = (at - boulder.at, boulder.radius + margin)
+    if away.length_squared() < clearance * clearance {
+      return boulder.at + (away.normalize() else vec2(0, 1)) * clearance
+    }
+  }
+
+  at
+}
+
+// How much pups like a place, from 0 to 1. They gather in the hollows, which leaves lanes between.
+pub fn shelter(at: Vec2) -> F32 {
+  dryness = smoothstep(1, 4, shoreline(at.x) - at.y)
+  smoothstep(0.36, 0.66, noise(at.rotate(vec2(0.8, 0.6)) * 0.36 + 40)) * dryness
+}

@@ -1,0 +1,11 @@
+test "any place at all is brought onto open, dry sand" (x: i16, y: i16) {
+  at = on_sand(vec2(F32(x), F32(y)) / 300)
+  expect 0 < at.x < size.x and grass_line(at.x) < at.y < shoreline(at.x)
+  expect boulders.all(boulder => (boulder.at - at).length() > boulder.radius)
+}
+
+test "the very middle of a boulder has a way out" {
+  for boulder in boulders {
+    expect (off_boulders(boulder.at, 0.2) - boulder.at).length() > boulder.radius
+  }
+}

@@ -1,0 +1,21 @@
+// Draws one frame, from the ground up.
+import browser
+import graphics { Frame }
+import shading { Camera2d, black }
+import ./light { Shot }
+import ./sand
+import ./scenery
+import ./sea
+
+pub fn draw(canvas: HTMLCanvasElement, time: F32, view: Camera2d) {
+  frame = Frame.new(canvas)
+  shot = Shot { view, pixel: view.size.y / F32(frame.height), time }
+  frame.render_to_screen(black, (edit pass) => {
+    pass.camera = view
+    pass.fill(
+      pixel => sea.cover(sand.color_at(pixel.position_2d(), shot), pixel.position_2d(), shot)
+    )
+    scenery.draw(edit pass, shot)
+    pass.fill_with_alpha(:multiply, pixel => shot.shade(pixel.position_2d(), pixel.uv).opaque())
+  })
+}

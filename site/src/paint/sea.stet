@@ -1,0 +1,47 @@
+// The sea, and the small waves that lap at the sand.
+import shading { Rgb, Vec2, exp, fract, noise, rgb, saturate, sin, smoothstep, srgb, vec2 }
+import ../colony/beach
+import ./light { Shot }
+
+pub const shallows: Rgb = srgb(0x3f9fa6)
+pub const foam: Rgb = srgb(0xe6f3f7)
+const deeps: Rgb = srgb(0x0d3557)
+
+// Lays the sea over the ground's color.
+pub fn cover(ground: Rgb, at: Vec2, shot: Shot) -> Rgb {
+  offshore = at.y - beach.shoreline(at.x)
+  if offshore < -1.5 { return ground }
+
+  lap = sin(shot.time * 0.8 + at.x * 0.16) * 0.45 + noise(vec2(at.x * 0.6, shot.time * 0.25)) * 0.7
+  depth = max(offshore + lap, 0)
+  drifting = vec2(at.x, at.y + lap * exp(-depth * 0.3))
+  water = (ground * rgb(0.75, 1, 1))
+    .mix(shallows, 1 - exp(-depth * 0.7))
+    .mix(deeps, smoothstep(0.3, 8, depth))
+  crest = swell(at, offshore, shot.time)
+  froth = exp(-depth * 1.1) + crest * smoothstep(7, 1.5, depth) * 0.55
+  lit = water * (0.85 + crest * 0.4 + chop(at, shot.time) * 0.5)
+  ground.mix(lit.mix(foam, lace(drifting, froth, shot.time)), shot.coverage(-offshore - lap))
+}
+
+// Long waves that roll toward the shore, steep in front and gentle behind.
+fn swell(at: Vec2, offshore: F32, time: F32) -> F32 {
+  phase = fract(offshore * 0.2 + time * 0.127 + noise(at * 0.17) * 0.55)
+  smoothstep(0, 0.07, phase) * (1 - phase).powi(4)
+}
+
+// Thin lines of sky, caught by the small waves.
+fn chop(at: Vec2, time: F32) -> F32 {
+  crossing = noise(at * vec2(0.9, 2.2) + time * 0.3) * noise(at * vec2(1.7, 3.6) - time * 0.37)
+  smoothstep(0.3, 0.75, crossing)
+}
+
+// A net of foam, from 0 to 1. Its holes close up as `froth` nears 1.
+pub fn lace(at: Vec2, froth: F32, time: F32) -> F32 {
+  bent = at + vec2(noise(at * 1.1 + time * 0.2), noise(at * 1.1 + 9 - time * 0.2)) * 0.8
+  coarse = (noise(bent * 1.5) - 0.5).abs()
+  fine = (noise(bent.rotate(vec2(0.6, 0.8)) * 3.6) - 0.5).abs()
+  thickness = froth * froth * 0.5
+  smoothstep(thickness + 0.04, thickness - 0.04, min(coarse * 1.5, fine + 0.04))
+    * saturate(froth * 2.2) * 0.92
+}
