@@ -1,0 +1,49 @@
+// How any seal gets about.
+import math { tau }
+import random { Rng }
+import shading { Vec2, direction }
+
+// `facing` has a length of 1. `stride` counts the meters that it has walked, which set its gait,
+// and `bend` is how far it's curled to its right, from -1 to 1.
+pub data Body { at: Vec2, facing: Vec2, speed: F32 = 0, stride: F32 = 0, bend: F32 = 0 }
+
+// `speed` is in meters a second, and `turning` in radians a second.
+pub data Gait { speed: F32, turning: F32 }
+
+// A seal can only go where it faces, and turns slowly, which is why its path has loops. It slows
+// down for a goal that's inside its turning circle, or it would go around that forever.
+pub fn Body.walk_toward(edit self, goal: Vec2, gait: Gait, seconds: F32) {
+  way = goal - @at
+  @turn_toward(way, gait.turning, seconds)
+  @glide(min(gait.speed, way.length() * gait.turning * 0.6), seconds)
+}
+
+pub fn Body.turn_toward(edit self, way: Vec2, turning: F32, seconds: F32) {
+  effort = (@facing.cross(way).atan2(@facing.dot(way)) * 2).clamp(-1, 1)
+  @turn(effort * turning * seconds)
+  @bend += (effort * 0.7 - @bend) * seconds * 4
+}
+
+pub fn Body.turn(edit self, angle: F32) {
+  @facing = @facing.rotate(direction(angle)).normalize_or_zero()
+}
+
+pub fn Body.halt(edit self, seconds: F32) {
+  if @speed < 0.01 { @speed = 0 } else { @glide(0, seconds) }
+}
+
+fn Body.glide(edit self, wanted_speed: F32, seconds: F32) {
+  @speed += (wanted_speed - @speed) * min(seconds * 7, 1)
+  @at += @facing * (@speed * seconds)
+  @stride += @speed * seconds
+}
+
+pub fn Body.ahead(self, distance: F32) -> Vec2 { @at + @facing * distance }
+
+pub fn Body.is_within(self, distance: F32, place: Vec2) -> Bool {
+  (place - @at).length_squared() < distance * distance
+}
+
+pub fn between(edit rng: Rng, low: F32, high: F32) -> F32 { low + F32(rng.float()) * (high - low) }
+
+pub fn any_direction(edit rng: Rng) -> Vec2 { direction(between(edit rng, 0, tau)) }

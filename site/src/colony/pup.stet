@@ -1,0 +1,74 @@
+// One pup. It mostly dozes, and now and then toddles off to a better bed.
+import random { Rng }
+import shading { Vec2 }
+import ./beach
+import ./body { Body, Gait, any_direction, between }
+
+const toddle = Gait { speed: 0.7, turning: 4 }
+
+// A pup is content this many meters from where it last met its mother. If it's carried farther, it
+// works its way back.
+pub const roaming_range: F32 = 4.5
+
+pub type Mood = dozing | toddling(goal: Vec2)
+
+// The mood lasts for `patience` more seconds. `jostle` is the speed that its neighbors give it.
+pub data Pup {
+  body: Body,
+  meeting_place: Vec2,
+  mood: Mood = :dozing,
+  patience: F32,
+  jostle: Vec2 = Vec2.zero(),
+}
+
+pub fn Pup.new(at: Vec2, edit rng: Rng) -> Pup {
+  Pup {
+    body: Body { at, facing: any_direction(edit rng), bend: between(edit rng, -1, 1) },
+    meeting_place: beach.on_sand(
+      at + any_direction(edit rng) * between(edit rng, 1, roaming_range)
+    ),
+    patience: between(edit rng, 0, 70),
+  }
+}
+
+pub fn Pup.step(edit self, edit rng: Rng, seconds: F32) {
+  @patience -= seconds
+  match @mood {
+    :dozing => {
+      @body.halt(seconds)
+      if @patience < 0 { @head_for(@choose_bed(edit rng), 6) }
+    }
+    :toddling(goal) => {
+      @body.walk_toward(goal, toddle, seconds)
+      if @patience < 0 or @body.is_within(0.2, goal) { @doze(edit rng) }
+    }
+  }
+
+  if @body.speed > 0 or @jostle.length_squared() > 0 {
+    @body.at = beach.on_sand(@body.at + @jostle * seconds)
+  }
+}
+
+pub fn Pup.head_for(edit self, goal: Vec2, patience: F32) {
+  (@mood, @patience) = (:toddling(goal), patience)
+}
+
+fn Pup.doze(edit self, edit rng: Rng) {
+  is_lost = not @body.is_within(roaming_range + 2, @meeting_place)
+  @mood = :dozing
+  @patience = between(edit rng, 10, if is_lost { 30 } else { 120 })
+}
+
+fn Pup.choose_bed(self, edit rng: Rng) -> Vec2 {
+  var best = @body.ahead(0.5)
+  for _ in 0..4 {
+    bed = beach.on_sand(@body.at + any_direction(edit rng) * between(edit rng, 0.5, 3))
+    if @liking_for(bed) > @liking_for(best) { best = bed }
+  }
+
+  best
+}
+
+fn Pup.liking_for(self, bed: Vec2) -> F32 {
+  beach.shelter(bed) - max((bed - @meeting_place).length() - roaming_range, 0) * 0.6
+}
