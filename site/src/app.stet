@@ -5,7 +5,11 @@ import graphics
 import shading { vec2 }
 import extra/gestures
 import ./camera { Camera }
+import ./colony/world { World, step_seconds }
 import ./paint/scene
+
+// A hidden tab gets no frames, so the colony catches up by no more than this many seconds.
+const longest_gap: F32 = 0.26
 
 var screen: HTMLCanvasElement? = none
 var has_gpu: Bool? = none
@@ -28,11 +32,21 @@ task find_gpu {
 task play {
   run while @has_gpu == true and @screen is some(canvas)
 
+  var colony = World(1), unspent = step_seconds / 4
+  var last_frame = await Window.next_frame()
   loop {
     now = await Window.next_frame()
+
+    unspent = min(unspent + F32((now - last_frame) / 1000.0), longest_gap)
+    last_frame = now
+    while unspent >= step_seconds {
+      colony.step(step_seconds)
+      unspent -= step_seconds
+    }
+
     graphics.resize_to_display(canvas)
     @lens.resize(vec2(F32(canvas.client_width), F32(canvas.client_height)))
-    scene.draw(canvas, F32(now / 1000.0), @lens.view())
+    scene.draw(canvas, colony, @lens.view())
   }
 }
 

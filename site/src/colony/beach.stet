@@ -42,5 +42,5 @@ pub fn off_boulders(at: Vec2, margin: F32) -> Vec2 {
 // How much pups like a place, from 0 to 1. They gather in the hollows, which leaves lanes between.
 pub fn shelter(at: Vec2) -> F32 {
   dryness = smoothstep(1, 4, shoreline(at.x) - at.y)
-  smoothstep(0.36, 0.66, noise(at.rotate(vec2(0.8, 0.6)) * 0.36 + 40)) * dryness
+  smoothstep(0.36, 0.62, noise(at.rotate(vec2(0.8, 0.6)) * 0.5 + 40)) * dryness
 }

@@ -41,7 +41,9 @@ fn Body.glide(edit self, wanted_speed: F32, seconds: F32) {
 pub fn Body.ahead(self, distance: F32) -> Vec2 { @at + @facing * distance }
 
 pub fn Body.is_within(self, distance: F32, place: Vec2) -> Bool {
-  (place - @at).length_squared() < distance * distance
+  // This is called more than anything else, and is quicker without a vector.
+  (across, down) = (place.x - @at.x, place.y - @at.y)
+  across * across + down * down < distance * distance
 }
 
 pub fn between(edit rng: Rng, low: F32, high: F32) -> F32 { low + F32(rng.float()) * (high - low) }

@@ -2,19 +2,23 @@
 import browser
 import graphics { Frame }
 import shading { Camera2d, black }
+import ../colony/world { World }
+import ./figures
+import ./seal
 import ./light { Shot }
 import ./sand
 import ./scenery
 import ./sea
 
-pub fn draw(canvas: HTMLCanvasElement, time: F32, view: Camera2d) {
+pub fn draw(canvas: HTMLCanvasElement, colony: World, view: Camera2d) {
   frame = Frame.new(canvas)
-  shot = Shot { view, pixel: view.size.y / F32(frame.height), time }
+  shot = Shot { view, pixel: view.size.y / F32(frame.height), time: F32(colony.time) }
   frame.render_to_screen(black, (edit pass) => {
     pass.camera = view
     pass.fill(
       pixel => sea.cover(sand.color_at(pixel.position_2d(), shot), pixel.position_2d(), shot)
     )
+    seal.draw(edit pass, figures.in_shot(colony, shot), shot)
     scenery.draw(edit pass, shot)
     pass.fill_with_alpha(:multiply, pixel => shot.shade(pixel.position_2d(), pixel.uv).opaque())
   })
