@@ -1,6 +1,8 @@
 // The lie of the land, in meters. The grass is at the top, and y runs down to the sea.
 import shading { Vec2, cos, noise, sin, smoothstep, vec2 }
 
+import ../rules/family { Spot }
+
 pub const size: Vec2 = vec2(72, 46)
 
 pub data Boulder { at: Vec2, radius: F32 }
@@ -44,3 +46,8 @@ pub fn shelter(at: Vec2) -> F32 {
   dryness = smoothstep(1, 4, shoreline(at.x) - at.y)
   smoothstep(0.36, 0.62, noise(at.rotate(vec2(0.8, 0.6)) * 0.5 + 40)) * dryness
 }
+
+// A place as the rules see it.
+pub fn spot(at: Vec2) -> Spot { Spot { x: centimeters(at.x), y: centimeters(at.y) } }
+
+fn centimeters(meters: F32) -> i16 { i16((meters * 100).round().to_int_clamped(-32768, 32767)) }

@@ -9,3 +9,5 @@ test "the very middle of a boulder has a way out" {
     expect (off_boulders(boulder.at, 0.2) - boulder.at).length() > boulder.radius
   }
 }
+
+expect spot(vec2(71.996, 0.704)) == Spot { x: 7200, y: 70 }

@@ -10,15 +10,19 @@ const toddle = Gait { speed: 0.7, turning: 4 }
 // works its way back.
 pub const roaming_range: F32 = 4.5
 
-pub type Mood = dozing | toddling(goal: Vec2)
+pub const cry_seconds: F32 = 1.3
+
+pub type Mood = dozing | toddling(goal: Vec2) | watching(place: Vec2)
 
 // The mood lasts for `patience` more seconds. `jostle` is the speed that its neighbors give it.
+// `since_cry` is negative while a call is still on its way to the pup.
 pub data Pup {
   body: Body,
   meeting_place: Vec2,
   mood: Mood = :dozing,
   patience: F32,
   jostle: Vec2 = Vec2.zero(),
+  since_cry: F32 = cry_seconds,
 }
 
 pub fn Pup.new(at: Vec2, edit rng: Rng) -> Pup {
@@ -33,6 +37,7 @@ pub fn Pup.new(at: Vec2, edit rng: Rng) -> Pup {
 
 pub fn Pup.step(edit self, edit rng: Rng, seconds: F32) {
   @patience -= seconds
+  @since_cry += seconds
   match @mood {
     :dozing => {
       @body.halt(seconds)
@@ -42,6 +47,11 @@ pub fn Pup.step(edit self, edit rng: Rng, seconds: F32) {
       @body.walk_toward(goal, toddle, seconds)
       if @patience < 0 or @body.is_within(0.2, goal) { @doze(edit rng) }
     }
+    :watching(place) => {
+      @body.halt(seconds)
+      @body.turn_toward(place - @body.at, toddle.turning, seconds)
+      if @patience < 0 { @doze(edit rng) }
+    }
   }
 
   if @body.speed > 0 or @jostle.length_squared() > 0 {
@@ -49,7 +59,21 @@ pub fn Pup.step(edit self, edit rng: Rng, seconds: F32) {
   }
 }
 
-pub fn Pup.head_for(edit self, goal: Vec2, patience: F32) {
+// It cries back, and hurries part of the way to whoever called.
+pub fn Pup.answer(edit self, caller_at: Vec2, delay: F32) {
+  if @since_cry >= cry_seconds { @since_cry = -delay }
+  if @mood is not :watching(_) { @head_for(@body.at.mix(caller_at, 0.35), 3) }
+}
+
+pub fn Pup.hold_still(edit self, facing: Vec2, seconds: F32) {
+  (@mood, @patience) = (:watching(facing), seconds)
+}
+
+pub fn Pup.shy_from(edit self, place: Vec2) {
+  @head_for(@body.at + (@body.at - place).normalize_or_zero() * 1.2, 3)
+}
+
+fn Pup.head_for(edit self, goal: Vec2, patience: F32) {
   (@mood, @patience) = (:toddling(goal), patience)
 }
 

@@ -1,0 +1,59 @@
+// A mother who has come in from the sea. seeking.stet has how she finds her pup.
+import shading { Vec2, vec2 }
+import ../rules/family { Family }
+import ../rules/search { Search }
+import ./beach
+import ./body { Body, Gait }
+
+pub const walk = Gait { speed: 1.7, turning: 2.6 }
+const swim = Gait { speed: 3.4, turning: 1.6 }
+
+pub type Errand =
+  | returning
+  | calling
+  | roaming(goal: Vec2)
+  | approaching(pup: Family)
+  | sniffing(pup: Family)
+  | resting
+  | nursing
+
+// `elapsed` counts the seconds of this errand, and `searched` those of this search. `legs` counts
+// the times that she has moved on to call from somewhere else, and `setbacks` her failed searches.
+pub data Mother {
+  search: Search,
+  body: Body,
+  meeting_place: Vec2,
+  errand: Errand = :returning,
+  elapsed: F32 = 0,
+  searched: F32 = 0,
+  legs: Int = 0,
+  setbacks: Int = 0,
+}
+
+// She begins just out of sight, at sea.
+pub fn Mother.new(id: Family, meeting_place: Vec2, from_x: F32) -> Mother {
+  Mother {
+    search: Search(id),
+    body: Body { at: vec2(from_x, beach.size.y + 1), facing: vec2(0, -1) },
+    meeting_place,
+  }
+}
+
+pub fn Mother.id(self) -> Family { @search.mother }
+
+pub fn Mother.nose(self) -> Vec2 { @body.ahead(0.7) }
+
+pub fn Mother.begin(edit self, errand: Errand) { (@errand, @elapsed) = (errand, 0) }
+
+// This is the only place where she forgets the pups that she has rejected.
+pub fn Mother.search_afresh(edit self) {
+  (@search, @searched, @legs) = (Search(@id()), 0, 0)
+  @begin(:returning)
+}
+
+// A long way is never quite straight.
+pub fn Mother.travel_to(edit self, goal: Vec2, seconds: F32) {
+  weave = (goal - @body.at).perpendicular() * ((@body.stride * 0.6 + F32(@id())).sin() * 0.4)
+  is_afloat = @body.at.y > beach.shoreline(@body.at.x)
+  @body.walk_toward(goal + weave, if is_afloat { swim } else { walk }, seconds)
+}

@@ -1,0 +1,127 @@
+// How a mother finds her pup: by memory, then by call, and then by smell.
+import shading { Vec2, direction, sqrt }
+import ../rules/family { Family }
+import ../rules/milk { Milk }
+import ../rules/voice
+import ./beach
+import ./body { Gait }
+import ./mother { Mother }
+import ./pups { Pups }
+
+pub const earshot: F32 = 3.4
+pub const call_seconds: F32 = 1.7
+pub const sniff_seconds: F32 = 0.8
+pub const search_seconds: F32 = 75
+const rest_seconds: F32 = 5
+
+// She gives up on reaching a pup or a place after this long.
+const walk_seconds: F32 = 9
+
+// In meters a second. It's far slower than real sound, so that answers can be seen to follow a
+// call.
+pub const sound_speed: F32 = 3.2
+
+const lope = Gait { speed: 1.9, turning: 1.8 }
+
+// Takes one step of her search. It ends with her errand being `nursing`.
+pub fn step(edit seeker: Mother, edit young: Pups, supply: Milk, seconds: F32) {
+  if seeker.errand != :returning { seeker.searched += seconds }
+  match seeker.errand {
+    :returning => {
+      seeker.travel_to(seeker.meeting_place, seconds)
+      if seeker.body.is_within(1, seeker.meeting_place) { call(edit seeker, edit young, supply) }
+    }
+    :calling => {
+      seeker.body.halt(seconds)
+      if seeker.elapsed > call_seconds { decide(edit seeker, young) }
+    }
+    :roaming(goal) => {
+      seeker.body.walk_toward(long_way_round(seeker, goal), lope, seconds)
+      if seeker.body.is_within(1.2, goal) or seeker.elapsed > walk_seconds {
+        call(edit seeker, edit young, supply)
+      }
+    }
+    :approaching(pup) => approach(edit seeker, edit young, pup, seconds)
+    :sniffing(pup) => {
+      seeker.body.halt(seconds)
+      if seeker.elapsed > sniff_seconds { judge(edit seeker, edit young, pup) }
+    }
+    :resting => rest(edit seeker, seconds)
+    :nursing => {}
+  }
+}
+
+fn call(edit seeker: Mother, edit young: Pups, supply: Milk) {
+  seeker.begin(:calling)
+  for id in young.near(seeker.nose(), earshot) {
+    edit listener = young.all[id]
+    if voice.answers(id, seeker.id(), supply.is_hungry(id)) {
+      listener.answer(
+        seeker.nose(),
+        delay: (listener.body.at - seeker.nose()).length() / sound_speed,
+      )
+      seeker.search.hear(id)
+    }
+  }
+}
+
+// She can't tell the answers apart by ear, so she tries the nearest first.
+fn decide(edit seeker: Mother, young: Pups) {
+  nose = seeker.nose()
+  nearest = seeker.search.leads.min_by(id => (young.all[id].body.at - nose).length_squared())
+  if nearest is some(pup) {
+    seeker.begin(:approaching(pup))
+  } else if seeker.searched > search_seconds {
+    seeker.begin(:resting)
+  } else {
+    seeker.legs += 1
+    seeker.begin(:roaming(next_calling_place(seeker)))
+  }
+}
+
+// The places wind outward from the meeting place like the seeds of a sunflower, which covers the
+// ground evenly. After a failed search she spreads them wider, and now and then starts close again.
+fn next_calling_place(seeker: Mother) -> Vec2 {
+  angle = F32(seeker.id() + seeker.setbacks) - F32(seeker.legs) * 2.4 * favored_side(seeker)
+  distance = sqrt(F32(seeker.legs)) * (2.7 + F32(seeker.setbacks % 3))
+  beach.on_sand(seeker.meeting_place + direction(angle) * distance)
+}
+
+fn favored_side(seeker: Mother) -> F32 {
+  if seeker.id() % 2 == 0 { 1 } else { -1 }
+}
+
+// She sets off by turning to her favored side, even if the other would be shorter. That sweeps her
+// past more of the crowd, and ties a loop in her track.
+fn long_way_round(seeker: Mother, goal: Vec2) -> Vec2 {
+  is_facing = seeker.body.facing.dot((goal - seeker.body.at).normalize_or_zero()) > 0.85
+  if is_facing or seeker.elapsed > 3.5 { return goal }
+  seeker.body.at + seeker.body.facing.perpendicular() * (favored_side(seeker) * 3)
+}
+
+fn approach(edit seeker: Mother, edit young: Pups, pup: Family, seconds: F32) {
+  seeker.body.walk_toward(young.all[pup].body.at, mother.walk, seconds)
+  if young.all[pup].body.is_within(0.6, seeker.nose()) {
+    young.all[pup].hold_still(seeker.body.at, sniff_seconds)
+    seeker.begin(:sniffing(pup))
+  } else if seeker.elapsed > walk_seconds {
+    seeker.search.drop_lead(pup)
+    decide(edit seeker, young)
+  }
+}
+
+fn judge(edit seeker: Mother, edit young: Pups, pup: Family) {
+  pup_at = young.all[pup].body.at
+  verdict = seeker.search.sniff(pup, beach.spot(seeker.nose()), beach.spot(pup_at))
+  if verdict == :hers { return seeker.begin(:nursing) }
+  if verdict == :stranger { young.all[pup].shy_from(seeker.body.at) }
+  decide(edit seeker, young)
+}
+
+fn rest(edit seeker: Mother, seconds: F32) {
+  seeker.body.halt(seconds)
+  if seeker.elapsed > rest_seconds {
+    seeker.setbacks += 1
+    seeker.search_afresh()
+  }
+}

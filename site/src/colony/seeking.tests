@@ -1,0 +1,59 @@
+import random { Rng }
+import shading { vec2 }
+import ../rules/family { family_count }
+
+const home: Vec2 = vec2(38, 22)
+
+// One mother on a beach full of hungry pups.
+data Trial { seeker: Mother, young: Pups, supply: Milk, rng: Rng }
+
+fn Trial.new(id: Family, pup_at: Vec2) -> Trial {
+  var rng = random.new(id), young = Pups(edit rng)
+  (young.all[id].body.at, young.all[id].meeting_place) = (pup_at, home)
+  Trial { seeker: Mother(id, home, 30), young, supply: Milk(List.filled(family_count, 0)), rng }
+}
+
+fn Trial.reaches(edit self, within_seconds: Int, is_done: fn(Mother) -> Bool) -> Bool {
+  for _ in 0..within_seconds * 30 {
+    @young.step(edit @rng, 1.0 / 30)
+    @seeker.elapsed += 1.0 / 30
+    step(edit @seeker, edit @young, @supply, 1.0 / 30)
+    if is_done(@seeker) { return true }
+  }
+
+  false
+}
+
+test "her first call is at the last meeting place, wherever the pup is" {
+  var trial = Trial(7, vec2(30, 30))
+  expect trial.reaches(30, seeker => seeker.errand != :returning)
+  expect trial.seeker.errand == :calling and trial.seeker.body.is_within(1, home)
+}
+
+test "the pups that answer are those in earshot whose voices are like hers" {
+  var trial = Trial(505, home)
+  expect trial.reaches(30, seeker => seeker.errand == :calling)
+  expect trial.seeker.search.leads.has(505) and trial.seeker.search.leads.size > 1
+  for id, one in trial.young.all {
+    should_answer = one.body.is_within(3.4, trial.seeker.nose()) and voice.answers(id, 505, true)
+    expect trial.seeker.search.leads.has(id) == should_answer
+    expect (one.since_cry <= 0) == should_answer
+  }
+}
+
+test "she goes past strangers to a pup that has strayed out of earshot" {
+  id = each(505, 1234, 2002)
+  var trial = Trial(id, home + vec2(6, -5))
+  expect trial.reaches(400, seeker => seeker.search.rejected.size > 0)
+  expect trial.reaches(400, seeker => seeker.errand == :nursing)
+  expect trial.seeker.search.recognized == id
+  expect trial.young.all[id].body.is_within(0.72, trial.seeker.nose())
+}
+
+test "a search that fails ends in a rest, and the next begins with nobody ruled out" {
+  var trial = Trial(505, vec2(2, 10))
+  expect trial.reaches(130, seeker => seeker.errand == :resting)
+  expect trial.seeker.searched > 75 and trial.seeker.search.rejected.size > 0
+  expect trial.reaches(6, seeker => seeker.errand == :returning)
+  expect trial.seeker.search.rejected.is_empty()
+}
