@@ -1,4 +1,5 @@
-// A mother who has come in from the sea. seeking.stet has how she finds her pup.
+// A mother who has come in from the sea. seeking.stet has how she finds her pup, and nursing.stet
+// has what they do then.
 import shading { Vec2, vec2 }
 import ../rules/family { Family }
 import ../rules/search { Search }
@@ -16,6 +17,8 @@ pub type Errand =
   | sniffing(pup: Family)
   | resting
   | nursing
+  | napping
+  | leaving
 
 // `elapsed` counts the seconds of this errand, and `searched` those of this search. `legs` counts
 // the times that she has moved on to call from somewhere else, and `setbacks` her failed searches.
@@ -42,6 +45,16 @@ pub fn Mother.new(id: Family, meeting_place: Vec2, from_x: F32) -> Mother {
 pub fn Mother.id(self) -> Family { @search.mother }
 
 pub fn Mother.nose(self) -> Vec2 { @body.ahead(0.7) }
+
+pub fn Mother.is_with_pup(self) -> Bool { @errand is :nursing | :napping }
+
+pub fn Mother.is_gone(self) -> Bool { @errand == :leaving and @body.at.y > beach.size.y + 1 }
+
+// Whatever has pushed her, she stays on the beach or in the sea, and off the boulders.
+pub fn Mother.keep_footing(edit self) {
+  x = @body.at.x.clamp(0.5, beach.size.x - 0.5)
+  @body.at = beach.off_boulders(vec2(x, max(@body.at.y, beach.grass_line(x) + 0.5)), 0.3)
+}
 
 pub fn Mother.begin(edit self, errand: Errand) { (@errand, @elapsed) = (errand, 0) }
 

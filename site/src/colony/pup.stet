@@ -8,11 +8,15 @@ const toddle = Gait { speed: 0.7, turning: 4 }
 
 // A pup is content this many meters from where it last met its mother. If it's carried farther, it
 // works its way back.
-pub const roaming_range: F32 = 4.5
+pub const roaming_range: F32 = 7
 
 pub const cry_seconds: F32 = 1.3
 
-pub type Mood = dozing | toddling(goal: Vec2) | watching(place: Vec2)
+pub type Mood =
+  | dozing
+  | toddling(goal: Vec2)
+  | watching(place: Vec2)
+  | snuggling(flank: Vec2, teat: Vec2)
 
 // The mood lasts for `patience` more seconds. `jostle` is the speed that its neighbors give it.
 // `since_cry` is negative while a call is still on its way to the pup.
@@ -29,7 +33,7 @@ pub fn Pup.new(at: Vec2, edit rng: Rng) -> Pup {
   Pup {
     body: Body { at, facing: any_direction(edit rng), bend: between(edit rng, -1, 1) },
     meeting_place: beach.on_sand(
-      at + any_direction(edit rng) * between(edit rng, 1, roaming_range)
+      at + any_direction(edit rng) * between(edit rng, 3, roaming_range)
     ),
     patience: between(edit rng, 0, 70),
   }
@@ -52,11 +56,14 @@ pub fn Pup.step(edit self, edit rng: Rng, seconds: F32) {
       @body.turn_toward(place - @body.at, toddle.turning, seconds)
       if @patience < 0 { @doze(edit rng) }
     }
+    :snuggling(flank, teat) if @body.is_within(0.15, flank) => {
+      @body.halt(seconds)
+      @body.turn_toward(teat - @body.at, toddle.turning, seconds)
+    }
+    :snuggling(flank, _) => @body.walk_toward(flank, toddle, seconds)
   }
 
-  if @body.speed > 0 or @jostle.length_squared() > 0 {
-    @body.at = beach.on_sand(@body.at + @jostle * seconds)
-  }
+  if @body.speed > 0 or @jostle.length_squared() > 0 { @push(@jostle * seconds) }
 }
 
 // It cries back, and hurries part of the way to whoever called.
@@ -65,11 +72,18 @@ pub fn Pup.answer(edit self, caller_at: Vec2, delay: F32) {
   if @mood is not :watching(_) { @head_for(@body.at.mix(caller_at, 0.35), 3) }
 }
 
-pub fn Pup.hold_still(edit self, facing: Vec2, seconds: F32) {
-  (@mood, @patience) = (:watching(facing), seconds)
+pub fn Pup.watch(edit self, place: Vec2, seconds: F32) {
+  (@mood, @patience) = (:watching(place), seconds)
 }
 
+pub fn Pup.snuggle(edit self, flank: Vec2, teat: Vec2) { @mood = :snuggling(flank, teat) }
+
+pub fn Pup.is_with_mother(self) -> Bool { @mood is :snuggling(_, _) }
+
+pub fn Pup.push(edit self, by: Vec2) { @body.at = beach.on_sand(@body.at + by) }
+
 pub fn Pup.shy_from(edit self, place: Vec2) {
+  if @is_with_mother() { return }
   @head_for(@body.at + (@body.at - place).normalize_or_zero() * 1.2, 3)
 }
 

@@ -43,6 +43,7 @@ fn Pups.refile(edit self) { @grid.refile(id => @all[id].body.at) }
 
 // A gentle pressure is ignored, so that a heap of pups comes to rest.
 fn Pups.pressure_on(self, id: Family) -> Vec2 {
+  if @all[id].is_with_mother() { return Vec2.zero() }
   at = @all[id].body.at
   var pressure = Vec2.zero()
   @grid.each_near(at, elbow_room, other => {
@@ -62,4 +63,15 @@ pub fn Pups.near(self, at: Vec2, radius: F32) -> List<Family> {
   })
 
   found
+}
+
+// Pups make way for a grown seal, unless they're lying with their mothers.
+pub fn Pups.nudge_from(edit self, at: Vec2, radius: F32, seconds: F32) {
+  for id in @near(at, radius) {
+    edit one = @all[id]
+    away = one.body.at - at
+    if not one.is_with_mother() {
+      one.push(away.normalize_or_zero() * ((radius - away.length()) * 9 * seconds))
+    }
+  }
 }

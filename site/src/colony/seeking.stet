@@ -47,7 +47,7 @@ pub fn step(edit seeker: Mother, edit young: Pups, supply: Milk, seconds: F32) {
       if seeker.elapsed > sniff_seconds { judge(edit seeker, edit young, pup) }
     }
     :resting => rest(edit seeker, seconds)
-    :nursing => {}
+    :nursing | :napping | :leaving => {}
   }
 }
 
@@ -55,7 +55,7 @@ fn call(edit seeker: Mother, edit young: Pups, supply: Milk) {
   seeker.begin(:calling)
   for id in young.near(seeker.nose(), earshot) {
     edit listener = young.all[id]
-    if voice.answers(id, seeker.id(), supply.is_hungry(id)) {
+    if not listener.is_with_mother() and voice.answers(id, seeker.id(), supply.is_hungry(id)) {
       listener.answer(
         seeker.nose(),
         delay: (listener.body.at - seeker.nose()).length() / sound_speed,
@@ -102,7 +102,7 @@ fn long_way_round(seeker: Mother, goal: Vec2) -> Vec2 {
 fn approach(edit seeker: Mother, edit young: Pups, pup: Family, seconds: F32) {
   seeker.body.walk_toward(young.all[pup].body.at, mother.walk, seconds)
   if young.all[pup].body.is_within(0.6, seeker.nose()) {
-    young.all[pup].hold_still(seeker.body.at, sniff_seconds)
+    if not young.all[pup].is_with_mother() { young.all[pup].watch(seeker.body.at, sniff_seconds) }
     seeker.begin(:sniffing(pup))
   } else if seeker.elapsed > walk_seconds {
     seeker.search.drop_lead(pup)
@@ -113,7 +113,11 @@ fn approach(edit seeker: Mother, edit young: Pups, pup: Family, seconds: F32) {
 fn judge(edit seeker: Mother, edit young: Pups, pup: Family) {
   pup_at = young.all[pup].body.at
   verdict = seeker.search.sniff(pup, beach.spot(seeker.nose()), beach.spot(pup_at))
-  if verdict == :hers { return seeker.begin(:nursing) }
+  if verdict == :hers {
+    (seeker.meeting_place, young.all[pup].meeting_place) = (pup_at, pup_at)
+    return seeker.begin(:nursing)
+  }
+
   if verdict == :stranger { young.all[pup].shy_from(seeker.body.at) }
   decide(edit seeker, young)
 }

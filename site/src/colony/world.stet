@@ -1,17 +1,52 @@
 // The whole colony. It knows nothing of the page or the GPU.
 import random { Rng }
+import ../rules/family { Family, family_count }
+import ../rules/milk { Belly, Milk }
+import ./mothers { Mothers }
 import ./pups { Pups }
 
 pub const step_seconds: F32 = 1.0 / 60
 
-pub type World { pub readonly pups: Pups, pub readonly time: F64 = 0.0, rng: Rng }
+// The pups take turns to digest, and `digesting` is the one whose turn is next.
+pub type World {
+  pub readonly pups: Pups,
+  pub readonly mothers: Mothers,
+  pub readonly milk: Milk,
+  pub readonly time: F64 = 0.0,
+  digesting: Family = 0,
+  rng: Rng,
+}
 
+// The mothers who have been away longest come back first, so theirs are the hungriest pups.
 pub fn World.new(seed: Int) -> World {
   var rng = random.new(seed)
-  World { pups: Pups(edit rng), rng }
+  var order: List<Family> = List.filled_by(family_count, id => id)
+  rng.shuffle(edit order)
+  var bellies: List<Belly> = List.filled(family_count, 0)
+  for place, id in order { bellies[id] = 50 + place * milk.full_load / family_count }
+
+  World { pups: Pups(edit rng), mothers: Mothers(order), milk: Milk(bellies), rng }
+}
+
+// The colony as a viewer first finds it. Its first minute is run in long steps, to be quick.
+pub fn World.under_way() -> World {
+  var colony = World(1)
+  for _ in 0..600 { colony.step(0.1) }
+  colony
 }
 
 pub fn World.step(edit self, seconds: F32) {
   @time += seconds
+  @mothers.step(edit @pups, edit @milk, edit @rng, seconds)
   @pups.step(edit @rng, seconds)
+  @digest(seconds)
+}
+
+// The colony digests milk about as fast as the mothers bring it.
+fn World.digest(edit self, seconds: F32) {
+  milliliters = (mothers.arrivals_a_second * F32(milk.full_load) * seconds).round()
+  for _ in 0..milliliters.to_int_clamped() {
+    @milk.digest(@digesting)
+    @digesting = (@digesting + 1) % family_count
+  }
 }

@@ -1,0 +1,72 @@
+// The coming and going of the mothers. Most of them are at sea at any time.
+import random { Rng }
+import shading { vec2 }
+import ../rules/family { Family }
+import ../rules/milk { Milk }
+import ./beach
+import ./body { between }
+import ./mother { Mother }
+import ./nursing
+import ./pups { Pups }
+import ./seeking
+
+pub const arrivals_a_second: F32 = 0.8
+const elbow_room: F32 = 1.1
+
+// `at_sea` is in the order that they'll come back, and `until_next` counts down to the first.
+pub type Mothers {
+  pub ashore: List<Mother> = [],
+  pub readonly at_sea: List<Family>,
+  until_next: F32 = 0,
+}
+
+pub fn Mothers.new(take at_sea: List<Family>) -> Mothers { Mothers { at_sea } }
+
+pub fn Mothers.find(self, id: Family) -> read Mother? { @ashore.first_where(one => one.id() == id) }
+
+pub fn Mothers.step(edit self, edit young: Pups, edit supply: Milk, edit rng: Rng, seconds: F32) {
+  @until_next -= seconds
+  if @until_next <= 0 and not @at_sea.is_empty() { @land_next(young, edit supply, edit rng) }
+
+  @make_room(seconds)
+  for edit one in @ashore {
+    run_errand(edit one, edit young, edit supply, seconds)
+    one.keep_footing()
+    young.nudge_from(one.body.at, 0.62, seconds)
+    if one.is_gone() { @at_sea.push(one.id()) }
+  }
+
+  @ashore.retain(one => not one.is_gone())
+}
+
+fn Mothers.land_next(edit self, young: Pups, edit supply: Milk, edit rng: Rng) {
+  id = @at_sea.remove(0)
+  place = young.all[id].meeting_place
+  supply.refill(id)
+  @ashore.push(Mother(id, place, place.x + between(edit rng, -6, 6)))
+  @until_next = between(edit rng, 0, 2 / arrivals_a_second)
+}
+
+fn run_errand(edit one: Mother, edit young: Pups, edit supply: Milk, seconds: F32) {
+  one.elapsed += seconds
+  id = one.id()
+  match one.errand {
+    :nursing | :napping => nursing.step(edit one, edit young.all[id], edit supply, seconds)
+    :leaving => one.travel_to(vec2(one.meeting_place.x, beach.size.y + 9), seconds)
+    else => seeking.step(edit one, edit young, supply, seconds)
+  }
+}
+
+// A mother who's lying with her pup stays where she is, and the others go around her.
+fn Mothers.make_room(edit self, seconds: F32) {
+  for i in 0..@ashore.size {
+    if @ashore[i].is_with_pup() { continue }
+    for j in 0..@ashore.size {
+      if @ashore[j].body.is_within(elbow_room, @ashore[i].body.at) {
+        away = @ashore[i].body.at - @ashore[j].body.at
+        @ashore[i].body.at += away.normalize_or_zero()
+          * ((elbow_room - away.length()) * 3 * seconds)
+      }
+    }
+  }
+}

@@ -1,0 +1,49 @@
+// What follows a reunion: a meal, a nap together, and the walk back to the sea.
+import shading { Vec2, vec2 }
+import ../rules/milk { Milk }
+import ./beach
+import ./mother { Mother }
+import ./pup { Pup }
+
+const milliliters_a_second: F32 = 60
+const nap_seconds: F32 = 14
+
+// A pair who are pushed this many meters apart have lost each other.
+const parting_distance: F32 = 1.9
+
+pub fn step(edit parent: Mother, edit own: Pup, edit supply: Milk, seconds: F32) {
+  if not own.body.is_within(parting_distance, parent.body.at) {
+    return part(edit parent, edit own, supply)
+  }
+
+  curl_around(edit parent, edit own, seconds)
+  if parent.errand == :nursing {
+    mouthful = (milliliters_a_second * seconds).round().to_int_clamped(1, milk.full_load)
+    _ = supply.nurse(
+      parent.search,
+      parent.id(),
+      beach.spot(parent.body.at),
+      beach.spot(own.body.at),
+      mouthful,
+    )
+    if supply.is_meal_over(parent.id()) { parent.begin(:napping) }
+  } else if parent.elapsed > nap_seconds {
+    part(edit parent, edit own, supply)
+  }
+}
+
+fn curl_around(edit parent: Mother, edit own: Pup, seconds: F32) {
+  side: F32 = if parent.body.facing.cross(own.body.at - parent.body.at) < 0 { -1 } else { 1 }
+  parent.body.halt(seconds)
+  parent.body.bend += (side - parent.body.bend) * seconds
+  own.snuggle(
+    flank: parent.body.at + parent.body.facing.perpendicular() * (side * 0.5),
+    teat: parent.body.at,
+  )
+}
+
+// If they're parted before the meal is over, she has to find it and smell it all over again.
+fn part(edit parent: Mother, edit own: Pup, supply: Milk) {
+  own.watch(parent.body.at, 3)
+  if supply.is_meal_over(parent.id()) { parent.begin(:leaving) } else { parent.search_afresh() }
+}

@@ -1,0 +1,76 @@
+import ./beach
+import ./mother { Mother }
+
+// Watches a colony from outside, as a field biologist would, and expects its rules to hold at each
+// step. It keeps notes of its own, and doesn't go by what a Search remembers.
+data Observer {
+  colony: World,
+  sniffed: Map<Family, List<Family>> = Map(),
+  landed_at: Map<Family, F64> = Map(),
+  longest_stay: F64 = 0.0,
+  meals: Int = 0,
+}
+
+fn Observer.watch(edit self, seconds: Int) {
+  for _ in 0..seconds * 60 {
+    (before, milk_before) = (copy @colony.mothers.ashore, copy @colony.milk)
+    @colony.step(step_seconds)
+    for now in copy @colony.mothers.ashore {
+      if before.first_where(one => one.id() == now.id()) is some(was) {
+        @note_search(was, now)
+        @note_milk(milk_before, now)
+      } else {
+        expect @colony.milk.loads[now.id()] == 1200
+        (@sniffed[now.id()], @landed_at[now.id()]) = ([], @colony.time)
+      }
+    }
+  }
+
+  expect @colony.mothers.ashore.size + @colony.mothers.at_sea.size == family_count
+  expect @colony.pups.all.all(one => (beach.on_sand(one.body.at) - one.body.at).length() < 0.01)
+}
+
+fn Observer.note_search(edit self, was: Mother, now: Mother) {
+  id = now.id()
+  @longest_stay = max(@longest_stay, @colony.time - @landed_at.get_or_insert(id, 0.0))
+  if now.errand == was.errand { return }
+
+  edit checked = @sniffed.get_or_insert(id, [])
+  if was.errand is :sniffing(pup) and @colony.pups.all[pup].body.is_within(0.6, now.nose()) {
+    checked.push(pup)
+  }
+
+  match now.errand {
+    :approaching(pup) | :sniffing(pup) => expect not checked.has(pup)
+    :nursing =>
+      expect was.errand == :sniffing(id) and @colony.pups.all[id].body.is_within(0.8, now.nose())
+    :returning => {
+      expect was.errand is :resting | :nursing
+      checked.clear()
+    }
+    :leaving => {
+      expect @colony.milk.loads[id] == 0
+      @meals += 1
+    }
+    else => {}
+  }
+}
+
+// A pup may also digest one milliliter in the same step.
+fn Observer.note_milk(self, before: Milk, now: Mother) {
+  id = now.id()
+  lost = before.loads[id] - @colony.milk.loads[id]
+  gained = @colony.milk.bellies[id] - before.bellies[id]
+  expect gained == lost or gained == lost - 1
+  if lost > 0 {
+    expect now.is_with_pup() and @colony.pups.all[id].body.is_within(0.8, now.body.at)
+  }
+}
+
+test "for ten minutes the rules hold, and every mother finds her pup" {
+  set_time_limit(3m)
+  var observer = Observer { colony: World(2) }
+  observer.watch(600)
+  expect observer.meals > 300 and observer.longest_stay < 480.0
+  expect observer.colony.milk.digested > 400_000
+}
