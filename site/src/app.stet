@@ -32,7 +32,7 @@ task find_gpu {
 task play {
   run while @has_gpu == true and @screen is some(canvas)
 
-  var colony = World(1), unspent = step_seconds / 4
+  var colony = World.under_way(), unspent = step_seconds / 4
   var last_frame = await Window.next_frame()
   loop {
     now = await Window.next_frame()

@@ -10,7 +10,7 @@ const closest_span: F32 = 7
 pub type Camera { pub readonly center: Vec2, span: F32, window: Vec2 }
 
 pub fn Camera.new() -> Camera {
-  Camera { center: vec2(36, 26.5), span: 27, window: vec2(960, 600) }
+  Camera { center: vec2(36, 25.5), span: 29, window: vec2(960, 600) }
 }
 
 fn Camera.meters_per_pixel(self) -> F32 { @span / (@window.x * @window.y).sqrt() }

@@ -15,7 +15,7 @@ pub fn Viewer.new() -> Viewer {
   tab.set_frame_rate(10)
   tab.visit("/")
   tab.set_gpu_drawing(false)
-  Viewer { tab, twin: World(1), lens: Camera() }
+  Viewer { tab, twin: World.under_way(), lens: Camera() }
 }
 
 // Lets some tenths of a second pass, and draws only the last of them.

@@ -10,7 +10,7 @@ import ./nursing
 import ./pups { Pups }
 import ./seeking
 
-pub const arrivals_a_second: F32 = 0.8
+pub const arrivals_a_second: F32 = 1.2
 const elbow_room: F32 = 1.1
 
 // `at_sea` is in the order that they'll come back, and `until_next` counts down to the first.

@@ -8,13 +8,14 @@ import shading {
 import ./light { Shot }
 
 const skin: Rgb = rgb(0.016, 0.013, 0.018)
+const underwater: Rgb = rgb(0.03, 0.25, 0.33)
 const tongue: Rgb = rgb(0.85, 0.22, 0.28)
 
 // `length` is in meters, and the radii of the chest, neck and head are shares of it.
 pub data Build { length: F32, chest: F32, neck: F32, head: F32 }
 
-// `paddle` swings the flippers, from -1 to 1. `spread` lifts them from the sides and `cry` opens
-// the mouth, each from 0 to 1.
+// `paddle` swings the flippers, from -1 to 1. `spread` lifts them from the sides, `cry` opens the
+// mouth and `depth` sinks it in the sea, each from 0 to 1.
 pub data Figure {
   at: Vec2,
   facing: Vec2,
@@ -23,7 +24,8 @@ pub data Figure {
   bend: F32,
   paddle: F32,
   spread: F32,
-  cry: F32 = 0,
+  cry: F32,
+  depth: F32 = 0,
 }
 
 // A shape's distance from a point, and its slope there, as `light.dome` takes it.
@@ -99,7 +101,7 @@ fn Figure.flippers(self, point: Vec2) -> Surface {
 
 fn Figure.shadow_at(self, at: Vec2) -> Rgba {
   distance = @trunk(@straighten(at - @shadow_shift())).distance
-  light.shadow.with_alpha(smoothstep(0.08, -0.04, distance) * 0.55)
+  light.shadow.with_alpha(smoothstep(0.08, -0.04, distance) * 0.55 * (1 - @depth * 0.7))
 }
 
 fn Figure.color_at(self, at: Vec2, shot: Shot) -> Rgba? {
@@ -111,14 +113,18 @@ fn Figure.color_at(self, at: Vec2, shot: Shot) -> Rgba? {
   streaks = noise(point * vec2(14, 60) * @build.length) * smoothstep(0.03, 0.008, shot.pixel)
   fur = @coat * (0.9 + streaks * 0.25 + smoothstep(0.1, 0.5, point.x) * 0.45)
   above = @with_face(@lit(fur, trunk.slope), point, shot)
-  below = @lit(@coat.mix(skin, 0.7), flippers.slope * 0.5)
-  below.mix(above, shot.coverage(trunk.distance * @build.length)).with_alpha(alpha)
+  below = @lit(@coat.mix(skin, 0.85), flippers.slope * 0.5)
+  below
+    .mix(above, shot.coverage(trunk.distance * @build.length))
+    .mix(underwater, @depth * 0.6)
+    .with_alpha(alpha * (1 - @depth * 0.3))
 }
 
 fn Figure.lit(self, color: Rgb, slope: Vec2) -> Rgb {
   normal = light.dome(slope.rotate(@facing))
   sheen = saturate(normal.dot(vec3(-0.3, -0.25, 0.92))).powi(10)
-  color * light.falling_on(normal) + rgb(0.03, 0.033, 0.045) * sheen
+  rim = 0.45 + smoothstep(0, 0.6, normal.z) * 0.55
+  color * light.falling_on(normal) * rim + rgb(0.03, 0.033, 0.045) * sheen
 }
 
 // The face is measured in radii of the head, and both of its sides are the same.
