@@ -1,5 +1,7 @@
-import shading { Vec2 }
+import math { tau }
+import shading { Vec2, direction }
 import test_tabs { TestColor, css, open_tab }
+import ./rules/voice { Voice }
 import ./colony/beach
 import ./viewer { Viewer }
 
@@ -18,7 +20,7 @@ test "a browser with no GPU is told so" {
 test "the whole beach has grass at the top, then sand, then sea" {
   set_time_limit(3m)
   var seen = Viewer()
-  for _ in 0..6 { seen.tab.scroll_by(css("canvas"), 0.0, 2000.0) }
+  seen.scroll(2000.0)
   seen.watch(3)
 
   grass = seen.tab.color_at(css("canvas"), 480.0, 5.0)
@@ -52,5 +54,42 @@ test "the mothers are drawn where they are, and move with them" {
       fur = seen.color_at(at)
       expect fur.r > 120 and fur.r > fur.b - 8
     }
+  }
+}
+
+fn is_bright(color: TestColor) -> Bool { max(color.r, max(color.g, color.b)) > 235 }
+
+test "a call is a ring of dots and dashes that spell her rhythm" {
+  set_time_limit(3m)
+  var seen = Viewer()
+  nose = seen.wait_for(
+    colony => colony.mothers.ashore
+      .filter(one => one.errand == :calling and 0.6 < one.elapsed < 1)
+      .map(one => one.nose())
+  )
+  caller = seen.twin.mothers.ashore.filter(one => one.nose() == nose)[0]
+
+  radius = 1.9 * (1 - (1 - caller.elapsed / 1.7).powi(2))
+  for beat in 0..8 {
+    middle = nose + direction((F32(beat) + 0.5) * tau / 32) * radius
+    end = nose + direction((F32(beat) + 0.8) * tau / 32) * radius
+    expect is_bright(seen.color_at(middle))
+    expect is_bright(seen.color_at(end)) == ((Voice.of(caller.id()).rhythm >> beat) & 1 == 1)
+  }
+}
+
+test "an answer is a smaller ring, around the pup" {
+  set_time_limit(3m)
+  var seen = Viewer()
+  at = seen.wait_for(
+    colony => colony.pups.all.filter(one => 0.5 < one.since_cry < 0.75).map(one => one.body.at)
+  )
+  crier = seen.twin.pups.all.filter(one => one.body.at == at)[0]
+
+  radius = 0.65 * (1 - (1 - crier.since_cry / 1.3).powi(2))
+  for beat in 0..8 {
+    expect is_bright(
+      seen.color_at(crier.body.ahead(0.3) + direction((F32(beat) + 0.5) * tau / 16) * radius)
+    )
   }
 }

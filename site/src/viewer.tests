@@ -1,4 +1,5 @@
 // Helpers for the tests that look at the page.
+import extra/gestures
 import shading { Vec2, direction, vec2 }
 import test_tabs { BrowserTab, TestColor, css, open_blank_tab, wait }
 import ./camera { Camera }
@@ -18,13 +19,55 @@ pub fn Viewer.new() -> Viewer {
   Viewer { tab, twin: World.under_way(), lens: Camera() }
 }
 
-// Lets some tenths of a second pass, and draws only the last of them.
+// Lets some tenths of a second pass.
 pub fn Viewer.watch(edit self, tenths: Int) {
+  @step_twin(tenths)
+  @run_page(tenths)
+}
+
+fn Viewer.step_twin(edit self, tenths: Int) {
+  for _ in 0..tenths * 6 { @twin.step(step_seconds) }
+}
+
+// Only the last frame is drawn, since the test's GPU is slow.
+fn Viewer.run_page(self, tenths: Int) {
   wait(100ms * (tenths - 1))
   @tab.set_gpu_drawing(true)
   wait(100ms)
   @tab.set_gpu_drawing(false)
-  for _ in 0..tenths * 6 { @twin.step(step_seconds) }
+}
+
+// Turns the wheel, by a negative amount to zoom in.
+pub fn Viewer.scroll(edit self, amount: F64) {
+  for _ in 0..6 {
+    @tab.scroll_by(css("canvas"), 0.0, amount)
+    @lens.move(gestures.wheel(PointerEvent { x: 480.0, y: 300.0, dy: amount }, always_zooms: true))
+  }
+}
+
+// Drags a place that's in view to the middle, and zooms in on it.
+pub fn Viewer.look_closely_at(edit self, place: Vec2) {
+  from = @pixel_of(place).map(x => x.round()).to_f64()
+  @tab.point_at(css("canvas"), from.x, from.y)
+  @tab.pointer_down()
+  @tab.point_at(css("canvas"), 480.0, 300.0)
+  @tab.pointer_up()
+  @lens.move(gestures.Motion { x: 480.0, y: 300.0, dx: 480.0 - from.x, dy: 300.0 - from.y })
+  @scroll(-2000.0)
+}
+
+// Waits until one of the places that `find` gives is in view, and looks closely at it.
+pub fn Viewer.wait_for(edit self, find: fn(World) -> List<Vec2>) -> Vec2 {
+  for tenths in 1..300 {
+    @step_twin(1)
+    if find(@twin).first_where(at => @sees(at)) is some(place) {
+      @look_closely_at(place)
+      @run_page(tenths)
+      return place
+    }
+  }
+
+  panic("it never came into view")
 }
 
 pub fn Viewer.pixel_of(self, place: Vec2) -> Vec2 {

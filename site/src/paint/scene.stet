@@ -6,6 +6,7 @@ import ../colony/world { World }
 import ./figures
 import ./seal
 import ./light { Shot }
+import ./rings
 import ./sand
 import ./scenery
 import ./sea
@@ -21,5 +22,6 @@ pub fn draw(canvas: HTMLCanvasElement, colony: World, view: Camera2d) {
     seal.draw(edit pass, figures.in_shot(colony, shot), shot)
     scenery.draw(edit pass, shot)
     pass.fill_with_alpha(:multiply, pixel => shot.shade(pixel.position_2d(), pixel.uv).opaque())
+    rings.draw(edit pass, colony, shot)
   })
 }

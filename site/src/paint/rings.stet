@@ -1,0 +1,71 @@
+// Calls and answers, as rings. A ring's color is its pitch, and its dots and dashes are its rhythm.
+import gpu
+import graphics { RenderPass }
+import math { tau }
+import shading { Quad, Rgb, Rgba, Vec2, fract, smoothstep, srgb, vec2 }
+import ../colony/pup
+import ../colony/seeking
+import ../colony/world { World }
+import ../rules/family { Family }
+import ../rules/voice { Voice, beat_count }
+import ./light { Shot }
+
+// From low to high. They're all cool, since the warm colors are kept for reunions.
+const pitch_colors: [u32; voice.pitch_count] = [
+  0xff9be8, 0xe6a3ff, 0xc4b0ff, 0xa3beff, 0x8ad4ff, 0x78e9ff, 0x74fbe9, 0x86ffc4, 0xa9ffa6, 0xd2ff9c,
+]
+
+const pitch_light: List<Rgb> = pitch_colors.map(srgb)
+
+// The rhythm goes around the ring `repeats` times.
+data Ring { at: Vec2, radius: F32, thickness: F32, color: Rgba, rhythm: u32, repeats: F32 }
+
+pub fn draw(edit pass: RenderPass, colony: World, shot: Shot) {
+  pass.draw_quads(
+    gpu.Buffer.of(sounding(colony)),
+    :alpha,
+    ring => Quad.square(ring.at, ring.radius + ring.thickness * 4),
+    (pixel, ring) => ring.color_at(pixel.position_2d(), shot),
+  )
+}
+
+fn sounding(colony: World) -> List<Ring> {
+  var rings = List<Ring>()
+  for id, one in colony.pups.all {
+    if 0 < one.since_cry < pup.cry_seconds {
+      rings.push(Ring.of(id, one.body.ahead(0.3), one.since_cry / pup.cry_seconds, 0.65, repeats: 2))
+    }
+  }
+
+  for one in colony.mothers.ashore {
+    if one.errand == :calling {
+      progress = one.elapsed / seeking.call_seconds
+      rings.push(Ring.of(one.id(), one.nose(), progress, 1.9, repeats: 4))
+      rings.push(Ring.of(one.id(), one.nose(), progress, 1.15, repeats: 2))
+    }
+  }
+
+  rings
+}
+
+// A ring springs out, and then slows and fades as `progress` nears 1.
+fn Ring.of(id: Family, at: Vec2, progress: F32, widest: F32, repeats: F32) -> Ring {
+  sound = Voice.of(id)
+  radius = widest * (1 - (1 - progress).powi(2))
+  color = pitch_light[sound.pitch].with_alpha(smoothstep(1, 0.6, progress))
+  Ring { at, radius, thickness: 0.02 + radius * 0.05 / repeats, color, rhythm: sound.rhythm, repeats }
+}
+
+fn Ring.color_at(self, at: Vec2, shot: Shot) -> Rgba? {
+  offset = at - @at
+  off_line = offset.length() - @radius
+  if off_line.abs() > @thickness * 4 { return none }
+
+  beat = fract(offset.y.atan2(offset.x) / tau * @repeats) * beat_count
+  is_long = (@rhythm >> beat.to_int_clamped(0, beat_count - 1)) & 1 == 1
+  beat_length = @radius * tau / (@repeats * beat_count)
+  past_end = max((fract(beat) - 0.5).abs() - (if is_long { 0.27 } else { 0 }), 0) * beat_length
+  distance = vec2(past_end, off_line).length() - @thickness
+  halo = smoothstep(@thickness * 3, -@thickness, distance) * 0.25
+  @color.rgb().with_alpha(@color.a * max(shot.coverage(distance), halo))
+}
