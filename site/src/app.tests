@@ -1,6 +1,7 @@
 import math { tau }
 import shading { Vec2, direction }
 import test_tabs { TestColor, css, open_tab }
+import ./colony/world { World }
 import ./rules/voice { Voice }
 import ./colony/beach
 import ./viewer { Viewer }
@@ -11,6 +12,11 @@ fn is_dark(color: TestColor) -> Bool { color.g < 90 and color.b < 95 }
 
 fn is_clear_of_mothers(seen: Viewer, at: Vec2) -> Bool {
   not seen.twin.mothers.ashore.any(one => one.body.is_within(4, at))
+}
+
+fn is_open_sand(colony: World, at: Vec2) -> Bool {
+  colony.pups.near(at, 0.9).is_empty()
+    and not colony.mothers.ashore.any(one => one.body.is_within(3, at))
 }
 
 test "a browser with no GPU is told so" {
@@ -92,4 +98,18 @@ test "an answer is a smaller ring, around the pup" {
       seen.color_at(crier.body.ahead(0.3) + direction((F32(beat) + 0.5) * tau / 16) * radius)
     )
   }
+}
+
+test "a search leaves a pale track" {
+  set_time_limit(3m)
+  var seen = Viewer()
+  end = seen.wait_for(
+    colony => colony.tracks.marks
+      .filter(mark => mark.depth > 0.85 and is_open_sand(colony, mark.to))
+      .map(mark => mark.to)
+  )
+  start = seen.twin.tracks.marks.filter(mark => mark.to == end)[0].from
+  middle = start.mix(end, 0.5)
+  beside = middle + (end - start).perpendicular().normalize_or_zero() * 0.18
+  expect seen.color_at(middle).g > seen.color_at(beside).g + 35
 }

@@ -4,6 +4,7 @@ import ../rules/family { Family, family_count }
 import ../rules/milk { Belly, Milk }
 import ./mothers { Mothers }
 import ./pups { Pups }
+import ./tracks { Tracks }
 
 pub const step_seconds: F32 = 1.0 / 60
 
@@ -12,6 +13,7 @@ pub type World {
   pub readonly pups: Pups,
   pub readonly mothers: Mothers,
   pub readonly milk: Milk,
+  pub readonly tracks: Tracks = Tracks(),
   pub readonly time: F64 = 0.0,
   digesting: Family = 0,
   rng: Rng,
@@ -40,6 +42,17 @@ pub fn World.step(edit self, seconds: F32) {
   @mothers.step(edit @pups, edit @milk, edit @rng, seconds)
   @pups.step(edit @rng, seconds)
   @digest(seconds)
+  @leave_tracks(seconds)
+}
+
+// A walk to or from the sea marks the sand lightly, so that the loops of the searches stand out.
+fn World.leave_tracks(edit self, seconds: F32) {
+  @tracks.weather(seconds)
+  for edit one in @mothers.ashore {
+    depth: F32 = if one.is_searching() { 1 } else { 0.3 }
+    id = one.id()
+    @tracks.extend(edit one.body, depth, width: 0.55, mother: id)
+  }
 }
 
 // The colony digests milk about as fast as the mothers bring it.

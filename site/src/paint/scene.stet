@@ -5,6 +5,7 @@ import shading { Camera2d, black }
 import ../colony/world { World }
 import ./figures
 import ./seal
+import ./furrows
 import ./light { Shot }
 import ./rings
 import ./sand
@@ -19,6 +20,7 @@ pub fn draw(canvas: HTMLCanvasElement, colony: World, view: Camera2d) {
     pass.fill(
       pixel => sea.cover(sand.color_at(pixel.position_2d(), shot), pixel.position_2d(), shot)
     )
+    furrows.draw(edit pass, colony.tracks.marks, shot)
     seal.draw(edit pass, figures.in_shot(colony, shot), shot)
     scenery.draw(edit pass, shot)
     pass.fill_with_alpha(:multiply, pixel => shot.shade(pixel.position_2d(), pixel.uv).opaque())
