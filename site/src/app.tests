@@ -113,3 +113,23 @@ test "a search leaves a pale track" {
   beside = middle + (end - start).perpendicular().normalize_or_zero() * 0.18
   expect seen.color_at(middle).g > seen.color_at(beside).g + 35
 }
+
+fn warm_points_around(seen: Viewer, at: Vec2) -> Int {
+  colors = List.filled_by(8, k => seen.color_at(at + direction(F32(k) * tau / 8)))
+  colors.count(color => color.r > 170 and color.r > color.b + 50)
+}
+
+test "a reunion opens a warm patch where the sand was cool" {
+  set_time_limit(3m)
+  var seen = Viewer()
+  at = seen.wait_for(colony => {
+    about_to_meet = colony.mothers.ashore.filter(one => one.errand == :sniffing(one.id()))
+    about_to_meet
+      .filter(one => not colony.reunions.warm.any(other => one.body.is_within(4, other.at)))
+      .map(one => one.body.at)
+  })
+
+  expect warm_points_around(seen, at) == 0
+  seen.watch(40)
+  expect warm_points_around(seen, at) >= 3
+}

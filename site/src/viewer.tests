@@ -1,7 +1,7 @@
 // Helpers for the tests that look at the page.
-import extra/gestures
 import shading { Vec2, direction, vec2 }
 import test_tabs { BrowserTab, TestColor, css, open_blank_tab, wait }
+import extra/gestures
 import ./camera { Camera }
 import ./colony/world { World, step_seconds }
 

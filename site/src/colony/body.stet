@@ -5,7 +5,14 @@ import shading { Vec2, direction }
 
 // `facing` has a length of 1. `stride` counts the meters that it has walked, which set its gait,
 // and `bend` is how far it's curled to its right, from -1 to 1. Its track ends at `last_mark`.
-pub data Body { at: Vec2, facing: Vec2, speed: F32 = 0, stride: F32 = 0, bend: F32 = 0, last_mark: Vec2? = none }
+pub data Body {
+  at: Vec2,
+  facing: Vec2,
+  speed: F32 = 0,
+  stride: F32 = 0,
+  bend: F32 = 0,
+  last_mark: Vec2? = none,
+}
 
 // `speed` is in meters a second, and `turning` in radians a second.
 pub data Gait { speed: F32, turning: F32 }

@@ -48,7 +48,9 @@ pub fn Mother.nose(self) -> Vec2 { @body.ahead(0.7) }
 
 pub fn Mother.is_with_pup(self) -> Bool { @errand is :nursing | :napping }
 
-pub fn Mother.is_searching(self) -> Bool { @errand is :calling | :roaming(_) | :approaching(_) | :sniffing(_) }
+pub fn Mother.is_searching(self) -> Bool {
+  @errand is :calling | :roaming(_) | :approaching(_) | :sniffing(_)
+}
 
 pub fn Mother.is_gone(self) -> Bool { @errand == :leaving and @body.at.y > beach.size.y + 1 }
 

@@ -32,7 +32,7 @@ pub fn Mothers.step(edit self, edit young: Pups, edit supply: Milk, edit rng: Rn
   for edit one in @ashore {
     run_errand(edit one, edit young, edit supply, seconds)
     one.keep_footing()
-    young.nudge_from(one.body.at, 0.62, seconds)
+    young.nudge_from(one.body.at, if one.is_with_pup() { 1.2 } else { 0.62 }, seconds)
     if one.is_gone() { @at_sea.push(one.id()) }
   }
 

@@ -71,7 +71,7 @@ pub fn Pups.nudge_from(edit self, at: Vec2, radius: F32, seconds: F32) {
     edit one = @all[id]
     away = one.body.at - at
     if not one.is_with_mother() {
-      one.push(away.normalize_or_zero() * ((radius - away.length()) * 9 * seconds))
+      one.push(away.normalize_or_zero() * (min((radius - away.length()) * 9, 1.6) * seconds))
     }
   }
 }

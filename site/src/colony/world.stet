@@ -4,6 +4,7 @@ import ../rules/family { Family, family_count }
 import ../rules/milk { Belly, Milk }
 import ./mothers { Mothers }
 import ./pups { Pups }
+import ./reunions { Reunions }
 import ./tracks { Tracks }
 
 pub const step_seconds: F32 = 1.0 / 60
@@ -14,6 +15,7 @@ pub type World {
   pub readonly mothers: Mothers,
   pub readonly milk: Milk,
   pub readonly tracks: Tracks = Tracks(),
+  pub readonly reunions: Reunions = Reunions(),
   pub readonly time: F64 = 0.0,
   digesting: Family = 0,
   rng: Rng,
@@ -41,6 +43,7 @@ pub fn World.step(edit self, seconds: F32) {
   @time += seconds
   @mothers.step(edit @pups, edit @milk, edit @rng, seconds)
   @pups.step(edit @rng, seconds)
+  @reunions.step(@mothers, seconds)
   @digest(seconds)
   @leave_tracks(seconds)
 }

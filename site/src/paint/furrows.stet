@@ -15,13 +15,21 @@ pub fn draw(edit pass: RenderPass, marks: [Mark], shot: Shot) {
     if shot.shows(mark.to, 1) { seen.push(Furrow.of(mark)) }
   }
 
-  pass.draw_quads(gpu.Buffer.of(seen), :premultiplied, furrow => furrow.quad, (pixel, furrow) => furrow.color_at(pixel.uv * 2 - 1))
+  pass.draw_quads(
+    gpu.Buffer.of(seen),
+    :premultiplied,
+    furrow => furrow.quad,
+    (pixel, furrow) => furrow.color_at(pixel.uv * 2 - 1),
+  )
 }
 
 fn Furrow.of(mark: Mark) -> Furrow {
   across = (mark.to - mark.from) / 2
   down = across.perpendicular().normalize_or_zero() * (mark.width / 2)
-  Furrow { quad: Quad { center: mark.from + across, across, down }, color: turned_sand.with_alpha(mark.depth * 0.6) }
+  Furrow {
+    quad: Quad { center: mark.from + across, across, down },
+    color: turned_sand.with_alpha(mark.depth * 0.6),
+  }
 }
 
 // `point` runs from -1 to 1, along the track in x and across it in y.

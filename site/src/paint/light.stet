@@ -17,7 +17,8 @@ pub const shadow: Rgb = rgb(0.012, 0.016, 0.05)
 pub fn Shot.coverage(self, distance: F32) -> F32 { saturate(0.5 - distance / @pixel) }
 
 pub fn Shot.shows(self, at: Vec2, margin: F32) -> Bool {
-  -margin < at.x - @view.top_left.x < @view.size.x + margin and -margin < at.y - @view.top_left.y < @view.size.y + margin
+  -margin < at.x - @view.top_left.x < @view.size.x + margin
+    and -margin < at.y - @view.top_left.y < @view.size.y + margin
 }
 
 // The normal of a dome, where `slope` runs from nothing at its top to a length of 1 at its rim.

@@ -12,7 +12,8 @@ import ./light { Shot }
 
 // From low to high. They're all cool, since the warm colors are kept for reunions.
 const pitch_colors: [u32; voice.pitch_count] = [
-  0xff9be8, 0xe6a3ff, 0xc4b0ff, 0xa3beff, 0x8ad4ff, 0x78e9ff, 0x74fbe9, 0x86ffc4, 0xa9ffa6, 0xd2ff9c,
+  0xff9be8, 0xe6a3ff, 0xc4b0ff, 0xa3beff, 0x8ad4ff, 0x78e9ff, 0x74fbe9, 0x86ffc4, 0xa9ffa6,
+  0xd2ff9c,
 ]
 
 const pitch_light: List<Rgb> = pitch_colors.map(srgb)
@@ -33,7 +34,9 @@ fn sounding(colony: World) -> List<Ring> {
   var rings = List<Ring>()
   for id, one in colony.pups.all {
     if 0 < one.since_cry < pup.cry_seconds {
-      rings.push(Ring.of(id, one.body.ahead(0.3), one.since_cry / pup.cry_seconds, 0.65, repeats: 2))
+      rings.push(
+        Ring.of(id, one.body.ahead(0.3), one.since_cry / pup.cry_seconds, 0.65, repeats: 2)
+      )
     }
   }
 
@@ -53,7 +56,14 @@ fn Ring.of(id: Family, at: Vec2, progress: F32, widest: F32, repeats: F32) -> Ri
   sound = Voice.of(id)
   radius = widest * (1 - (1 - progress).powi(2))
   color = pitch_light[sound.pitch].with_alpha(smoothstep(1, 0.6, progress))
-  Ring { at, radius, thickness: 0.02 + radius * 0.05 / repeats, color, rhythm: sound.rhythm, repeats }
+  Ring {
+    at,
+    radius,
+    thickness: 0.02 + radius * 0.05 / repeats,
+    color,
+    rhythm: sound.rhythm,
+    repeats,
+  }
 }
 
 fn Ring.color_at(self, at: Vec2, shot: Shot) -> Rgba? {

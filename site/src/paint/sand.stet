@@ -12,7 +12,7 @@ pub const wet_tint: Rgb = rgb(0.45, 0.54, 0.66)
 
 pub fn color_at(at: Vec2, shot: Shot) -> Rgb {
   drift = noise(at * 0.25)
-  ground = pale_sand.mix(dark_sand, drift * 0.6 + beach.shelter(at) * 0.4) * relief(at, drift, shot)
+  ground = pale_sand.mix(dark_sand, drift * 0.6 + beach.shelter(at) * 0.4) * relief(at, shot)
   dampness = smoothstep(3.4, 1, beach.shoreline(at.x) - at.y + drift)
   mossiness = smoothstep(0.9, -0.2, at.y - beach.grass_line(at.x) + noise(at * 2.2) * 0.7)
   stony = with_pebbles(ground, at, shot)
@@ -20,8 +20,8 @@ pub fn color_at(at: Vec2, shot: Shot) -> Rgb {
 }
 
 // The wind's ripples and the grain, which fades out before it's small enough to shimmer.
-fn relief(at: Vec2, drift: F32, shot: Shot) -> F32 {
-  ripple = sin(at.y * 13 + at.x * 5 + noise(at * 0.8) * 11) * smoothstep(0.7, 0.2, drift)
+pub fn relief(at: Vec2, shot: Shot) -> F32 {
+  ripple = sin(at.y * 13 + at.x * 5 + noise(at * 0.8) * 11) * smoothstep(0.7, 0.2, noise(at * 0.25))
   grain = (noise(at * 34) - 0.5) * smoothstep(0.06, 0.015, shot.pixel)
   1 + ripple * 0.05 + grain * 0.16
 }

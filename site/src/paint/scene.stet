@@ -6,6 +6,7 @@ import ../colony/world { World }
 import ./figures
 import ./seal
 import ./furrows
+import ./warmth
 import ./light { Shot }
 import ./rings
 import ./sand
@@ -20,10 +21,12 @@ pub fn draw(canvas: HTMLCanvasElement, colony: World, view: Camera2d) {
     pass.fill(
       pixel => sea.cover(sand.color_at(pixel.position_2d(), shot), pixel.position_2d(), shot)
     )
+    warmth.draw_patches(edit pass, colony.reunions.warm, shot)
     furrows.draw(edit pass, colony.tracks.marks, shot)
     seal.draw(edit pass, figures.in_shot(colony, shot), shot)
     scenery.draw(edit pass, shot)
     pass.fill_with_alpha(:multiply, pixel => shot.shade(pixel.position_2d(), pixel.uv).opaque())
+    warmth.draw_glow(edit pass, colony.reunions.warm)
     rings.draw(edit pass, colony, shot)
   })
 }
