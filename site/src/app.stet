@@ -2,7 +2,7 @@
 import browser
 import gpu
 import graphics
-import shading { vec2 }
+import shading { Vec2, vec2 }
 import extra/gestures
 import ./camera { Camera }
 import ./colony/world { World, step_seconds }
@@ -15,6 +15,7 @@ var screen: HTMLCanvasElement? = none
 var has_gpu: Bool? = none
 var pointers = gestures.Pointers.new()
 var lens = Camera()
+var taps: List<Vec2> = []
 
 // A browser may take its GPU away, as after a long sleep, and then have none for a while.
 task find_gpu {
@@ -39,6 +40,7 @@ task play {
 
     unspent = min(unspent + F32((now - last_frame) / 1000.0), longest_gap)
     last_frame = now
+    for place in replace(edit @taps, []) { colony.send_surf(place) }
     while unspent >= step_seconds {
       colony.step(step_seconds)
       unspent -= step_seconds
@@ -58,7 +60,11 @@ view Page() {
       on.mount={@screen = element}
       on.pointerdown={@pointers.press(event)}
       on.pointermove={if @pointers.move(event) is some(motion) { @lens.move(motion) }}
-      on.pointerup={@pointers.lift(event)}
+      on.pointerup={
+        if @pointers.lift(event) {
+          @taps.push(@lens.place_under(vec2(F32(event.x), F32(event.y))))
+        }
+      }
       on.pointercancel={@pointers.cancel(event)}
       on.wheel.prevent={@lens.move(gestures.wheel(event, always_zooms: true))}
     ></canvas>

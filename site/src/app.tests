@@ -1,5 +1,5 @@
 import math { tau }
-import shading { Vec2, direction }
+import shading { Vec2, direction, vec2 }
 import test_tabs { TestColor, css, open_tab }
 import ./colony/world { World }
 import ./rules/voice { Voice }
@@ -132,4 +132,20 @@ test "a reunion opens a warm patch where the sand was cool" {
   expect warm_points_around(seen, at) == 0
   seen.watch(40)
   expect warm_points_around(seen, at) >= 3
+}
+
+test "a tap sends foaming surf up the beach, which leaves the sand dark" {
+  set_time_limit(3m)
+  var seen = Viewer()
+  seen.twin.send_surf(seen.tap(vec2(36, 24)))
+  seen.watch(30)
+  column = List.filled_by(24, k => vec2(36, 20 + F32(k) * 0.35))
+  colors = column.map(at => seen.color_at(at))
+  expect colors.count(color => color.r > 190 and color.b > 210) >= 2
+  expect colors.count(color => color.g > color.r + 40) >= 6
+
+  seen.watch(50)
+  bare =
+    column[6..].filter(at => seen.twin.pups.near(at, 0.6).is_empty()).map(at => seen.color_at(at))
+  expect bare.count(color => color.r < 105 and color.g < color.r + 30) > bare.size / 2
 }

@@ -37,6 +37,15 @@ fn Viewer.run_page(self, tenths: Int) {
   @tab.set_gpu_drawing(false)
 }
 
+// Returns the place that the page will take the tap to mean, which is on a whole pixel.
+pub fn Viewer.tap(self, place: Vec2) -> Vec2 {
+  pixel = @pixel_of(place).map(x => x.round())
+  @tab.point_at(css("canvas"), F64(pixel.x), F64(pixel.y))
+  @tab.pointer_down()
+  @tab.pointer_up()
+  @lens.place_under(pixel)
+}
+
 // Turns the wheel, by a negative amount to zoom in.
 pub fn Viewer.scroll(edit self, amount: F64) {
   for _ in 0..6 {

@@ -54,6 +54,11 @@ pub fn Mother.is_searching(self) -> Bool {
 
 pub fn Mother.is_gone(self) -> Bool { @errand == :leaving and @body.at.y > beach.size.y + 1 }
 
+// While she's with her pup she won't be dragged off the sand, where it couldn't follow.
+pub fn Mother.push(edit self, by: Vec2) {
+  @body.at = if @is_with_pup() { beach.on_sand(@body.at + by) } else { @body.at + by }
+}
+
 // Whatever has pushed her, she stays on the beach or in the sea, and off the boulders.
 pub fn Mother.keep_footing(edit self) {
   x = @body.at.x.clamp(0.5, beach.size.x - 0.5)

@@ -3,6 +3,7 @@ import shading { Vec2 }
 import ../rules/family { Family }
 import ./beach
 import ./body { Body }
+import ./surf { Surge }
 
 const mark_length: F32 = 0.3
 
@@ -31,3 +32,5 @@ pub fn Tracks.weather(edit self, seconds: F32) {
   for edit mark in @marks { mark.depth -= seconds / lifetime_seconds }
   @marks.retain(mark => mark.depth > 0)
 }
+
+pub fn Tracks.wash(edit self, surge: Surge) { @marks.retain(mark => not surge.covers(mark.to)) }

@@ -1,13 +1,17 @@
 // The whole colony. It knows nothing of the page or the GPU.
 import random { Rng }
+import shading { Vec2 }
 import ../rules/family { Family, family_count }
 import ../rules/milk { Belly, Milk }
 import ./mothers { Mothers }
 import ./pups { Pups }
 import ./reunions { Reunions }
 import ./tracks { Tracks }
+import ./surf { Surge }
+import ./upheaval
 
 pub const step_seconds: F32 = 1.0 / 60
+const most_surges = 8
 
 // The pups take turns to digest, and `digesting` is the one whose turn is next.
 pub type World {
@@ -16,6 +20,7 @@ pub type World {
   pub readonly milk: Milk,
   pub readonly tracks: Tracks = Tracks(),
   pub readonly reunions: Reunions = Reunions(),
+  pub readonly surges: List<Surge> = [],
   pub readonly time: F64 = 0.0,
   digesting: Family = 0,
   rng: Rng,
@@ -41,11 +46,29 @@ pub fn World.under_way() -> World {
 
 pub fn World.step(edit self, seconds: F32) {
   @time += seconds
+  @run_surf(seconds)
   @mothers.step(edit @pups, edit @milk, edit @rng, seconds)
   @pups.step(edit @rng, seconds)
   @reunions.step(@mothers, seconds)
   @digest(seconds)
   @leave_tracks(seconds)
+}
+
+// The sea has only so many waves to give at once.
+pub fn World.send_surf(edit self, target: Vec2) {
+  if @surges.count(surge => surge.ebb() < 1) < most_surges { @surges.push(Surge.toward(target)) }
+}
+
+fn World.run_surf(edit self, seconds: F32) {
+  for edit surge in @surges {
+    surge.age += seconds
+    if surge.ebb() < 1 {
+      upheaval.wash(surge, edit @pups, edit @mothers, seconds)
+      @tracks.wash(surge)
+    }
+  }
+
+  @surges.retain(surge => surge.wetness() > 0)
 }
 
 // A walk to or from the sea marks the sand lightly, so that the loops of the searches stand out.

@@ -1,3 +1,4 @@
+import shading { vec2 }
 import ./beach
 import ./mother { Mother }
 
@@ -73,4 +74,28 @@ test "for ten minutes the rules hold, and every mother finds her pup" {
   observer.watch(600)
   expect observer.meals > 300 and observer.longest_stay < 480.0
   expect observer.colony.milk.digested > 400_000
+}
+
+fn World.run(edit self, seconds: Int) {
+  for _ in 0..seconds * 60 { @step(step_seconds) }
+}
+
+// The share of the pups who were near a place that have since moved more than two meters.
+fn percent_moved(before: World, after: World, near: Vec2) -> Int {
+  watched = before.pups.near(near, 2.5)
+  watched.count(id => not after.pups.all[id].body.is_within(2, before.pups.all[id].body.at)) * 100
+    / watched.size
+}
+
+test "surf shuffles the pups in its way, wipes the tracks there, and leaves the rest alone" {
+  before = World.under_way()
+  (target, elsewhere) = (vec2(30, 26), vec2(47, 28))
+  var colony = copy before
+  colony.send_surf(target - vec2(0, 3))
+  colony.run(3)
+  old_marks = before.tracks.marks.map(mark => mark.to).filter(at => (at - target).length() < 3)
+  expect old_marks.size > 0 and not colony.tracks.marks.any(mark => old_marks.has(mark.to))
+  colony.run(4)
+  expect percent_moved(before, colony, target) > 60
+    and percent_moved(before, colony, elsewhere) < 20
 }

@@ -7,6 +7,7 @@ import ./figures
 import ./seal
 import ./furrows
 import ./warmth
+import ./surges
 import ./light { Shot }
 import ./rings
 import ./sand
@@ -21,9 +22,12 @@ pub fn draw(canvas: HTMLCanvasElement, colony: World, view: Camera2d) {
     pass.fill(
       pixel => sea.cover(sand.color_at(pixel.position_2d(), shot), pixel.position_2d(), shot)
     )
+    surges.draw_wet_sand(edit pass, colony.surges)
     warmth.draw_patches(edit pass, colony.reunions.warm, shot)
     furrows.draw(edit pass, colony.tracks.marks, shot)
+    surges.draw_water(edit pass, colony.surges, shot, opacity: 1)
     seal.draw(edit pass, figures.in_shot(colony, shot), shot)
+    surges.draw_water(edit pass, colony.surges, shot, opacity: 0.1)
     scenery.draw(edit pass, shot)
     pass.fill_with_alpha(:multiply, pixel => shot.shade(pixel.position_2d(), pixel.uv).opaque())
     warmth.draw_glow(edit pass, colony.reunions.warm)

@@ -19,7 +19,7 @@ pub fn cover(ground: Rgb, at: Vec2, shot: Shot) -> Rgb {
     .mix(shallows, 1 - exp(-depth * 0.7))
     .mix(deeps, smoothstep(0.3, 8, depth))
   crest = swell(at, offshore, shot.time)
-  froth = exp(-depth * 1.1) + crest * smoothstep(7, 1.5, depth) * 0.55
+  froth = exp(-depth * 0.9) * 0.9 + crest * smoothstep(7, 1.5, depth) * 0.55
   lit = water * (0.85 + crest * 0.4 + chop(at, shot.time) * 0.5)
   ground.mix(lit.mix(foam, lace(drifting, froth, shot.time)), shot.coverage(-offshore - lap))
 }
@@ -38,10 +38,26 @@ fn chop(at: Vec2, time: F32) -> F32 {
 
 // A net of foam, from 0 to 1. Its holes close up as `froth` nears 1.
 pub fn lace(at: Vec2, froth: F32, time: F32) -> F32 {
-  bent = at + vec2(noise(at * 1.1 + time * 0.2), noise(at * 1.1 + 9 - time * 0.2)) * 0.8
-  coarse = (noise(bent * 1.5) - 0.5).abs()
-  fine = (noise(bent.rotate(vec2(0.6, 0.8)) * 3.6) - 0.5).abs()
-  thickness = froth * froth * 0.5
-  smoothstep(thickness + 0.04, thickness - 0.04, min(coarse * 1.5, fine + 0.04))
-    * saturate(froth * 2.2) * 0.92
+  if froth < 0.03 { return 0 }
+
+  bent = at + vec2(noise(at * 1.1 + time * 0.2), noise(at * 1.1 + 9 - time * 0.2)) * 0.6
+  hole = min(bubbles(bent * 1.1), bubbles(bent * 3.4) * 0.6 + 0.13)
+  thickness = froth * froth * 0.55
+  smoothstep(thickness + 0.05, thickness - 0.05, hole) * saturate(froth * 1.5) * 0.95
+}
+
+// How far inside a bubble a point is. Each square of a grid has one bubble, pressed against the
+// rest.
+fn bubbles(at: Vec2) -> F32 {
+  var nearest: F32 = 9, second: F32 = 9
+  for row in -1..=1 {
+    for column in -1..=1 {
+      square = at.map(x => x.floor()) + vec2(F32(column), F32(row))
+      luck = light.speckle(square)
+      distance = (square + vec2(luck, fract(luck * 37)) - at).length()
+      (nearest, second) = (min(nearest, distance), min(second, max(nearest, distance)))
+    }
+  }
+
+  (second - nearest) * 0.8 - nearest * nearest * 0.16 + 0.03
 }
