@@ -17,6 +17,7 @@ fn is_clear_of_mothers(seen: Viewer, at: Vec2) -> Bool {
 fn is_open_sand(colony: World, at: Vec2) -> Bool {
   colony.pups.near(at, 0.9).is_empty()
     and not colony.mothers.ashore.any(one => one.body.is_within(3, at))
+    and not colony.bulls.any(one => one.body.is_within(3, at))
 }
 
 test "a browser with no GPU is told so" {
@@ -148,4 +149,21 @@ test "a tap sends foaming surf up the beach, which leaves the sand dark" {
   bare =
     column[6..].filter(at => seen.twin.pups.near(at, 0.6).is_empty()).map(at => seen.color_at(at))
   expect bare.count(color => color.r < 105 and color.g < color.r + 30) > bare.size / 2
+}
+
+fn is_brown(color: TestColor) -> Bool { color.b + 15 < color.r < 140 }
+
+test "the nearest bull lumbers to a tap" {
+  set_time_limit(3m)
+  var seen = Viewer()
+  seen.watch(1)
+  expect is_brown(seen.color_at(vec2(41, 23)))
+
+  seen.tab.click("Bull")
+  expect seen.tab.has_text(css(".hint"), "the nearest bull")
+  seen.twin.send_bull(seen.tap(vec2(32, 26)))
+  seen.watch(80)
+  expect seen.twin.bulls[0].body.is_within(1, vec2(32, 26))
+  expect is_brown(seen.color_at(seen.twin.bulls[0].body.at))
+  expect not is_brown(seen.color_at(vec2(41, 23)))
 }

@@ -5,6 +5,7 @@ import ./beach
 import ./body { Body, Gait, any_direction, between }
 
 const toddle = Gait { speed: 0.7, turning: 4 }
+const scamper = Gait { speed: 2.3, turning: 8 }
 
 // A pup is content this many meters from where it last met its mother. If it's carried farther, it
 // works its way back.
@@ -14,7 +15,7 @@ pub const cry_seconds: F32 = 1.3
 
 pub type Mood =
   | dozing
-  | toddling(goal: Vec2)
+  | going(goal: Vec2, gait: Gait)
   | watching(place: Vec2)
   | snuggling(flank: Vec2, teat: Vec2)
 
@@ -47,8 +48,8 @@ pub fn Pup.step(edit self, edit rng: Rng, seconds: F32) {
       @body.halt(seconds)
       if @patience < 0 { @head_for(@choose_bed(edit rng), 6) }
     }
-    :toddling(goal) => {
-      @body.walk_toward(goal, toddle, seconds)
+    :going(goal, gait) => {
+      @body.walk_toward(goal, gait, seconds)
       if @patience < 0 or @body.is_within(0.2, goal) { @doze(edit rng) }
     }
     :watching(place) => {
@@ -69,14 +70,23 @@ pub fn Pup.step(edit self, edit rng: Rng, seconds: F32) {
 // It cries back, and hurries part of the way to whoever called.
 pub fn Pup.answer(edit self, caller_at: Vec2, delay: F32) {
   if @since_cry >= cry_seconds { @since_cry = -delay }
-  if @mood is not :watching(_) { @head_for(@body.at.mix(caller_at, 0.35), 3) }
+  if @is_free() { @head_for(@body.at.mix(caller_at, 0.35), 3) }
 }
+
+// It has caught its mother's voice from far off, and sets out for the place that they both know.
+pub fn Pup.start_home(edit self) {
+  if @is_free() { @head_for(@meeting_place, 15) }
+}
+
+fn Pup.is_free(self) -> Bool { @mood is :dozing | :going(_, _) and not @is_fleeing() }
 
 pub fn Pup.watch(edit self, place: Vec2, seconds: F32) {
   (@mood, @patience) = (:watching(place), seconds)
 }
 
-pub fn Pup.snuggle(edit self, flank: Vec2, teat: Vec2) { @mood = :snuggling(flank, teat) }
+pub fn Pup.snuggle(edit self, flank: Vec2, teat: Vec2) {
+  if not @is_fleeing() { @mood = :snuggling(flank, teat) }
+}
 
 pub fn Pup.is_with_mother(self) -> Bool { @mood is :snuggling(_, _) }
 
@@ -87,18 +97,30 @@ pub fn Pup.shy_from(edit self, place: Vec2) {
   @head_for(@body.at + (@body.at - place).normalize_or_zero() * 1.2, 3)
 }
 
+// It bolts in roughly the other direction, unless it's bolting already.
+pub fn Pup.flee_from(edit self, danger: Vec2, edit rng: Rng) {
+  if @is_fleeing() { return }
+
+  way = (@body.at - danger).normalize_or_zero() + any_direction(edit rng) * 0.7
+  (@mood, @patience) = (:going(beach.on_sand(@body.at + way * between(edit rng, 2, 5)), scamper), 3)
+}
+
+pub fn Pup.is_fleeing(self) -> Bool { @mood is :going(_, gait) and gait == scamper }
+
 fn Pup.head_for(edit self, goal: Vec2, patience: F32) {
-  (@mood, @patience) = (:toddling(goal), patience)
+  (@mood, @patience) = (:going(goal, toddle), patience)
 }
 
 fn Pup.doze(edit self, edit rng: Rng) {
-  is_lost = not @body.is_within(roaming_range + 2, @meeting_place)
   @mood = :dozing
-  @patience = between(edit rng, 10, if is_lost { 30 } else { 120 })
+  @patience = if @is_lost() { between(edit rng, 5, 20) } else { between(edit rng, 10, 120) }
 }
 
+fn Pup.is_lost(self) -> Bool { not @body.is_within(roaming_range + 2, @meeting_place) }
+
 fn Pup.choose_bed(self, edit rng: Rng) -> Vec2 {
-  var best = @body.ahead(0.5)
+  homeward = @body.at + (@meeting_place - @body.at).normalize_or_zero() * 4
+  var best = if @is_lost() { homeward } else { @body.ahead(0.5) }
   for _ in 0..4 {
     bed = beach.on_sand(@body.at + any_direction(edit rng) * between(edit rng, 0.5, 3))
     if @liking_for(bed) > @liking_for(best) { best = bed }

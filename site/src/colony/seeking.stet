@@ -9,6 +9,7 @@ import ./mother { Mother }
 import ./pups { Pups }
 
 pub const earshot: F32 = 3.4
+const loudest_reach: F32 = 10
 pub const call_seconds: F32 = 1.7
 pub const sniff_seconds: F32 = 0.8
 pub const search_seconds: F32 = 75
@@ -27,10 +28,7 @@ const lope = Gait { speed: 1.9, turning: 1.8 }
 pub fn step(edit seeker: Mother, edit young: Pups, supply: Milk, seconds: F32) {
   if seeker.errand != :returning { seeker.searched += seconds }
   match seeker.errand {
-    :returning => {
-      seeker.travel_to(seeker.meeting_place, seconds)
-      if seeker.body.is_within(1, seeker.meeting_place) { call(edit seeker, edit young, supply) }
-    }
+    :returning => go_to_meeting_place(edit seeker, edit young, supply, seconds)
     :calling => {
       seeker.body.halt(seconds)
       if seeker.elapsed > call_seconds { decide(edit seeker, young) }
@@ -51,8 +49,23 @@ pub fn step(edit seeker: Mother, edit young: Pups, supply: Milk, seconds: F32) {
   }
 }
 
+// A bull may be asleep on the very spot, so after a few seconds beside it she calls from there.
+fn go_to_meeting_place(edit seeker: Mother, edit young: Pups, supply: Milk, seconds: F32) {
+  seeker.travel_to(seeker.meeting_place, seconds)
+  if not seeker.body.is_within(3.5, seeker.meeting_place) { seeker.elapsed = 0 }
+  if seeker.body.is_within(1, seeker.meeting_place) or seeker.elapsed > 4 {
+    call(edit seeker, edit young, supply)
+  }
+}
+
 fn call(edit seeker: Mother, edit young: Pups, supply: Milk) {
   seeker.begin(:calling)
+
+  // After a failed search she calls at the top of her voice, which her own pup knows from far off.
+  if seeker.setbacks > 0 and young.all[seeker.id()].body.is_within(loudest_reach, seeker.nose()) {
+    young.all[seeker.id()].start_home()
+  }
+
   for id in young.near(seeker.nose(), earshot) {
     edit listener = young.all[id]
     if not listener.is_with_mother() and voice.answers(id, seeker.id(), supply.is_hungry(id)) {

@@ -57,3 +57,12 @@ test "a search that fails ends in a rest, and the next begins with nobody ruled 
   expect trial.reaches(6, seeker => seeker.errand == :returning)
   expect trial.seeker.search.rejected.is_empty()
 }
+
+test "only a mother who has failed before is heard by her pup from far off" {
+  setbacks = each(0, 1)
+  var trial = Trial(7, home + vec2(8, 0))
+  (trial.seeker.body.at, trial.seeker.setbacks) = (home, setbacks)
+  call(edit trial.seeker, edit trial.young, trial.supply)
+  expect (trial.young.all[7].mood is :going(goal, _) and goal == home) == (setbacks == 1)
+  expect not trial.seeker.search.leads.has(7)
+}

@@ -1,5 +1,7 @@
 // What a disturbance does to the seals in its way.
-import shading { random }
+import random { Rng }
+import shading
+import ./bull { Bull }
 import ./mothers { Mothers }
 import ./pups { Pups }
 import ./surf { Surge }
@@ -9,12 +11,29 @@ import ./surf { Surge }
 pub fn wash(surge: Surge, edit young: Pups, edit parents: Mothers, seconds: F32) {
   for id, edit one in young.all {
     if surge.covers(one.body.at) {
-      one.push(surge.flow(one.body.at) * ((0.6 + random(id) * 0.7) * seconds))
+      one.push(surge.flow(one.body.at) * ((0.6 + shading.random(id) * 0.7) * seconds))
       one.body.turn(F32(id % 9 - 4) * seconds)
     }
   }
 
   for edit one in parents.ashore {
     if surge.covers(one.body.at) { one.push(surge.flow(one.body.at) * (0.3 * seconds)) }
+  }
+}
+
+// Everyone gives a bull room, and pups bolt from one that's on the move, even from a mother's side.
+pub fn barge(brute: Bull, edit young: Pups, edit parents: Mothers, edit rng: Rng, seconds: F32) {
+  if brute.goal is not none {
+    for id in young.near(brute.body.ahead(1.2), 2.6) {
+      young.all[id].flee_from(brute.body.ahead(0.8), edit rng)
+    }
+  }
+
+  young.nudge_from(brute.body.at, 2, seconds)
+  for edit one in parents.ashore {
+    if one.body.is_within(2, brute.body.at) {
+      away = one.body.at - brute.body.at
+      one.push(away.normalize_or_zero() * ((2 - away.length()) * 5 * seconds))
+    }
   }
 }

@@ -1,6 +1,7 @@
 // The whole colony. It knows nothing of the page or the GPU.
 import random { Rng }
-import shading { Vec2 }
+import shading { Vec2, vec2 }
+import ./bull { Bull }
 import ../rules/family { Family, family_count }
 import ../rules/milk { Belly, Milk }
 import ./mothers { Mothers }
@@ -21,6 +22,7 @@ pub type World {
   pub readonly tracks: Tracks = Tracks(),
   pub readonly reunions: Reunions = Reunions(),
   pub readonly surges: List<Surge> = [],
+  pub readonly bulls: List<Bull> = [Bull(vec2(13, 22)), Bull(vec2(41, 23)), Bull(vec2(59, 18))],
   pub readonly time: F64 = 0.0,
   digesting: Family = 0,
   rng: Rng,
@@ -47,6 +49,7 @@ pub fn World.under_way() -> World {
 pub fn World.step(edit self, seconds: F32) {
   @time += seconds
   @run_surf(seconds)
+  @run_bulls(seconds)
   @mothers.step(edit @pups, edit @milk, edit @rng, seconds)
   @pups.step(edit @rng, seconds)
   @reunions.step(@mothers, seconds)
@@ -69,6 +72,20 @@ fn World.run_surf(edit self, seconds: F32) {
   }
 
   @surges.retain(surge => surge.wetness() > 0)
+}
+
+// The nearest bull goes.
+pub fn World.send_bull(edit self, target: Vec2) {
+  @bulls.sort_by(one => (one.body.at - target).length())
+  @bulls[0].send_to(target)
+}
+
+fn World.run_bulls(edit self, seconds: F32) {
+  for edit one in @bulls {
+    one.step(seconds)
+    upheaval.barge(one, edit @pups, edit @mothers, edit @rng, seconds)
+    @tracks.extend(edit one.body, depth: 0.7, width: 2, mother: none)
+  }
 }
 
 // A walk to or from the sea marks the sand lightly, so that the loops of the searches stand out.

@@ -99,3 +99,29 @@ test "surf shuffles the pups in its way, wipes the tracks there, and leaves the 
   expect percent_moved(before, colony, target) > 60
     and percent_moved(before, colony, elsewhere) < 20
 }
+
+test "a bull scatters the pups in his way, and leaves the rest alone" {
+  before = World.under_way()
+  var colony = copy before
+  colony.send_bull(vec2(28, 27))
+  colony.run(10)
+  expect percent_moved(before, colony, vec2(30, 26)) > 60
+    and percent_moved(before, colony, vec2(47, 29)) < 20
+}
+
+test "the rules hold through two minutes of havoc, and afterward everyone is found" {
+  set_time_limit(5m)
+  var observer = Observer { colony: World(3) }, rng = random.new(3)
+  observer.watch(45)
+  for _ in 0..40 {
+    (x, y) = rng.float32_pair()
+    observer.colony.send_surf(vec2(x, y) * beach.size)
+    observer.colony.send_bull(vec2(y, x) * beach.size)
+    observer.watch(3)
+  }
+
+  caught_in_it = observer.colony.mothers.ashore.map(one => one.id())
+  observer.watch(480)
+  expect caught_in_it.size > 100
+  expect caught_in_it.all(id => observer.colony.mothers.at_sea.has(id))
+}

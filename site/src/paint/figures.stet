@@ -4,6 +4,7 @@ import ../colony/body { Body }
 import ../colony/beach
 import ../colony/mother { Mother }
 import ../colony/seeking
+import ../colony/bull { Bull }
 import ../colony/pup { Pup }
 import ../colony/world { World }
 import ../rules/milk { Belly, Load }
@@ -15,6 +16,7 @@ const brown_pup: Rgb = srgb(0x40363a)
 const blond_pup: Rgb = srgb(0xdcc9a0)
 const silver_mother: Rgb = srgb(0xc2bab4)
 const tawny_mother: Rgb = srgb(0xa88b70)
+const old_bull: Rgb = srgb(0x5e4034)
 
 // The seals that are in the picture, with the larger ones on top.
 pub fn in_shot(colony: World, shot: Shot) -> List<Figure> {
@@ -30,6 +32,8 @@ pub fn in_shot(colony: World, shot: Shot) -> List<Figure> {
       seen.push(of_mother(one, colony.milk.loads[one.id()], shot.time))
     }
   }
+
+  for one in colony.bulls { seen.push(of_bull(one, shot.time)) }
 
   seen
 }
@@ -53,6 +57,11 @@ fn of_mother(one: Mother, load: Load, time: F32) -> Figure {
   if one.errand is :sniffing(_) { figure.bend += sin(one.elapsed * 23) * 0.18 }
   figure.depth = smoothstep(-0.3, 4, one.body.at.y - beach.shoreline(one.body.at.x))
   figure
+}
+
+fn of_bull(one: Bull, time: F32) -> Figure {
+  build = Build { length: 3.5, chest: 0.19 + sin(time * 0.8) * 0.006, neck: 0.2, head: 0.095 }
+  posed(one.body, build, old_bull, gape(one.since_bellow / bull.bellow_seconds))
 }
 
 // How wide a mouth is, as a cry's `progress` goes from 0 to 1.

@@ -2,7 +2,8 @@
 import gpu
 import graphics { RenderPass }
 import math { tau }
-import shading { Quad, Rgb, Rgba, Vec2, fract, smoothstep, srgb, vec2 }
+import shading { Quad, Rgb, Rgba, Vec2, fract, smoothstep, srgb, vec2, white }
+import ../colony/bull
 import ../colony/pup
 import ../colony/seeking
 import ../colony/world { World }
@@ -48,13 +49,36 @@ fn sounding(colony: World) -> List<Ring> {
     }
   }
 
+  for one in colony.bulls {
+    if one.since_bellow < bull.bellow_seconds {
+      rings.push(Ring.of_bellow(one.body.ahead(1.7), one.since_bellow / bull.bellow_seconds))
+    }
+
+    if one.goal is some(goal) { rings.push(Ring.of_bellow(goal, 0.1)) }
+  }
+
   rings
 }
 
-// A ring springs out, and then slows and fades as `progress` nears 1.
+// A small one also marks the place that he's making for.
+fn Ring.of_bellow(at: Vec2, progress: F32) -> Ring {
+  color = white.with_alpha(smoothstep(1, 0.2, progress) * 0.8)
+  Ring {
+    at,
+    radius: 4 * spread(progress),
+    thickness: 0.05 + progress * 0.1,
+    color,
+    rhythm: 0xff,
+    repeats: 1,
+  }
+}
+
+// A ring springs out, and then slows as `progress` nears 1.
+fn spread(progress: F32) -> F32 { 1 - (1 - progress).powi(2) }
+
 fn Ring.of(id: Family, at: Vec2, progress: F32, widest: F32, repeats: F32) -> Ring {
   sound = Voice.of(id)
-  radius = widest * (1 - (1 - progress).powi(2))
+  radius = widest * spread(progress)
   color = pitch_light[sound.pitch].with_alpha(smoothstep(1, 0.6, progress))
   Ring {
     at,

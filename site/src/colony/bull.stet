@@ -1,0 +1,30 @@
+// A bull, who sleeps until he's sent somewhere, and then goes through whatever is in his way.
+import shading { Vec2, direction }
+import ./beach
+import ./body { Body, Gait }
+
+const lumber = Gait { speed: 2.5, turning: 1.5 }
+
+pub const bellow_seconds: F32 = 1.5
+
+pub data Bull { body: Body, goal: Vec2? = none, since_bellow: F32 = bellow_seconds }
+
+pub fn Bull.new(at: Vec2) -> Bull {
+  Bull { body: Body { at, facing: direction(at.x), bend: 0.4 } }
+}
+
+pub fn Bull.send_to(edit self, place: Vec2) {
+  @goal = beach.off_boulders(beach.on_sand(place), 0.8)
+  if @since_bellow >= bellow_seconds { @since_bellow = 0 }
+}
+
+pub fn Bull.step(edit self, seconds: F32) {
+  @since_bellow += seconds
+  goal = @goal else return @body.halt(seconds)
+
+  // He heaves himself along, in lunges.
+  heave = 1 + (@body.stride * 3).sin() * 0.45
+  @body.walk_toward(goal, Gait { ..lumber, speed: lumber.speed * heave }, seconds)
+  @body.at = beach.off_boulders(@body.at, 0.8)
+  if @body.is_within(0.7, goal) { @goal = none }
+}

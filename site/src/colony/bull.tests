@@ -1,0 +1,9 @@
+import shading { vec2 }
+
+test "a bull gets as near as he can to any place, and stops" (x: u8, y: u8) {
+  place = vec2(F32(x) / 3.5, F32(y) / 5.5)
+  var sent = Bull(vec2(40, 21))
+  sent.send_to(place)
+  for _ in 0..2400 { sent.step(1.0 / 60) }
+  expect sent.body.speed == 0 and sent.body.is_within(1.5, beach.on_sand(place))
+}

@@ -1,0 +1,26 @@
+// The buttons along the bottom, which choose what a tap on the beach does.
+import icons { Icon }
+import ./visit { Tool }
+
+table hint(tool: Tool) -> Str {
+  :surf => "Tap the beach to send a wave."
+  :bull => "Tap the beach, and the nearest bull will barge over."
+}
+
+pub view Toolbar() {
+  <footer>
+    <p class="hint">
+      {hint(visit.tool)}<span class="wide-only">" Drag to look around, and scroll to zoom."</span>
+    </p>
+    <div class="glass tools" role="group" aria-label="Tools">
+      <ToolButton tool={:surf} icon={icons.waves} label="Surf"/>
+      <ToolButton tool={:bull} icon={icons.footprints} label="Bull"/>
+    </div>
+  </footer>
+}
+
+view ToolButton(tool: Tool, icon: icons.Drawing, label: Str) {
+  <button class="ghost" aria-pressed={visit.tool == tool} on.click={visit.choose(tool)}>
+    <Icon name={icon}/>{label}
+  </button>
+}
