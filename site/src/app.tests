@@ -167,3 +167,19 @@ test "the nearest bull lumbers to a tap" {
   expect is_brown(seen.color_at(seen.twin.bulls[0].body.at))
   expect not is_brown(seen.color_at(vec2(41, 23)))
 }
+
+fn is_white(color: TestColor) -> Bool { min(color.r, min(color.g, color.b)) > 225 }
+
+test "a followed mother, her pup, their meeting place and the pups that she rejects are marked" {
+  set_time_limit(3m)
+  var seen = Viewer()
+  id = seen.follow_newcomer()
+  seen.watch_until(colony => colony.mothers.find(id) is some(one) and one.search.rejected.size > 0)
+
+  parent = seen.twin.mothers.find(id) else panic("she has gone")
+  halo = seen.color_at(seen.twin.pups.all[id].body.at + vec2(0.55, 0))
+  expect halo.r > 220 and halo.b < 130
+  expect is_bright(seen.color_at(parent.body.at + vec2(0, 1.1)))
+  expect is_white(seen.color_at(parent.meeting_place + vec2(0.175, 0.175)))
+  expect is_white(seen.color_at(seen.twin.pups.all[parent.search.rejected[0]].body.at))
+}

@@ -39,6 +39,18 @@ pub fn Camera.move(edit self, motion: Motion) {
   @keep_on_beach()
 }
 
+pub fn Camera.glide_to(edit self, place: Vec2, seconds: F32) {
+  @center = @center.mix(place, seconds * 1.5)
+  @keep_on_beach()
+}
+
+// Glides and zooms toward a view that has both places in it, with room around them.
+pub fn Camera.frame(edit self, a: Vec2, b: Vec2, seconds: F32) {
+  fit = ((a - b).abs() + 11) / @window
+  @span += (max(fit.x, fit.y) * (@window.x * @window.y).sqrt() - @span) * seconds * 0.7
+  @glide_to(a.mix(b, 0.5), seconds)
+}
+
 fn Camera.keep_on_beach(edit self) {
   fit = beach.size / @window
   widest_span = min(fit.x, fit.y) * (@window.x * @window.y).sqrt()

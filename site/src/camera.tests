@@ -20,3 +20,11 @@ test "no window or gesture shows what's past the edge" (
     expect min(seen.top_left.x, seen.top_left.y) > -0.001 and min(spare.x, spare.y) > -0.001
   }
 }
+
+test "a camera that frames two places comes to show both, on a phone too" {
+  var camera = Camera()
+  camera.resize(each(vec2(960, 600), vec2(390, 800)))
+  for _ in 0..600 { camera.frame(vec2(10, 10), vec2(22, 25), 1.0 / 60) }
+  (first, last) = (camera.view().top_left, camera.view().top_left + camera.view().size)
+  expect first.x < 10 and first.y < 10 and last.x > 22 and last.y > 25
+}

@@ -3,8 +3,9 @@ import icons { Icon }
 import ./visit { Tool }
 
 table hint(tool: Tool) -> Str {
-  :surf => "Tap the beach to send a wave."
-  :bull => "Tap the beach, and the nearest bull will barge over."
+  :surf   => "Tap the beach to send a wave."
+  :bull   => "Tap the beach, and the nearest bull will barge over."
+  :follow => "Tap any mother or pup to follow that family."
 }
 
 pub view Toolbar() {
@@ -15,6 +16,7 @@ pub view Toolbar() {
     <div class="glass tools" role="group" aria-label="Tools">
       <ToolButton tool={:surf} icon={icons.waves} label="Surf"/>
       <ToolButton tool={:bull} icon={icons.footprints} label="Bull"/>
+      <ToolButton tool={:follow} icon={icons.binoculars} label="Follow"/>
     </div>
   </footer>
 }

@@ -3,11 +3,13 @@ import shading { Vec2, direction, vec2 }
 import test_tabs { BrowserTab, TestColor, css, open_blank_tab, wait }
 import extra/gestures
 import ./camera { Camera }
+import ./following
+import ./rules/family { Family }
 import ./colony/world { World, step_seconds }
 
 // The page always begins with the same colony. So a test keeps a twin of the colony and of the
 // camera, which say where in the picture each thing should be.
-pub data Viewer { tab: BrowserTab, twin: World, lens: Camera }
+pub data Viewer { tab: BrowserTab, twin: World, lens: Camera, followed: Family? = none }
 
 pub fn Viewer.new() -> Viewer {
   tab = open_blank_tab()
@@ -26,7 +28,13 @@ pub fn Viewer.watch(edit self, tenths: Int) {
 }
 
 fn Viewer.step_twin(edit self, tenths: Int) {
-  for _ in 0..tenths * 6 { @twin.step(step_seconds) }
+  for _ in 0..tenths {
+    for _ in 0..6 { @twin.step(step_seconds) }
+    if @followed is some(id) {
+      (mother_at, pup_at) = following.places(@twin, id)
+      @lens.frame(mother_at, pup_at, 0.1)
+    }
+  }
 }
 
 // Only the last frame is drawn, since the test's GPU is slow.
@@ -44,6 +52,12 @@ pub fn Viewer.tap(self, place: Vec2) -> Vec2 {
   @tab.pointer_down()
   @tab.pointer_up()
   @lens.place_under(pixel)
+}
+
+pub fn Viewer.follow_newcomer(edit self) -> Family {
+  @tab.click("Follow")
+  @followed = following.newcomer_near(@twin, @lens.center, none)
+  @followed else panic("nobody is coming")
 }
 
 // Turns the wheel, by a negative amount to zoom in.
@@ -67,25 +81,38 @@ pub fn Viewer.look_closely_at(edit self, place: Vec2) {
 
 // Waits until one of the places that `find` gives is in view, and looks closely at it.
 pub fn Viewer.wait_for(edit self, find: fn(World) -> List<Vec2>) -> Vec2 {
-  for tenths in 1..300 {
+  lens = copy @lens
+  tenths = @step_twin_until(colony => find(colony).any(at => is_in_view(lens, at)))
+  place = find(@twin).filter(at => @sees(at))[0]
+  @look_closely_at(place)
+  @run_page(tenths)
+  place
+}
+
+pub fn Viewer.watch_until(edit self, has_happened: fn(World) -> Bool) {
+  @run_page(@step_twin_until(has_happened))
+}
+
+// Returns how many tenths of a second it took.
+fn Viewer.step_twin_until(edit self, has_happened: fn(World) -> Bool) -> Int {
+  for tenths in 1..2000 {
     @step_twin(1)
-    if find(@twin).first_where(at => @sees(at)) is some(place) {
-      @look_closely_at(place)
-      @run_page(tenths)
-      return place
-    }
+    if has_happened(@twin) { return tenths }
   }
 
-  panic("it never came into view")
+  panic("it never happened")
 }
 
 pub fn Viewer.pixel_of(self, place: Vec2) -> Vec2 {
   (place - @lens.view().top_left) / @lens.view().size * vec2(960, 600)
 }
 
-pub fn Viewer.sees(self, place: Vec2) -> Bool {
-  pixel = @pixel_of(place)
-  80 < pixel.x < 880 and 60 < pixel.y < 540
+pub fn Viewer.sees(self, place: Vec2) -> Bool { is_in_view(@lens, place) }
+
+// This leaves out the edges, where the page's panels would get in the way of a drag.
+fn is_in_view(lens: Camera, place: Vec2) -> Bool {
+  off_center = ((place - lens.center) / lens.view().size).abs()
+  off_center.x < 0.42 and off_center.y < 0.34
 }
 
 pub fn Viewer.color_at(self, place: Vec2) -> TestColor {

@@ -7,26 +7,42 @@ import extra/gestures { Motion }
 import ./camera { Camera }
 import ./colony/world { World, step_seconds }
 import ./paint/scene
+import ./following
+import ./rules/family { Family }
 
 // A hidden tab gets no frames, so the colony catches up by no more than this many seconds.
 const longest_gap: F32 = 0.26
 
-pub type Tool = surf | bull
+pub type Tool = surf | bull | follow
 
-data Tap { tool: Tool, place: Vec2 }
+// The loop owns the colony, so handlers leave their requests for it.
+type Request = tap(tool: Tool, place: Vec2) | newcomer
+
+// How the camera keeps up with the followed family. A zoom or a drag takes that much control back.
+type Tracking = both | mother | off
 
 pub var has_gpu: Bool? = none
 pub var tool = Tool.surf
 
 var lens = Camera()
-var taps: List<Tap> = []
+var tracking = Tracking.off
+var followed: Family? = none
+var requests: List<Request> = []
 
-pub fn choose(chosen: Tool) { @tool = chosen }
+pub fn choose(chosen: Tool) {
+  @tool = chosen
+  if chosen == :follow and @followed is none { follow_newcomer() }
+}
 
-pub fn move_camera(motion: Motion) { @lens.move(motion) }
+pub fn follow_newcomer() { @requests.push(:newcomer) }
+
+pub fn move_camera(motion: Motion) {
+  @lens.move(motion)
+  @tracking = if motion.scale == 1.0 or @tracking == :off { :off } else { :mother }
+}
 
 pub fn tap(x: F64, y: F64) {
-  @taps.push(Tap { tool: @tool, place: @lens.place_under(vec2(F32(x), F32(y))) })
+  @requests.push(:tap(@tool, @lens.place_under(vec2(F32(x), F32(y)))))
 }
 
 // A browser may take its GPU away, as after a long sleep, and then have none for a while.
@@ -52,30 +68,43 @@ pub fn play(canvas: HTMLCanvasElement) {
     last_frame = now
     if @has_gpu != true { continue }
 
-    carry_out_taps(edit colony)
+    while not @requests.is_empty() { grant(@requests.remove(0), edit colony) }
     unspent += seconds
     while unspent >= step_seconds {
       colony.step(step_seconds)
       unspent -= step_seconds
     }
 
+    keep_up(colony, seconds)
     show(colony, canvas)
   }
 }
 
-fn carry_out_taps(edit colony: World) {
-  if @taps.is_empty() { return }
+fn grant(request: Request, edit colony: World) {
+  match request {
+    :tap(:surf, place) => colony.send_surf(place)
+    :tap(:bull, place) => colony.send_bull(place)
+    :tap(:follow, place) => follow(following.family_at(colony, place), edit colony)
+    :newcomer => follow(following.newcomer_near(colony, @lens.center, @followed), edit colony)
+  }
+}
 
-  for one in replace(edit @taps, []) {
-    match one.tool {
-      :surf => colony.send_surf(one.place)
-      :bull => colony.send_bull(one.place)
-    }
+fn follow(chosen: Family?, edit colony: World) {
+  (@followed, @tracking) = (chosen, :both)
+  if chosen is some(id) { colony.summon_mother(id) }
+}
+
+fn keep_up(colony: World, seconds: F32) {
+  (mother_at, pup_at) = following.places(colony, @followed else return)
+  match @tracking {
+    :both => @lens.frame(mother_at, pup_at, seconds)
+    :mother => @lens.glide_to(mother_at, seconds)
+    :off => {}
   }
 }
 
 fn show(colony: World, canvas: HTMLCanvasElement) {
   graphics.resize_to_display(canvas)
   @lens.resize(vec2(F32(canvas.client_width), F32(canvas.client_height)))
-  scene.draw(canvas, colony, @lens.view())
+  scene.draw(canvas, colony, @followed, @lens.view())
 }

@@ -24,6 +24,13 @@ pub fn Mothers.new(take at_sea: List<Family>) -> Mothers { Mothers { at_sea } }
 
 pub fn Mothers.find(self, id: Family) -> read Mother? { @ashore.first_where(one => one.id() == id) }
 
+// A mother who's at sea comes back at once, ahead of her turn.
+pub fn Mothers.summon(edit self, id: Family) {
+  place = @at_sea.find(id) else return
+  @at_sea.insert(0, @at_sea.remove(place))
+  @until_next = 0
+}
+
 pub fn Mothers.step(edit self, edit young: Pups, edit supply: Milk, edit rng: Rng, seconds: F32) {
   @until_next -= seconds
   if @until_next <= 0 and not @at_sea.is_empty() { @land_next(young, edit supply, edit rng) }

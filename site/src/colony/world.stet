@@ -57,6 +57,8 @@ pub fn World.step(edit self, seconds: F32) {
   @leave_tracks(seconds)
 }
 
+pub fn World.summon_mother(edit self, id: Family) { @mothers.summon(id) }
+
 // The sea has only so many waves to give at once.
 pub fn World.send_surf(edit self, target: Vec2) {
   if @surges.count(surge => surge.ebb() < 1) < most_surges { @surges.push(Surge.toward(target)) }

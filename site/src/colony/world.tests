@@ -125,3 +125,14 @@ test "the rules hold through two minutes of havoc, and afterward everyone is fou
   expect caught_in_it.size > 100
   expect caught_in_it.all(id => observer.colony.mothers.at_sea.has(id))
 }
+
+test "a summoned mother comes at once, and only once" {
+  var colony = World.under_way()
+  id = colony.mothers.at_sea[1000]
+  for _ in 0..2 {
+    colony.summon_mother(id)
+    colony.step(step_seconds)
+    expect colony.mothers.ashore.count(one => one.id() == id) == 1
+      and not colony.mothers.at_sea.has(id)
+  }
+}

@@ -4,15 +4,17 @@ import graphics { RenderPass }
 import shading { Quad, Rgb, Rgba, Vec2, smoothstep, srgb, vec2 }
 import ../colony/tracks { Mark }
 import ./light { Shot }
+import ./rings
+import ../rules/family { Family }
 
 const turned_sand: Rgb = srgb(0xd3d8e6)
 
 data Furrow { quad: Quad, color: Rgba }
 
-pub fn draw(edit pass: RenderPass, marks: [Mark], shot: Shot) {
+pub fn draw(edit pass: RenderPass, marks: [Mark], followed: Family?, shot: Shot) {
   var seen = List<Furrow>()
   for mark in marks {
-    if shot.shows(mark.to, 1) { seen.push(Furrow.of(mark)) }
+    if shot.shows(mark.to, 1) { seen.push(Furrow.of(mark, followed)) }
   }
 
   pass.draw_quads(
@@ -23,13 +25,17 @@ pub fn draw(edit pass: RenderPass, marks: [Mark], shot: Shot) {
   )
 }
 
-fn Furrow.of(mark: Mark) -> Furrow {
+// The followed mother's track takes the color of her voice.
+fn Furrow.of(mark: Mark, followed: Family?) -> Furrow {
+  color = if followed is some(id) and mark.mother == id {
+    rings.color_of(id).with_alpha(mark.depth.sqrt() * 0.9)
+  } else {
+    turned_sand.with_alpha(mark.depth * 0.6)
+  }
+
   across = (mark.to - mark.from) / 2
   down = across.perpendicular().normalize_or_zero() * (mark.width / 2)
-  Furrow {
-    quad: Quad { center: mark.from + across, across, down },
-    color: turned_sand.with_alpha(mark.depth * 0.6),
-  }
+  Furrow { quad: Quad { center: mark.from + across, across, down }, color }
 }
 
 // `point` runs from -1 to 1, along the track in x and across it in y.

@@ -31,6 +31,8 @@ pub fn draw(edit pass: RenderPass, colony: World, shot: Shot) {
   )
 }
 
+pub fn color_of(id: Family) -> Rgb { pitch_light[Voice.of(id).pitch] }
+
 fn sounding(colony: World) -> List<Ring> {
   var rings = List<Ring>()
   for id, one in colony.pups.all {
@@ -77,15 +79,14 @@ fn Ring.of_bellow(at: Vec2, progress: F32) -> Ring {
 fn spread(progress: F32) -> F32 { 1 - (1 - progress).powi(2) }
 
 fn Ring.of(id: Family, at: Vec2, progress: F32, widest: F32, repeats: F32) -> Ring {
-  sound = Voice.of(id)
   radius = widest * spread(progress)
-  color = pitch_light[sound.pitch].with_alpha(smoothstep(1, 0.6, progress))
+  color = color_of(id).with_alpha(smoothstep(1, 0.6, progress))
   Ring {
     at,
     radius,
     thickness: 0.02 + radius * 0.05 / repeats,
     color,
-    rhythm: sound.rhythm,
+    rhythm: Voice.of(id).rhythm,
     repeats,
   }
 }

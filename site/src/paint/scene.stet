@@ -9,12 +9,14 @@ import ./furrows
 import ./warmth
 import ./surges
 import ./light { Shot }
+import ./markers
+import ../rules/family { Family }
 import ./rings
 import ./sand
 import ./scenery
 import ./sea
 
-pub fn draw(canvas: HTMLCanvasElement, colony: World, view: Camera2d) {
+pub fn draw(canvas: HTMLCanvasElement, colony: World, followed: Family?, view: Camera2d) {
   frame = Frame.new(canvas)
   shot = Shot { view, pixel: view.size.y / F32(frame.height), time: F32(colony.time) }
   frame.render_to_screen(black, (edit pass) => {
@@ -24,7 +26,7 @@ pub fn draw(canvas: HTMLCanvasElement, colony: World, view: Camera2d) {
     )
     surges.draw_wet_sand(edit pass, colony.surges)
     warmth.draw_patches(edit pass, colony.reunions.warm, shot)
-    furrows.draw(edit pass, colony.tracks.marks, shot)
+    furrows.draw(edit pass, colony.tracks.marks, followed, shot)
     surges.draw_water(edit pass, colony.surges, shot, opacity: 1)
     seal.draw(edit pass, figures.in_shot(colony, shot), shot)
     surges.draw_water(edit pass, colony.surges, shot, opacity: 0.1)
@@ -32,5 +34,6 @@ pub fn draw(canvas: HTMLCanvasElement, colony: World, view: Camera2d) {
     pass.fill_with_alpha(:multiply, pixel => shot.shade(pixel.position_2d(), pixel.uv).opaque())
     warmth.draw_glow(edit pass, colony.reunions.warm)
     rings.draw(edit pass, colony, shot)
+    if followed is some(id) { markers.draw(edit pass, colony, id, shot) }
   })
 }

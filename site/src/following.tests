@@ -1,0 +1,17 @@
+import shading { vec2 }
+
+test "a tap picks the mother or the pup under it, and nobody in the grass" {
+  colony = World.under_way()
+  parent = colony.mothers.ashore[0]
+  expect family_at(colony, parent.body.at) == parent.id()
+  expect family_at(colony, colony.pups.all[400].body.at) == 400
+  expect family_at(colony, vec2(36, 0.5)) is none
+}
+
+test "another newcomer is a different one, and an empty sea has none" {
+  (colony, place) = (World.under_way(), vec2(36, 25))
+  first = newcomer_near(colony, place, none) else panic("nobody is coming")
+  second = newcomer_near(colony, place, first) else panic("nobody else is coming")
+  expect first != second and colony.mothers.find(second)?.errand == :returning
+  expect newcomer_near(World(1), place, none) is none
+}

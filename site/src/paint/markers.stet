@@ -1,0 +1,64 @@
+// Marks for the family that's being followed: what she remembers, and what only the viewer knows.
+import gpu
+import graphics { RenderPass }
+import shading { Quad, Rgb, Rgba, Vec2, sin, smoothstep, srgb, white }
+import ../colony/world { World }
+import ../rules/family { Family }
+import ./light { Shot }
+import ./rings
+
+const gold: Rgb = srgb(0xffd24d)
+const half_line: F32 = 0.028
+
+type Shape = circle | diamond | cross
+
+data Marker { shape: Shape, at: Vec2, radius: F32, color: Rgb }
+
+pub fn draw(edit pass: RenderPass, colony: World, id: Family, shot: Shot) {
+  pass.draw_quads(
+    gpu.Buffer.of(of_family(colony, id, shot.time)),
+    :premultiplied,
+    marker => Quad.square(marker.at, marker.radius + 0.25),
+    (pixel, marker) => marker.color_at(pixel.position_2d(), shot),
+  )
+}
+
+fn of_family(colony: World, id: Family, time: F32) -> List<Marker> {
+  var marks: List<Marker> = [
+    Marker {
+      shape: :circle,
+      at: colony.pups.all[id].body.at,
+      radius: 0.55,
+      color: gold * (1 + sin(time * 4) * 0.2),
+    },
+  ]
+  parent = colony.mothers.find(id) else return marks
+  marks.push(Marker { shape: :circle, at: parent.body.at, radius: 1.1, color: rings.color_of(id) })
+  if parent.is_with_pup() { return marks[1..] }
+  if parent.errand == :leaving { return marks }
+
+  marks.push(Marker { shape: :diamond, at: parent.meeting_place, radius: 0.35, color: white })
+  for stranger in parent.search.rejected {
+    marks.push(Marker {
+      shape: :cross,
+      at: colony.pups.all[stranger].body.at,
+      radius: 0.1,
+      color: white,
+    })
+  }
+
+  marks
+}
+
+// A dark edge keeps the line clear against foam and warm sand.
+fn Marker.color_at(self, at: Vec2, shot: Shot) -> Rgba {
+  offset = (at - @at).abs()
+  distance = match @shape {
+    :circle => (offset.length() - @radius).abs()
+    :diamond => (offset.x + offset.y - @radius).abs() * 0.7
+    :cross => (offset - min((offset.x + offset.y) / 2, @radius)).length()
+  }
+
+  edge = light.shadow.opaque() * (smoothstep(0.13, 0, distance) * 0.6)
+  edge.mix(@color.opaque(), shot.coverage(distance - half_line))
+}
