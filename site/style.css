@@ -12,3 +12,29 @@ footer { position: fixed; inset: auto 0.5rem 1rem; display: grid; justify-items:
 .tools { display: flex; gap: 0.15rem; padding: 0.35rem; pointer-events: auto; }
 .tools button { border-radius: 0.7rem; }
 .tools button[aria-pressed=true] { color: #2a1706; background: #ffc878; }
+
+header { position: fixed; top: 1rem; left: 1rem; padding: 0.6rem 1rem 0.7rem; pointer-events: none; }
+h1, h2 { margin: 0; font: italic 500 1.35rem/1.4 Georgia, "Times New Roman", serif; color: #ffe6bd; }
+ul { display: flex; gap: 0.9rem; margin: 0; padding: 0; list-style: none; font-size: 0.8rem; color: #b9c2d9; white-space: nowrap; }
+li { margin: 0; }
+b { font-weight: 600; font-variant-numeric: tabular-nums; color: white; }
+
+aside { position: fixed; top: 1rem; right: 1rem; display: grid; gap: 0.4rem; width: 21rem; padding: 0.8rem 1rem; }
+.who { display: flex; align-items: center; gap: 0.3rem; }
+.who h2 { flex: 1; margin-left: 0.4rem; }
+.voice { width: 2.4rem; stroke-width: 1.1; stroke-linecap: round; }
+.doing { margin: 0.1rem 0; font-size: 0.85rem; }
+.milk { display: grid; grid-template-columns: 4.5rem 1fr 4.2rem; align-items: center; font-size: 0.8rem; color: #b9c2d9; }
+.milk div { height: 0.45rem; border-radius: 1rem; background: rgb(255 255 255 / 0.12); }
+.milk div div { background: #fff1d6; }
+.milk b { text-align: right; }
+.legend { margin-top: 0.25rem; }
+.legend li { display: flex; align-items: center; gap: 0.3rem; }
+.legend .own { color: #ffd24d; }
+
+/* On a phone, the card takes the title's place. */
+@media (max-width: 48rem) {
+  header, aside { inset: 0.5rem 0.5rem auto; width: auto; }
+  main:has(aside) header { display: none; }
+  ul { flex-wrap: wrap; gap: 0 0.7rem; }
+}

@@ -3,11 +3,18 @@ import browser
 import extra/gestures
 import ./toolbar { Toolbar }
 import ./visit
+import ./panels { FamilyCard, Title }
 
 view Page() {
   <main class="dark">
     <Beach/>
-    if visit.has_gpu == false { <p class="alert">"This page needs WebGPU."</p> } else { <Toolbar/> }
+    if visit.has_gpu == false {
+      <p class="alert">"This page needs WebGPU."</p>
+    } else {
+      <Title/>
+      if visit.told is some(told) { <FamilyCard told={told}/> }
+      <Toolbar/>
+    }
   </main>
 }
 

@@ -2,6 +2,7 @@ import math { tau }
 import shading { Vec2, direction, vec2 }
 import test_tabs { TestColor, css, open_tab }
 import ./colony/world { World }
+import ./story
 import ./rules/voice { Voice }
 import ./colony/beach
 import ./viewer { Viewer }
@@ -182,4 +183,32 @@ test "a followed mother, her pup, their meeting place and the pups that she reje
   expect is_bright(seen.color_at(parent.body.at + vec2(0, 1.1)))
   expect is_white(seen.color_at(parent.meeting_place + vec2(0.175, 0.175)))
   expect is_white(seen.color_at(seen.twin.pups.all[parent.search.rejected[0]].body.at))
+}
+
+test "the card tells her story from the search to the meal, and the title keeps count" {
+  set_time_limit(3m)
+  var seen = Viewer()
+  id = seen.follow_newcomer()
+  seen.watch(1)
+  expect seen.tab.texts(css("h2")) == [story.name(id)]
+  expect seen.tab.is_visible("She's making for the place where they last met.")
+  expect seen.tab.texts(css(".milk b")) == ["1,200 ml", "{seen.twin.milk.bellies[id]} ml"]
+
+  seen.watch_until(colony => colony.milk.loads[id] < 900)
+  (colony, parent) = (seen.twin, seen.twin.mothers.find(id) else panic("she has gone"))
+  expect seen.tab.is_visible("It's hers! Her pup drinks.")
+  expect seen.tab.is_visible("{parent.search.rejected.size} ruled out")
+  expect seen.tab.texts(css(".milk b"))
+    == ["{colony.milk.loads[id]} ml", "{colony.milk.bellies[id]} ml"]
+  expect seen.tab.texts(css(".census li")) == [
+    "2,400 pups",
+    "{colony.mothers.ashore.count(one => one.search.recognized is none)} searching",
+    "{colony.mothers.ashore.count(one => one.errand == :nursing)} nursing",
+    "{colony.reunions.total} reunions",
+  ]
+
+  seen.tab.click("Another")
+  expect seen.tab.texts(css("h2")) != [story.name(id)] and seen.tab.count(css("aside")) == 1
+  seen.tab.click("Stop following")
+  expect seen.tab.count(css("aside")) == 0
 }

@@ -9,6 +9,7 @@ import ./colony/world { World, step_seconds }
 import ./paint/scene
 import ./following
 import ./rules/family { Family }
+import ./story { Census, Story }
 
 // A hidden tab gets no frames, so the colony catches up by no more than this many seconds.
 const longest_gap: F32 = 0.26
@@ -23,6 +24,8 @@ type Tracking = both | mother | off
 
 pub var has_gpu: Bool? = none
 pub var tool = Tool.surf
+pub var census = Census {}
+pub var told: Story? = none
 
 var lens = Camera()
 var tracking = Tracking.off
@@ -35,6 +38,8 @@ pub fn choose(chosen: Tool) {
 }
 
 pub fn follow_newcomer() { @requests.push(:newcomer) }
+
+pub fn stop_following() { @followed = none }
 
 pub fn move_camera(motion: Motion) {
   @lens.move(motion)
@@ -107,4 +112,6 @@ fn show(colony: World, canvas: HTMLCanvasElement) {
   graphics.resize_to_display(canvas)
   @lens.resize(vec2(F32(canvas.client_width), F32(canvas.client_height)))
   scene.draw(canvas, colony, @followed, @lens.view())
+  @census = Census.of(colony)
+  @told = @followed.map(id => Story.of(colony, id))
 }

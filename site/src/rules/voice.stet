@@ -5,6 +5,7 @@ pub const pitch_count = 10
 pub const beat_count = 8
 
 pub type Pitch = Int where 0 <= it < pitch_count
+pub type Beat = Int where 0 <= it < beat_count
 
 // Each bit of `rhythm` is one beat, which is long if it's set and short if it isn't.
 pub data Voice { pitch: Pitch, rhythm: u8 }
@@ -12,6 +13,8 @@ pub data Voice { pitch: Pitch, rhythm: u8 }
 pub fn Voice.of(family: Family) -> Voice {
   Voice { pitch: family % pitch_count, rhythm: u8(family / pitch_count + 8) }
 }
+
+pub fn Voice.is_long(self, beat: Beat) -> Bool { (@rhythm >> beat) & 1 == 1 }
 
 // A step in pitch is easier to hear than a wrong beat.
 pub fn Voice.difference(self, other: Voice) -> Int {

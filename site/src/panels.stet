@@ -1,0 +1,71 @@
+// The title with its counts, and the card of the family that's being followed.
+import icons { Icon }
+import ./paint/rings
+import ./rules/family { Family, family_count }
+import ./rules/milk
+import ./rules/voice { Voice, beat_count }
+import ./story { Story }
+import ./visit
+
+pub view Title() {
+  <header class="glass">
+    <h1>"One Pup Among Thousands"</h1>
+    <ul class="census">
+      <li><b>{family_count.with_commas()}</b>" pups"</li>
+      <li><b>{visit.census.searching}</b>" searching"</li>
+      <li><b>{visit.census.nursing}</b>" nursing"</li>
+      <li><b>{visit.census.reunions.with_commas()}</b>" reunions"</li>
+    </ul>
+  </header>
+}
+
+pub view FamilyCard(told: Story) {
+  <aside class="glass">
+    <div class="who">
+      <VoiceRing id={told.id}/>
+      <h2>{story.name(told.id)}</h2>
+      <button class="ghost small" on.click={visit.follow_newcomer()}>"Another"</button>
+      <button
+        class="ghost small icon"
+        aria-label="Stop following"
+        on.click={visit.stop_following()}
+      >
+        <Icon name={icons.x}/>
+      </button>
+    </div>
+    <p class="doing">{told.doing}</p>
+    <MilkBar label="Her milk" amount={told.load}/>
+    <MilkBar label="In her pup" amount={told.belly}/>
+    <ul class="legend">
+      <li><Icon name={icons.circle} class="own"/>"her pup"</li>
+      <li><Icon name={icons.diamond}/>"last met"</li>
+      <li><Icon name={icons.x}/>"{told.rejected} ruled out"</li>
+    </ul>
+  </aside>
+}
+
+// Both bars have the same scale, so that one can be seen to gain what the other loses.
+view MilkBar(label: Str, amount: Int) {
+  <div class="milk">
+    <span>{label}</span>
+    <div><div style.width="{amount * 100 / milk.belly_size}%"></div></div>
+    <b>"{amount.with_commas()} ml"</b>
+  </div>
+}
+
+view VoiceRing(id: Family) {
+  color = rings.color_of(id).to_srgb() * 255
+
+  <svg
+    class="voice"
+    viewBox="-10 -10 20 20"
+    role="img"
+    aria-label="Her call"
+    stroke="rgb({F64(color.r)} {F64(color.g)} {F64(color.b)})"
+  >
+    for beat in 0..beat_count * 2 {
+      half = if Voice.of(id).is_long(beat % beat_count) { 0.8 } else { 0.01 }
+      <line x1="8.5" x2="8.5" y1={-half} y2={half} transform="rotate({F64(beat) * 22.5})"/>
+    }
+  </svg>
+}

@@ -1,0 +1,68 @@
+// The words and figures that the page shows.
+import ./colony/mother { Mother }
+import ./colony/world { World }
+import ./rules/family { Family }
+import ./rules/voice { Voice }
+
+pub data Census { searching: Int = 0, nursing: Int = 0, reunions: Int = 0 }
+
+pub fn Census.of(colony: World) -> Census {
+  ashore = colony.mothers.ashore
+  Census {
+    searching: ashore.count(one => not one.is_with_pup() and one.errand != :leaving),
+    nursing: ashore.count(one => one.errand == :nursing),
+    reunions: colony.reunions.total,
+  }
+}
+
+// `load` and `belly` are the milk in the mother and in the pup.
+pub data Story { id: Family, doing: Text, rejected: Int, load: Int, belly: Int }
+
+pub fn Story.of(colony: World, id: Family) -> Story {
+  parent = colony.mothers.find(id)
+  Story {
+    id,
+    doing: if parent is some(one) { describe(one) } else { "She's far out at sea, fishing." },
+    rejected: parent?.search.rejected.size else 0,
+    load: colony.milk.loads[id],
+    belly: colony.milk.bellies[id],
+  }
+}
+
+fn describe(one: Mother) -> Text {
+  match one.errand {
+    :returning => "She's making for the place where they last met."
+    :calling => describe_call(one.search.leads.size)
+    :roaming(_) => "Not here. She loops away to try again."
+    :approaching(_) => "That one sounded right. She goes closer."
+    :sniffing(_) => "She sniffs it…"
+    :resting => "No luck. She rests before a new search."
+    :nursing => "It's hers! Her pup drinks."
+    :napping => "They doze together."
+    :leaving => "Her pup is fed, and she heads back to sea."
+  }
+}
+
+fn describe_call(answers: Int) -> Text {
+  match answers {
+    0 => "She calls, and nobody new answers."
+    1 => "She calls, and one pup answers."
+    else => "She calls, and {answers} pups answer."
+  }
+}
+
+const openings: [Str; 16] = [
+  "Ma", "Li", "So", "Ne", "Ka", "Ti", "Ro", "Ve", "Ula", "Mi", "Sa", "Io", "Bry", "Fe", "Ora", "Ze",
+]
+
+const middles: [Str; voice.pitch_count] = ["r", "n", "l", "v", "ss", "m", "nd", "th", "sk", "ll"]
+
+const endings: [Str; 16] = [
+  "a", "ie", "en", "ia", "y", "ette", "ina", "o", "is", "ara", "el", "una", "i", "ea", "ika", "ora",
+]
+
+// A mother is named for her voice, so no two share a name.
+pub fn name(id: Family) -> Text {
+  sound = Voice.of(id)
+  "{openings[sound.rhythm % 16]}{middles[sound.pitch]}{endings[sound.rhythm / 16]}"
+}
