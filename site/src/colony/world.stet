@@ -100,11 +100,12 @@ fn World.leave_tracks(edit self, seconds: F32) {
   }
 }
 
-// The colony digests milk about as fast as the mothers bring it.
+// The colony digests milk about as fast as the mothers bring it. A pup waits until its mother has
+// gone, so that a viewer can add up a meal.
 fn World.digest(edit self, seconds: F32) {
   milliliters = (mothers.arrivals_a_second * F32(milk.full_load) * seconds).round()
   for _ in 0..milliliters.to_int_clamped() {
-    @milk.digest(@digesting)
+    if not @pups.all[@digesting].is_with_mother() { @milk.digest(@digesting) }
     @digesting = (@digesting + 1) % family_count
   }
 }

@@ -57,12 +57,12 @@ fn Observer.note_search(edit self, was: Mother, now: Mother) {
   }
 }
 
-// A pup may also digest one milliliter in the same step.
 fn Observer.note_milk(self, before: Milk, now: Mother) {
   id = now.id()
   lost = before.loads[id] - @colony.milk.loads[id]
   gained = @colony.milk.bellies[id] - before.bellies[id]
-  expect gained == lost or gained == lost - 1
+  is_digesting = not @colony.pups.all[id].is_with_mother()
+  expect gained == lost or (is_digesting and gained == lost - 1)
   if lost > 0 {
     expect now.is_with_pup() and @colony.pups.all[id].body.is_within(0.8, now.body.at)
   }
