@@ -1,12 +1,14 @@
 // The page: the beach fills the window, and everything else floats over it.
 import browser
 import extra/gestures
+import widgets/tooltips
 import ./toolbar { Toolbar }
 import ./visit
+import ./commands
 import ./panels { FamilyCard, Title }
 
 view Page() {
-  <main class="dark">
+  <main class="dark" on.keydown={commands.press(event)}>
     <Beach/>
     if visit.has_gpu == false {
       <p class="alert">"This page needs WebGPU."</p>
@@ -15,6 +17,8 @@ view Page() {
       if visit.told is some(told) { <FamilyCard told={told}/> }
       <Toolbar/>
     }
+    <commands.Help/>
+    <tooltips.Tooltips/>
   </main>
 }
 
@@ -27,7 +31,7 @@ view Beach() {
     on.mount={await visit.play(element)}
     on.pointerdown={if event.button == 0 { @pointers.press(event) }}
     on.pointermove={if @pointers.move(event) is some(motion) { visit.move_camera(motion) }}
-    on.pointerup={if @pointers.lift(event) { visit.tap(event.x, event.y) }}
+    on.pointerup={if @pointers.lift(event) { visit.use_tool(visit.tool, event.x, event.y) }}
     on.pointercancel={@pointers.cancel(event)}
     on.wheel.prevent={visit.move_camera(gestures.wheel(event, always_zooms: true))}
   ></canvas>

@@ -1,6 +1,7 @@
 import math { tau }
 import shading { Vec2, direction, vec2 }
-import test_tabs { TestColor, css, open_tab }
+import test_tabs { TestColor, css, open_tab, wait }
+import extra/gestures { Motion }
 import ./colony/world { World }
 import ./story
 import ./rules/voice { Voice }
@@ -211,4 +212,41 @@ test "the card tells her story from the search to the meal, and the title keeps 
   expect seen.tab.texts(css("h2")) != [story.name(id)] and seen.tab.count(css("aside")) == 1
   seen.tab.click("Stop following")
   expect seen.tab.count(css("aside")) == 0
+}
+
+test "the keys move the view, send a bull, pause, follow and explain" {
+  set_time_limit(3m)
+  var seen = Viewer()
+  seen.tab.click("Surf")
+  seen.tab.press("left")
+  seen.lens.move(Motion { x: 480.0, y: 300.0, dx: 96.0 })
+  seen.tab.press("b")
+  seen.twin.send_bull(seen.lens.center)
+  seen.watch(20)
+
+  // The twin stands still while the page is paused, and they still agree afterward.
+  seen.tab.press("p")
+  wait(3s)
+  seen.tab.click("Play")
+  seen.watch(1)
+  expect is_brown(seen.color_at(seen.twin.bulls[0].body.at))
+  expect not is_brown(seen.color_at(vec2(41, 23)))
+
+  seen.tab.press("f")
+  expect seen.tab.count(css("aside")) == 1
+  seen.tab.press("?")
+  expect seen.tab.is_visible("Pause or play")
+  seen.tab.click("Back to the beach")
+  expect not seen.tab.is_visible("Pause or play")
+}
+
+test "the colony goes on from where it was when a lost GPU comes back" {
+  set_time_limit(3m)
+  var seen = Viewer()
+  seen.tab.click("Bull")
+  seen.twin.send_bull(seen.tap(vec2(36, 23)))
+  seen.watch(40)
+  seen.tab.lose_gpu(missing_for: 1s)
+  seen.watch(30)
+  expect is_brown(seen.color_at(seen.twin.bulls[0].body.at))
 }

@@ -7,7 +7,7 @@ const closest_span: F32 = 7
 
 // `span` is the side of a square with the same area as the view, in meters, so that a phone and a
 // wide screen show about as many seals. `window` is in CSS pixels.
-pub type Camera { pub readonly center: Vec2, span: F32, window: Vec2 }
+pub type Camera { pub readonly center: Vec2, span: F32, pub readonly window: Vec2 }
 
 pub fn Camera.new() -> Camera {
   Camera { center: vec2(36, 25.5), span: 29, window: vec2(960, 600) }

@@ -1,5 +1,6 @@
 // The buttons along the bottom, which choose what a tap on the beach does.
 import icons { Icon }
+import ./commands
 import ./visit { Tool }
 
 table hint(tool: Tool) -> Str {
@@ -17,6 +18,8 @@ pub view Toolbar() {
       <ToolButton tool={:surf} icon={icons.waves} label="Surf"/>
       <ToolButton tool={:bull} icon={icons.footprints} label="Bull"/>
       <ToolButton tool={:follow} icon={icons.binoculars} label="Follow"/>
+      <IconButton icon={if visit.is_paused { icons.play } else { icons.pause }} label={if visit.is_paused { "Play" } else { "Pause" }} on.click={visit.toggle_pause()}/>
+      <IconButton icon={icons.info} label="About" on.click={commands.show_help()}/>
     </div>
   </footer>
 }
@@ -25,4 +28,8 @@ view ToolButton(tool: Tool, icon: icons.Drawing, label: Str) {
   <button class="ghost" aria-pressed={visit.tool == tool} on.click={visit.choose(tool)}>
     <Icon name={icon}/>{label}
   </button>
+}
+
+view IconButton(icon: icons.Drawing, label: Str, ...button) {
+  <button class="ghost icon" aria-label={label} data-tip={label} ...><Icon name={icon}/></button>
 }

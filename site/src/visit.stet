@@ -24,6 +24,7 @@ type Tracking = both | mother | off
 
 pub var has_gpu: Bool? = none
 pub var tool = Tool.surf
+pub var is_paused = false
 pub var census = Census {}
 pub var told: Story? = none
 
@@ -31,6 +32,10 @@ var lens = Camera()
 var tracking = Tracking.off
 var followed: Family? = none
 var requests: List<Request> = []
+
+pub live window_size = @lens.window
+
+pub fn toggle_pause() { @is_paused = not @is_paused }
 
 pub fn choose(chosen: Tool) {
   @tool = chosen
@@ -46,8 +51,9 @@ pub fn move_camera(motion: Motion) {
   @tracking = if motion.scale == 1.0 or @tracking == :off { :off } else { :mother }
 }
 
-pub fn tap(x: F64, y: F64) {
-  @requests.push(:tap(@tool, @lens.place_under(vec2(F32(x), F32(y)))))
+// `x` and `y` are pixels of the window.
+pub fn use_tool(used: Tool, x: F64, y: F64) {
+  @requests.push(:tap(used, @lens.place_under(vec2(F32(x), F32(y)))))
 }
 
 // A browser may take its GPU away, as after a long sleep, and then have none for a while.
@@ -74,7 +80,7 @@ pub fn play(canvas: HTMLCanvasElement) {
     if @has_gpu != true { continue }
 
     while not @requests.is_empty() { grant(@requests.remove(0), edit colony) }
-    unspent += seconds
+    if not @is_paused { unspent += seconds }
     while unspent >= step_seconds {
       colony.step(step_seconds)
       unspent -= step_seconds

@@ -1,0 +1,49 @@
+// The keyboard, and the help that lists it.
+import extra/gestures
+import widgets/dialog
+import widgets/shortcuts { Command }
+import ./visit
+
+type Action = surf | bull | follow | pause | help
+
+const all: List<Command<Action>> = [
+  Command { id: :surf, label: "Send surf to the middle of the view", keys: "s" },
+  Command { id: :bull, label: "Send a bull there", keys: "b" },
+  Command { id: :follow, label: "Follow another mother", keys: "f" },
+  Command { id: :pause, label: "Pause or play", keys: "p" },
+  Command { id: :help, label: "Show this", keys: "?" },
+]
+
+var listener = shortcuts.Listener()
+var shows_help = false
+
+pub fn show_help() { @shows_help = true }
+
+pub fn press(event: KeyEvent) {
+  middle = visit.window_size.to_f64() / 2.0
+  match @listener.press(event, all) {
+    some(:surf) => visit.use_tool(:surf, middle.x, middle.y)
+    some(:bull) => visit.use_tool(:bull, middle.x, middle.y)
+    some(:follow) => visit.follow_newcomer()
+    some(:pause) => visit.toggle_pause()
+    some(:help) => show_help()
+    none => {
+      // No button has a use for the arrows, so they move the view wherever the focus is.
+      anywhere = KeyEvent { ..event, target_is_self: true }
+      visit.move_camera(gestures.key(anywhere, middle.x * 2.0, middle.y * 2.0) else return)
+    }
+  }
+}
+
+pub view Help() {
+  if @shows_help {
+    <dialog.Dialog aria-label="About this beach" on.close={@shows_help = false}>
+      <h2>"One Pup Among Thousands"</h2>
+      <p>"A fur seal comes back from the sea full of milk, and it's all for one pup. She goes to where they last met, and calls. The ring's color is her pitch, and its dots and dashes are her rhythm."</p>
+      <p>"Any pup with a voice like hers answers, so she has to sniff each one. When she finds her own, the sand turns warm."</p>
+      <p>"Drag or use the arrow keys to look around. Scroll, pinch, or press + and - to zoom."</p>
+      <shortcuts.Sheet commands={all}/>
+      <button class="primary" on.click={@shows_help = false}>"Back to the beach"</button>
+    </dialog.Dialog>
+  }
+}
