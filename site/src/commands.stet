@@ -39,8 +39,12 @@ pub view Help() {
   if @shows_help {
     <dialog.Dialog aria-label="About this beach" on.close={@shows_help = false}>
       <h2>"One Pup Among Thousands"</h2>
-      <p>"A fur seal comes back from the sea full of milk, and it's all for one pup. She goes to where they last met, and calls. The ring's color is her pitch, and its dots and dashes are her rhythm."</p>
-      <p>"Any pup with a voice like hers answers, so she has to sniff each one. When she finds her own, the sand turns warm."</p>
+      <p>
+        "A fur seal comes back from the sea full of milk, and it's all for one pup. She goes to where they last met, and calls. The ring's color is her pitch, and its dots and dashes are her rhythm."
+      </p>
+      <p>
+        "Any pup with a voice like hers answers, so she has to sniff each one. When she finds her own, the sand turns warm."
+      </p>
       <p>"Drag or use the arrow keys to look around. Scroll, pinch, or press + and - to zoom."</p>
       <shortcuts.Sheet commands={all}/>
       <button class="primary" on.click={@shows_help = false}>"Back to the beach"</button>

@@ -18,7 +18,11 @@ pub view Toolbar() {
       <ToolButton tool={:surf} icon={icons.waves} label="Surf"/>
       <ToolButton tool={:bull} icon={icons.footprints} label="Bull"/>
       <ToolButton tool={:follow} icon={icons.binoculars} label="Follow"/>
-      <IconButton icon={if visit.is_paused { icons.play } else { icons.pause }} label={if visit.is_paused { "Play" } else { "Pause" }} on.click={visit.toggle_pause()}/>
+      <IconButton
+        icon={if visit.is_paused { icons.play } else { icons.pause }}
+        label={if visit.is_paused { "Play" } else { "Pause" }}
+        on.click={visit.toggle_pause()}
+      />
       <IconButton icon={icons.info} label="About" on.click={commands.show_help()}/>
     </div>
   </footer>

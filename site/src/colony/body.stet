@@ -53,6 +53,12 @@ pub fn Body.is_within(self, distance: F32, place: Vec2) -> Bool {
   across * across + down * down < distance * distance
 }
 
+// The shortest move that would take it out of a circle that it's in.
+pub fn Body.overlap(self, center: Vec2, radius: F32) -> Vec2 {
+  away = @at - center
+  away.normalize_or_zero() * (radius - away.length())
+}
+
 pub fn between(edit rng: Rng, low: F32, high: F32) -> F32 { low + F32(rng.float()) * (high - low) }
 
 pub fn any_direction(edit rng: Rng) -> Vec2 { direction(between(edit rng, 0, tau)) }

@@ -14,7 +14,7 @@ pub fn Bull.new(at: Vec2) -> Bull {
 }
 
 pub fn Bull.send_to(edit self, place: Vec2) {
-  @goal = beach.off_boulders(beach.on_sand(place), 0.8)
+  @goal = footing(place)
   if @since_bellow >= bellow_seconds { @since_bellow = 0 }
 }
 
@@ -28,3 +28,16 @@ pub fn Bull.step(edit self, seconds: F32) {
   @body.at = beach.off_boulders(@body.at, 0.8)
   if @body.is_within(0.7, goal) { @goal = none }
 }
+
+// Bulls who meet shoulder each other aside.
+pub fn keep_apart(edit bulls: [Bull], seconds: F32) {
+  for other_at in bulls.map(one => one.body.at) {
+    for edit one in bulls {
+      if one.body.at != other_at and one.body.is_within(2.6, other_at) {
+        one.body.at = footing(one.body.at + one.body.overlap(other_at, 2.6) * (3 * seconds))
+      }
+    }
+  }
+}
+
+fn footing(at: Vec2) -> Vec2 { beach.off_boulders(beach.on_sand(at), 0.8) }

@@ -7,3 +7,9 @@ test "a bull gets as near as he can to any place, and stops" (x: u8, y: u8) {
   for _ in 0..2400 { sent.step(1.0 / 60) }
   expect sent.body.speed == 0 and sent.body.is_within(1.5, beach.on_sand(place))
 }
+
+test "two bulls don't share a bed" {
+  var both: List<Bull> = [Bull(vec2(40, 21)), Bull(vec2(40.2, 21))]
+  for _ in 0..120 { keep_apart(edit both, 1.0 / 60) }
+  expect not both[0].body.is_within(2.5, both[1].body.at)
+}

@@ -70,9 +70,8 @@ fn Mothers.make_room(edit self, seconds: F32) {
     if @ashore[i].is_with_pup() { continue }
     for j in 0..@ashore.size {
       if @ashore[j].body.is_within(elbow_room, @ashore[i].body.at) {
-        away = @ashore[i].body.at - @ashore[j].body.at
-        @ashore[i].body.at += away.normalize_or_zero()
-          * ((elbow_room - away.length()) * 3 * seconds)
+        overlap = @ashore[i].body.overlap(@ashore[j].body.at, elbow_room)
+        @ashore[i].push(overlap * (3 * seconds))
       }
     }
   }

@@ -6,6 +6,8 @@ import ./mothers { Mothers }
 import ./pups { Pups }
 import ./surf { Surge }
 
+const bull_room: F32 = 2
+
 // Some pups cling to the sand better than others, so neighbors end up apart. A mother is much
 // heavier.
 pub fn wash(surge: Surge, edit young: Pups, edit parents: Mothers, seconds: F32) {
@@ -29,11 +31,10 @@ pub fn barge(brute: Bull, edit young: Pups, edit parents: Mothers, edit rng: Rng
     }
   }
 
-  young.nudge_from(brute.body.at, 2, seconds)
+  young.nudge_from(brute.body.at, bull_room, seconds)
   for edit one in parents.ashore {
-    if one.body.is_within(2, brute.body.at) {
-      away = one.body.at - brute.body.at
-      one.push(away.normalize_or_zero() * ((2 - away.length()) * 5 * seconds))
+    if one.body.is_within(bull_room, brute.body.at) {
+      one.push(one.body.overlap(brute.body.at, bull_room) * (5 * seconds))
     }
   }
 }

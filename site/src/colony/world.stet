@@ -1,6 +1,8 @@
 // The whole colony. It knows nothing of the page or the GPU.
 import random { Rng }
 import shading { Vec2, vec2 }
+import ./beach
+import ./body { any_direction, between }
 import ./bull { Bull }
 import ../rules/family { Family, family_count }
 import ../rules/milk { Belly, Milk }
@@ -14,7 +16,8 @@ import ./upheaval
 pub const step_seconds: F32 = 1.0 / 60
 const most_surges = 8
 
-// The pups take turns to digest, and `digesting` is the one whose turn is next.
+// The pups take turns to digest, and `digesting` is the one whose turn is next. `calm_left` counts
+// down the seconds until the beach is stirred by itself.
 pub type World {
   pub readonly pups: Pups,
   pub readonly mothers: Mothers,
@@ -25,6 +28,7 @@ pub type World {
   pub readonly bulls: List<Bull> = [Bull(vec2(13, 22)), Bull(vec2(41, 23)), Bull(vec2(59, 18))],
   pub readonly time: F64 = 0.0,
   digesting: Family = 0,
+  calm_left: F32 = 80,
   rng: Rng,
 }
 
@@ -48,6 +52,7 @@ pub fn World.under_way() -> World {
 
 pub fn World.step(edit self, seconds: F32) {
   @time += seconds
+  @stir(seconds)
   @run_surf(seconds)
   @run_bulls(seconds)
   @mothers.step(edit @pups, edit @milk, edit @rng, seconds)
@@ -55,6 +60,20 @@ pub fn World.step(edit self, seconds: F32) {
   @reunions.step(@mothers, seconds)
   @digest(seconds)
   @leave_tracks(seconds)
+}
+
+// Now and then a small wave comes, or a bull takes a stroll, without being sent.
+fn World.stir(edit self, seconds: F32) {
+  @calm_left -= seconds
+  if @calm_left > 0 { return }
+
+  @calm_left = between(edit @rng, 12, 30)
+  edit stroller = @bulls[@rng.below(@bulls.size)]
+  if stroller.goal is none and @rng.chance(0.4) {
+    stroller.send_to(stroller.body.at + any_direction(edit @rng) * 6)
+  } else {
+    @send_surf(vec2(between(edit @rng, 0, beach.size.x), between(edit @rng, 30, 34)))
+  }
 }
 
 pub fn World.summon_mother(edit self, id: Family) { @mothers.summon(id) }
@@ -83,6 +102,7 @@ pub fn World.send_bull(edit self, target: Vec2) {
 }
 
 fn World.run_bulls(edit self, seconds: F32) {
+  bull.keep_apart(edit @bulls, seconds)
   for edit one in @bulls {
     one.step(seconds)
     upheaval.barge(one, edit @pups, edit @mothers, edit @rng, seconds)

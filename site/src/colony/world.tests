@@ -136,3 +136,14 @@ test "a summoned mother comes at once, and only once" {
       and not colony.mothers.at_sea.has(id)
   }
 }
+
+test "a beach that's left alone still has waves, and bulls that move" {
+  var colony = World(1), waves = 0
+  for _ in 0..3000 {
+    colony.step(0.1)
+    waves += colony.surges.count(surge => surge.age < 0.15)
+  }
+
+  expect 2 <= waves <= 15
+  expect colony.bulls.any(one => one.body.stride > 3)
+}
