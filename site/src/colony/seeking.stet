@@ -42,7 +42,7 @@ pub fn step(edit seeker: Mother, edit young: Pups, supply: Milk, seconds: F32) {
     :approaching(pup) => approach(edit seeker, edit young, pup, seconds)
     :sniffing(pup) => {
       seeker.body.halt(seconds)
-      if seeker.elapsed > sniff_seconds { judge(edit seeker, edit young, pup) }
+      if seeker.elapsed > sniff_seconds { judge(edit seeker, edit young, supply, pup) }
     }
     :resting => rest(edit seeker, seconds)
     :nursing | :napping | :leaving => {}
@@ -123,7 +123,7 @@ fn approach(edit seeker: Mother, edit young: Pups, pup: Family, seconds: F32) {
   }
 }
 
-fn judge(edit seeker: Mother, edit young: Pups, pup: Family) {
+fn judge(edit seeker: Mother, edit young: Pups, supply: Milk, pup: Family) {
   pup_at = young.all[pup].body.at
   verdict = seeker.search.sniff(pup, beach.spot(seeker.nose()), beach.spot(pup_at))
   if verdict == :hers {
@@ -132,7 +132,13 @@ fn judge(edit seeker: Mother, edit young: Pups, pup: Family) {
   }
 
   if verdict == :stranger { young.all[pup].shy_from(seeker.body.at) }
-  decide(edit seeker, young)
+
+  // When the last answer turns out to be wrong, she calls once more before she moves on.
+  if seeker.search.leads.is_empty() and seeker.searched < search_seconds {
+    call(edit seeker, edit young, supply)
+  } else {
+    decide(edit seeker, young)
+  }
 }
 
 fn rest(edit seeker: Mother, seconds: F32) {

@@ -66,3 +66,12 @@ test "only a mother who has failed before is heard by her pup from far off" {
   expect (trial.young.all[7].mood is :going(goal, _) and goal == home) == (setbacks == 1)
   expect not trial.seeker.search.leads.has(7)
 }
+
+test "she calls again after rejecting the last pup that answered" {
+  var trial = Trial(505, vec2(2, 10))
+  expect trial.reaches(
+    90,
+    seeker => seeker.search.rejected.size > 0 and seeker.errand is :calling | :roaming(_),
+  )
+  expect trial.seeker.errand == :calling
+}

@@ -34,6 +34,7 @@ fn Observer.watch(edit self, seconds: Int) {
 fn Observer.note_search(edit self, was: Mother, now: Mother) {
   id = now.id()
   @longest_stay = max(@longest_stay, @colony.time - @landed_at.get_or_insert(id, 0.0))
+  expect now.searched < 150
   if now.errand == was.errand { return }
 
   edit checked = @sniffed.get_or_insert(id, [])
