@@ -1,5 +1,5 @@
 // The marks that grown seals leave in the sand, which the wind slowly fills.
-import shading { Vec2 }
+import shading { Vec2, smoothstep }
 import ../rules/family { Family }
 import ./beach
 import ./body { Body }
@@ -17,14 +17,16 @@ pub type Tracks { pub readonly marks: List<Mark> = [] }
 
 pub fn Tracks.new() -> Tracks { Tracks {} }
 
-// Extends a seal's track, if it has gone far enough since its last mark.
+// Extends a seal's track, if it has gone far enough since its last mark. Wet sand is too firm to
+// mark.
 pub fn Tracks.extend(edit self, edit walker: Body, depth: F32, width: F32, mother: Family?) {
   from = walker.last_mark else walker.at
   if walker.last_mark is not none and walker.is_within(mark_length, from) { return }
 
   walker.last_mark = walker.at
-  if from != walker.at and walker.at.y < beach.shoreline(walker.at.x) - 1 {
-    @marks.push(Mark { from, to: walker.at, depth, width, mother })
+  dryness = smoothstep(1, 3, beach.shoreline(walker.at.x) - walker.at.y)
+  if from != walker.at and dryness > 0 {
+    @marks.push(Mark { from, to: walker.at, depth: depth * dryness, width, mother })
   }
 }
 

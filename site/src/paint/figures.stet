@@ -45,7 +45,13 @@ fn of_pup(one: Pup, id: Int, belly: Belly, time: F32) -> Figure {
   chest = 0.16 + F32(belly) / milk.belly_size * 0.055 + breath
   build = Build { length: 0.68 + F32(id % 7) * 0.02, chest, neck: 0.13, head: 0.125 }
   coat = if id % 800 == 400 { blond_pup } else { black_pup.mix(brown_pup, luck) }
-  posed(one.body, build, coat, gape(one.since_cry / pup.cry_seconds))
+  posed(
+    one.body,
+    build,
+    coat,
+    gape(one.since_cry / pup.cry_seconds),
+    is_asleep: one.mood == :dozing,
+  )
 }
 
 // She grows slimmer as her pup grows rounder.
@@ -53,7 +59,8 @@ fn of_mother(one: Mother, load: Load, time: F32) -> Figure {
   chest = 0.13 + F32(load) / milk.full_load * 0.035 + sin(time * 1.2 + F32(one.id())) * 0.003
   build = Build { length: 1.55, chest, neck: 0.11, head: 0.078 }
   cry: F32 = if one.errand == :calling { gape(one.elapsed / seeking.call_seconds) } else { 0 }
-  var figure = posed(one.body, build, silver_mother.mix(tawny_mother, random(one.id())), cry)
+  coat = silver_mother.mix(tawny_mother, random(one.id()))
+  var figure = posed(one.body, build, coat, cry, is_asleep: one.errand is :napping | :resting)
   if one.errand is :sniffing(_) { figure.bend += sin(one.elapsed * 23) * 0.18 }
   figure.depth = smoothstep(-0.3, 4, one.body.at.y - beach.shoreline(one.body.at.x))
   figure
@@ -61,7 +68,13 @@ fn of_mother(one: Mother, load: Load, time: F32) -> Figure {
 
 fn of_bull(one: Bull, time: F32) -> Figure {
   build = Build { length: 3.5, chest: 0.19 + sin(time * 0.8) * 0.006, neck: 0.2, head: 0.095 }
-  posed(one.body, build, old_bull, gape(one.since_bellow / bull.bellow_seconds))
+  posed(
+    one.body,
+    build,
+    old_bull,
+    gape(one.since_bellow / bull.bellow_seconds),
+    is_asleep: one.goal is none,
+  )
 }
 
 // How wide a mouth is, as a cry's `progress` goes from 0 to 1.
@@ -69,8 +82,18 @@ fn gape(progress: F32) -> F32 {
   smoothstep(0, 0.12, progress) * smoothstep(0.7, 0.45, progress)
 }
 
-fn posed(body: Body, build: Build, coat: Rgb, cry: F32) -> Figure {
+fn posed(body: Body, build: Build, coat: Rgb, cry: F32, is_asleep: Bool) -> Figure {
   spread = saturate(body.speed * 3)
   paddle = sin(body.stride / build.length * 11) * spread
-  Figure { at: body.at, facing: body.facing, build, coat, bend: body.bend, paddle, spread, cry }
+  Figure {
+    at: body.at,
+    facing: body.facing,
+    build,
+    coat,
+    bend: body.bend,
+    paddle,
+    spread,
+    cry,
+    is_asleep,
+  }
 }

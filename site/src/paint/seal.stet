@@ -5,11 +5,12 @@ import graphics { RenderPass }
 import shading {
   Quad, Rgb, Rgba, Vec2, cos, mix, noise, rgb, saturate, sin, smoothstep, vec2, vec3, white,
 }
+import ./face
 import ./light { Shot }
 
+const grizzle: Rgb = rgb(0.42, 0.31, 0.2)
 const skin: Rgb = rgb(0.016, 0.013, 0.018)
 const underwater: Rgb = rgb(0.03, 0.25, 0.33)
-const tongue: Rgb = rgb(0.85, 0.22, 0.28)
 
 // `length` is in meters, and the radii of the chest, neck and head are shares of it.
 pub data Build { length: F32, chest: F32, neck: F32, head: F32 }
@@ -26,6 +27,7 @@ pub data Figure {
   spread: F32,
   cry: F32,
   depth: F32 = 0,
+  is_asleep: Bool,
 }
 
 // A shape's distance from a point, and its slope there, as `light.dome` takes it.
@@ -42,7 +44,7 @@ pub fn draw(edit pass: RenderPass, figures: [Figure], shot: Shot) {
   )
   pass.draw_quads(
     buffer,
-    :alpha,
+    :premultiplied,
     figure => figure.quad(Vec2.zero()),
     (pixel, figure) => figure.color_at(pixel.position_2d(), shot),
   )
@@ -104,20 +106,36 @@ fn Figure.shadow_at(self, at: Vec2) -> Rgba {
   light.shadow.with_alpha(smoothstep(0.08, -0.04, distance) * 0.55 * (1 - @depth * 0.7))
 }
 
-fn Figure.color_at(self, at: Vec2, shot: Shot) -> Rgba? {
+fn Figure.color_at(self, at: Vec2, shot: Shot) -> Rgba {
   point = @straighten(at)
+  on_head = (vec2(point.x, point.y.abs()) - @head_at()) / @build.head
+  features = face.features(on_head, @cry, @is_asleep, shot.pixel / (@build.head * @build.length))
+  color = @body_color(point, shot) * (1 - features.a) + features
+  color.mix(underwater.opaque() * color.a, @depth * 0.6) * (1 - @depth * 0.3)
+}
+
+fn Figure.body_color(self, point: Vec2, shot: Shot) -> Rgba {
   (trunk, flippers) = (@trunk(point), @flippers(point))
   alpha = shot.coverage(min(trunk.distance, flippers.distance) * @build.length)
-  if alpha == 0 { return none }
+  if alpha == 0 { return shading.transparent }
 
-  streaks = noise(point * vec2(14, 60) * @build.length) * smoothstep(0.03, 0.008, shot.pixel)
-  fur = @coat * (0.9 + streaks * 0.25 + smoothstep(0.1, 0.5, point.x) * 0.45)
-  above = @with_face(@lit(fur, trunk.slope), point, shot)
+  above = @lit(@fur(point, shot), trunk.slope)
   below = @lit(@coat.mix(skin, 0.85), flippers.slope * 0.5)
-  below
-    .mix(above, shot.coverage(trunk.distance * @build.length))
-    .mix(underwater, @depth * 0.6)
-    .with_alpha(alpha * (1 - @depth * 0.3))
+  below.mix(above, shot.coverage(trunk.distance * @build.length)).opaque() * alpha
+}
+
+// Fur is paler toward the head, and a neck that's as thick as a bull's has a grizzled mane.
+fn Figure.fur(self, point: Vec2, shot: Shot) -> Rgb {
+  streaks = noise(point * vec2(14, 60) * @build.length) * smoothstep(0.03, 0.008, shot.pixel)
+  plain = @coat * (0.9 + streaks * 0.25 + smoothstep(0.1, 0.5, point.x) * 0.45)
+  if @build.neck < 0.15 { return plain }
+
+  locks = noise(point * vec2(16, 75))
+  along = point.x - point.y * point.y * 2 + locks * 0.09
+  plain.mix(
+    grizzle,
+    smoothstep(0.02, 0.1, along) * smoothstep(0.36, 0.2, along) * (0.25 + locks * 0.35),
+  )
 }
 
 fn Figure.lit(self, color: Rgb, slope: Vec2) -> Rgb {
@@ -125,18 +143,4 @@ fn Figure.lit(self, color: Rgb, slope: Vec2) -> Rgb {
   sheen = saturate(normal.dot(vec3(-0.3, -0.25, 0.92))).powi(10)
   rim = 0.45 + smoothstep(0, 0.6, normal.z) * 0.55
   color * light.falling_on(normal) * rim + rgb(0.03, 0.033, 0.045) * sheen
-}
-
-// The face is measured in radii of the head, and both of its sides are the same.
-fn Figure.with_face(self, fur: Rgb, point: Vec2, shot: Shot) -> Rgb {
-  face = (vec2(point.x, point.y.abs()) - @head_at()) / @build.head
-  meters = @build.head * @build.length
-  eye = shot.coverage(((face - vec2(0.42, 0.5)).length() - 0.21) * meters)
-  glint = shot.coverage(((face - vec2(0.4, 0.44)).length() - 0.065) * meters)
-  nose = shot.coverage(((face - vec2(1.38, 0)).length() - 0.19) * meters)
-  mouth = shot.coverage(((face - vec2(1.3, 0)).length() - 0.36) * meters) * @cry
-  fur
-    .mix(skin * 0.2, max(eye, nose))
-    .mix(white, glint * smoothstep(0.04, 0.005, shot.pixel))
-    .mix(tongue, mouth)
 }
