@@ -4,6 +4,7 @@ import test_tabs { TestColor, css, open_tab, wait }
 import extra/gestures { Motion }
 import ./colony/world { World }
 import ./story
+import ./paint/terns
 import ./rules/voice { Voice }
 import ./colony/beach
 import ./viewer { Viewer }
@@ -249,4 +250,13 @@ test "the colony goes on from where it was when a lost GPU comes back" {
   seen.tab.lose_gpu(missing_for: 1s)
   seen.watch(30)
   expect is_brown(seen.color_at(seen.twin.bulls[0].body.at))
+}
+
+test "a white tern flies over" {
+  set_time_limit(3m)
+  var seen = Viewer()
+  at = seen.wait_for(
+    colony => List.filled_by(7, k => terns.place(k, F32(colony.time))).filter(place => place.y < 30)
+  )
+  expect seen.color_at(at).r > 200 and seen.color_at(at).b > 200
 }

@@ -8,6 +8,7 @@ import ./seal
 import ./furrows
 import ./warmth
 import ./surges
+import ./terns
 import ./light { Shot }
 import ./markers
 import ../rules/family { Family }
@@ -31,6 +32,7 @@ pub fn draw(canvas: HTMLCanvasElement, colony: World, followed: Family?, view: C
     seal.draw(edit pass, figures.in_shot(colony, shot), shot)
     surges.draw_water(edit pass, colony.surges, shot, opacity: 0.1)
     scenery.draw(edit pass, shot)
+    terns.draw(edit pass, shot)
     pass.fill_with_alpha(:multiply, pixel => shot.shade(pixel.position_2d(), pixel.uv).opaque())
     warmth.draw_glow(edit pass, colony.reunions.warm)
     rings.draw(edit pass, colony, shot)
