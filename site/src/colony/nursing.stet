@@ -35,6 +35,9 @@ pub fn step(edit parent: Mother, edit own: Pup, edit supply: Milk, seconds: F32)
 fn curl_around(edit parent: Mother, edit own: Pup, seconds: F32) {
   side: F32 = if parent.body.facing.cross(own.body.at - parent.body.at) < 0 { -1 } else { 1 }
   parent.body.halt(seconds)
+
+  // She may have come to it from the shallows, where a pup can't go to reach her.
+  parent.body.at = parent.body.at.mix(beach.on_sand(parent.body.at), seconds)
   parent.body.bend += (side - parent.body.bend) * seconds
   own.snuggle(
     flank: parent.body.at + parent.body.facing.perpendicular() * (side * 0.5),

@@ -1,10 +1,11 @@
 import random { Rng }
+import shading { direction, vec2 }
 import ../rules/family { family_count }
 
 data Pair { parent: Mother, own: Pup, supply: Milk, rng: Rng }
 
 fn Pair.new() -> Pair {
-  var rng = random.new(1), parent = Mother(7, shading.vec2(36, 20), 36)
+  var rng = random.new(1), parent = Mother(7, vec2(36, 20), 36)
   var supply = Milk(List.filled(family_count, 100))
   supply.refill(7)
   parent.body.at = parent.meeting_place
@@ -19,6 +20,7 @@ fn Pair.run(edit self, seconds: Int) {
     if not @parent.is_with_pup() { return }
     @parent.elapsed += 1.0 / 60
     step(edit @parent, edit @own, edit @supply, 1.0 / 60)
+    @parent.keep_footing()
     @own.step(edit @rng, 1.0 / 60)
   }
 }
@@ -40,4 +42,13 @@ test "a pair who are parted in the middle of a meal have to meet again" {
   pair.run(1)
   expect 0 < left < 1200 and pair.supply.loads[7] == left
   expect pair.parent.errand == :returning and pair.parent.search.recognized is none
+}
+
+test "a meal is finished even if they meet at the water's edge, the grass or a boulder" {
+  var pair = Pair()
+  pair.own.body.at = beach.on_sand(each(vec2(36, 45), vec2(0, 0), vec2(49, 21.5)))
+  pair.parent.body.facing = direction(F32(each(0..12)) * 0.52)
+  pair.parent.body.at = pair.own.body.at - pair.parent.body.facing * 1.2
+  pair.run(30)
+  expect pair.supply.loads[7] == 0
 }
