@@ -32,9 +32,13 @@ aside { position: fixed; top: 1rem; right: 1rem; display: grid; gap: 0.4rem; wid
 .legend li { display: flex; align-items: center; gap: 0.3rem; }
 .legend .own { color: #ffd24d; }
 
+dialog { background: #171d33; }
+dialog p { margin-top: 0; color: #dfe4f2; }
+
 /* On a phone, the card takes the title's place. */
 @media (max-width: 48rem) {
   header, aside { inset: 0.5rem 0.5rem auto; width: auto; }
   main:has(aside) header { display: none; }
   ul { flex-wrap: wrap; gap: 0 0.7rem; }
+  .tools button:not(.icon) { padding-inline: 0.5rem; }
 }

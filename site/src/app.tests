@@ -39,6 +39,11 @@ test "the whole beach has grass at the top, then sand, then sea" {
   expect grass.g > grass.r + 10 and grass.g >= grass.b
   expect sand.r > 90 and sand.b > sand.r
   expect sea.b > sea.r + 50
+
+  // A boulder in the sea is gray, and the tussocks are paler than the moss between them.
+  boulder = seen.color_at(vec2(12, 40))
+  expect boulder.b < boulder.r + 45
+  expect List.filled_by(12, k => seen.color_at(vec2(30 + F32(k), 1.5))).any(color => color.g > 95)
 }
 
 test "the pups are drawn where they are" {
@@ -176,8 +181,11 @@ fn is_white(color: TestColor) -> Bool { min(color.r, min(color.g, color.b)) > 22
 test "a followed mother, her pup, their meeting place and the pups that she rejects are marked" {
   set_time_limit(3m)
   var seen = Viewer()
-  id = seen.follow_newcomer()
-  seen.watch_until(colony => colony.mothers.find(id) is some(one) and one.search.rejected.size > 0)
+  seekers = seen.twin.mothers.ashore.filter(
+    one => one.is_searching() and one.search.rejected.size > 0 and seen.sees(one.body.at)
+  )
+  id = seen.follow_seal_at(seekers[0].body.at)
+  seen.watch(20)
 
   parent = seen.twin.mothers.find(id) else panic("she has gone")
   halo = seen.color_at(seen.twin.pups.all[id].body.at + vec2(0.55, 0))
@@ -259,4 +267,14 @@ test "a white tern flies over" {
     colony => List.filled_by(7, k => terns.place(k, F32(colony.time))).filter(place => place.y < 30)
   )
   expect seen.color_at(at).r > 200 and seen.color_at(at).b > 200
+}
+
+test "tapping a pup whose mother is at sea brings her home" {
+  set_time_limit(3m)
+  var seen = Viewer()
+  id = seen.follow_seal_at(seen.twin.pups.all[seen.twin.pups.near(vec2(38, 26), 2)[0]].body.at)
+  expect seen.twin.mothers.at_sea.has(id)
+  seen.watch(2)
+  expect seen.tab.texts(css("h2")) == [story.name(id)]
+  expect seen.tab.is_visible("She's making for the place where they last met.")
 }

@@ -60,6 +60,15 @@ pub fn Viewer.follow_newcomer(edit self) -> Family {
   @followed else panic("nobody is coming")
 }
 
+pub fn Viewer.follow_seal_at(edit self, place: Vec2) -> Family {
+  @tab.click("Follow")
+  @tab.click("Stop following")
+  id = following.family_at(@twin, @tap(place)) else panic("the tap missed")
+  @twin.summon_mother(id)
+  @followed = id
+  id
+}
+
 // Turns the wheel, by a negative amount to zoom in.
 pub fn Viewer.scroll(edit self, amount: F64) {
   for _ in 0..6 {

@@ -3,17 +3,18 @@
 import shading { Rgb, Rgba, Vec2, fract, mix, rgb, smoothstep, transparent, vec2, white }
 
 const ink: Rgb = rgb(0.003, 0.003, 0.004)
-const eyelid: Rgb = rgb(0.11, 0.095, 0.1)
+const pale_eyelid: Rgb = rgb(0.2, 0.18, 0.18)
 const tongue: Rgb = rgb(0.85, 0.22, 0.28)
 const bristle: Rgb = rgb(0.8, 0.76, 0.68)
 
 // Returns a premultiplied color to lay over the fur. `pixel` is a pixel's width in the same units.
-pub fn features(point: Vec2, cry: F32, is_asleep: Bool, pixel: F32) -> Rgba {
+pub fn features(point: Vec2, coat: Rgb, cry: F32, is_asleep: Bool, pixel: F32) -> Rgba {
   detail = smoothstep(0.4, 0.05, pixel)
   var color = bristle.opaque() * (whiskers(point) * detail)
   color = color.mix(ink.opaque(), dot(point, vec2(1.38, 0), 0.19, pixel))
   color = color.mix(tongue.opaque(), dot(point, vec2(1.3, 0), 0.36, pixel) * cry)
 
+  eyelid = if coat.r < 0.08 { pale_eyelid } else { ink }
   eye = dot(point, vec2(0.42, 0.5), 0.21, pixel)
   if is_asleep {
     return color.mix(eyelid.opaque(), eye * (1 - dot(point, vec2(0.28, 0.47), 0.23, pixel)))

@@ -109,7 +109,8 @@ fn Figure.shadow_at(self, at: Vec2) -> Rgba {
 fn Figure.color_at(self, at: Vec2, shot: Shot) -> Rgba {
   point = @straighten(at)
   on_head = (vec2(point.x, point.y.abs()) - @head_at()) / @build.head
-  features = face.features(on_head, @cry, @is_asleep, shot.pixel / (@build.head * @build.length))
+  features =
+    face.features(on_head, @coat, @cry, @is_asleep, shot.pixel / (@build.head * @build.length))
   color = @body_color(point, shot) * (1 - features.a) + features
   color.mix(underwater.opaque() * color.a, @depth * 0.6) * (1 - @depth * 0.3)
 }

@@ -4,6 +4,7 @@ import graphics { RenderPass }
 import shading {
   Quad, Rgb, Rgba, Vec2, direction, exp, fract, noise, random, sin, smoothstep, srgb,
 }
+import ../colony/beach
 import ../colony/reunions { Reunion }
 import ./light { Shot }
 import ./sand
@@ -79,7 +80,8 @@ fn Patch.color_at(self, at: Vec2, shot: Shot) -> Rgba {
     color = color.mix(wash.opaque(), smoothstep(edge + 0.02, edge - 0.02, reach) * pooling)
   }
 
-  (color.rgb() * sand.relief(at, shot)).with_alpha(color.a) * @strength
+  dryness = smoothstep(0, 1.4, beach.shoreline(at.x) - at.y)
+  (color.rgb() * sand.relief(at, shot)).with_alpha(color.a) * (@strength * dryness)
 }
 
 fn motes_above(reunion: Reunion) -> List<Mote> {
