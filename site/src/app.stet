@@ -2,10 +2,10 @@
 import browser
 import extra/gestures
 import widgets/tooltips
-import ./toolbar { Toolbar }
-import ./visit
 import ./commands
 import ./panels { FamilyCard, Title }
+import ./toolbar { Toolbar }
+import ./visit
 
 view Page() {
   <main class="dark" on.keydown={commands.press(event)}>

@@ -2,11 +2,11 @@ import math { tau }
 import shading { Vec2, direction, vec2 }
 import test_tabs { TestColor, css, open_tab, wait }
 import extra/gestures { Motion }
+import ./colony/beach
 import ./colony/world { World }
-import ./story
 import ./paint/terns
 import ./rules/voice { Voice }
-import ./colony/beach
+import ./story
 import ./viewer { Viewer }
 
 with test_tabs

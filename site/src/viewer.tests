@@ -3,9 +3,9 @@ import shading { Vec2, direction, vec2 }
 import test_tabs { BrowserTab, TestColor, css, open_blank_tab, wait }
 import extra/gestures
 import ./camera { Camera }
+import ./colony/world { World, step_seconds }
 import ./following
 import ./rules/family { Family }
-import ./colony/world { World, step_seconds }
 
 // The page always begins with the same colony. So a test keeps a twin of the colony and of the
 // camera, which say where in the picture each thing should be.

@@ -6,8 +6,8 @@ import shading { Vec2, vec2 }
 import extra/gestures { Motion }
 import ./camera { Camera }
 import ./colony/world { World, step_seconds }
-import ./paint/scene
 import ./following
+import ./paint/scene
 import ./rules/family { Family }
 import ./story { Census, Story }
 

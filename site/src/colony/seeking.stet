@@ -8,11 +8,11 @@ import ./body { Gait }
 import ./mother { Mother }
 import ./pups { Pups }
 
-pub const earshot: F32 = 3.4
+const earshot: F32 = 3.4
 const loudest_reach: F32 = 10
 pub const call_seconds: F32 = 1.7
-pub const sniff_seconds: F32 = 0.8
-pub const search_seconds: F32 = 75
+const sniff_seconds: F32 = 0.8
+const search_seconds: F32 = 75
 const rest_seconds: F32 = 5
 
 // She gives up on reaching a pup or a place after this long.
@@ -20,7 +20,7 @@ const walk_seconds: F32 = 9
 
 // In meters a second. It's far slower than real sound, so that answers can be seen to follow a
 // call.
-pub const sound_speed: F32 = 3.2
+const sound_speed: F32 = 3.2
 
 const lope = Gait { speed: 1.9, turning: 1.8 }
 

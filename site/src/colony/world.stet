@@ -1,16 +1,16 @@
 // The whole colony. It knows nothing of the page or the GPU.
 import random { Rng }
 import shading { Vec2, vec2 }
+import ../rules/family { Family, family_count }
+import ../rules/milk { Belly, Milk }
 import ./beach
 import ./body { any_direction, between }
 import ./bull { Bull }
-import ../rules/family { Family, family_count }
-import ../rules/milk { Belly, Milk }
 import ./mothers { Mothers }
 import ./pups { Pups }
 import ./reunions { Reunions }
-import ./tracks { Tracks }
 import ./surf { Surge }
+import ./tracks { Tracks }
 import ./upheaval
 
 pub const step_seconds: F32 = 1.0 / 60

@@ -1,11 +1,11 @@
 // How each seal looks at this moment.
 import shading { Rgb, random, saturate, sin, smoothstep, srgb }
-import ../colony/body { Body }
 import ../colony/beach
-import ../colony/mother { Mother }
-import ../colony/seeking
+import ../colony/body { Body }
 import ../colony/bull { Bull }
+import ../colony/mother { Mother }
 import ../colony/pup { Pup }
+import ../colony/seeking
 import ../colony/world { World }
 import ../rules/milk { Belly, Load }
 import ./light { Shot }

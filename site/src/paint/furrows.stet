@@ -3,9 +3,9 @@ import gpu
 import graphics { RenderPass }
 import shading { Quad, Rgb, Rgba, Vec2, smoothstep, srgb, vec2 }
 import ../colony/tracks { Mark }
+import ../rules/family { Family }
 import ./light { Shot }
 import ./rings
-import ../rules/family { Family }
 
 const turned_sand: Rgb = srgb(0xd3d8e6)
 

@@ -3,19 +3,19 @@ import browser
 import graphics { Frame }
 import shading { Camera2d, black }
 import ../colony/world { World }
+import ../rules/family { Family }
 import ./figures
-import ./seal
 import ./furrows
-import ./warmth
-import ./surges
-import ./terns
 import ./light { Shot }
 import ./markers
-import ../rules/family { Family }
 import ./rings
 import ./sand
 import ./scenery
 import ./sea
+import ./seal
+import ./surges
+import ./terns
+import ./warmth
 
 pub fn draw(canvas: HTMLCanvasElement, colony: World, followed: Family?, view: Camera2d) {
   frame = Frame.new(canvas)
