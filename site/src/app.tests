@@ -193,6 +193,13 @@ test "a followed mother, her pup, their meeting place and the pups that she reje
   expect is_bright(seen.color_at(parent.body.at + vec2(0, 1.1)))
   expect is_white(seen.color_at(parent.meeting_place + vec2(0.175, 0.175)))
   expect is_white(seen.color_at(seen.twin.pups.all[parent.search.rejected[0]].body.at))
+
+  // Her track is brighter than any other, wherever no seal is lying on it.
+  fresh = seen.twin.tracks.marks.filter(
+    mark => mark.mother == id and mark.depth > 0.8 and seen.sees(mark.to)
+  )
+  colors = fresh.map(mark => seen.color_at(mark.from.mix(mark.to, 0.5)))
+  expect colors.count(color => max(color.g, color.b) > 220) >= 3
 }
 
 test "the card tells her story from the search to the meal, and the title keeps count" {
@@ -202,6 +209,7 @@ test "the card tells her story from the search to the meal, and the title keeps 
   seen.watch(1)
   expect seen.tab.texts(css("h2")) == [story.name(id)]
   expect seen.tab.is_visible("She's making for the place where they last met.")
+  expect seen.tab.count(css(`.milk [style="width: 80%;"]`)) == 1
   expect seen.tab.texts(css(".milk b")) == ["1,200 ml", "{seen.twin.milk.bellies[id]} ml"]
 
   seen.watch_until(colony => colony.milk.loads[id] < 900)
@@ -277,4 +285,12 @@ test "tapping a pup whose mother is at sea brings her home" {
   seen.watch(2)
   expect seen.tab.texts(css("h2")) == [story.name(id)]
   expect seen.tab.is_visible("She's making for the place where they last met.")
+}
+
+test "a seal is drawn head first, so a bull's pale mane is ahead of his middle" {
+  set_time_limit(3m)
+  var seen = Viewer()
+  _ = seen.wait_for(colony => [colony.bulls[1].body.at])
+  sleeper = seen.twin.bulls[1].body
+  expect seen.color_at(sleeper.ahead(0.5)).g > seen.color_at(sleeper.ahead(-0.5)).g + 20
 }

@@ -75,3 +75,16 @@ test "she calls again after rejecting the last pup that answered" {
   )
   expect trial.seeker.errand == :calling
 }
+
+test "she turns her favored way toward the next place, even if that takes most of a circle" {
+  var trial = Trial(8, vec2(2, 10)), turned: F32 = 0
+  (trial.seeker.body.at, trial.seeker.body.facing) = (home, vec2(1, 0))
+  trial.seeker.begin(:roaming(home + vec2(0, -6)))
+  while trial.seeker.errand != :calling {
+    before = copy trial.seeker.body.facing
+    _ = trial.reaches(1, _ => true)
+    turned += before.cross(trial.seeker.body.facing)
+  }
+
+  expect turned > 4.5 and trial.seeker.body.is_within(1.2, home + vec2(0, -6))
+}
