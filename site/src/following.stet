@@ -1,12 +1,13 @@
 // Choosing one family to follow.
 import shading { Vec2 }
+import ./colony/mother { Mother }
 import ./colony/world { World }
 import ./rules/family { Family }
 
 // A mother is drawn over the pups, so she's chosen ahead of them.
 pub fn family_at(colony: World, place: Vec2) -> Family? {
-  nearest = colony.mothers.ashore.min_by(one => (one.body.at - place).length())
-  if nearest is some(one) and one.body.is_within(0.9, place) { return one.id() }
+  touched = colony.mothers.ashore.filter(one => one.body.is_within(0.9, place))
+  if nearest(touched, one => (one.body.at - place).length()) is some(id) { return id }
 
   colony.pups.near(place, 0.9).min_by(id => (colony.pups.all[id].body.at - place).length())
 }
@@ -14,9 +15,11 @@ pub fn family_at(colony: World, place: Vec2) -> Family? {
 // A mother whose search is still to come, and will be near a place.
 pub fn newcomer_near(colony: World, place: Vec2, other_than: Family?) -> Family? {
   coming = colony.mothers.ashore.filter(one => one.errand == :returning and one.id() != other_than)
-  coming
-    .min_by(one => (one.meeting_place - place).length() + (one.body.at - place).length())
-    .map(one => one.id())
+  nearest(coming, one => (one.meeting_place - place).length() + (one.body.at - place).length())
+}
+
+fn nearest(among: [Mother], distance: fn(Mother) -> F32) -> Family? {
+  among.map(one => (one.id(), distance(one))).min_by(pair => pair.1).map(pair => pair.0)
 }
 
 // Where the mother and the pup are. Once she's leaving, the pup's place stands for both.
