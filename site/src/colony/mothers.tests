@@ -1,0 +1,77 @@
+import shading { Vec2, direction, sqrt }
+import ../rules/family { family_count }
+import ./body { Body }
+
+const step_seconds: F32 = 1.0 / 60
+
+// The pup that the mothers come to sniff. Its own mother has the same number.
+const wanted: Family = 7
+
+// A beach with no waves and no bulls. `sniffers` gains a mother each time that she begins to sniff
+// the wanted pup.
+data Scene { parents: Mothers, young: Pups, supply: Milk, rng: Rng, sniffers: List<Family> = [] }
+
+fn Scene.new(pup_at: Vec2, neighbors: Int) -> Scene {
+  var rng = random.new(1), young = Pups(edit rng)
+  for k in 0..=neighbors {
+    offset = direction(F32(k) * 2.4) * (sqrt(F32(k)) * 0.22)
+    young.all[wanted + k].body.at = beach.on_sand(pup_at + offset)
+  }
+
+  Scene { parents: Mothers([]), young, supply: Milk(List.filled(family_count, 0)), rng }
+}
+
+// She has heard the wanted pup, and is walking up to it from `offset` away.
+fn Scene.add_mother(edit self, id: Family, offset: Vec2) {
+  pup_at = @young.all[wanted].body.at
+  var one = Mother(id, pup_at, 0)
+  one.body = Body { at: pup_at + offset, facing: offset.normalize_or_zero() * -1, speed: 1.7 }
+  one.keep_footing()
+  one.search.hear(wanted)
+  one.begin(:approaching(wanted))
+  @supply.refill(id)
+  @parents.ashore.push(one)
+}
+
+fn Scene.run(edit self, seconds: Int) {
+  for _ in 0..seconds * 60 {
+    errands = @parents.ashore.map(one => one.errand)
+    @parents.step(edit @young, edit @supply, edit @rng, step_seconds)
+    @young.step(edit @rng, step_seconds)
+    for k, one in @parents.ashore {
+      if one.errand == :sniffing(wanted) and errands[k] != one.errand { @sniffers.push(one.id()) }
+    }
+  }
+}
+
+fn Scene.has_ruled_it_out(self, id: Family) -> Bool {
+  @parents.find(id) is some(one) and one.search.rejected.has(wanted)
+}
+
+test "one sniff rules out a stranger that's lying with its mother, and its meal goes on" {
+  var scene = Scene(vec2(36, 20), 0)
+  scene.add_mother(wanted, vec2(-1.5, 0))
+  scene.run(4)
+  expect scene.young.all[wanted].is_with_mother()
+  scene.add_mother(100, direction(F32(each(0..6))) * 2.5)
+  scene.run(4)
+  expect scene.sniffers == [wanted, 100] and scene.has_ruled_it_out(100)
+  scene.run(15)
+  expect scene.sniffers == [wanted, 100] and scene.supply.bellies[wanted] == 1200
+}
+
+test "one sniff finds her own pup in a thick crowd beside a boulder, and it drinks" {
+  var scene = Scene(vec2(7.4, 14.8), 40)
+  scene.add_mother(wanted, each(vec2(0, -1.5), vec2(-1.5, 0), vec2(0, 1.5), vec2(1, 1.1)))
+  scene.run(6)
+  expect scene.sniffers == [wanted] and scene.supply.bellies[wanted] > 0
+}
+
+test "two mothers who reach a stranger together each rule it out with one sniff" {
+  var scene = Scene(vec2(36, 20), 0)
+  scene.add_mother(100, vec2(1.4, 0))
+  scene.add_mother(101, each(vec2(1.4, 0.2), vec2(1.6, 0), vec2(0, 1.4), vec2(-2, 0)))
+  scene.run(4)
+  expect scene.sniffers.sorted() == [100, 101]
+  expect scene.has_ruled_it_out(100) and scene.has_ruled_it_out(101)
+}
