@@ -75,3 +75,34 @@ test "two mothers who reach a stranger together each rule it out with one sniff"
   expect scene.sniffers.sorted() == [100, 101]
   expect scene.has_ruled_it_out(100) and scene.has_ruled_it_out(101)
 }
+
+table Site    | at: Vec2 {
+  open_sand   | vec2(36, 20)
+  boulder     | vec2(7.4, 14.8)
+  waters_edge | vec2(36, 45)
+  corner      | vec2(0, 0)
+}
+
+type Neighbors = Int where 0 <= it <= 40
+
+// Where a mother comes from.
+data Approach { bearing: u8, distance: u8 }
+type Strangers = List<Approach> where it.size <= 4
+
+fn Approach.offset(self) -> Vec2 { direction(F32(@bearing)) * (0.8 + F32(@distance % 32) / 10) }
+
+test "however mothers crowd in on a pup, each sniffs it once, and it has its whole meal" (
+  site: Site,
+  neighbors: Neighbors,
+  own: Approach?,
+  strangers: Strangers,
+) {
+  set_time_limit(3m)
+  var scene = Scene(site.at, neighbors)
+  if own is some(approach) { scene.add_mother(wanted, approach.offset()) }
+  for k, approach in strangers { scene.add_mother(100 + k, approach.offset()) }
+  scene.run(30)
+  for k in 0..strangers.size { expect scene.has_ruled_it_out(100 + k) }
+  expect scene.sniffers.sorted() == scene.parents.ashore.map(one => one.id())
+  expect scene.supply.bellies[wanted] == (if own is none { 0 } else { 1200 })
+}
