@@ -23,7 +23,9 @@ These are **proved** of the modules in site/src/rules, which keep their state in
 
 The proofs take the seals' positions as they're given, and don't say when one search ends and the next begins. Those things, and these, are **only tested:**
 
-- An observer with its own notes sees the first three rules hold at every step, through ten quiet minutes and through two minutes of surf and bulls. Within eight minutes of that havoc, every mother who was caught in it has fed her pup and gone.
+- An observer with its own notes sees the first three rules hold at every step, through half an hour of the opening beach and through two minutes of surf and bulls. Within eight minutes of that havoc, every mother who was caught in it has fed her pup and gone.
+- One sniff settles it: after 0.8 seconds a stranger is ruled out, or her own pup is hers again. So she sniffs no pup twice in a search. The pup holds still for it and nobody jostles either of them, even in a thick crowd or with other mothers waiting. Neither seal jumps, and a pup that's lying with its mother goes on with its meal.
+- Only a wave or a bull on the move can break off a sniff, by leaving the pup more than 70 cm from her nose. Then nothing is ruled out, and she may try it again.
 - She starts at the last meeting place. The pups that answer are those within earshot whose voices are like hers, and hungry ones are less particular.
 - She forgets her rejections only when a new search begins. That's after a rest, which she takes once she has searched for 75 seconds and has no answers left to check, or when she's parted from her pup during a meal.
 - Pups stay on the sand, and one that's carried far away works its way back.

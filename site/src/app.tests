@@ -143,12 +143,20 @@ test "a reunion opens a warm patch where the sand was cool" {
   expect warm_points_around(seen, at) >= 3
 }
 
+fn is_pup_on_foam(colony: World, at: Vec2) -> Bool {
+  0 < colony.surges[0].behind_edge(at) < 1 and not colony.pups.near(at, 0.4).is_empty()
+}
+
 test "a tap sends foaming surf up the beach, which leaves the sand dark" {
   set_time_limit(3m)
   var seen = Viewer()
   seen.twin.send_surf(seen.tap(vec2(36, 24)))
   seen.watch(30)
-  column = List.filled_by(24, k => vec2(36, 20 + F32(k) * 0.35))
+
+  // Pups are drawn over the foam, so this looks down a line where none is riding the wave's edge.
+  columns =
+    List.filled_by(9, j => List.filled_by(24, k => vec2(35 + F32(j) / 4, 20 + F32(k) * 0.35)))
+  column = columns.filter(line => not line.any(at => is_pup_on_foam(seen.twin, at)))[0]
   colors = column.map(at => seen.color_at(at))
   expect colors.count(color => color.r > 190 and color.b > 210) >= 2
   expect colors.count(color => color.g > color.r + 40) >= 6
@@ -191,8 +199,16 @@ test "a followed mother, her pup, their meeting place and the pups that she reje
   halo = seen.color_at(seen.twin.pups.all[id].body.at + vec2(0.55, 0))
   expect halo.r > 220 and halo.b < 130
   expect is_bright(seen.color_at(parent.body.at + vec2(0, 1.1)))
-  expect is_white(seen.color_at(parent.meeting_place + vec2(0.175, 0.175)))
-  expect is_white(seen.color_at(seen.twin.pups.all[parent.search.rejected[0]].body.at))
+  crosses = parent.search.rejected.map(pup => seen.twin.pups.all[pup].body.at)
+  expect is_white(seen.color_at(crosses[0]))
+
+  // A cross may be lying over a side of the diamond.
+  sides = List.filled_by(
+    4,
+    k => parent.meeting_place + vec2(0.175, 0.175).rotate(direction(F32(k) * tau / 4)),
+  )
+  side = sides.filter(at => crosses.all(cross => (cross - at).length() > 0.3))[0]
+  expect is_white(seen.color_at(side))
 
   // Her track is brighter than any other, wherever no seal is lying on it.
   fresh = seen.twin.tracks.marks.filter(

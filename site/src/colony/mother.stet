@@ -48,6 +48,8 @@ pub fn Mother.nose(self) -> Vec2 { @body.ahead(0.7) }
 
 pub fn Mother.is_with_pup(self) -> Bool { @errand is :nursing | :napping }
 
+pub fn Mother.is_sniffing(self) -> Bool { @errand is :sniffing(_) }
+
 pub fn Mother.is_searching(self) -> Bool {
   @errand is :calling | :roaming(_) | :approaching(_) | :sniffing(_)
 }

@@ -64,10 +64,10 @@ fn run_errand(edit one: Mother, edit young: Pups, edit supply: Milk, seconds: F3
   }
 }
 
-// A mother who's lying with her pup stays where she is, and the others go around her.
+// A mother who's sniffing, or lying with her pup, stays where she is, and the others go around her.
 fn Mothers.make_room(edit self, seconds: F32) {
   for i in 0..@ashore.size {
-    if @ashore[i].is_with_pup() { continue }
+    if @ashore[i].is_sniffing() or @ashore[i].is_with_pup() { continue }
     for j in 0..@ashore.size {
       if @ashore[j].body.is_within(elbow_room, @ashore[i].body.at) {
         overlap = @ashore[i].body.overlap(@ashore[j].body.at, elbow_room)

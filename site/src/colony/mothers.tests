@@ -1,14 +1,17 @@
 import shading { Vec2, direction, sqrt }
 import ../rules/family { family_count }
 import ./body { Body }
+import ./bull { Bull }
+import ./surf { Surge }
+import ./upheaval
 
 const step_seconds: F32 = 1.0 / 60
 
 // The pup that the mothers come to sniff. Its own mother has the same number.
 const wanted: Family = 7
 
-// A beach with no waves and no bulls. `sniffers` gains a mother each time that she begins to sniff
-// the wanted pup.
+// A beach that nothing stirs by itself. `sniffers` gains a mother each time that she begins to
+// sniff the wanted pup.
 data Scene { parents: Mothers, young: Pups, supply: Milk, rng: Rng, sniffers: List<Family> = [] }
 
 fn Scene.new(pup_at: Vec2, neighbors: Int) -> Scene {
@@ -34,13 +37,15 @@ fn Scene.add_mother(edit self, id: Family, offset: Vec2) {
 }
 
 fn Scene.run(edit self, seconds: Int) {
-  for _ in 0..seconds * 60 {
-    errands = @parents.ashore.map(one => one.errand)
-    @parents.step(edit @young, edit @supply, edit @rng, step_seconds)
-    @young.step(edit @rng, step_seconds)
-    for k, one in @parents.ashore {
-      if one.errand == :sniffing(wanted) and errands[k] != one.errand { @sniffers.push(one.id()) }
-    }
+  for _ in 0..seconds * 60 { @step() }
+}
+
+fn Scene.step(edit self) {
+  errands = @parents.ashore.map(one => one.errand)
+  @parents.step(edit @young, edit @supply, edit @rng, step_seconds)
+  @young.step(edit @rng, step_seconds)
+  for k, one in @parents.ashore {
+    if one.errand == :sniffing(wanted) and errands[k] != one.errand { @sniffers.push(one.id()) }
   }
 }
 
@@ -74,6 +79,28 @@ test "two mothers who reach a stranger together each rule it out with one sniff"
   scene.run(4)
   expect scene.sniffers.sorted() == [100, 101]
   expect scene.has_ruled_it_out(100) and scene.has_ruled_it_out(101)
+}
+
+test "a wave or a bull can break off a sniff, and then she tries that pup again" {
+  is_wave = each(true, false)
+  wave = Surge { ..Surge.toward(vec2(36, 10)), age: 2 }
+  brute = Bull { ..Bull(vec2(36, 21)), goal: vec2(36, 10) }
+  var scene = Scene(vec2(36, 20), 0)
+  scene.add_mother(100, vec2(0, 1.3))
+  scene.step()
+  while scene.parents.ashore[0].is_sniffing() {
+    if is_wave {
+      upheaval.wash(wave, edit scene.young, edit scene.parents, step_seconds)
+    } else {
+      upheaval.barge(brute, edit scene.young, edit scene.parents, edit scene.rng, step_seconds)
+    }
+
+    scene.step()
+  }
+
+  expect scene.sniffers == [100] and not scene.has_ruled_it_out(100)
+  scene.run(8)
+  expect scene.sniffers == [100, 100] and scene.has_ruled_it_out(100)
 }
 
 table Site    | at: Vec2 {

@@ -20,7 +20,8 @@ pub type Mood =
   | snuggling(flank: Vec2, teat: Vec2)
 
 // The mood lasts for `patience` more seconds. `jostle` is the speed that its neighbors give it.
-// `since_cry` is negative while a call is still on its way to the pup.
+// `since_cry` is negative while a call is still on its way to the pup. It holds still to be sniffed
+// for `stillness` more seconds.
 pub data Pup {
   body: Body,
   meeting_place: Vec2,
@@ -28,6 +29,7 @@ pub data Pup {
   patience: F32,
   jostle: Vec2 = Vec2.zero(),
   since_cry: F32 = cry_seconds,
+  stillness: F32 = 0,
 }
 
 pub fn Pup.new(at: Vec2, edit rng: Rng) -> Pup {
@@ -43,6 +45,12 @@ pub fn Pup.new(at: Vec2, edit rng: Rng) -> Pup {
 pub fn Pup.step(edit self, edit rng: Rng, seconds: F32) {
   @patience -= seconds
   @since_cry += seconds
+  if @is_holding_still() {
+    @stillness -= seconds
+    if @mood is :watching(place) { @body.turn_toward(place - @body.at, toddle.turning, seconds) }
+    return
+  }
+
   match @mood {
     :dozing => {
       @body.halt(seconds)
@@ -84,6 +92,11 @@ pub fn Pup.watch(edit self, place: Vec2, seconds: F32) {
   (@mood, @patience) = (:watching(place), seconds)
 }
 
+// Whatever its mood, it stays on the spot, unless a wave carries it off or it bolts from a bull.
+pub fn Pup.hold_still(edit self, seconds: F32) { (@stillness, @body.speed) = (seconds, 0) }
+
+pub fn Pup.is_holding_still(self) -> Bool { @stillness > 0 }
+
 pub fn Pup.snuggle(edit self, flank: Vec2, teat: Vec2) {
   if not @is_fleeing() { @mood = :snuggling(flank, teat) }
 }
@@ -99,6 +112,7 @@ pub fn Pup.shy_from(edit self, place: Vec2) {
 
 // It bolts in roughly the other direction, unless it's bolting already.
 pub fn Pup.flee_from(edit self, danger: Vec2, edit rng: Rng) {
+  @stillness = 0
   if @is_fleeing() { return }
 
   way = (@body.at - danger).normalize_or_zero() + any_direction(edit rng) * 0.7

@@ -65,12 +65,12 @@ pub fn Pups.near(self, at: Vec2, radius: F32) -> List<Family> {
   found
 }
 
-// Pups make way for a grown seal, unless they're lying with their mothers.
+// Pups make way for a grown seal, unless they're lying with their mothers or being sniffed.
 pub fn Pups.nudge_from(edit self, at: Vec2, radius: F32, seconds: F32) {
   for id in @near(at, radius) {
     edit one = @all[id]
     away = one.body.at - at
-    if not one.is_with_mother() {
+    if not one.is_with_mother() and not one.is_holding_still() {
       one.push(away.normalize_or_zero() * (min((radius - away.length()) * 9, 1.6) * seconds))
     }
   }

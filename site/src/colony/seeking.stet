@@ -6,6 +6,7 @@ import ../rules/voice
 import ./beach
 import ./body { Gait }
 import ./mother { Mother }
+import ./pup { Pup }
 import ./pups { Pups }
 
 const earshot: F32 = 3.4
@@ -41,7 +42,7 @@ pub fn step(edit seeker: Mother, edit young: Pups, supply: Milk, seconds: F32) {
     }
     :approaching(pup) => approach(edit seeker, edit young, pup, seconds)
     :sniffing(pup) => {
-      seeker.body.halt(seconds)
+      lean_in(edit seeker, young.all[pup], seconds)
       if seeker.elapsed > sniff_seconds { judge(edit seeker, edit young, supply, pup) }
     }
     :resting => rest(edit seeker, seconds)
@@ -114,13 +115,28 @@ fn long_way_round(seeker: Mother, goal: Vec2) -> Vec2 {
 
 fn approach(edit seeker: Mother, edit young: Pups, pup: Family, seconds: F32) {
   seeker.body.walk_toward(young.all[pup].body.at, mother.walk, seconds)
-  if young.all[pup].body.is_within(0.6, seeker.nose()) {
+  seeker.keep_footing()
+  if is_in_reach(seeker, young.all[pup]) {
     if not young.all[pup].is_with_mother() { young.all[pup].watch(seeker.body.at, sniff_seconds) }
+
+    // She judges in the step after her time is up, and it has to be there till that step is over.
+    young.all[pup].hold_still(sniff_seconds + 2 * seconds)
     seeker.begin(:sniffing(pup))
   } else if seeker.elapsed > walk_seconds {
     seeker.search.drop_lead(pup)
     decide(edit seeker, young)
   }
+}
+
+// This is a little inside the range at which she can smell it.
+fn is_in_reach(seeker: Mother, one: Pup) -> Bool { one.body.is_within(0.6, seeker.nose()) }
+
+// She slides to a stop, but never so far that the pup would be out of reach.
+fn lean_in(edit seeker: Mother, sniffed: Pup, seconds: F32) {
+  from = seeker.body.at
+  seeker.body.halt(seconds)
+  seeker.keep_footing()
+  if not is_in_reach(seeker, sniffed) { seeker.body.at = from }
 }
 
 fn judge(edit seeker: Mother, edit young: Pups, supply: Milk, pup: Family) {

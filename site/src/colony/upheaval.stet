@@ -24,6 +24,7 @@ pub fn wash(surge: Surge, edit young: Pups, edit parents: Mothers, seconds: F32)
 }
 
 // Everyone gives a bull room, and pups bolt from one that's on the move, even from a mother's side.
+// If he's asleep, a mother finishes her sniff first.
 pub fn barge(brute: Bull, edit young: Pups, edit parents: Mothers, edit rng: Rng, seconds: F32) {
   if brute.goal is not none {
     for id in young.near(brute.body.ahead(1.2), 2.6) {
@@ -33,6 +34,7 @@ pub fn barge(brute: Bull, edit young: Pups, edit parents: Mothers, edit rng: Rng
 
   young.nudge_from(brute.body.at, bull_room, seconds)
   for edit one in parents.ashore {
+    if brute.goal is none and one.is_sniffing() { continue }
     if one.body.is_within(bull_room, brute.body.at) {
       one.push(one.body.overlap(brute.body.at, bull_room) * (5 * seconds))
     }

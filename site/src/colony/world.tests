@@ -219,5 +219,8 @@ test "a beach that's left alone still has waves, and bulls that move" {
   }
 
   expect 2 <= waves <= 15
+
+  // Chance picks between a wave and a bull, so the first dozen may all be waves.
+  for _ in 0..3000 { colony.step(0.1) }
   expect colony.bulls.any(one => one.body.stride > 3)
 }

@@ -61,7 +61,7 @@ fn of_mother(one: Mother, load: Load, time: F32) -> Figure {
   cry: F32 = if one.errand == :calling { gape(one.elapsed / seeking.call_seconds) } else { 0 }
   coat = silver_mother.mix(tawny_mother, random(one.id()))
   var figure = posed(one.body, build, coat, cry, is_asleep: one.errand is :napping | :resting)
-  if one.errand is :sniffing(_) { figure.bend += sin(one.elapsed * 23) * 0.18 }
+  if one.is_sniffing() { figure.bend += sin(one.elapsed * 23) * 0.18 }
   figure.depth = smoothstep(-0.3, 4, one.body.at.y - beach.shoreline(one.body.at.x))
   figure
 }
