@@ -247,6 +247,27 @@ test "the card tells her story from the search to the meal, and the title keeps 
   expect seen.tab.count(css("aside")) == 0
 }
 
+fn name_on_card(seen: Viewer) -> Text { seen.tab.texts(css("aside h2")).join("") }
+
+test "Another and F give every mother on her way a turn, and then start over" {
+  set_time_limit(3m)
+  seen = Viewer()
+  seen.tab.click("Pause")
+  coming = seen.twin.mothers.ashore.filter(one => one.errand == :returning)
+  expect coming.size >= 3
+
+  seen.tab.click("Follow")
+  var shown: List<Text> = [name_on_card(seen)]
+  for press in 1..coming.size {
+    if press % 3 == 0 { seen.tab.press("f") } else { seen.tab.click("Another") }
+    shown.push(name_on_card(seen))
+  }
+
+  expect shown.sorted() == coming.map(one => story.name(one.id())).sorted()
+  seen.tab.click("Another")
+  expect shown[..shown.size - 1].has(name_on_card(seen))
+}
+
 test "the keys move the view, send a bull, pause, follow and explain" {
   set_time_limit(3m)
   var seen = Viewer()
