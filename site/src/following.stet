@@ -7,19 +7,22 @@ import ./rules/family { Family }
 // A mother is drawn over the pups, so she's chosen ahead of them.
 pub fn family_at(colony: World, place: Vec2) -> Family? {
   touched = colony.mothers.ashore.filter(one => one.body.is_within(0.9, place))
-  if nearest(touched, one => (one.body.at - place).length()) is some(id) { return id }
+  if nearest_first(touched, one => (one.body.at - place).length()).first() is some(id) { return id }
 
   colony.pups.near(place, 0.9).min_by(id => (colony.pups.all[id].body.at - place).length())
 }
 
-// A mother whose search is still to come, and will be near a place.
-pub fn newcomer_near(colony: World, place: Vec2, other_than: Family?) -> Family? {
-  coming = colony.mothers.ashore.filter(one => one.errand == :returning and one.id() != other_than)
-  nearest(coming, one => (one.meeting_place - place).length() + (one.body.at - place).length())
+// The mothers who are on their way to their meeting places, with those nearest to a place first.
+pub fn newcomers(colony: World, place: Vec2) -> List<Family> {
+  coming = colony.mothers.ashore.filter(one => one.errand == :returning)
+  nearest_first(
+    coming,
+    one => (one.meeting_place - place).length() + (one.body.at - place).length(),
+  )
 }
 
-fn nearest(among: [Mother], distance: fn(Mother) -> F32) -> Family? {
-  among.map(one => (one.id(), distance(one))).min_by(pair => pair.1).map(pair => pair.0)
+fn nearest_first(among: [Mother], distance: fn(Mother) -> F32) -> List<Family> {
+  among.map(one => (one.id(), distance(one))).sorted_by(pair => pair.1).map(pair => pair.0)
 }
 
 // Where the mother and the pup are. Once she's leaving, the pup's place stands for both.

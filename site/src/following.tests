@@ -10,8 +10,7 @@ test "a tap picks the mother or the pup under it, and nobody in the grass" {
 
 test "another newcomer is a different one, and an empty sea has none" {
   (colony, place) = (World.under_way(), vec2(36, 25))
-  first = newcomer_near(colony, place, none) else panic("nobody is coming")
-  second = newcomer_near(colony, place, first) else panic("nobody else is coming")
+  [first, second, ..] = newcomers(colony, place) else panic("too few are coming")
   expect first != second and colony.mothers.find(second)?.errand == :returning
-  expect newcomer_near(World(1), place, none) is none
+  expect newcomers(World(1), place).is_empty()
 }

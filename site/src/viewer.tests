@@ -56,7 +56,7 @@ pub fn Viewer.tap(self, place: Vec2) -> Vec2 {
 
 pub fn Viewer.follow_newcomer(edit self) -> Family {
   @tab.click("Follow")
-  @followed = following.newcomer_near(@twin, @lens.center, none)
+  @followed = following.newcomers(@twin, @lens.center).first()
   @followed else panic("nobody is coming")
 }
 

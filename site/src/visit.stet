@@ -8,7 +8,7 @@ import ./camera { Camera }
 import ./colony/world { World, step_seconds }
 import ./following
 import ./paint/scene
-import ./rules/family { Family }
+import ./rules/turns { Turns }
 import ./story { Census, Story }
 
 // A hidden tab gets no frames, so the colony catches up by no more than this many seconds.
@@ -30,7 +30,7 @@ pub var told: Story? = none
 
 var lens = Camera()
 var tracking = Tracking.off
-var followed: Family? = none
+var round = Turns()
 var requests: List<Request> = []
 
 pub live window_size = @lens.window
@@ -39,12 +39,12 @@ pub fn toggle_pause() { @is_paused = not @is_paused }
 
 pub fn choose(chosen: Tool) {
   @tool = chosen
-  if chosen == :follow and @followed is none { follow_newcomer() }
+  if chosen == :follow and @round.followed is none { follow_newcomer() }
 }
 
 pub fn follow_newcomer() { @requests.push(:newcomer) }
 
-pub fn stop_following() { @followed = none }
+pub fn stop_following() { @round = Turns() }
 
 pub fn move_camera(motion: Motion) {
   @lens.move(motion)
@@ -95,18 +95,23 @@ fn grant(request: Request, edit colony: World) {
   match request {
     :tap(:surf, place) => colony.send_surf(place)
     :tap(:bull, place) => colony.send_bull(place)
-    :tap(:follow, place) => follow(following.family_at(colony, place), edit colony)
-    :newcomer => follow(following.newcomer_near(colony, @lens.center, @followed), edit colony)
+    :tap(:follow, place) => follow_family_at(place, edit colony)
+    :newcomer => {
+      @round.pass_on(following.newcomers(colony, @lens.center))
+      @tracking = :both
+    }
   }
 }
 
-fn follow(chosen: Family?, edit colony: World) {
-  (@followed, @tracking) = (chosen, :both)
-  if chosen is some(id) { colony.summon_mother(id) }
+fn follow_family_at(place: Vec2, edit colony: World) {
+  id = following.family_at(colony, place) else return stop_following()
+  @round.follow(id)
+  @tracking = :both
+  colony.summon_mother(id)
 }
 
 fn keep_up(colony: World, seconds: F32) {
-  (mother_at, pup_at) = following.places(colony, @followed else return)
+  (mother_at, pup_at) = following.places(colony, @round.followed else return)
   match @tracking {
     :both => @lens.frame(mother_at, pup_at, seconds)
     :mother => @lens.glide_to(mother_at, seconds)
@@ -117,7 +122,7 @@ fn keep_up(colony: World, seconds: F32) {
 fn show(colony: World, canvas: HTMLCanvasElement) {
   graphics.resize_to_display(canvas)
   @lens.resize(vec2(F32(canvas.client_width), F32(canvas.client_height)))
-  scene.draw(canvas, colony, @followed, @lens.view())
+  scene.draw(canvas, colony, @round.followed, @lens.view())
   @census = Census.of(colony)
-  @told = @followed.map(id => Story.of(colony, id))
+  @told = @round.followed.map(id => Story.of(colony, id))
 }
