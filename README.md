@@ -4,7 +4,7 @@ A beach of 2,400 fur seal pups, drawn in the browser by WebGPU. Their mothers co
 
 - **Surf:** tap to send a wave, which carries pups off and wipes out tracks.
 - **Bull:** tap, and the nearest bull barges over while the pups bolt.
-- **Follow:** tap any mother or pup. You'll see where her pup really is, which ones she has ruled out, and the milk passing between them. If she's at sea, she comes home.
+- **Follow:** tap any mother or pup. You'll see where her pup really is, which ones she has ruled out, and the milk passing between them. If she's at sea, she comes home. **Another**, or F, moves on to a mother who's on her way to her meeting place.
 
 Drag to look around, and scroll or pinch to zoom. Press `?` for the keys.
 
@@ -20,6 +20,7 @@ These are **proved** of the modules in site/src/rules, which keep their state in
 - Within one search, a pup that she has rejected is never checked again, and its answers never put it back on her list to visit.
 - The milk that she loses is exactly what her pup gains, and no other family's milk changes. It's a whole mouthful, unless she runs out or the pup fills up. Every drop that was ever made is in a mother, in a pup, or digested.
 - No two families have the same voice, and a mother's call always sounds close enough to her own pup.
+- Given the mothers who are on their way, nearest first, Another picks the first who hasn't had a turn. Once they all have, it starts over, but not with the one being followed. If there's no other, it stays with her.
 
 The proofs take the seals' positions as they're given, and don't say when one search ends and the next begins. Those things, and these, are **only tested:**
 
@@ -28,6 +29,7 @@ The proofs take the seals' positions as they're given, and don't say when one se
 - Only a wave or a bull on the move can break off a sniff, by leaving the pup more than 70 cm from her nose. Then nothing is ruled out, and she may try it again.
 - She starts at the last meeting place. The pups that answer are those within earshot whose voices are like hers, and hungry ones are less particular.
 - She forgets her rejections only when a new search begins. That's after a rest, which she takes once she has searched for 75 seconds and has no answers left to check, or when she's parted from her pup during a meal.
+- Another is given just the mothers who are on their way, with the nearer ones first. A family that you tap has had its turn too, and closing the card forgets all the turns.
 - Pups stay on the sand, and one that's carried far away works its way back.
 - The picture shows the land, the seals, calls, tracks, warm patches, surf, terns and markers where the colony has them, and the page's figures match it.
 

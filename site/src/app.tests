@@ -4,6 +4,7 @@ import test_tabs { TestColor, css, open_tab, wait }
 import extra/gestures { Motion }
 import ./colony/beach
 import ./colony/world { World }
+import ./following
 import ./paint/terns
 import ./rules/voice { Voice }
 import ./story
@@ -266,6 +267,26 @@ test "Another and F give every mother on her way a turn, and then start over" {
   expect shown.sorted() == coming.map(one => story.name(one.id())).sorted()
   seen.tab.click("Another")
   expect shown[..shown.size - 1].has(name_on_card(seen))
+}
+
+test "a tapped mother has had her turn, until the card is closed" {
+  set_time_limit(3m)
+  var seen = Viewer()
+  seen.tab.click("Pause")
+  nearest = following.newcomers(seen.twin, seen.lens.center)[0]
+  coming = seen.twin.mothers.ashore.count(one => one.errand == :returning)
+  expect seen.follow_seal_at(following.places(seen.twin, nearest).0) == nearest
+  var shown: List<Text> = [name_on_card(seen)]
+  while shown.size < coming - 1 {
+    seen.tab.click("Another")
+    expect not shown.has(name_on_card(seen))
+    shown.push(name_on_card(seen))
+  }
+
+  // Only a far one is still waiting, and a new card doesn't go to her.
+  seen.tab.click("Stop following")
+  seen.tab.click("Follow")
+  expect shown.has(name_on_card(seen))
 }
 
 test "the keys move the view, send a bull, pause, follow and explain" {

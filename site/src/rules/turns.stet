@@ -36,9 +36,9 @@ pub fn Turns.pass_on(edit self, coming: [Family]) {
   claim if old @followed is not none { @followed is not none }
   claim if any id in coming { id != old @followed } { @followed != old @followed }
 
-  if coming.first_where(id => id != @followed) is some(next) {
+  if coming.first_where(id => not @taken.has(id)) is some(next) {
     @follow(next)
-  } else {
-    self = Turns()
+  } else if coming.first_where(id => id != @followed) is some(next) {
+    self = Turns { followed: next, taken: [next] }
   }
 }
