@@ -1,7 +1,8 @@
 import shading { Vec2, direction, sqrt }
 import ../rules/family { family_count }
-import ./body { Body }
+import ./body { Body, any_direction }
 import ./bull { Bull }
+import ./pup { Pup }
 import ./surf { Surge }
 import ./upheaval
 
@@ -132,4 +133,32 @@ test "however mothers crowd in on a pup, each sniffs it once, and it has its who
   for k in 0..strangers.size { expect scene.has_ruled_it_out(100 + k) }
   expect scene.sniffers.sorted() == scene.parents.ashore.map(one => one.id())
   expect scene.supply.bellies[wanted] == (if own is none { 0 } else { 1200 })
+}
+
+// The colony's first minute runs in the longer steps. Only the wanted pup moves, to be quick.
+test "a sniff settles however she runs up against a boulder or a sleeping bull" {
+  seconds: F32 = each(step_seconds, 0.1)
+  sleeper = Bull(vec2(41, 23))
+  obstacle = each(vec2(9, 14), sleeper.body.at)
+  var scene = Scene(obstacle + vec2(0, 2), 0), sniffs = 0
+  for _ in 0..2000 {
+    scene.parents.ashore.clear()
+    scene.young.all[wanted] =
+      Pup(obstacle + vec2(0, between(edit scene.rng, 1.8, 2.2)), edit scene.rng)
+    scene.add_mother(100, any_direction(edit scene.rng) * between(edit scene.rng, 0.4, 1.4))
+    scene.parents.ashore[0].body.turn(between(edit scene.rng, -1.2, 1.2))
+    scene.parents.step(edit scene.young, edit scene.supply, edit scene.rng, seconds)
+    if not scene.parents.ashore[0].is_sniffing() { continue }
+
+    while scene.parents.ashore[0].is_sniffing() {
+      scene.young.all[wanted].step(edit scene.rng, seconds)
+      upheaval.barge(sleeper, edit scene.young, edit scene.parents, edit scene.rng, seconds)
+      scene.parents.step(edit scene.young, edit scene.supply, edit scene.rng, seconds)
+    }
+
+    expect scene.has_ruled_it_out(100)
+    sniffs += 1
+  }
+
+  expect sniffs > 500
 }
