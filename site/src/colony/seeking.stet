@@ -135,7 +135,6 @@ fn is_in_reach(seeker: Mother, one: Pup) -> Bool { one.body.is_within(0.6, seeke
 fn lean_in(edit seeker: Mother, sniffed: Pup, seconds: F32) {
   from = seeker.body.at
   seeker.body.halt(seconds)
-  seeker.keep_footing()
   if not is_in_reach(seeker, sniffed) { seeker.body.at = from }
 }
 
