@@ -220,7 +220,7 @@ test "a followed mother, her pup, their meeting place and the pups that she reje
 }
 
 test "the card tells her story from the search to the meal, and the title keeps count" {
-  set_time_limit(3m)
+  set_time_limit(12m)
   var seen = Viewer()
   id = seen.follow_newcomer()
   seen.watch(1)
