@@ -20,6 +20,8 @@ pub type Milk {
 
 pub fn Milk.new(take bellies: List<Belly>) -> Milk {
   require bellies.size == family_count
+  claim result.bellies == bellies and result.digested == 0
+  claim every load in result.loads { load == 0 }
 
   made: Int = bellies.sum()
   Milk { loads: List.filled(family_count, 0), bellies, made }
@@ -62,6 +64,9 @@ pub fn Milk.nurse(
 
   claim result >= 0
 
+  // A meal that isn't over never stalls while they're together.
+  claim if may_nurse and mouthful > 0 { (result == 0) == (old self).is_meal_over(mother) }
+
   if search.recognized != pup or not are_close(mother_at, pup_at) { return 0 }
   amount = min(mouthful, min(@loads[search.mother], belly_size - @bellies[pup]))
   @loads[search.mother] -= amount
@@ -82,7 +87,16 @@ pub fn Milk.digest(edit self, pup: Family) {
 
 // Whether a family's meal is over, because she has no more or it has no room.
 pub fn Milk.is_meal_over(self, family: Family) -> Bool {
+  claim result == (min(@loads[family], 1500 - @bellies[family]) == 0)
+
+  // No meal is over while the pup is still hungry and she has milk for it.
+  claim if @is_hungry(family) and @loads[family] > 0 { not result }
+
   @loads[family] == 0 or @bellies[family] == belly_size
 }
 
-pub fn Milk.is_hungry(self, pup: Family) -> Bool { @bellies[pup] < belly_size / 5 }
+pub fn Milk.is_hungry(self, pup: Family) -> Bool {
+  claim result == (@bellies[pup] < 300)
+
+  @bellies[pup] < belly_size / 5
+}

@@ -42,3 +42,5 @@ test "an empty pup has nothing to digest" {
   milk.digest(3)
   expect (milk.bellies[3], milk.digested) == (0, 1)
 }
+
+expect with_bellies_of(299).is_hungry(7) and not with_bellies_of(300).is_hungry(7)

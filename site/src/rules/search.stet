@@ -19,6 +19,12 @@ pub type Search {
     every earlier in 0..later { @rejected[earlier] != @rejected[later] }
   }
   claim every pup in @leads { not @rejected.has(pup) }
+  // For as long as a search lasts, it's the same mother's, and she forgets no verdict.
+  claim every method {
+    @mother == old @mother
+      and (every pup in old @rejected { @rejected.has(pup) })
+      and (old @recognized is none or @recognized == old @recognized)
+  }
 
 pub fn Search.new(mother: Family) -> Search {
   claim result.mother == mother and result.recognized is none
@@ -57,10 +63,19 @@ pub fn Search.sniff(edit self, pup: Family, nose: Spot, pup_at: Spot) -> Verdict
     @rejected == old @rejected
   }
 
+  claim if is_checked {
+    @leads == (old @leads).filter(lead => lead != pup)
+  } else {
+    @leads == old @leads
+  }
+
   claim @mother == old @mother
 
   // Whatever came before, a pup that reaches its mother's nose is known.
   claim if pup == @mother and are_close(nose, pup_at) { result == :hers }
+
+  // Sniffing a stranger never makes her forget that her own pup answered.
+  claim if pup != @mother and old @leads.has(@mother) { @leads.has(@mother) }
 
   if @rejected.has(pup) { return :already_rejected }
   if not are_close(nose, pup_at) { return :too_far }

@@ -23,6 +23,13 @@ test "a rejected pup can answer all it likes" {
   expect search.rejected == [3]
 }
 
+test "a sniff crosses off just that lead, and one from too far crosses off none" {
+  var search = Search(7)
+  for pup in [3, 7, 4] { search.hear(pup) }
+  expect search.sniff(3, nose, far) == :too_far and search.leads == [3, 7, 4]
+  expect search.sniff(3, nose, near) == :stranger and search.leads == [7, 4]
+}
+
 test "a pup that she only lost track of can be heard again" {
   var search = Search(7)
   search.hear(3)
