@@ -40,6 +40,7 @@ fn Observer.watch(edit self, seconds: Int) {
       expect @colony.pups.all[id].body.is_within(longest_step, was.body.at)
     }
 
+    var landed = List<Family>()
     for now in copy @colony.mothers.ashore {
       if before.first_where(one => one.id() == now.id()) is some(was) {
         if was.errand is :approaching(_) | :sniffing(_) {
@@ -53,12 +54,14 @@ fn Observer.watch(edit self, seconds: Int) {
         }
 
         @note_search(was, now)
-        @note_milk(milk_before, now)
       } else {
         expect @colony.milk.loads[now.id()] == 1200
         (@sniffed[now.id()], @landed_at[now.id()]) = ([], @colony.time)
+        landed.push(now.id())
       }
     }
+
+    @note_milk(milk_before, landed)
   }
 
   expect @colony.mothers.ashore.size + @colony.mothers.at_sea.size == family_count
@@ -131,15 +134,25 @@ fn Observer.note_search(edit self, was: Mother, now: Mother) {
   }
 }
 
-fn Observer.note_milk(self, before: Milk, now: Mother) {
-  id = now.id()
-  lost = before.loads[id] - @colony.milk.loads[id]
-  gained = @colony.milk.bellies[id] - before.bellies[id]
-  is_digesting = not @colony.pups.all[id].is_with_mother()
-  expect gained == lost or (is_digesting and gained == lost - 1)
-  if lost > 0 {
-    expect now.is_with_pup() and @colony.pups.all[id].body.is_within(0.8, now.body.at)
+// Every family's milk is accounted for, to the milliliter. No pup digests at its mother's side.
+fn Observer.note_milk(self, before: Milk, landed: [Family]) {
+  now = @colony.milk
+  var digested = 0, made = 0
+  for id in 0..family_count {
+    (lost, gained) = (before.loads[id] - now.loads[id], now.bellies[id] - before.bellies[id])
+    if lost == 0 and gained == 0 { continue }
+
+    if @colony.mothers.find(id) is some(one) and one.is_with_pup() {
+      expect gained == lost and lost > 0
+      expect @colony.pups.all[id].body.is_within(0.8, one.body.at)
+    } else {
+      expect gained is -1 | 0
+      expect lost == 0 or landed.has(id)
+      (digested, made) = (digested - gained, made - lost)
+    }
   }
+
+  expect (now.digested - before.digested, now.made - before.made) == (digested, made)
 }
 
 test "for ten minutes the rules hold, and every mother finds her pup" {

@@ -121,11 +121,18 @@ fn World.leave_tracks(edit self, seconds: F32) {
 }
 
 // The colony digests milk about as fast as the mothers bring it. A pup waits until its mother has
-// gone, so that a viewer can add up a meal.
+// left its side, even if it has bolted, so that a viewer can add up a meal.
 fn World.digest(edit self, seconds: F32) {
+  claim @milk.loads == old @milk.loads and @milk.made == old @milk.made
+  claim every one in @mothers.ashore {
+    if one.is_with_pup() { @milk.bellies[one.id()] == (old @milk.bellies)[one.id()] }
+  }
+
+  together =
+    @mothers.ashore.filter_map(one => if one.is_with_pup() { some(one.id()) } else { none })
   milliliters = (mothers.arrivals_a_second * F32(milk.full_load) * seconds).round()
   for _ in 0..milliliters.to_int_clamped() {
-    if not @pups.all[@digesting].is_with_mother() { @milk.digest(@digesting) }
+    if not together.has(@digesting) { @milk.digest(@digesting) }
     @digesting = (@digesting + 1) % family_count
   }
 }

@@ -57,3 +57,24 @@ test "a beach that's left alone still has waves, and bulls that move" {
   for _ in 0..3000 { colony.step(0.1) }
   expect colony.bulls.any(one => one.body.stride > 3)
 }
+
+test "a pup that bolts from its mother's side digests nothing while she's still there" {
+  var colony = World.under_way()
+  id = colony.mothers.ashore.filter(one => one.errand == :nursing)[0].id()
+  between_them = colony.milk.loads[id] + colony.milk.bellies[id]
+  colony.pups.all[id].flee_from(vec2(0, 0), edit colony.rng)
+  colony.digesting = id
+  colony.step(step_seconds)
+  expect colony.milk.loads[id] + colony.milk.bellies[id] == between_them
+}
+
+test "a full pup that bolts during their nap doesn't set her searching again" {
+  var colony = World(1)
+  colony.milk = Milk(List.filled(family_count, milk.belly_size))
+  while not colony.mothers.ashore.any(one => one.errand == :napping) { colony.step(step_seconds) }
+  id = colony.mothers.ashore.filter(one => one.errand == :napping)[0].id()
+  colony.pups.all[id].flee_from(vec2(0, 0), edit colony.rng)
+  colony.digesting = id
+  while colony.mothers.find(id)?.errand == :napping { colony.step(step_seconds) }
+  expect colony.mothers.find(id)?.errand == :leaving and colony.milk.loads[id] > 0
+}
