@@ -6,27 +6,33 @@ import ../rules/milk { Milk }
 import ./beach
 import ./mother { Mother }
 import ./pup { Pup }
-import ./world { World, step_seconds }
+import ./world { World }
 
-// A seal that went farther than this many meters in one step would be seen to jump.
-const longest_step: F32 = 0.25
+// A seal that went faster than this many meters a second would be seen to jump.
+const top_speed: F32 = 15
 
 // What has been seen of a sniff that's still going on.
 data Sniff { seconds: F32, came_close: Bool = false, was_disturbed: Bool = false }
 
 // Watches a colony from outside, as a field biologist would, and expects its rules to hold at each
-// step. It keeps notes of its own, and doesn't go by what a Search remembers.
+// step. It keeps notes of its own, and doesn't go by what a Search remembers. `filled_up`
+// counts the meals that ended before she was empty.
 data Observer {
   colony: World,
+  steps_a_second: Int = 60,
   sniffed: Map<Family, List<Family>> = Map(),
   sniffing: Map<Family, Sniff> = Map(),
   landed_at: Map<Family, F64> = Map(),
   longest_stay: F64 = 0.0,
   meals: Int = 0,
+  filled_up: Int = 0,
 }
 
+fn Observer.step_seconds(self) -> F32 { 1 / F32(@steps_a_second) }
+
 fn Observer.watch(edit self, seconds: Int) {
-  for _ in 0..seconds * 60 {
+  longest_step = top_speed * @step_seconds()
+  for _ in 0..seconds * @steps_a_second {
     (before, milk_before) = (copy @colony.mothers.ashore, copy @colony.milk)
     var pups_before = Map<Family, Pup>()
     for one in before {
@@ -35,7 +41,7 @@ fn Observer.watch(edit self, seconds: Int) {
       }
     }
 
-    @colony.step(step_seconds)
+    @colony.step(@step_seconds())
     for id, was in pups_before {
       expect @colony.pups.all[id].body.is_within(longest_step, was.body.at)
     }
@@ -53,7 +59,7 @@ fn Observer.watch(edit self, seconds: Int) {
           expect now.search.rejected.size <= was.search.rejected.size
         }
 
-        @note_search(was, now)
+        @note_search(was, now, milk_before)
       } else {
         expect @colony.milk.loads[now.id()] == 1200
         (@sniffed[now.id()], @landed_at[now.id()]) = ([], @colony.time)
@@ -72,7 +78,7 @@ fn Observer.watch(edit self, seconds: Int) {
 fn Observer.note_sniff(edit self, was: Mother, now: Mother, pup: Family, pup_was: Pup) {
   var sniff = @sniffing.swap_remove(now.id()) else Sniff { seconds: was.elapsed }
   pup_now = @colony.pups.all[pup]
-  sniff.seconds += step_seconds
+  sniff.seconds += @step_seconds()
   if pup_now.body.is_within(0.7, now.nose()) { sniff.came_close = true }
   if pup_now.is_fleeing()
       or is_disturbed(@colony, was.body.at)
@@ -86,7 +92,7 @@ fn Observer.note_sniff(edit self, was: Mother, now: Mother, pup: Family, pup_was
     return
   }
 
-  expect sniff.seconds > 0.79
+  expect 0.79 < sniff.seconds < 0.81 + @step_seconds()
   is_settled = if pup == now.id() {
     now.errand == :nursing
   } else {
@@ -107,7 +113,7 @@ fn is_disturbed(colony: World, at: Vec2) -> Bool {
     or colony.bulls.any(one => one.goal is not none and one.body.is_within(2, at))
 }
 
-fn Observer.note_search(edit self, was: Mother, now: Mother) {
+fn Observer.note_search(edit self, was: Mother, now: Mother, milk_before: Milk) {
   id = now.id()
   @longest_stay = max(@longest_stay, @colony.time - @landed_at.get_or_insert(id, 0.0))
   expect now.searched < 150
@@ -127,7 +133,11 @@ fn Observer.note_search(edit self, was: Mother, now: Mother) {
       checked.clear()
     }
     :leaving => {
-      expect @colony.milk.loads[id] == 0
+      if milk_before.loads[id] > 0 {
+        expect milk_before.bellies[id] == 1500
+        @filled_up += 1
+      }
+
       @meals += 1
     }
     else => {}
@@ -159,15 +169,22 @@ test "for ten minutes the rules hold, and every mother finds her pup" {
   set_time_limit(3m)
   var observer = Observer { colony: World(2) }
   observer.watch(600)
-  expect observer.meals > 300 and observer.longest_stay < 480.0
+  expect observer.meals > 300 and observer.filled_up == 0 and observer.longest_stay < 480.0
   expect observer.colony.milk.digested > 400_000
+}
+
+test "the rules hold in the long steps of the opening minute" {
+  var observer = Observer { colony: World(1), steps_a_second: 10 }
+  observer.watch(60)
+  expect observer.colony.reunions.total > 10 and observer.meals > 0
+  expect observer.colony.tracks.marks == World.under_way().tracks.marks
 }
 
 test "the rules hold on the opening beach, left alone for half an hour" {
   set_time_limit(10m)
   var observer = Observer { colony: World.under_way() }
   observer.watch(1800)
-  expect observer.meals > 1800
+  expect observer.meals > 1800 and observer.filled_up == 0
 }
 
 test "the rules hold through two minutes of havoc, and afterward everyone is found" {
@@ -183,6 +200,19 @@ test "the rules hold through two minutes of havoc, and afterward everyone is fou
 
   caught_in_it = observer.colony.mothers.ashore.map(one => one.id())
   observer.watch(480)
-  expect caught_in_it.size > 100
+  expect caught_in_it.size > 100 and observer.filled_up == 0
   expect caught_in_it.all(id => observer.colony.mothers.at_sea.has(id))
+}
+
+// This is what a viewer does by tapping the same pups whenever their mothers have gone.
+test "the rules hold for families who are followed again and again, until the pups are full" {
+  set_time_limit(3m)
+  var observer = Observer { colony: World.under_way() }
+  followed = observer.colony.mothers.ashore[..20].map(one => one.id())
+  for _ in 0..300 {
+    for id in followed { observer.colony.summon_mother(id) }
+    observer.watch(1)
+  }
+
+  expect observer.filled_up > 20
 }
