@@ -45,6 +45,12 @@ fn Body.glide(edit self, wanted_speed: F32, seconds: F32) {
   @stride += @speed * seconds
 }
 
+// `confine` gives the nearest place that's in bounds. A seal that's out of bounds already is pushed
+// no farther out, and isn't snapped back.
+pub fn Body.push_within(edit self, by: Vec2, confine: fn(Vec2) -> Vec2) {
+  @at = confine(@at + by) + (@at - confine(@at))
+}
+
 pub fn Body.ahead(self, distance: F32) -> Vec2 { @at + @facing * distance }
 
 pub fn Body.is_within(self, distance: F32, place: Vec2) -> Bool {

@@ -34,7 +34,7 @@ pub fn keep_apart(edit bulls: [Bull], seconds: F32) {
   for other_at in bulls.map(one => one.body.at) {
     for edit one in bulls {
       if one.body.at != other_at and one.body.is_within(2.6, other_at) {
-        one.body.at = footing(one.body.at + one.body.overlap(other_at, 2.6) * (3 * seconds))
+        one.body.push_within(one.body.overlap(other_at, 2.6) * (3 * seconds), footing)
       }
     }
   }

@@ -13,3 +13,12 @@ test "two bulls don't share a bed" {
   for _ in 0..120 { keep_apart(edit both, 1.0 / 60) }
   expect not both[0].body.is_within(2.5, both[1].body.at)
 }
+
+test "a bull who has swung out into the sea is shouldered aside without a jump" {
+  from = beach.on_sand(vec2(40, 45)) + vec2(0, 2)
+  var both: List<Bull> = [Bull(from), Bull(from + vec2(0.5, -2))]
+  keep_apart(edit both, 1.0 / 60)
+  expect both[0].body.is_within(0.1, from)
+  for _ in 0..180 { keep_apart(edit both, 1.0 / 60) }
+  expect not both[0].body.is_within(2.5, both[1].body.at)
+}

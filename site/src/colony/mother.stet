@@ -58,7 +58,7 @@ pub fn Mother.is_gone(self) -> Bool { @errand == :leaving and @body.at.y > beach
 
 // While she's with her pup she won't be dragged off the sand, where it couldn't follow.
 pub fn Mother.push(edit self, by: Vec2) {
-  @body.at = if @is_with_pup() { beach.on_sand(@body.at + by) } else { @body.at + by }
+  if @is_with_pup() { @body.push_within(by, beach.on_sand) } else { @body.at += by }
 }
 
 // Whatever has pushed her, she stays on the beach or in the sea, and off the boulders.

@@ -52,3 +52,11 @@ test "a meal is finished even if they meet at the water's edge, the grass or a b
   pair.run(30)
   expect pair.supply.loads[7] == 0
 }
+
+test "a push doesn't make her jump if she's still in the shallows, or take her any farther out" {
+  var pair = Pair()
+  from = beach.on_sand(vec2(36, 45)) + vec2(0, each(0, 0.5, 1.2))
+  pair.parent.body.at = from
+  pair.parent.push(direction(F32(each(0..12)) * 0.52) * 0.02)
+  expect pair.parent.body.is_within(0.025, from) and pair.parent.body.at.y < from.y + 0.005
+}

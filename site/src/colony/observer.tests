@@ -5,21 +5,19 @@ import ../rules/family { Family, family_count }
 import ../rules/milk { Milk }
 import ./beach
 import ./mother { Mother }
-import ./pup { Pup }
 import ./world { World }
-
-// A seal that went faster than this many meters a second would be seen to jump.
-const top_speed: F32 = 15
 
 // What has been seen of a sniff that's still going on.
 data Sniff { seconds: F32, came_close: Bool = false, was_disturbed: Bool = false }
 
 // Watches a colony from outside, as a field biologist would, and expects its rules to hold at each
-// step. It keeps notes of its own, and doesn't go by what a Search remembers. `filled_up`
-// counts the meals that ended before she was empty.
+// step. It keeps notes of its own, and doesn't go by what a Search remembers. A seal that
+// goes faster than `top_speed`, in meters a second, has jumped. `filled_up` counts the meals that
+// ended before she was empty.
 data Observer {
   colony: World,
   steps_a_second: Int = 60,
+  top_speed: F32 = 10,
   sniffed: Map<Family, List<Family>> = Map(),
   sniffing: Map<Family, Sniff> = Map(),
   landed_at: Map<Family, F64> = Map(),
@@ -31,58 +29,51 @@ data Observer {
 fn Observer.step_seconds(self) -> F32 { 1 / F32(@steps_a_second) }
 
 fn Observer.watch(edit self, seconds: Int) {
-  longest_step = top_speed * @step_seconds()
-  for _ in 0..seconds * @steps_a_second {
-    (before, milk_before) = (copy @colony.mothers.ashore, copy @colony.milk)
-    var pups_before = Map<Family, Pup>()
-    for one in before {
-      if one.errand is :approaching(pup) | :sniffing(pup) {
-        pups_before[pup] = @colony.pups.all[pup]
-      }
-    }
-
-    @colony.step(@step_seconds())
-    for id, was in pups_before {
-      expect @colony.pups.all[id].body.is_within(longest_step, was.body.at)
-    }
-
-    var landed = List<Family>()
-    for now in copy @colony.mothers.ashore {
-      if before.first_where(one => one.id() == now.id()) is some(was) {
-        if was.errand is :approaching(_) | :sniffing(_) {
-          expect now.body.is_within(longest_step, was.body.at)
-        }
-
-        if was.errand is :sniffing(pup) {
-          @note_sniff(was, now, pup, pups_before.get(pup) else panic("it was noted above"))
-        } else {
-          expect now.search.rejected.size <= was.search.rejected.size
-        }
-
-        @note_search(was, now, milk_before)
-      } else {
-        expect @colony.milk.loads[now.id()] == 1200
-        (@sniffed[now.id()], @landed_at[now.id()]) = ([], @colony.time)
-        landed.push(now.id())
-      }
-    }
-
-    @note_milk(milk_before, landed)
-  }
-
+  for _ in 0..seconds * @steps_a_second { @watch_step() }
   expect @colony.mothers.ashore.size + @colony.mothers.at_sea.size == family_count
   expect @colony.pups.all.all(one => (beach.on_sand(one.body.at) - one.body.at).length() < 0.01)
 }
 
+fn Observer.watch_step(edit self) {
+  (before, milk_before) = (copy @colony.mothers.ashore, copy @colony.milk)
+  pups_were_at = @colony.pups.all.map(one => one.body.at)
+  bulls_were_at = @colony.bulls.map(one => one.body.at)
+  @colony.step(@step_seconds())
+
+  longest_step = @top_speed * @step_seconds()
+  for id, one in @colony.pups.all { expect one.body.is_within(longest_step, pups_were_at[id]) }
+  for k, one in @colony.bulls { expect one.body.is_within(longest_step, bulls_were_at[k]) }
+
+  var landed = List<Family>()
+  for now in copy @colony.mothers.ashore {
+    if before.first_where(one => one.id() == now.id()) is some(was) {
+      expect now.body.is_within(longest_step, was.body.at)
+      if was.errand is :sniffing(pup) {
+        @note_sniff(was, now, pup, pups_were_at[pup])
+      } else {
+        expect now.search.rejected.size <= was.search.rejected.size
+      }
+
+      @note_search(was, now, milk_before)
+    } else {
+      expect @colony.milk.loads[now.id()] == 1200
+      (@sniffed[now.id()], @landed_at[now.id()]) = ([], @colony.time)
+      landed.push(now.id())
+    }
+  }
+
+  @note_milk(milk_before, landed)
+}
+
 // Only a wave or a bull excuses a sniff that settles nothing.
-fn Observer.note_sniff(edit self, was: Mother, now: Mother, pup: Family, pup_was: Pup) {
+fn Observer.note_sniff(edit self, was: Mother, now: Mother, pup: Family, pup_was_at: Vec2) {
   var sniff = @sniffing.swap_remove(now.id()) else Sniff { seconds: was.elapsed }
   pup_now = @colony.pups.all[pup]
   sniff.seconds += @step_seconds()
   if pup_now.body.is_within(0.7, now.nose()) { sniff.came_close = true }
   if pup_now.is_fleeing()
       or is_disturbed(@colony, was.body.at)
-      or is_disturbed(@colony, pup_was.body.at) {
+      or is_disturbed(@colony, pup_was_at) {
     sniff.was_disturbed = true
   }
 
@@ -189,7 +180,7 @@ test "the rules hold on the opening beach, left alone for half an hour" {
 
 test "the rules hold through two minutes of havoc, and afterward everyone is found" {
   set_time_limit(5m)
-  var observer = Observer { colony: World(3) }, rng = random.new(3)
+  var observer = Observer { colony: World(3), top_speed: 15 }, rng = random.new(3)
   observer.watch(45)
   for _ in 0..40 {
     (x, y) = rng.float32_pair()
@@ -215,4 +206,30 @@ test "the rules hold for families who are followed again and again, until the pu
   }
 
   expect observer.filled_up > 20
+}
+
+// Waves that overlap add their speeds, so eight of them sweep a pup along very fast.
+test "the rules hold under eight waves on one spot" {
+  set_time_limit(3m)
+  var observer = Observer { colony: World.under_way(), top_speed: 45 }
+  for target in [vec2(36, 8), vec2(8, 33), vec2(49, 21), vec2(70, 0)] {
+    for _ in 0..8 { observer.colony.send_surf(target) }
+    observer.watch(15)
+  }
+}
+
+test "the rules hold when surf is aimed at the mothers who search the water's edge" {
+  set_time_limit(3m)
+  var observer = Observer { colony: World.under_way(), top_speed: 15 }
+  for id in 0..family_count {
+    if observer.colony.pups.all[id].meeting_place.y > 31.5 { observer.colony.summon_mother(id) }
+  }
+
+  for _ in 0..120 {
+    wading = observer.colony.mothers.ashore.filter(
+      one => one.is_searching() and one.body.at.y > beach.on_sand(one.body.at).y
+    )
+    if wading.first() is some(one) { observer.colony.send_surf(one.body.at) }
+    observer.watch(1)
+  }
 }
