@@ -12,8 +12,9 @@ data Sniff { seconds: F32, came_close: Bool = false, was_disturbed: Bool = false
 
 // Watches a colony from outside, as a field biologist would, and expects its rules to hold at each
 // step. It keeps notes of its own, and doesn't go by what a Search remembers. A seal that
-// goes faster than `top_speed`, in meters a second, has jumped. `filled_up` counts the meals that
-// ended before she was empty.
+// goes faster than `top_speed`, in meters a second, has jumped. `met_at` has where each pup was
+// when its mother last found it. `filled_up` counts the meals that ended before she was empty, and
+// `comebacks` the visits that followed a reunion.
 data Observer {
   colony: World,
   steps_a_second: Int = 60,
@@ -21,16 +22,19 @@ data Observer {
   sniffed: Map<Family, List<Family>> = Map(),
   sniffing: Map<Family, Sniff> = Map(),
   landed_at: Map<Family, F64> = Map(),
+  met_at: Map<Family, Vec2> = Map(),
   longest_stay: F64 = 0.0,
   meals: Int = 0,
   filled_up: Int = 0,
+  comebacks: Int = 0,
 }
 
 fn Observer.step_seconds(self) -> F32 { 1 / F32(@steps_a_second) }
 
 fn Observer.watch(edit self, seconds: Int) {
   for _ in 0..seconds * @steps_a_second { @watch_step() }
-  expect @colony.mothers.ashore.size + @colony.mothers.at_sea.size == family_count
+  everyone = @colony.mothers.ashore.map(one => one.id()) + @colony.mothers.at_sea
+  expect everyone.size == family_count and Set.of(everyone).size == family_count
   expect @colony.pups.all.all(one => (beach.on_sand(one.body.at) - one.body.at).length() < 0.01)
 }
 
@@ -55,9 +59,11 @@ fn Observer.watch_step(edit self) {
       }
 
       @note_search(was, now, milk_before)
+      @note_meeting_place(was, now)
     } else {
       expect @colony.milk.loads[now.id()] == 1200
       (@sniffed[now.id()], @landed_at[now.id()]) = ([], @colony.time)
+      if @met_at.has(now.id()) { @comebacks += 1 }
       landed.push(now.id())
     }
   }
@@ -135,6 +141,18 @@ fn Observer.note_search(edit self, was: Mother, now: Mother, milk_before: Milk) 
   }
 }
 
+// Each search begins with a call from where they last met, or from near it if the way is blocked.
+fn Observer.note_meeting_place(edit self, was: Mother, now: Mother) {
+  own = @colony.pups.all[now.id()]
+  if was.is_sniffing() and now.is_with_pup() { @met_at[now.id()] = own.body.at }
+  if was.errand != :returning or now.errand == :returning { return }
+
+  // Until they've been seen to meet, it's the place that the colony began with.
+  place = @met_at.get(now.id()) else own.meeting_place
+  expect now.errand == :calling and (now.meeting_place - place).length() < 0.2
+  expect now.body.is_within(if was.elapsed > 3.8 { 3.7 } else { 1.2 }, place)
+}
+
 // Every family's milk is accounted for, to the milliliter. No pup digests at its mother's side.
 fn Observer.note_milk(self, before: Milk, landed: [Family]) {
   now = @colony.milk
@@ -205,7 +223,7 @@ test "the rules hold for families who are followed again and again, until the pu
     observer.watch(1)
   }
 
-  expect observer.filled_up > 20
+  expect observer.filled_up > 20 and observer.comebacks > 40
 }
 
 // Waves that overlap add their speeds, so eight of them sweep a pup along very fast.

@@ -1,4 +1,5 @@
 import shading { vec2 }
+import ./mother { Mother }
 
 fn World.run(edit self, seconds: Int) {
   for _ in 0..seconds * 60 { @step(step_seconds) }
@@ -77,4 +78,24 @@ test "a full pup that bolts during their nap doesn't set her searching again" {
   colony.digesting = id
   while colony.mothers.find(id)?.errand == :napping { colony.step(step_seconds) }
   expect colony.mothers.find(id)?.errand == :leaving and colony.milk.loads[id] > 0
+}
+
+fn World.run_until(edit self, id: Family, has_happened: fn(Mother?) -> Bool) {
+  while not has_happened(@mothers.find(id)) { @step(0.1) }
+}
+
+test "her next visit from the sea starts where their last reunion was" {
+  var colony = World(1)
+  id = colony.mothers.at_sea[0]
+  (first_place, strayed_to) = (vec2(36, 26), vec2(30, 22))
+  (colony.pups.all[id].meeting_place, colony.pups.all[id].body.at) = (first_place, strayed_to)
+  colony.pups.all[id].hold_still(1000)
+  colony.run_until(id, one => one?.errand == :calling)
+  expect colony.mothers.find(id) is some(one) and one.body.is_within(1, first_place)
+
+  colony.run_until(id, one => one is none)
+  colony.pups.all[id].body.at = vec2(44, 18)
+  colony.summon_mother(id)
+  colony.run_until(id, one => one?.errand == :calling)
+  expect colony.mothers.find(id) is some(one) and one.body.is_within(1, strayed_to)
 }
