@@ -43,6 +43,7 @@ fn Observer.watch_step(edit self) {
   pups_were_at = @colony.pups.all.map(one => one.body.at)
   bulls_were_at = @colony.bulls.map(one => one.body.at)
   @colony.step(@step_seconds())
+  expect @colony.surges.count(surge => surge.ebb() < 1) <= 8
 
   longest_step = @top_speed * @step_seconds()
   for id, one in @colony.pups.all { expect one.body.is_within(longest_step, pups_were_at[id]) }
@@ -231,7 +232,7 @@ test "the rules hold under eight waves on one spot" {
   set_time_limit(3m)
   var observer = Observer { colony: World.under_way(), top_speed: 45 }
   for target in [vec2(36, 8), vec2(8, 33), vec2(49, 21), vec2(70, 0)] {
-    for _ in 0..8 { observer.colony.send_surf(target) }
+    for _ in 0..12 { observer.colony.send_surf(target) }
     observer.watch(15)
   }
 }

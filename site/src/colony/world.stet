@@ -80,6 +80,13 @@ pub fn World.summon_mother(edit self, id: Family) { @mothers.summon(id) }
 
 // The sea has only so many waves to give at once.
 pub fn World.send_surf(edit self, target: Vec2) {
+  spec has_room = (old @surges).count(surge => surge.ebb() < 1) < 8
+  claim if has_room {
+    identical(@surges, old @surges + [Surge.toward(target)])
+  } else {
+    identical(@surges, old @surges)
+  }
+
   if @surges.count(surge => surge.ebb() < 1) < most_surges { @surges.push(Surge.toward(target)) }
 }
 

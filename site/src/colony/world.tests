@@ -99,3 +99,18 @@ test "her next visit from the sea starts where their last reunion was" {
   colony.run_until(id, one => one?.errand == :calling)
   expect colony.mothers.find(id) is some(one) and one.body.is_within(1, strayed_to)
 }
+
+test "a ninth wave is refused, whoever sends it, until one of the eight has ebbed" {
+  var colony = World(1)
+  colony.send_surf(vec2(1, 34))
+  for x in 2..=9 { colony.send_surf(vec2(F32(x), 5)) }
+  for _ in 0..20 { colony.stir(100) }
+  expect colony.surges.map(surge => surge.x) == [1, 2, 3, 4, 5, 6, 7, 8]
+
+  // The first is the shortest. It's still sliding back after six seconds, and is over after seven.
+  colony.run(6)
+  colony.send_surf(vec2(10, 5))
+  colony.run(1)
+  for x in 11..=12 { colony.send_surf(vec2(F32(x), 5)) }
+  expect colony.surges.map(surge => surge.x) == [1, 2, 3, 4, 5, 6, 7, 8, 11]
+}
