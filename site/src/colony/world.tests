@@ -45,18 +45,39 @@ test "a summoned mother comes at once, and only once" {
   }
 }
 
-test "a beach that's left alone still has waves, and bulls that move" {
-  var colony = World(1), waves = 0
-  for _ in 0..3000 {
-    colony.step(0.1)
-    waves += colony.surges.count(surge => surge.age < 0.15)
+// Chance picks between a wave and a bull, and about one beach in 200 draws only waves for five
+// minutes. So one of these six may, whichever course the colony takes.
+test "within five minutes, a beach that's left alone has waves, and a bull who strolls" {
+  set_time_limit(3m)
+  var with_a_stroll = 0
+  for seed in 1..=6 {
+    var colony = World(seed), waves = 0
+    for _ in 0..3000 {
+      colony.step(0.1)
+      waves += colony.surges.count(surge => surge.age < 0.15)
+    }
+
+    expect 2 <= waves <= 15
+    if colony.bulls.any(one => one.body.stride > 3) { with_a_stroll += 1 }
   }
 
-  expect 2 <= waves <= 15
+  expect with_a_stroll >= 5
+}
 
-  // Chance picks between a wave and a bull, so the first dozen may all be waves.
-  for _ in 0..3000 { colony.step(0.1) }
-  expect colony.bulls.any(one => one.body.stride > 3)
+// Nothing runs here but the stirring, so how the seals move can't change what's drawn.
+test "a bull is sent strolling within five minutes on nearly every beach" {
+  fresh = World(1)
+  var colony = copy fresh, with_a_stroll = 0, strollers = Set<Int>()
+  for _ in 0..1000 {
+    (colony.calm_left, colony.bulls, colony.surges) = (fresh.calm_left, fresh.bulls, [])
+    for _ in 0..300 { colony.stir(1) }
+    if colony.bulls.find_where(one => one.goal is not none) is some(stroller) {
+      with_a_stroll += 1
+      strollers.add(stroller)
+    }
+  }
+
+  expect with_a_stroll > 985 and strollers.size == 3
 }
 
 test "a pup that bolts from its mother's side digests nothing while she's still there" {
