@@ -5,7 +5,9 @@ import widgets/tooltips
 import ./commands
 import ./panels { FamilyCard, Title }
 import ./toolbar { Toolbar }
-import ./visit
+import ./visit { OneMinuteIn, Opening }
+
+with Opening = OneMinuteIn {}
 
 view Page() {
   <main class="dark" on.keydown={commands.press(event)}>

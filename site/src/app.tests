@@ -9,6 +9,7 @@ import ./paint/terns
 import ./rules/voice { Voice }
 import ./story
 import ./viewer { Viewer }
+import ./visit { Opening }
 
 with test_tabs
 
@@ -287,6 +288,27 @@ test "a tapped mother has had her turn, until the card is closed" {
   seen.tab.click("Stop following")
   seen.tab.click("Follow")
   expect shown.has(name_on_card(seen))
+}
+
+// A minute in there are always several on their way, and at the very start there's just one.
+data AtFirstLanding {}
+
+AtFirstLanding is Opening {
+  fn tenths(self) -> Int { 1 }
+}
+
+test "with nobody else on her way, the card stays" with Opening = AtFirstLanding {} {
+  set_time_limit(3m)
+  seen = Viewer { ..Viewer(), twin: World.under_way(tenths: 1) }
+  seen.tab.click("Pause")
+  [only] = seen.twin.mothers.ashore else panic("more than one has landed")
+  seen.tab.click("Follow")
+  expect seen.tab.texts(css(".census li"))[1] == "1 searching"
+  expect name_on_card(seen) == story.name(only.id())
+  seen.tab.click("Another")
+  expect name_on_card(seen) == story.name(only.id())
+  seen.tab.press("f")
+  expect name_on_card(seen) == story.name(only.id())
 }
 
 test "the keys move the view, send a bull, pause, follow and explain" {

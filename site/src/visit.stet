@@ -22,6 +22,16 @@ type Request = tap(tool: Tool, place: Vec2) | newcomer
 // How the camera keeps up with the followed family. A zoom or a drag takes that much control back.
 type Tracking = both | mother | off
 
+// How many tenths of a second the colony has run when a visit opens. It's a port so that a test can
+// open on an emptier beach.
+pub port Opening { tenths() -> Int }
+
+pub data OneMinuteIn {}
+
+pub OneMinuteIn is Opening {
+  fn tenths(self) -> Int { world.opening_tenths }
+}
+
 pub var has_gpu: Bool? = none
 pub var tool = Tool.surf
 pub var is_paused = false
@@ -71,7 +81,7 @@ task find_gpu {
 
 // Nothing is kept on the GPU from one frame to the next, so the colony outlasts its loss.
 pub fn play(canvas: HTMLCanvasElement) {
-  var colony = World.under_way(), unspent = step_seconds / 4
+  var colony = World.under_way(tenths: Opening.tenths()), unspent = step_seconds / 4
   var last_frame = await Window.next_frame()
   loop {
     now = await Window.next_frame()

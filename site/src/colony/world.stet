@@ -14,6 +14,7 @@ import ./tracks { Tracks }
 import ./upheaval
 
 pub const step_seconds: F32 = 1.0 / 60
+pub const opening_tenths = 600
 const most_surges = 8
 
 // The pups take turns to digest, and `digesting` is the one whose turn is next. `calm_left` counts
@@ -44,9 +45,9 @@ pub fn World.new(seed: Int) -> World {
 }
 
 // The colony as a viewer first finds it. Its first minute is run in long steps, to be quick.
-pub fn World.under_way() -> World {
+pub fn World.under_way(tenths: Int = opening_tenths) -> World {
   var colony = World(1)
-  for _ in 0..600 { colony.step(0.1) }
+  for _ in 0..tenths { colony.step(0.1) }
   colony
 }
 
