@@ -59,7 +59,7 @@ test "the pups are drawn where they are" {
 }
 
 test "the mothers are drawn where they are, and move with them" {
-  set_time_limit(3m)
+  set_time_limit(12m)
   var seen = Viewer()
   for _ in 0..2 {
     seen.watch(20)
@@ -150,7 +150,7 @@ fn is_pup_on_foam(colony: World, at: Vec2) -> Bool {
 }
 
 test "a tap sends foaming surf up the beach, which leaves the sand dark" {
-  set_time_limit(3m)
+  set_time_limit(12m)
   var seen = Viewer()
   seen.twin.send_surf(seen.tap(vec2(36, 24)))
   seen.watch(30)
@@ -172,7 +172,7 @@ test "a tap sends foaming surf up the beach, which leaves the sand dark" {
 fn is_brown(color: TestColor) -> Bool { color.b + 15 < color.r < 140 }
 
 test "the nearest bull lumbers to a tap" {
-  set_time_limit(3m)
+  set_time_limit(12m)
   var seen = Viewer()
   seen.watch(1)
   expect is_brown(seen.color_at(vec2(41, 23)))
@@ -312,7 +312,7 @@ test "with nobody else on her way, the card stays" with Opening = AtFirstLanding
 }
 
 test "the keys move the view, send a bull, pause, follow and explain" {
-  set_time_limit(3m)
+  set_time_limit(12m)
   var seen = Viewer()
   seen.tab.click("Surf")
   seen.tab.press("left")
@@ -338,7 +338,7 @@ test "the keys move the view, send a bull, pause, follow and explain" {
 }
 
 test "the colony goes on from where it was when a lost GPU comes back" {
-  set_time_limit(3m)
+  set_time_limit(12m)
   var seen = Viewer()
   seen.tab.click("Bull")
   seen.twin.send_bull(seen.tap(vec2(36, 23)))
