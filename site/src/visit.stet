@@ -24,7 +24,9 @@ type Tracking = both | mother | off
 
 // How many tenths of a second the colony has run when a visit opens. It's a port so that a test can
 // open on an emptier beach.
-pub port Opening { tenths() -> Int }
+pub port Opening {
+  tenths() -> Int
+}
 
 pub data OneMinuteIn {}
 

@@ -56,6 +56,16 @@ pub fn Mother.is_searching(self) -> Bool {
 
 pub fn Mother.is_gone(self) -> Bool { @errand == :leaving and @body.at.y > beach.size.y + 1 }
 
+// She never goes up to a pup that she has rejected in this search, or lies down with one before she
+// knows it by smell. A World claims this of every mother.
+pub spec fn Mother.heeds_her_nose(self) -> Bool {
+  match @errand {
+    :approaching(pup) | :sniffing(pup) => not @search.rejected.has(pup)
+    :nursing | :napping => @search.recognized == @id()
+    else => true
+  }
+}
+
 // While she's with her pup she won't be dragged off the sand, where it couldn't follow.
 pub fn Mother.push(edit self, by: Vec2) {
   if @is_with_pup() { @body.push_within(by, beach.on_sand) } else { @body.at += by }

@@ -1,5 +1,6 @@
 // What follows a reunion: a meal, a nap together, and the walk back to the sea.
 import shading { Vec2, vec2 }
+import ../rules/family { are_close, family_count }
 import ../rules/milk { Milk }
 import ./beach
 import ./mother { Mother }
@@ -12,6 +13,27 @@ const nap_seconds: F32 = 14
 const parting_distance: F32 = 1.9
 
 pub fn step(edit parent: Mother, edit own: Pup, edit supply: Milk, seconds: F32) {
+  spec id = old parent.id()
+  spec load = old supply.loads[id]
+  claim parent.id() == id
+  claim if (old parent).heeds_her_nose() and (old parent).is_with_pup() { parent.heeds_her_nose() }
+
+  // What she loses is what her pup gains, and only with the two of them really side by side.
+  claim 0 <= load - supply.loads[id] == supply.bellies[id] - old supply.bellies[id]
+  claim supply.loads[id] == load or are_close(beach.spot(parent.body.at), beach.spot(own.body.at))
+  claim every other in 0..family_count {
+    other == id
+      or (supply.loads[other] == (old supply.loads)[other]
+        and supply.bellies[other] == (old supply.bellies)[other])
+  }
+
+  // She never goes back to sea with milk that her pup has room for, or starts over after a meal.
+  claim if (old parent).is_with_pup() and not parent.is_with_pup() {
+    parent.errand == (if supply.is_meal_over(id) { :leaving } else { :returning })
+  }
+
+  claim parent.errand == :returning or identical(parent.search, old parent.search)
+
   if not own.body.is_within(parting_distance, parent.body.at) {
     return part(edit parent, edit own, supply)
   }

@@ -1,6 +1,6 @@
 // How a mother finds her pup: by memory, then by call, and then by smell.
 import shading { Vec2, direction, sqrt }
-import ../rules/family { Family }
+import ../rules/family { Family, are_close }
 import ../rules/milk { Milk }
 import ../rules/voice
 import ./beach
@@ -27,6 +27,32 @@ const lope = Gait { speed: 1.9, turning: 1.8 }
 
 // Takes one step of her search. It ends with her errand being `nursing`.
 pub fn step(edit seeker: Mother, edit young: Pups, supply: Milk, seconds: F32) {
+  spec id = old seeker.id()
+  spec was = old seeker
+  claim seeker.id() == id
+  claim if was.heeds_her_nose() { seeker.heeds_her_nose() }
+
+  // She forgets her rejections only after a rest, and rests only when she has run out of answers.
+  claim (was.errand == :resting and seeker.errand == :returning)
+    or (every pup in was.search.rejected { seeker.search.rejected.has(pup) })
+  claim if seeker.errand == :resting and was.errand != :resting {
+    seeker.searched > 75 and seeker.search.leads.is_empty()
+  }
+
+  // A verdict takes a sniff, with her nose at the place where that pup really is.
+  claim every pup in seeker.search.rejected {
+    was.search.rejected.has(pup) or has_smelled(was, seeker, young, pup)
+  }
+
+  // A reunion, and nothing else, moves their meeting place to where the pup is.
+  claim if seeker.is_with_pup() and not was.is_with_pup() {
+    has_smelled(was, seeker, young, id)
+      and identical(seeker.meeting_place, young.all[id].body.at)
+      and identical(young.all[id].meeting_place, young.all[id].body.at)
+  } else {
+    identical(seeker.meeting_place, was.meeting_place)
+  }
+
   if seeker.errand != :returning { seeker.searched += seconds }
   match seeker.errand {
     :returning => go_to_meeting_place(edit seeker, edit young, supply, seconds)
@@ -48,6 +74,11 @@ pub fn step(edit seeker: Mother, edit young: Pups, supply: Milk, seconds: F32) {
     :resting => rest(edit seeker, seconds)
     :nursing | :napping | :leaving => {}
   }
+}
+
+spec fn has_smelled(was: Mother, now: Mother, young: Pups, pup: Family) -> Bool {
+  was.errand == :sniffing(pup)
+    and are_close(beach.spot(now.nose()), beach.spot(young.all[pup].body.at))
 }
 
 // A bull may be asleep on the very spot, so after a few seconds beside it she calls from there.
