@@ -2,12 +2,26 @@
 import browser
 import extra/gestures
 import widgets/tooltips
+import ./colony/mothers { Mothers }
+import ./colony/nursing
+import ./colony/seeking
+import ./colony/world { World }
 import ./commands
+import ./rules/milk { Milk }
+import ./rules/search { Search }
 import ./panels { FamilyCard, Title }
 import ./toolbar { Toolbar }
 import ./visit { OneMinuteIn, Opening }
 
 with Opening = OneMinuteIn {}
+
+// Whatever the viewer does, these are the only ways to the rules, so their claims cover every use.
+claim never uses Milk.nurse except [nursing.step]
+claim never uses Milk.refill except [Mothers.land_next]
+claim never uses Milk.digest except [World.digest]
+claim never uses Milk.new except [World.new]
+claim never uses Search.sniff except [seeking.step]
+claim never uses Search.new except [Mothers.land_next, seeking.step, nursing.step]
 
 view Page() {
   <main class="dark" on.keydown={commands.press(event)}>

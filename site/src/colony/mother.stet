@@ -73,6 +73,8 @@ pub fn Mother.push(edit self, by: Vec2) {
 
 // Whatever has pushed her, she stays on the beach or in the sea, and off the boulders.
 pub fn Mother.keep_footing(edit self) {
+  claim identical(self, Mother { ..old self, body: @body })
+
   x = @body.at.x.clamp(0.5, beach.size.x - 0.5)
   @body.at = beach.off_boulders(vec2(x, max(@body.at.y, beach.grass_line(x) + 0.5)), 0.3)
 }

@@ -1,7 +1,7 @@
 // The coming and going of the mothers. Most of them are at sea at any time.
 import random { Rng }
 import shading { vec2 }
-import ../rules/family { Family }
+import ../rules/family { Family, family_count }
 import ../rules/milk { Milk }
 import ./beach
 import ./body { between }
@@ -24,6 +24,10 @@ pub fn Mothers.new(take at_sea: List<Family>) -> Mothers { Mothers { at_sea } }
 
 pub fn Mothers.find(self, id: Family) -> read Mother? { @ashore.first_where(one => one.id() == id) }
 
+pub spec fn Mothers.all_heed_their_noses(self) -> Bool {
+  every one in @ashore { one.heeds_her_nose() }
+}
+
 // A mother who's at sea comes back at once, ahead of her turn.
 pub fn Mothers.summon(edit self, id: Family) {
   place = @at_sea.find(id) else return
@@ -32,6 +36,14 @@ pub fn Mothers.summon(edit self, id: Family) {
 }
 
 pub fn Mothers.step(edit self, edit young: Pups, edit supply: Milk, edit rng: Rng, seconds: F32) {
+  claim if (old self).all_heed_their_noses() { @all_heed_their_noses() }
+
+  // Milk only passes within a family. The next to land fills up at sea.
+  claim every id in 0..family_count {
+    id == old @at_sea.first()
+      or supply.loads[id] + supply.bellies[id] == (old supply.loads)[id] + (old supply.bellies)[id]
+  }
+
   @until_next -= seconds
   if @until_next <= 0 and not @at_sea.is_empty() { @land_next(young, edit supply, edit rng) }
 
@@ -55,6 +67,8 @@ fn Mothers.land_next(edit self, young: Pups, edit supply: Milk, edit rng: Rng) {
 }
 
 fn run_errand(edit one: Mother, edit young: Pups, edit supply: Milk, seconds: F32) {
+  claim if (old one).heeds_her_nose() { one.heeds_her_nose() }
+
   one.elapsed += seconds
   id = one.id()
   match one.errand {
@@ -66,6 +80,8 @@ fn run_errand(edit one: Mother, edit young: Pups, edit supply: Milk, seconds: F3
 
 // A mother who's sniffing, or lying with her pup, stays where she is, and the others go around her.
 fn Mothers.make_room(edit self, seconds: F32) {
+  claim if (old self).all_heed_their_noses() { @all_heed_their_noses() }
+
   for i in 0..@ashore.size {
     if @ashore[i].is_sniffing() or @ashore[i].is_with_pup() { continue }
     for j in 0..@ashore.size {

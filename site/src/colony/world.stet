@@ -32,6 +32,7 @@ pub type World {
   calm_left: F32 = 80,
   rng: Rng,
 }
+  claim @mothers.all_heed_their_noses()
 
 // The mothers who have been away longest come back first, so theirs are the hungriest pups.
 pub fn World.new(seed: Int) -> World {
@@ -52,6 +53,12 @@ pub fn World.under_way(tenths: Int = opening_tenths) -> World {
 }
 
 pub fn World.step(edit self, seconds: F32) {
+  // No pup gains a drop that its own mother didn't lose. The next to land fills up at sea.
+  claim every id in 0..family_count {
+    id == old @mothers.at_sea.first()
+      or @milk.bellies[id] + @milk.loads[id] <= (old @milk.bellies)[id] + (old @milk.loads)[id]
+  }
+
   @time += seconds
   @stir(seconds)
   @run_surf(seconds)
@@ -132,6 +139,7 @@ fn World.leave_tracks(edit self, seconds: F32) {
 // left its side, even if it has bolted, so that a viewer can add up a meal.
 fn World.digest(edit self, seconds: F32) {
   claim @milk.loads == old @milk.loads and @milk.made == old @milk.made
+  claim every id in 0..family_count { @milk.bellies[id] <= (old @milk.bellies)[id] }
   claim every one in @mothers.ashore {
     if one.is_with_pup() { @milk.bellies[one.id()] == (old @milk.bellies)[one.id()] }
   }
