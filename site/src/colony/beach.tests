@@ -11,3 +11,9 @@ test "the very middle of a boulder has a way out" {
 }
 
 expect spot(vec2(71.996, 0.704)) == Spot { x: 7200, y: 70 }
+
+// The proofs of 70 cm all measure by `spot`, so they would share a mistake in it.
+test "the rules see any place on the beach to the nearest centimeter" (x: u16, y: u16) {
+  at = vec2(F32(x), F32(y)) / 65535 * size
+  expect (F32(spot(at).x) - at.x * 100).abs() <= 0.5 and (F32(spot(at).y) - at.y * 100).abs() <= 0.5
+}

@@ -41,6 +41,7 @@ fn Observer.watch(edit self, seconds: Int) {
 fn Observer.watch_step(edit self) {
   (before, milk_before) = (copy @colony.mothers.ashore, copy @colony.milk)
   pups_were_at = @colony.pups.all.map(one => one.body.at)
+  var reunions = @colony.reunions.total
   bulls_were_at = @colony.bulls.map(one => one.body.at)
   @colony.step(@step_seconds())
   expect @colony.surges.count(surge => surge.ebb() < 1) <= 8
@@ -61,6 +62,10 @@ fn Observer.watch_step(edit self) {
 
       @note_search(was, now, milk_before)
       @note_meeting_place(was, now)
+      if now.is_with_pup() and not was.is_with_pup() {
+        reunions += 1
+        expect @colony.reunions.warm.any(patch => patch.at == now.body.at and patch.warmth == 1)
+      }
     } else {
       expect @colony.milk.loads[now.id()] == 1200
       (@sniffed[now.id()], @landed_at[now.id()]) = ([], @colony.time)
@@ -69,6 +74,7 @@ fn Observer.watch_step(edit self) {
     }
   }
 
+  expect @colony.reunions.total == reunions
   @note_milk(milk_before, landed)
 }
 

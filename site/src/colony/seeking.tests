@@ -41,6 +41,20 @@ test "the pups that answer are those in earshot whose voices are like hers" {
   }
 }
 
+test "a fed pup is more particular than a hungry one, and one with its mother doesn't answer" {
+  var trial = Trial(505, home)
+  trial.seeker.body.at = home
+
+  // The first two are a near miss for her voice, and the others are closer than that.
+  (hungry, fed, busy, free) = (503, 507, 504, 506)
+  trial.supply = Milk(List.filled_by(family_count, id => if id == hungry { 299 } else { 300 }))
+  for id in [hungry, fed, busy, free] { trial.young.all[id].body.at = home }
+  for _ in 0..4 { trial.young.step(edit trial.rng, 0.001) }
+  trial.young.all[busy].snuggle(home, home)
+  call(edit trial.seeker, edit trial.young, trial.supply)
+  expect [hungry, fed, busy, free].filter(id => trial.seeker.search.leads.has(id)) == [hungry, free]
+}
+
 test "she goes past strangers to a pup that has strayed out of earshot" {
   id = each(505, 1234, 2002)
   var trial = Trial(id, home + vec2(6, -5))
@@ -65,6 +79,15 @@ test "only a mother who has failed before is heard by her pup from far off" {
   call(edit trial.seeker, edit trial.young, trial.supply)
   expect (trial.young.all[7].mood is :going(goal, _) and goal == home) == (setbacks == 1)
   expect not trial.seeker.search.leads.has(7)
+}
+
+test "her loudest call carries ten meters" {
+  distance: F32 = each(9.9, 10.1)
+  var trial = Trial(7, home)
+  (trial.seeker.body.at, trial.seeker.setbacks) = (home, 1)
+  trial.young.all[7].body.at = trial.seeker.nose() + vec2(distance, 0)
+  call(edit trial.seeker, edit trial.young, trial.supply)
+  expect (trial.young.all[7].mood is :going(_, _)) == (distance < 10)
 }
 
 test "she calls again after rejecting the last pup that answered" {
