@@ -56,12 +56,12 @@ pub fn Mother.is_searching(self) -> Bool {
 
 pub fn Mother.is_gone(self) -> Bool { @errand == :leaving and @body.at.y > beach.size.y + 1 }
 
-// She never goes up to a pup that she has rejected in this search, or lies down with one before she
-// knows it by smell. A World claims this of every mother.
+// She never goes up to a pup that she has rejected in this search. She neither lies down with her
+// pup nor goes back to sea until she knows it by smell. A World claims this of every mother.
 pub spec fn Mother.heeds_her_nose(self) -> Bool {
   match @errand {
     :approaching(pup) | :sniffing(pup) => not @search.rejected.has(pup)
-    :nursing | :napping => @search.recognized == @id()
+    :nursing | :napping | :leaving => @search.recognized == @id()
     else => true
   }
 }
