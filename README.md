@@ -14,23 +14,48 @@ Drag to look around, and scroll or pinch to zoom. Press `?` for the keys.
 
 ## The rules
 
-These are **proved** of the modules in site/src/rules, which keep their state in whole numbers. No other code can move milk, or make a mother recognize a pup.
+### Proved
 
-- A mother nurses only her own pup, and only after she has sniffed it in her present search. Both the sniff and the meal have to be within 70 cm. A sniff of her own pup at that range always succeeds.
-- Within one search, a pup that she has rejected is never checked again, and its answers never put it back on her list to visit.
-- The milk that she loses is exactly what her pup gains, and no other family's milk changes. It's a whole mouthful, unless she runs out or the pup fills up. Every drop that was ever made is in a mother, in a pup, or digested.
-- No two families have the same voice, and a mother's call always sounds close enough to her own pup.
+These hold of the whole colony, whatever waves and bulls are sent. The state that they're about is kept in whole numbers, in site/src/rules. The compiler checks that the page has no other way to move milk, to sniff or to begin a search than the functions that are proved.
+
+- A mother nurses only her own pup, and only after she has sniffed it in her present search. She doesn't go back to sea before that. Both the sniff and each mouthful have to be within 70 cm. A sniff that ends with her own pup in that range always succeeds.
+- Within one search, she never goes up to or sniffs a pup that she has rejected, and its answers never put it back on her list to visit. A sniff crosses just that pup off the list.
+- She forgets her rejections only when a new search begins, which is after a rest or when a meal is cut short. Her search turns to a rest only once it has gone on for 75 seconds, and she has no answers left to check.
+- The milk that she loses is exactly what her pup gains, and no other family's milk changes. Every drop that was ever made is in a mother, in a pup, or digested, and no pup digests while its mother is lying with it.
+- When she recognizes her pup, the place where it's lying becomes their meeting place.
+
+These are proved of one function each. That it's given the right things is only tested.
+
+- A pup gets a whole mouthful, unless she runs out or it fills up. A meal is over just when she's empty or it has 1,500 ml, and a pup is hungry below 300 ml.
+- No two families have the same voice. A step in pitch counts as two wrong beats, and a call sounds close enough to a pup if it's out by three, or by four if the pup is hungry. So a mother's call always sounds close enough to her own pup.
+- A wave is sent if fewer than eight are running, and otherwise it's refused.
 - Given the mothers who are on their way, nearest first, Another picks the first who hasn't had a turn. Once they all have, it starts over, but not with the one being followed. If there's no other, it stays with her.
 
-The proofs take the seals' positions as they're given, and don't say when one search ends and the next begins. Those things, and these, are **only tested:**
+### Where the proofs stop
 
-- An observer with its own notes sees the first three rules hold at every step, through half an hour of the opening beach and through two minutes of surf and bulls. Within eight minutes of that havoc, every mother who was caught in it has fed her pup and gone.
-- One sniff settles it: after 0.8 seconds a stranger is ruled out, or her own pup is hers again. So she sniffs no pup twice in a search. The pup holds still for it and nobody jostles either of them, even in a thick crowd or with other mothers waiting. Neither seal jumps, and a pup that's lying with its mother goes on with its meal.
-- Only a wave or a bull on the move can break off a sniff, by leaving the pup more than 70 cm from her nose. Then nothing is ruled out, and she may try it again.
-- She starts at the last meeting place. The pups that answer are those within earshot whose voices are like hers, and hungry ones are less particular.
-- She forgets her rejections only when a new search begins. That's after a rest, which she takes once she has searched for 75 seconds and has no answers left to check, or when she's parted from her pup during a meal.
-- Another is given just the mothers who are on their way, with the nearer ones first. A family that you tap has had its turn too, and closing the card forgets all the turns.
+- They say nothing of how seals move, or that a search ever ends in a reunion.
+- The 70 cm is measured at the moment of the verdict or the mouthful, between places that are rounded to centimeters. The rounding is only tested. So is the one line that tells a nursing mother which body is her pup's.
+- That a mother is filled up only as she lands, and is never ashore twice, is only tested.
+- They don't cover a panic. Indexes and sums that aren't proved safe are checked as the page runs, but none of the rules above is left to such a check.
+
+### Only tested
+
+An observer with its own notes watches every step of the opening minute, half an hour of the opening beach, two minutes of surf and bulls, eight waves on one spot, surf along the water's edge, and families that are followed until their pups are full. It checks the rules of smell and milk again, to the milliliter, and sees that:
+
+- Each search, and each later visit from the sea, starts with a call at the last meeting place. She gets within about a meter of it, or 3.5 if the way is blocked.
+- She leaves only when she's empty or her pup is full. Within eight minutes of the surf and bulls, every mother who was caught in them has fed her pup and gone.
+- One sniff settles it: after 0.8 seconds a stranger is ruled out, or her own pup is hers again. Only a wave or a bull on the move can break off a sniff, by leaving the pup more than 70 cm from her nose. Then nothing is ruled out, and she may try it again.
+- No seal jumps. None goes faster than 10 meters a second if the viewer sends nothing, or 15 among surf and bulls. Waves that overlap add their speeds, so under eight the limit is 45.
+- Each reunion opens a warm patch, and no more than eight waves are ever running.
+
+Other tests show that:
+
+- A pup holds still for a sniff and nobody jostles either of them, even in a thick crowd or with other mothers waiting. One that's lying with its mother goes on with its meal.
+- The pups that answer are those within earshot whose voices are like hers, unless they're lying with their mothers. Hungry ones are less particular.
+- A pair who are parted during a meal have to meet again.
+- Another is given just the mothers who are on their way, with the nearer ones first, and the card stays if there's nobody else. A family that you tap has had its turn too, and closing the card forgets all the turns.
 - Pups stay on the sand, and one that's carried far away works its way back.
+- A beach that's left alone has waves, and nearly always a bull who strolls within five minutes.
 - The picture shows the land, the seals, calls, tracks, warm patches, surf, terns and markers where the colony has them, and the page's figures match it.
 
 The tests' GPU is drawn in software, so the frame rate on a real one hasn't been measured.
