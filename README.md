@@ -18,14 +18,15 @@ Drag to look around, and scroll or pinch to zoom. Press `?` for the keys.
 
 These hold of the whole colony, whatever waves and bulls are sent. The state that they're about is kept in whole numbers, in site/src/rules. The compiler checks that the page has no other way to move milk, to sniff or to begin a search than the functions that are proved.
 
-- A mother nurses only her own pup, and only after she has sniffed it in her present search. She doesn't go back to sea before that. Both the sniff and each mouthful have to be within 70 cm. A sniff that ends with her own pup in that range always succeeds.
+- A mother nurses only her own pup, and only after she has sniffed it in her present search. She doesn't set off for the sea before that. Both the sniff and each mouthful have to be within 70 cm. A sniff that ends with her own pup in that range always succeeds.
 - Within one search, she never goes up to or sniffs a pup that she has rejected, and its answers never put it back on her list to visit. A sniff crosses just that pup off the list.
-- She forgets her rejections only when a new search begins, which is after a rest or when a meal is cut short. Her search turns to a rest only once it has gone on for 75 seconds, and she has no answers left to check.
+- She forgets her rejections only when a new search begins, which is after a rest or when a meal is cut short.
 - The milk that she loses is exactly what her pup gains, and no other family's milk changes. Every drop that was ever made is in a mother, in a pup, or digested, and no pup digests while its mother is lying with it.
 - When she recognizes her pup, the place where it's lying becomes their meeting place.
 
-These are proved of one function each. That it's given the right things is only tested.
+These are proved of one function each. What the rest of the code gives it, and does with its answer, is only tested.
 
+- A search turns to a rest only once it has gone on for 75 seconds, and she has no answers left to check.
 - A pup gets a whole mouthful, unless she runs out or it fills up. A meal is over just when she's empty or it has 1,500 ml, and a pup is hungry below 300 ml.
 - No two families have the same voice. A step in pitch counts as two wrong beats, and a call sounds close enough to a pup if it's out by three, or by four if the pup is hungry. So a mother's call always sounds close enough to her own pup.
 - A wave is sent if fewer than eight are running, and otherwise it's refused.

@@ -39,9 +39,18 @@ pub fn step(edit seeker: Mother, edit young: Pups, supply: Milk, seconds: F32) {
     seeker.searched > 75 and seeker.search.leads.is_empty()
   }
 
+  claim if was.errand != :returning and seeker.errand != :returning {
+    identical(seeker.searched, was.searched + seconds)
+  }
+
   // A verdict takes a sniff, with her nose at the place where that pup really is.
   claim every pup in seeker.search.rejected {
     was.search.rejected.has(pup) or has_smelled(was, seeker, young, pup)
+  }
+
+  // If her own pup is in range when she has finished sniffing it, they're together.
+  claim if seeker.errand != was.errand and has_smelled(was, seeker, young, id) {
+    seeker.errand == :nursing
   }
 
   // A reunion, and nothing else, moves their meeting place to where the pup is.
