@@ -22,3 +22,27 @@ test "a bull who has swung out into the sea is shouldered aside without a jump" 
   for _ in 0..180 { keep_apart(edit both, 1.0 / 60) }
   expect not both[0].body.is_within(2.5, both[1].body.at)
 }
+
+fn run(edit bulls: [Bull], steps: Int) {
+  for _ in 0..steps {
+    keep_apart(edit bulls, 1.0 / 60)
+    for edit one in bulls { one.step(1.0 / 60) }
+  }
+}
+
+test "two bulls who are sent to almost the same place both lie down near it" {
+  var both: List<Bull> = [Bull(vec2(41, 23)), Bull(vec2(13, 22))]
+  both[0].send_to(vec2(27.2, 22.5))
+  both[1].send_to(vec2(26.8, 22.5))
+  run(edit both, 30 * 60)
+  for one in both {
+    expect one.goal is none and one.body.is_within(3, vec2(27, 22.5))
+  }
+}
+
+test "a bull who's barely touched barely moves" {
+  var both: List<Bull> = [Bull(vec2(40, 21)), Bull(vec2(42.59, 21))]
+  keep_apart(edit both, 1.0 / 60)
+  expect both[0].body.is_within(0.01, vec2(40, 21))
+  expect both[1].body.is_within(0.01, vec2(42.59, 21))
+}
