@@ -46,3 +46,36 @@ test "a bull who's barely touched barely moves" {
   expect both[0].body.is_within(0.01, vec2(40, 21))
   expect both[1].body.is_within(0.01, vec2(42.59, 21))
 }
+
+// Where a bull lies and where he's sent, each up to a few meters from a place that they all share.
+data Order { from: (i8, i8), to: (i8, i8)? }
+
+fn near(place: Vec2, offset: (i8, i8), meters: F32) -> Vec2 {
+  place + vec2(F32(offset.0), F32(offset.1)) * (meters / 128)
+}
+
+test "however the bulls get in each other's way, they all lie down within half a minute" (
+  x: u8,
+  y: u8,
+  orders: [Order; 3],
+) {
+  place = vec2(F32(x) / 3.5, F32(y) / 5.5)
+  var bulls = orders.map(order => Bull(footing(near(place, order.from, 8))))
+  for k, order in orders {
+    if order.to is some(to) { bulls[k].send_to(near(place, to, 1)) }
+  }
+
+  run(edit bulls, 30 * 60)
+  for one in bulls { expect one.goal is none }
+}
+
+test "on open sand, two bulls give way by the same amount, and by no more than they overlap" (
+  offset: (i8, i8),
+) {
+  from = [vec2(40, 21), near(vec2(40, 21), offset, 3)]
+  var both = from.map(at => Bull(at))
+  keep_apart(edit both, 1.0 / 60)
+  (first, second) = (both[0].body.at - from[0], both[1].body.at - from[1])
+  expect (first + second).length() < 0.001
+  expect first.length() < max(2.6 - (from[0] - from[1]).length(), 0) + 0.001
+}
