@@ -7,14 +7,23 @@ const lumber = Gait { speed: 2.5, turning: 1.5 }
 
 pub const bellow_seconds: F32 = 1.5
 
-pub data Bull { body: Body, goal: Vec2? = none, since_bellow: F32 = bellow_seconds }
+// He makes for his goal for at most `patience` more seconds.
+pub data Bull {
+  body: Body,
+  goal: Vec2? = none,
+  patience: F32 = 0,
+  since_bellow: F32 = bellow_seconds,
+}
 
 pub fn Bull.new(at: Vec2) -> Bull {
   Bull { body: Body { at, facing: direction(at.x), bend: 0.4 } }
 }
 
+// Another bull may have the spot and nowhere to give way to. So he allows for the walk, and for
+// getting around a boulder, and then lies down wherever he is.
 pub fn Bull.send_to(edit self, place: Vec2) {
-  @goal = footing(place)
+  goal = footing(place)
+  (@goal, @patience) = (goal, (goal - @body.at).length() / 2 + 12)
   if @since_bellow >= bellow_seconds { @since_bellow = 0 }
 }
 
@@ -26,14 +35,15 @@ pub fn Bull.step(edit self, seconds: F32) {
   heave = 1 + (@body.stride * 3).sin() * 0.45
   @body.walk_toward(goal, Gait { ..lumber, speed: lumber.speed * heave }, seconds)
   @body.at = beach.off_boulders(@body.at, 0.8)
-  if @body.is_within(0.7, goal) { @goal = none }
+  @patience -= seconds
+  if @patience < 0 or @body.is_within(0.7, goal) { @goal = none }
 }
 
 // Bulls who meet shoulder each other aside.
 pub fn keep_apart(edit bulls: [Bull], seconds: F32) {
-  for other_at in bulls.map(one => one.body.at) {
-    for edit one in bulls {
-      if one.body.at != other_at and one.body.is_within(2.6, other_at) {
+  for other, other_at in bulls.map(one => one.body.at) {
+    for k, edit one in bulls {
+      if k != other and one.body.is_within(2.6, other_at) {
         one.body.push_within(one.body.overlap(other_at, 2.6) * (3 * seconds), footing)
       }
     }
