@@ -162,3 +162,26 @@ test "a sniff settles however she runs up against a boulder or a sleeping bull" 
 
   expect sniffs > 500
 }
+
+// Whether she finishes the walk that she's on within a minute. The pups are left where they are.
+fn Scene.gets_past(edit self, take walker: Mother, sleepers: [Bull]) -> Bool {
+  errand = walker.errand
+  @parents.ashore = [walker]
+  for _ in 0..60 * 60 {
+    for one in sleepers {
+      upheaval.barge(one, edit @young, edit @parents, edit @rng, step_seconds)
+    }
+
+    @parents.step(edit @young, edit @supply, edit @rng, step_seconds)
+    if @parents.ashore.first()?.errand != errand { return true }
+  }
+
+  false
+}
+
+// Both of these came about on the opening beach, left alone for an hour or so.
+test "she gets past a bull who's asleep beside a boulder, or at the end of the beach" {
+  (bull_at, place) = each((vec2(11.5, 13.6), vec2(10.4, 8)), (vec2(70.6, 26.4), vec2(71.2, 18)))
+  var scene = Scene(vec2(36, 20), 0)
+  expect scene.gets_past(Mother(667, place, place.x), [Bull(bull_at)])
+}
