@@ -185,3 +185,24 @@ test "she gets past a bull who's asleep beside a boulder, or at the end of the b
   var scene = Scene(vec2(36, 20), 0)
   expect scene.gets_past(Mother(667, place, place.x), [Bull(bull_at)])
 }
+
+// She makes her way past one of the boulders, or along one end of the beach.
+type Landmark = Int where 0 <= it < 7
+const landmarks: List<Vec2> = beach.boulders[..5].map(one => one.at) + [vec2(1, 20), vec2(71, 20)]
+
+test "wherever the bulls sleep, she gets to her meeting place and back to sea" (
+  landmark: Landmark,
+  bulls: [(i8, i8); 3],
+  is_leaving: Bool,
+) {
+  set_time_limit(3m)
+  at = landmarks[landmark]
+  sleepers = bulls.map(((x, y)) => Bull(beach.off_boulders(at + vec2(F32(x), F32(y)) / 40, 0.8)))
+  var scene = Scene(vec2(36, 20), 0), walker = Mother(100, beach.on_sand(at - vec2(0, 7)), at.x)
+  if is_leaving {
+    walker.body.at = walker.meeting_place
+    walker.begin(:leaving)
+  }
+
+  expect scene.gets_past(walker, sleepers)
+}
