@@ -20,14 +20,16 @@ pub type Errand =
   | napping
   | leaving
 
-// `elapsed` counts the seconds of this errand, and `searched` those of this search. `legs` counts
-// the times that she has moved on to call from somewhere else, and `setbacks` her failed searches.
+// `elapsed` counts the seconds of this errand, `held_up` those of them that she has spent against a
+// sleeping bull, and `searched` those of this search. `legs` counts the times that she has moved on
+// to call from somewhere else, and `setbacks` her failed searches.
 pub data Mother {
   search: Search,
   body: Body,
   meeting_place: Vec2,
   errand: Errand = :returning,
   elapsed: F32 = 0,
+  held_up: F32 = 0,
   searched: F32 = 0,
   legs: Int = 0,
   setbacks: Int = 0,
@@ -79,7 +81,7 @@ pub fn Mother.keep_footing(edit self) {
   @body.at = beach.off_boulders(vec2(x, max(@body.at.y, beach.grass_line(x) + 0.5)), 0.3)
 }
 
-pub fn Mother.begin(edit self, errand: Errand) { (@errand, @elapsed) = (errand, 0) }
+pub fn Mother.begin(edit self, errand: Errand) { (@errand, @elapsed, @held_up) = (errand, 0, 0) }
 
 // This is the only place where she forgets the pups that she has rejected.
 pub fn Mother.search_afresh(edit self) {
