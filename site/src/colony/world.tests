@@ -135,3 +135,17 @@ test "a ninth wave is refused, whoever sends it, until one of the eight has ebbe
   for x in 11..=12 { colony.send_surf(vec2(F32(x), 5)) }
   expect colony.surges.map(surge => surge.x) == [1, 2, 3, 4, 5, 6, 7, 8, 11]
 }
+
+// The farthest that any pup is carried in one step of the surf that's running.
+fn World.longest_carry(take self) -> F32 {
+  were_at = @pups.all.map(one => one.body.at)
+  @run_surf(step_seconds)
+  List.filled_by(family_count, id => (@pups.all[id].body.at - were_at[id]).length()).max() else 0
+}
+
+test "eight waves on one spot carry the pups no faster than one does" {
+  wave = Surge { ..Surge.toward(vec2(36, 8)), age: 1 }
+  one = World { ..World(1), surges: [wave] }.longest_carry()
+  eight = World { ..World(1), surges: List.filled(8, wave) }.longest_carry()
+  expect 0.03 < eight <= one
+}
