@@ -233,10 +233,9 @@ test "the rules hold for families who are followed again and again, until the pu
   expect observer.filled_up > 20 and observer.comebacks > 40
 }
 
-// Waves that overlap add their speeds, so eight of them sweep a pup along very fast.
 test "the rules hold under eight waves on one spot" {
   set_time_limit(3m)
-  var observer = Observer { colony: World.under_way(), top_speed: 45 }
+  var observer = Observer { colony: World.under_way(), top_speed: 15 }
   for target in [vec2(36, 8), vec2(8, 33), vec2(49, 21), vec2(70, 0)] {
     for _ in 0..12 { observer.colony.send_surf(target) }
     observer.watch(15)

@@ -149,3 +149,36 @@ test "eight waves on one spot carry the pups no faster than one does" {
   eight = World { ..World(1), surges: List.filled(8, wave) }.longest_carry()
   expect 0.03 < eight <= one
 }
+
+// A wave in the middle of the beach, where any two may overlap.
+data Wave { x: u8, y: u8, age: u8 }
+type Waves = List<Wave> where it.size <= 8
+
+fn Wave.surge(self) -> Surge {
+  Surge { ..Surge.toward(vec2(32 + F32(@x) / 32, F32(@y) / 8)), age: F32(@age % 64) / 8 }
+}
+
+// Where each pup and mother is after one step of these waves.
+fn World.places_after(take self, waves: [Wave]) -> List<Vec2> {
+  @surges = waves.map(wave => wave.surge())
+  @run_surf(step_seconds)
+  @pups.all.map(one => one.body.at) + @mothers.ashore.map(one => one.body.at)
+}
+
+test "however waves overlap, each seal is carried just as one of them would carry it" (
+  waves: Waves,
+) {
+  set_time_limit(3m)
+  var colony = World(1)
+  for id in 0..10 {
+    colony.mothers.ashore.push(Mother(id, vec2(36, 20), 36))
+    colony.mothers.ashore[id].body.at = vec2(36, 10 + F32(id) * 3)
+  }
+
+  still = colony.places_after([])
+  alone = waves.map(wave => colony.places_after([wave]))
+  for seal, at in colony.places_after(waves) {
+    choices = alone.map(places => places[seal])
+    expect choices.has(at) or (waves.is_empty() and at == still[seal])
+  }
+}
