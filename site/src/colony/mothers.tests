@@ -91,7 +91,7 @@ test "a wave or a bull can break off a sniff, and then she tries that pup again"
   scene.step()
   while scene.parents.ashore[0].is_sniffing() {
     if is_wave {
-      upheaval.wash(wave, edit scene.young, edit scene.parents, step_seconds)
+      upheaval.wash([wave], edit scene.young, edit scene.parents, step_seconds)
     } else {
       upheaval.barge(brute, edit scene.young, edit scene.parents, edit scene.rng, step_seconds)
     }

@@ -1,6 +1,6 @@
 // What a disturbance does to the seals in its way.
 import random { Rng }
-import shading
+import shading { Vec2 }
 import ./bull { Bull }
 import ./mother { Mother }
 import ./mothers { Mothers }
@@ -14,17 +14,24 @@ const detour_seconds: F32 = 10
 
 // Some pups cling to the sand better than others, so neighbors end up apart. A mother is much
 // heavier.
-pub fn wash(surge: Surge, edit young: Pups, edit parents: Mothers, seconds: F32) {
+pub fn wash(surges: [Surge], edit young: Pups, edit parents: Mothers, seconds: F32) {
   for id, edit one in young.all {
-    if surge.covers(one.body.at) {
-      one.push(surge.flow(one.body.at) * ((0.6 + shading.random(id) * 0.7) * seconds))
-      one.body.turn(F32(id % 9 - 4) * seconds)
-    }
+    flow = strongest_flow(surges, one.body.at) else continue
+    one.push(flow * ((0.6 + shading.random(id) * 0.7) * seconds))
+    one.body.turn(F32(id % 9 - 4) * seconds)
   }
 
   for edit one in parents.ashore {
-    if surge.covers(one.body.at) { one.push(surge.flow(one.body.at) * (0.3 * seconds)) }
+    flow = strongest_flow(surges, one.body.at) else continue
+    one.push(flow * (0.3 * seconds))
   }
+}
+
+// Waves that overlap are one body of water, which runs no faster than the strongest of them.
+fn strongest_flow(surges: [Surge], at: Vec2) -> Vec2? {
+  surges
+    .filter_map(surge => if surge.covers(at) { some(surge.flow(at)) } else { none })
+    .max_by(flow => flow.length_squared())
 }
 
 // Everyone gives a bull room, and pups bolt from one that's on the move, even from a mother's side.

@@ -99,14 +99,10 @@ pub fn World.send_surf(edit self, target: Vec2) {
 }
 
 fn World.run_surf(edit self, seconds: F32) {
-  for edit surge in @surges {
-    surge.age += seconds
-    if surge.ebb() < 1 {
-      upheaval.wash(surge, edit @pups, edit @mothers, seconds)
-      @tracks.wash(surge)
-    }
-  }
-
+  for edit surge in @surges { surge.age += seconds }
+  running = @surges.filter(surge => surge.ebb() < 1)
+  if not running.is_empty() { upheaval.wash(running, edit @pups, edit @mothers, seconds) }
+  for surge in running { @tracks.wash(surge) }
   @surges.retain(surge => surge.wetness() > 0)
 }
 
