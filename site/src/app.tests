@@ -337,6 +337,24 @@ test "the keys move the view, send a bull, pause, follow and explain" {
   expect not seen.tab.is_visible("Pause or play")
 }
 
+test "the keys alone can pick out a pup, and bring its mother home" {
+  set_time_limit(6m)
+  var seen = Viewer()
+  seen.tab.click("Pause")
+  while following.family_at(seen.twin, seen.lens.center) is none {
+    seen.tab.press("left")
+    seen.lens.move(Motion { x: 480.0, y: 300.0, dx: 96.0 })
+  }
+
+  id = following.family_at(seen.twin, seen.lens.center) else panic("the loop found one")
+  seen.tab.press("m")
+  expect name_on_card(seen) == story.name(id)
+  expect seen.tab.is_visible("She's far out at sea, fishing.")
+  seen.tab.press("p")
+  wait(200ms)
+  expect seen.tab.is_visible("She's making for the place where they last met.")
+}
+
 test "the colony goes on from where it was when a lost GPU comes back" {
   set_time_limit(12m)
   var seen = Viewer()
