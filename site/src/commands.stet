@@ -2,17 +2,20 @@
 import extra/gestures
 import widgets/dialog
 import widgets/shortcuts { Command }
-import ./visit
+import ./visit { Tool }
 
-type Action = surf | bull | follow | pause | help
+type Action = use(Tool) | another | pause | help
 
 const all: List<Command<Action>> = [
-  Command { id: :surf, label: "Send surf to the middle of the view", keys: "s" },
-  Command { id: :bull, label: "Send a bull there", keys: "b" },
-  Command { id: :follow, label: "Follow another mother", keys: "f" },
+  Command { id: :use(:surf), label: "Send surf to the middle of the view", keys: "s" },
+  Command { id: :use(:bull), label: "Send a bull there", keys: "b" },
+  Command { id: :another, label: "Follow another mother", keys: "f" },
   Command { id: :pause, label: "Pause or play", keys: "p" },
   Command { id: :help, label: "Show this", keys: "?" },
 ]
+
+// Whatever a tap can do, a key can do in the middle of the view.
+expect Tool.all.all(tool => all.any(command => command.id == :use(tool) and command.keys != ""))
 
 var listener = shortcuts.Listener()
 var shows_help = false
@@ -22,9 +25,8 @@ pub fn show_help() { @shows_help = true }
 pub fn press(event: KeyEvent) {
   middle = visit.window_size.to_f64() / 2.0
   match @listener.press(event, all) {
-    some(:surf) => visit.use_tool(:surf, middle.x, middle.y)
-    some(:bull) => visit.use_tool(:bull, middle.x, middle.y)
-    some(:follow) => visit.follow_newcomer()
+    some(:use(tool)) => visit.use_tool(tool, middle.x, middle.y)
+    some(:another) => visit.follow_newcomer()
     some(:pause) => visit.toggle_pause()
     some(:help) => show_help()
     none => {
