@@ -9,6 +9,7 @@ type Action = use(Tool) | another | pause | help
 const all: List<Command<Action>> = [
   Command { id: :use(:surf), label: "Send surf to the middle of the view", keys: "s" },
   Command { id: :use(:bull), label: "Send a bull there", keys: "b" },
+  Command { id: :use(:follow), label: "Follow the mother or pup that's there", keys: "m" },
   Command { id: :another, label: "Follow another mother", keys: "f" },
   Command { id: :pause, label: "Pause or play", keys: "p" },
   Command { id: :help, label: "Show this", keys: "?" },
