@@ -59,12 +59,15 @@ pub fn Mother.is_searching(self) -> Bool {
 pub fn Mother.is_gone(self) -> Bool { @errand == :leaving and @body.at.y > beach.size.y + 1 }
 
 // She never goes up to a pup that she has rejected in this search. She neither lies down with her
-// pup nor goes back to sea until she knows it by smell. A World claims this of every mother.
+// pup nor goes back to sea until she knows it by smell. Each search starts with its clock at zero,
+// and isn't given up early. A World claims this of every mother.
 pub spec fn Mother.heeds_her_nose(self) -> Bool {
   match @errand {
     :approaching(pup) | :sniffing(pup) => not @search.rejected.has(pup)
     :nursing | :napping | :leaving => @search.recognized == @id()
-    else => true
+    :returning => @searched == 0 and @search.rejected.is_empty()
+    :resting => @searched > 75 and @search.leads.is_empty()
+    :calling | :roaming(_) => true
   }
 }
 

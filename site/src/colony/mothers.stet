@@ -1,7 +1,7 @@
 // The coming and going of the mothers. Most of them are at sea at any time.
 import random { Rng }
 import shading { vec2 }
-import ../rules/family { Family, family_count }
+import ../rules/family { Family, are_close, family_count }
 import ../rules/milk { Milk }
 import ./beach
 import ./body { between }
@@ -68,6 +68,10 @@ fn Mothers.land_next(edit self, young: Pups, edit supply: Milk, edit rng: Rng) {
 
 fn run_errand(edit one: Mother, edit young: Pups, edit supply: Milk, seconds: F32) {
   claim if (old one).heeds_her_nose() { one.heeds_her_nose() }
+
+  // The pup that she's beside when she gives milk is her own.
+  claim supply.loads[one.id()] == (old supply.loads)[one.id()]
+    or are_close(beach.spot(one.body.at), beach.spot(young.all[one.id()].body.at))
 
   one.elapsed += seconds
   id = one.id()

@@ -1,5 +1,4 @@
 import shading { Vec2, direction, sqrt }
-import ../rules/family { family_count }
 import ./body { Body, any_direction }
 import ./bull { Bull }
 import ./pup { Pup }

@@ -1,6 +1,6 @@
 // How a mother finds her pup: by memory, then by call, and then by smell.
 import shading { Vec2, direction, sqrt }
-import ../rules/family { Family, are_close }
+import ../rules/family { Family, are_close, family_count }
 import ../rules/milk { Milk }
 import ../rules/voice
 import ./beach
@@ -39,8 +39,11 @@ pub fn step(edit seeker: Mother, edit young: Pups, supply: Milk, seconds: F32) {
     seeker.searched > 75 and seeker.search.leads.is_empty()
   }
 
-  claim if was.errand != :returning and seeker.errand != :returning {
-    identical(seeker.searched, was.searched + seconds)
+  claim if seeker.errand != :returning {
+    identical(
+      seeker.searched,
+      if was.is_searching() { was.searched + seconds } else { was.searched },
+    )
   }
 
   // A verdict takes a sniff, with her nose at the place where that pup really is.
@@ -53,16 +56,23 @@ pub fn step(edit seeker: Mother, edit young: Pups, supply: Milk, seconds: F32) {
     seeker.errand == :nursing
   }
 
+  // If a stranger is, it's ruled out, so she won't check it again.
+  claim every pup in 0..family_count {
+    if pup != id and seeker.errand != was.errand and has_smelled(was, seeker, young, pup) {
+      seeker.search.rejected.has(pup)
+    }
+  }
+
   // A reunion, and nothing else, moves their meeting place to where the pup is.
   claim if seeker.is_with_pup() and not was.is_with_pup() {
     has_smelled(was, seeker, young, id)
       and identical(seeker.meeting_place, young.all[id].body.at)
       and identical(young.all[id].meeting_place, young.all[id].body.at)
   } else {
-    identical(seeker.meeting_place, was.meeting_place)
+    identical(seeker.meeting_place, was.meeting_place) and keep_their_places(old young, young)
   }
 
-  if seeker.errand != :returning { seeker.searched += seconds }
+  if seeker.is_searching() { seeker.searched += seconds }
   match seeker.errand {
     :returning => go_to_meeting_place(edit seeker, edit young, supply, seconds)
     :calling => {
@@ -90,6 +100,11 @@ spec fn has_smelled(was: Mother, now: Mother, young: Pups, pup: Family) -> Bool 
     and are_close(beach.spot(now.nose()), beach.spot(young.all[pup].body.at))
 }
 
+spec fn keep_their_places(were: Pups, now: Pups) -> Bool {
+  now.all.size == were.all.size
+    and every id, one in were.all { identical(now.all[id].meeting_place, one.meeting_place) }
+}
+
 // A bull may be asleep on the very spot, so after a few seconds beside it she calls from there.
 fn go_to_meeting_place(edit seeker: Mother, edit young: Pups, supply: Milk, seconds: F32) {
   seeker.travel_to(seeker.meeting_place, seconds)
@@ -108,6 +123,8 @@ fn call(edit seeker: Mother, edit young: Pups, supply: Milk) {
   }
 
   for id in young.near(seeker.nose(), earshot) {
+    invariant keep_their_places(old young, young)
+
     edit listener = young.all[id]
     if not listener.is_with_mother() and voice.answers(id, seeker.id(), supply.is_hungry(id)) {
       listener.answer(

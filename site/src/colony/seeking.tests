@@ -1,6 +1,5 @@
 import random { Rng }
 import shading { vec2 }
-import ../rules/family { family_count }
 
 const home: Vec2 = vec2(38, 22)
 

@@ -17,6 +17,15 @@ pub type Milk {
 } where loads.size == family_count and bellies.size == family_count
   // Every drop that was ever made is in a mother, in a pup, or digested.
   claim @made == @loads.sum() + @bellies.sum() + @digested
+  claim every method { @is_exchanged_exactly(old self) }
+
+// Whatever milk a mother has lost, her pup has gained, and no pup has gained any other.
+pub spec fn Milk.is_exchanged_exactly(self, since: Milk) -> Bool {
+  every id in 0..family_count {
+    (lost, gained) = (since.loads[id] - @loads[id], @bellies[id] - since.bellies[id])
+    if lost > 0 or gained > 0 { gained == lost }
+  }
+}
 
 pub fn Milk.new(take bellies: List<Belly>) -> Milk {
   require bellies.size == family_count
