@@ -22,6 +22,7 @@ claim never uses Milk.digest except [World.digest]
 claim never uses Milk.new except [World.new]
 claim never uses Search.sniff except [seeking.step]
 claim never uses Search.new except [Mothers.land_next, seeking.step, nursing.step]
+claim never uses nursing.step except [mothers.run_errand]
 
 view Page() {
   <main class="dark" on.keydown={commands.press(event)}>

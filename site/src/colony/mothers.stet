@@ -28,8 +28,17 @@ pub spec fn Mothers.all_heed_their_noses(self) -> Bool {
   every one in @ashore { one.heeds_her_nose() }
 }
 
+// No mother is lost, or is in two places at once.
+pub spec fn Mothers.are_each_in_one_place(self) -> Bool {
+  every id: Family { @at_sea.count_of(id) + @ids_ashore().count_of(id) == 1 }
+}
+
+spec fn Mothers.ids_ashore(self) -> [Family] { @ashore.map(one => one.id()) }
+
 // A mother who's at sea comes back at once, ahead of her turn.
 pub fn Mothers.summon(edit self, id: Family) {
+  claim identical(@ashore, old @ashore) and is_permutation(@at_sea, old @at_sea)
+
   place = @at_sea.find(id) else return
   @at_sea.insert(0, @at_sea.remove(place))
   @until_next = 0
@@ -37,6 +46,7 @@ pub fn Mothers.summon(edit self, id: Family) {
 
 pub fn Mothers.step(edit self, edit young: Pups, edit supply: Milk, edit rng: Rng, seconds: F32) {
   claim if (old self).all_heed_their_noses() { @all_heed_their_noses() }
+  claim if (old self).are_each_in_one_place() { @are_each_in_one_place() }
 
   // Milk only passes within a family. The next to land fills up at sea.
   claim every id in 0..family_count {
@@ -48,17 +58,50 @@ pub fn Mothers.step(edit self, edit young: Pups, edit supply: Milk, edit rng: Rn
   if @until_next <= 0 and not @at_sea.is_empty() { @land_next(young, edit supply, edit rng) }
 
   @make_room(seconds)
+  @run_errands(edit young, edit supply, seconds)
+  @see_off()
+}
+
+fn Mothers.run_errands(edit self, edit young: Pups, edit supply: Milk, seconds: F32) {
+  claim if (old self).all_heed_their_noses() { @all_heed_their_noses() }
+  claim identical(@at_sea, old @at_sea) and identical(@ids_ashore(), (old self).ids_ashore())
+  claim every id in 0..family_count {
+    supply.loads[id] + supply.bellies[id] == (old supply.loads)[id] + (old supply.bellies)[id]
+  }
+
   for edit one in @ashore {
     run_errand(edit one, edit young, edit supply, seconds)
     one.keep_footing()
     young.nudge_from(one.body.at, if one.is_with_pup() { 1.2 } else { 0.62 }, seconds)
-    if one.is_gone() { @at_sea.push(one.id()) }
   }
+}
 
+// Those who have swum out of sight join the back of the line.
+fn Mothers.see_off(edit self) {
+  claim if (old self).all_heed_their_noses() { @all_heed_their_noses() }
+  claim if (old self).are_each_in_one_place() { @are_each_in_one_place() }
+
+  proof each_goes_or_stays(@ashore)
+  @at_sea.append(@ashore.filter(one => one.is_gone()).map(one => one.id()))
   @ashore.retain(one => not one.is_gone())
 }
 
+proof fn each_goes_or_stays(ashore: [Mother]) {
+  spec gone = ashore.filter(one => one.is_gone())
+  spec staying = ashore.filter(one => not one.is_gone())
+  claim is_permutation(
+    gone.map(one => one.id()) + staying.map(one => one.id()),
+    ashore.map(one => one.id()),
+  )
+
+  permutation_partition(ashore, one => one.is_gone(), one => not one.is_gone())
+  permutation_map(gone + staying, ashore, one => one.id())
+  map_join(gone, staying, one => one.id())
+}
+
 fn Mothers.land_next(edit self, young: Pups, edit supply: Milk, edit rng: Rng) {
+  claim if (old self).are_each_in_one_place() { @are_each_in_one_place() }
+
   id = @at_sea.remove(0)
   place = young.all[id].meeting_place
   supply.refill(id)
@@ -68,6 +111,7 @@ fn Mothers.land_next(edit self, young: Pups, edit supply: Milk, edit rng: Rng) {
 
 fn run_errand(edit one: Mother, edit young: Pups, edit supply: Milk, seconds: F32) {
   claim if (old one).heeds_her_nose() { one.heeds_her_nose() }
+  claim one.id() == (old one).id()
 
   // The pup that she's beside when she gives milk is her own.
   claim supply.loads[one.id()] == (old supply.loads)[one.id()]
@@ -85,6 +129,7 @@ fn run_errand(edit one: Mother, edit young: Pups, edit supply: Milk, seconds: F3
 // A mother who's sniffing, or lying with her pup, stays where she is, and the others go around her.
 fn Mothers.make_room(edit self, seconds: F32) {
   claim if (old self).all_heed_their_noses() { @all_heed_their_noses() }
+  claim identical(@at_sea, old @at_sea) and identical(@ids_ashore(), (old self).ids_ashore())
 
   for i in 0..@ashore.size {
     if @ashore[i].is_sniffing() or @ashore[i].is_with_pup() { continue }

@@ -33,6 +33,7 @@ pub type World {
   rng: Rng,
 }
   claim @mothers.all_heed_their_noses()
+  claim @mothers.are_each_in_one_place()
 
 // The mothers who have been away longest come back first, so theirs are the hungriest pups.
 pub fn World.new(seed: Int) -> World {
