@@ -1,4 +1,5 @@
-import ./rules/family { family_count }
+import shading { vec2 }
+import ./rules/family { Spot, family_count }
 
 expect Set.of(List.filled_by(family_count, id => name(id))).size == family_count
 
@@ -15,4 +16,14 @@ test "the first mother is at sea, and then on her way with a full load" {
   colony.step(0.1)
   expect Story.of(colony, id).load == 1200
   expect Census.of(colony) == Census { searching: 1 }
+}
+
+test "when pups that she has ruled out answer again, the card says that it counts the new ones" {
+  (ruled_out, fresh) = (each(1..4), each(0..4))
+  here = Spot { x: 0, y: 0 }
+  var caller = Mother(100, vec2(36, 20), 36)
+  for pup in 0..ruled_out { _ = caller.search.sniff(pup, here, here) }
+  for pup in 0..ruled_out + fresh { caller.search.hear(pup) }
+  caller.begin(:calling)
+  expect describe(caller).contains(["nobody new", "one new", "2 new", "3 new"][fresh])
 }
