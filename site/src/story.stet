@@ -46,8 +46,8 @@ fn describe(one: Mother) -> Text {
 fn describe_call(answers: Int) -> Text {
   match answers {
     0 => "She calls, and nobody new answers."
-    1 => "She calls, and one pup answers."
-    else => "She calls, and {answers} pups answer."
+    1 => "She calls, and one new pup answers."
+    else => "She calls, and {answers} new pups answer."
   }
 }
 

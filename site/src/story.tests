@@ -4,8 +4,8 @@ import ./rules/family { Spot, family_count }
 expect Set.of(List.filled_by(family_count, id => name(id))).size == family_count
 
 expect describe_call(0) == "She calls, and nobody new answers."
-expect describe_call(1) == "She calls, and one pup answers."
-expect describe_call(4) == "She calls, and 4 pups answer."
+expect describe_call(1) == "She calls, and one new pup answers."
+expect describe_call(4) == "She calls, and 4 new pups answer."
 
 test "the first mother is at sea, and then on her way with a full load" {
   var colony = World(1)
