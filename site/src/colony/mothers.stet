@@ -95,6 +95,8 @@ proof fn each_goes_or_stays(ashore: [Mother]) {
   )
 
   permutation_partition(ashore, one => one.is_gone(), one => not one.is_gone())
+
+  // What holds of the mothers holds of their numbers.
   permutation_map(gone + staying, ashore, one => one.id())
   map_join(gone, staying, one => one.id())
 }

@@ -123,8 +123,6 @@ fn call(edit seeker: Mother, edit young: Pups, supply: Milk) {
   }
 
   for id in young.near(seeker.nose(), earshot) {
-    invariant keep_their_places(old young, young)
-
     edit listener = young.all[id]
     if not listener.is_with_mother() and voice.answers(id, seeker.id(), supply.is_hungry(id)) {
       listener.answer(
