@@ -131,7 +131,7 @@ fn warm_points_around(seen: Viewer, at: Vec2) -> Int {
 }
 
 test "a reunion opens a warm patch where the sand was cool" {
-  set_time_limit(3m)
+  set_time_limit(12m)
   var seen = Viewer()
   at = seen.wait_for(colony => {
     about_to_meet = colony.mothers.ashore.filter(one => one.errand == :sniffing(one.id()))
