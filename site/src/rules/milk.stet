@@ -18,6 +18,10 @@ pub type Milk {
   // Every drop that was ever made is in a mother, in a pup, or digested.
   claim @made == @loads.sum() + @bellies.sum() + @digested
   claim every method { @is_exchanged_exactly(old self) }
+  // She gets milk only from the sea, and never back from her pup.
+  claim every method except [refill] {
+    every id in 0..family_count { @loads[id] <= (old @loads)[id] }
+  }
 
 // Whatever milk a mother has lost, her pup has gained, and no pup has gained any other.
 pub spec fn Milk.is_exchanged_exactly(self, since: Milk) -> Bool {
