@@ -220,6 +220,28 @@ test "a followed mother, her pup, their meeting place and the pups that she reje
   expect colors.count(color => max(color.g, color.b) > 220) >= 3
 }
 
+test "the card's count and the crosses are still there when a bull has cut her meal short" {
+  set_time_limit(6m)
+  var seen = Viewer()
+  nursing = seen.twin.mothers.ashore.filter(
+    one => one.errand == :nursing
+      and seen.twin.milk.loads[one.id()] > 600
+      and one.search.rejected.size > 1
+      and seen.sees(one.body.at)
+  )
+  parent = copy nursing[0]
+  id = seen.follow_seal_at(parent.body.at)
+  seen.tab.click("Bull")
+  seen.twin.send_bull(seen.tap(parent.body.at))
+  seen.watch_until(colony => colony.mothers.find(id)?.errand != :nursing)
+
+  expect seen.tab.texts(css(".legend li"))[2] == "{parent.search.rejected.size} ruled out"
+  expect seen.twin.mothers.find(id)?.search.recognized is none
+  for pup in parent.search.rejected {
+    expect is_white(seen.color_at(seen.twin.pups.all[pup].body.at))
+  }
+}
+
 test "the card tells her story from the search to the meal, and the title keeps count" {
   set_time_limit(12m)
   var seen = Viewer()

@@ -1,4 +1,6 @@
 import shading { vec2 }
+import ../rules/voice
+import ../story { Story }
 import ./mother { Mother }
 
 fn World.run(edit self, seconds: Int) {
@@ -181,4 +183,137 @@ test "however waves overlap, each seal is carried just as one of them would carr
     choices = alone.map(places => places[seal])
     expect choices.has(at) or (waves.is_empty() and at == still[seal])
   }
+}
+
+const seeker: Family = 505
+const home: Vec2 = vec2(38, 22)
+const far_off: Vec2 = vec2(2, 10)
+
+// A calm beach with one mother, where each pup stays where it's put. The `strangers` sound like her
+// own. `visited` gains a pup each time that she sets off toward it.
+data Stage { colony: World, strangers: List<Family>, visited: List<Family> = [] }
+
+// This many strangers lie in a row from their meeting place, and her own pup lies beyond them.
+fn Stage.new(in_the_way: Int) -> Stage {
+  var colony = World { ..World(1), mothers: Mothers([seeker]), calm_left: 10_000 }
+  colony.milk = Milk(List.filled(family_count, 100))
+  for id, edit one in colony.pups.all {
+    one.body.at = beach.on_sand(vec2(1 + F32(id % 40) / 2, 8 + F32(id / 40) / 3))
+  }
+
+  strangers = List
+    .filled_by(family_count, id => Family(id))
+    .filter(id => id != seeker and voice.answers(id, seeker, false))
+  var stage = Stage { colony, strangers }
+  for k in 0..in_the_way { stage.put(strangers[k], home - vec2(0, 0.8 + F32(k) * 0.3)) }
+  stage.put(seeker, home - vec2(0, 2.8))
+  stage.colony.pups.all[seeker].meeting_place = home
+  stage.run_until(_ => true)
+  stage
+}
+
+fn Stage.put(edit self, pup: Family, at: Vec2) { @colony.pups.all[pup].body.at = at }
+
+fn Stage.her(self) -> read Mother { @colony.mothers.ashore[0] }
+
+fn Stage.card(self) -> Story { Story.of(@colony, seeker) }
+
+// Whatever she loses on the way, her pup gains in the same step.
+fn Stage.run_until(edit self, has_happened: fn(Stage) -> Bool) {
+  for _ in 0..200 * 60 {
+    for edit one in @colony.pups.all {
+      if one.is_with_mother() { one.stillness = 0 } else { one.hold_still(1) }
+    }
+
+    (before, errand) = (@card(), @colony.mothers.find(seeker)?.errand)
+    @colony.step(step_seconds)
+    lost = before.load - @card().load
+    if lost > 0 { expect @card().belly - before.belly == lost }
+    if @colony.mothers.find(seeker)?.errand is some(:approaching(pup))
+        and errand != some(:approaching(pup)) {
+      @visited.push(pup)
+    }
+
+    if has_happened(self) { return }
+  }
+
+  panic("it never happened")
+}
+
+fn Stage.part_them(edit self, pup_at: Vec2) {
+  @put(seeker, pup_at)
+  @visited.clear()
+  @run_until(now => not now.her().is_with_pup())
+}
+
+test "she keeps her rejections through two partings, adds to them, and lands again with none" {
+  set_time_limit(3m)
+  var stage = Stage(3)
+  (first_three, fourth) = (stage.strangers[..3].list(), stage.strangers[3])
+  stage.run_until(now => now.card().load == 800)
+  expect stage.visited == first_three + [seeker]
+
+  met_at = stage.her().meeting_place
+  stage.part_them(met_at + vec2(2.2, 0))
+  expect stage.card().rejected == 3 and stage.her().search.rejected == first_three
+
+  stage.put(fourth, met_at + vec2(1, 0))
+  stage.run_until(now => now.her().errand == :calling)
+  expect stage.her().body.is_within(1, met_at)
+  expect first_three.all(pup => stage.colony.pups.all[pup].since_cry < 0.1)
+  stage.run_until(now => now.card().load == 500)
+  expect stage.visited == [fourth, seeker]
+
+  stage.part_them(stage.her().body.at + vec2(0, -2.2))
+  expect (stage.card().rejected, stage.card().load) == (4, 500)
+  stage.run_until(now => now.her().errand == :leaving)
+  expect stage.visited == [seeker] and (stage.card().rejected, stage.card().load) == (4, 0)
+
+  stage.run_until(now => now.card().load == 1200)
+  expect stage.card().rejected == 0
+}
+
+test "a parted pup that's put back at her side gets nothing until her sniff is over" {
+  set_time_limit(3m)
+  var stage = Stage(1)
+  stage.run_until(now => now.card().load == 800)
+  at_her_side = stage.colony.pups.all[seeker].body.at
+  stage.part_them(far_off)
+  stage.put(seeker, at_her_side)
+  stage.run_until(now => now.her().errand == :sniffing(seeker))
+  stage.run_until(now => not now.her().is_sniffing())
+  expect stage.her().errand == :nursing and stage.card().load == 800
+  stage.run_until(now => now.card().load == 799)
+}
+
+test "after a parting she has a fresh 75 seconds, and forgets only when she has rested" {
+  set_time_limit(3m)
+  var stage = Stage(5)
+  five = stage.strangers[..5].list()
+  stage.run_until(now => now.her().errand == :sniffing(seeker))
+  stage.colony.mothers.ashore[0].searched = 69.2
+  stage.run_until(now => now.card().load == 800)
+  stage.part_them(far_off)
+  stage.run_until(now => now.her().errand == :calling)
+  called_at = stage.colony.time
+
+  stage.run_until(now => now.her().errand == :resting)
+  expect 75.0 < stage.colony.time - called_at < 90.0
+  expect stage.visited.is_empty() and stage.her().search.rejected == five
+
+  stage.run_until(now => now.her().errand != :resting)
+  expect stage.card().rejected == 0
+  stage.run_until(now => now.card().rejected == 5)
+  expect stage.visited.sorted() == five
+}
+
+test "answers that she hadn't checked before a meal aren't left over after a parting" {
+  set_time_limit(3m)
+  var stage = Stage(0)
+  stage.put(seeker, home - vec2(0, 1))
+  stage.put(stage.strangers[0], home - vec2(0, 2.5))
+  stage.run_until(now => now.card().load == 800)
+  expect stage.her().search.leads == [stage.strangers[0]]
+  stage.part_them(far_off)
+  expect stage.her().errand == :returning and stage.her().search.leads.is_empty()
 }
