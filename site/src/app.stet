@@ -21,7 +21,7 @@ claim never uses Milk.refill except [Mothers.land_next]
 claim never uses Milk.digest except [World.digest]
 claim never uses Milk.new except [World.new]
 claim never uses Search.sniff except [seeking.step]
-claim never uses Search.new except [Mothers.land_next, seeking.step, nursing.step]
+claim never uses Search.new except [Mothers.land_next, seeking.rest]
 claim never uses nursing.step except [mothers.run_errand]
 
 view Page() {

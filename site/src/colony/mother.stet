@@ -58,16 +58,27 @@ pub fn Mother.is_searching(self) -> Bool {
 
 pub fn Mother.is_gone(self) -> Bool { @errand == :leaving and @body.at.y > beach.size.y + 1 }
 
-// She never goes up to a pup that she has rejected in this search. She neither lies down with her
-// pup nor goes back to sea until she knows it by smell. Each search starts with its clock at zero,
-// and isn't given up early. A World claims this of every mother.
+// She never goes up to a pup that she has rejected. She neither lies down with her pup nor goes
+// back to sea until she knows it by smell. She sets off for their meeting place with her clock at
+// zero, no answers and her pup yet to be smelled, and doesn't give up early. A World claims this of
+// every mother.
 pub spec fn Mother.heeds_her_nose(self) -> Bool {
   match @errand {
     :approaching(pup) | :sniffing(pup) => not @search.rejected.has(pup)
     :nursing | :napping | :leaving => @search.recognized == @id()
-    :returning => @searched == 0 and @search.rejected.is_empty()
+    :returning => @searched == 0 and @search.leads.is_empty() and @search.recognized is none
     :resting => @searched > 75 and @search.leads.is_empty()
     :calling | :roaming(_) => true
+  }
+}
+
+// She's the same mother as `was`, a step later. If a rest has just ended she has forgotten all of
+// her rejections, and otherwise none of them.
+pub spec fn Mother.remembers(self, was: Mother) -> Bool {
+  @id() == was.id() and if was.errand == :resting and @errand != :resting {
+    @search.rejected.is_empty()
+  } else {
+    every pup in was.search.rejected { @search.rejected.has(pup) }
   }
 }
 

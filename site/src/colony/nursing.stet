@@ -33,6 +33,10 @@ pub fn step(edit parent: Mother, edit own: Pup, edit supply: Milk, seconds: F32)
   }
 
   claim parent.errand == :returning or identical(parent.search, old parent.search)
+  claim parent.search.rejected == old parent.search.rejected
+
+  // Whatever the pup does, it gets nothing unless she knows it by smell.
+  claim supply.loads[id] == load or old parent.search.recognized == id
 
   if not own.body.is_within(parting_distance, parent.body.at) {
     return part(edit parent, edit own, supply)

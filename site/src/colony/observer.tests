@@ -13,8 +13,8 @@ data Sniff { seconds: F32, came_close: Bool = false, was_disturbed: Bool = false
 // Watches a colony from outside, as a field biologist would, and expects its rules to hold at each
 // step. It keeps notes of its own, and doesn't go by what a Search remembers. A seal that
 // goes faster than `top_speed`, in meters a second, has jumped. `met_at` has where each pup was
-// when its mother last found it. `filled_up` counts the meals that ended before she was empty, and
-// `comebacks` the visits that followed a reunion.
+// when its mother last found it. `filled_up` counts the meals that ended before she was empty,
+// `comebacks` the visits that followed a reunion, and `partings` the meals that were cut short.
 data Observer {
   colony: World,
   steps_a_second: Int = 60,
@@ -27,6 +27,7 @@ data Observer {
   meals: Int = 0,
   filled_up: Int = 0,
   comebacks: Int = 0,
+  partings: Int = 0,
 }
 
 fn Observer.step_seconds(self) -> F32 { 1 / F32(@steps_a_second) }
@@ -68,6 +69,7 @@ fn Observer.watch_step(edit self) {
       }
     } else {
       expect @colony.milk.loads[now.id()] == 1200
+      expect now.search.rejected.is_empty()
       (@sniffed[now.id()], @landed_at[now.id()]) = ([], @colony.time)
       if @met_at.has(now.id()) { @comebacks += 1 }
       landed.push(now.id())
@@ -132,9 +134,14 @@ fn Observer.note_search(edit self, was: Mother, now: Mother, milk_before: Milk) 
     :approaching(pup) | :sniffing(pup) => expect not checked.has(pup)
     :nursing =>
       expect was.errand == :sniffing(id) and @colony.pups.all[id].body.is_within(0.8, now.nose())
-    :returning => {
-      expect was.errand is :resting | :nursing
+    :returning if was.errand == :resting => {
+      expect now.search.rejected.is_empty()
       checked.clear()
+    }
+    :returning => {
+      expect was.errand == :nursing and now.search.rejected == was.search.rejected
+      checked.retain(pup => pup != id)
+      @partings += 1
     }
     :leaving => {
       if milk_before.loads[id] > 0 {
@@ -216,7 +223,7 @@ test "the rules hold through two minutes of havoc, and afterward everyone is fou
 
   caught_in_it = observer.colony.mothers.ashore.map(one => one.id())
   observer.watch(480)
-  expect caught_in_it.size > 100 and observer.filled_up == 0
+  expect caught_in_it.size > 100 and observer.filled_up == 0 and observer.partings > 10
   expect caught_in_it.all(id => observer.colony.mothers.at_sea.has(id))
 }
 

@@ -35,6 +35,7 @@ pub fn step(edit seeker: Mother, edit young: Pups, supply: Milk, seconds: F32) {
   // She forgets her rejections only after a rest, and rests only when she has run out of answers.
   claim (was.errand == :resting and seeker.errand == :returning)
     or (every pup in was.search.rejected { seeker.search.rejected.has(pup) })
+  claim seeker.remembers(was)
   claim if seeker.errand == :resting and was.errand != :resting {
     seeker.searched > 75 and seeker.search.leads.is_empty()
   }

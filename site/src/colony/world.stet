@@ -34,6 +34,7 @@ pub type World {
 }
   claim @mothers.all_heed_their_noses()
   claim @mothers.are_each_in_one_place()
+  claim every method { @mothers.all_remember(old @mothers) }
 
 // The mothers who have been away longest come back first, so theirs are the hungriest pups.
 pub fn World.new(seed: Int) -> World {
