@@ -14,26 +14,27 @@ Drag to look around, and scroll or pinch to zoom. S, B and M do what the three t
 
 ## Questions for the owner
 
-1. **Should a mother who's parted from her pup in mid-meal remember whom she ruled out?** Today that begins a new search, so she forgets, and can be sniffing one of the same strangers two seconds later. If you count it as the same search, that breaks your rule. She could keep her rejections until her next rest.
-2. **Should a tap that can't send a wave show anything?** A ninth wave is dropped without a sign. It could replace the oldest, or the hint could say why.
-3. **Should the keys reach the very edges of the beach?** They act on the middle of the view, which stays about four meters from either end. Reaching those seals would take a cursor that the arrows move.
+1. **Should a tap that can't send a wave show anything?** A ninth wave is dropped without a sign. It could replace the oldest, or the hint could say why.
+2. **Should the keys reach the very edges of the beach?** They act on the middle of the view, which stays about four meters from either end. Reaching those seals would take a cursor that the arrows move.
 
 ## The rules
 
 ### Proved
 
-These hold of the whole colony, whatever waves and bulls are sent. The state that they're about is kept in whole numbers, in site/src/rules. The compiler checks that the page has no other way to move milk, to sniff or to begin a search than the functions that are proved.
+These hold of the whole colony, whatever waves and bulls are sent. The state that they're about is kept in whole numbers, in site/src/rules. The compiler checks that the page has no other way to move milk, to sniff or to wipe a mother's memory than the functions that are proved.
 
-- A mother nurses only her own pup, and only after she has sniffed it in her present search. She doesn't set off for the sea before that. Both the sniff and each mouthful have to be within 70 cm. A sniff that ends with her own pup in that range always succeeds.
-- Within one search, she never goes up to or sniffs a pup that she has rejected, and its answers never put it back on her list to visit. A sniff that ends with a stranger in range always rejects it, and crosses just that pup off the list.
-- She forgets her rejections only when a new search begins, which is after a rest or when a meal is cut short.
+- A mother nurses only her own pup, and only after she has sniffed it since she last set off for their meeting place, as she does on landing, after a rest and when a meal is cut short. She doesn't set off for the sea before that. Both the sniff and each mouthful have to be within 70 cm. A sniff that ends with her own pup in that range always succeeds.
+- From landing to leaving, she never goes up to or sniffs a pup that she has rejected, unless she has rested since. Until then, its answers never put it back on her list to visit. A sniff that ends with a stranger in range always rejects it, and crosses just that pup off the list.
+- She lands with no rejections, forgets them all at the end of a rest, and forgets none at any other time, however often a meal is cut short.
+- Whenever she sets off for their meeting place, she has no answers left over and her search's clock is at zero.
 - The milk that she loses is exactly what her pup gains, and no other family's milk changes. Every drop that was ever made is in a mother, in a pup, or digested, and no pup digests while its mother is lying with it.
 - Every mother is in just one place, at sea or ashore. None gains milk once she has landed.
 - When she recognizes her pup, the place where it's lying becomes their meeting place.
 
 These are proved of one function each. What the rest of the code gives it, and does with its answer, is only tested.
 
-- A search turns to a rest only once it has gone on for 75 seconds from its first call, and she has no answers left to check.
+- When a pair stop lying together, she goes back to sea if the meal is over, and otherwise to their meeting place.
+- A search turns to a rest only once it has gone on for 75 seconds from its first call, or from her first since a parting, and she has no answers left to check.
 - Nothing in a search but a reunion moves a meeting place.
 - A pup gets a whole mouthful, unless she runs out or it fills up. A meal is over just when she's empty or it has 1,500 ml, and a pup is hungry below 300 ml.
 - No two families have the same voice. A step in pitch counts as two wrong beats, and a call sounds close enough to a pup if it's out by three, or by four if the pup is hungry. So a mother's call always sounds close enough to her own pup.
@@ -44,14 +45,14 @@ These are proved of one function each. What the rest of the code gives it, and d
 
 - They say nothing of how seals move, or that a search ever ends in a reunion.
 - The 70 cm is measured at the moment of the verdict or the mouthful, between places that are rounded to centimeters. The rounding is only tested.
-- That a mother lands with a full load, and that a meal is cut short only when the pair have been parted, are only tested.
+- That a mother lands with a full load, and that a meal is cut short when the pair have been parted and only then, are only tested.
 - They don't cover a panic. Indexes and sums that aren't proved safe are checked as the page runs, but none of the rules above is left to such a check.
 
 ### Only tested
 
 An observer with its own notes watches every step of the opening minute, half an hour of the opening beach, two minutes of surf and bulls, eight waves on one spot, surf along the water's edge, and families that are followed until their pups are full. It checks the rules of smell and milk again, to the milliliter, and sees that:
 
-- Each search, and each later visit from the sea, starts with a call at the last meeting place. She gets within about a meter of it, or 3.5 if the way is blocked.
+- Each search, each return from a parting, and each later visit from the sea starts with a call at the last meeting place. She gets within about a meter of it, or 3.5 if the way is blocked.
 - She leaves only when she's empty or her pup is full. Within eight minutes of the surf and bulls, every mother who was caught in them has fed her pup and gone.
 - One sniff settles it: after 0.8 seconds a stranger is ruled out, or her own pup is hers again. Only a wave or a bull on the move can break off a sniff, by leaving the pup more than 70 cm from her nose. Then nothing is ruled out, and she may try it again.
 - No seal jumps. None goes faster than 10 meters a second if the viewer sends nothing, or 15 among surf and bulls.
@@ -61,7 +62,7 @@ Other tests show that:
 
 - A pup holds still for a sniff and nobody jostles either of them, even in a thick crowd or with other mothers waiting. One that's lying with its mother goes on with its meal.
 - The pups that answer are those within earshot whose voices are like hers, unless they're lying with their mothers. Hungry ones are less particular.
-- A pair who are parted during a meal have to meet again.
+- A pair who are parted during a meal have to meet again. The card keeps its count of the pups that she has ruled out, and their crosses are on the sand as she searches. Like the meeting place, they aren't marked while she lies with her pup.
 - Another is given just the mothers who are on their way, with the nearer ones first, and the card stays if there's nobody else. A family that you tap has had its turn too, and closing the card forgets all the turns.
 - Where waves overlap, a seal is carried as just one of them would carry it.
 - Bulls who get in each other's way all lie down in the end, and no sleeping bulls can bar a mother's way to her meeting place or the sea.

@@ -75,11 +75,12 @@ pub spec fn Mother.heeds_her_nose(self) -> Bool {
 // She's the same mother as `was`, a step later. If a rest has just ended she has forgotten all of
 // her rejections, and otherwise none of them.
 pub spec fn Mother.remembers(self, was: Mother) -> Bool {
-  @id() == was.id() and if was.errand == :resting and @errand != :resting {
-    @search.rejected.is_empty()
-  } else {
-    every pup in was.search.rejected { @search.rejected.has(pup) }
-  }
+  @id() == was.id()
+    and if was.errand == :resting and @errand != :resting {
+      @search.rejected.is_empty()
+    } else {
+      every pup in was.search.rejected { @search.rejected.has(pup) }
+    }
 }
 
 // While she's with her pup she won't be dragged off the sand, where it couldn't follow.
@@ -97,10 +98,17 @@ pub fn Mother.keep_footing(edit self) {
 
 pub fn Mother.begin(edit self, errand: Errand) { (@errand, @elapsed, @held_up) = (errand, 0, 0) }
 
+// She goes back to the meeting place to call again, and still knows whom she has ruled out.
+pub fn Mother.search_again(edit self) {
+  @search.resume()
+  (@searched, @legs) = (0, 0)
+  @begin(:returning)
+}
+
 // This is the only place where she forgets the pups that she has rejected.
 pub fn Mother.search_afresh(edit self) {
-  (@search, @searched, @legs) = (Search(@id()), 0, 0)
-  @begin(:returning)
+  @search = Search(@id())
+  @search_again()
 }
 
 // A long way is never quite straight.

@@ -71,8 +71,8 @@ fn curl_around(edit parent: Mother, edit own: Pup, seconds: F32) {
   )
 }
 
-// If they're parted before the meal is over, she has to find it and smell it all over again.
+// If they're parted before the meal is over, she has to find it and smell it again.
 fn part(edit parent: Mother, edit own: Pup, supply: Milk) {
   own.watch(parent.body.at, 3)
-  if supply.is_meal_over(parent.id()) { parent.begin(:leaving) } else { parent.search_afresh() }
+  if supply.is_meal_over(parent.id()) { parent.begin(:leaving) } else { parent.search_again() }
 }

@@ -1,5 +1,5 @@
-// What a mother knows during one short search. Other modules can't write a Search's fields, so the
-// only way for her to recognize a pup is to sniff it.
+// What a mother has learned since she landed or last rested. Other modules can't write a Search's
+// fields, so the only way for her to recognize a pup is to sniff it.
 import ./family { Family, Spot, are_close }
 
 pub type Verdict = hers | stranger | too_far | already_rejected
@@ -19,18 +19,25 @@ pub type Search {
     every earlier in 0..later { @rejected[earlier] != @rejected[later] }
   }
   claim every pup in @leads { not @rejected.has(pup) }
-  // For as long as a search lasts, it's the same mother's, and she forgets no verdict.
+  // For as long as a search lasts, it's the same mother's, and she forgets no rejection.
   claim every method {
-    @mother == old @mother
-      and (every pup in old @rejected { @rejected.has(pup) })
-      and (old @recognized is none or @recognized == old @recognized)
+    @mother == old @mother and (every pup in old @rejected { @rejected.has(pup) })
   }
+  // Once she knows her pup, only a parting makes her doubt it.
+  claim every method except [resume] { old @recognized is none or @recognized == old @recognized }
 
 pub fn Search.new(mother: Family) -> Search {
   claim result.mother == mother and result.recognized is none
   claim result.leads.is_empty() and result.rejected.is_empty()
 
   Search { mother }
+}
+
+// She has been parted from her pup. The old answers are no guide to where anyone is now.
+pub fn Search.resume(edit self) {
+  claim @rejected == old @rejected and @leads.is_empty() and @recognized is none
+
+  (@leads, @recognized) = ([], none)
 }
 
 // A pup has answered her call.

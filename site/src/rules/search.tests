@@ -38,3 +38,11 @@ test "a pup that she only lost track of can be heard again" {
   search.hear(3)
   expect search.leads == [3]
 }
+
+test "after a parting she knows the strangers still, but not her own pup or who had answered" {
+  var search = Search(7)
+  for pup in [3, 7, 4] { search.hear(pup) }
+  for pup in [3, 7] { _ = search.sniff(pup, nose, near) }
+  search.resume()
+  expect search.rejected == [3] and search.leads.is_empty() and search.recognized is none
+}
