@@ -11,14 +11,16 @@ import ./rules/family { Family }
 // camera, which say where in the picture each thing should be.
 pub data Viewer { tab: BrowserTab, twin: World, lens: Camera, followed: Family? = none }
 
-pub fn Viewer.new() -> Viewer {
+pub fn Viewer.new(width: Int = 960, height: Int = 600) -> Viewer {
   tab = open_blank_tab()
   tab.add_gpu()
-  tab.resize(960, 600)
+  tab.resize(width, height)
   tab.set_frame_rate(10)
   tab.visit("/")
   tab.set_gpu_drawing(false)
-  Viewer { tab, twin: World.under_way(), lens: Camera() }
+  var lens = Camera()
+  lens.resize(vec2(F32(width), F32(height)))
+  Viewer { tab, twin: World.under_way(), lens }
 }
 
 // Lets some tenths of a second pass.
@@ -113,7 +115,7 @@ fn Viewer.step_twin_until(edit self, has_happened: fn(World) -> Bool) -> Int {
 }
 
 pub fn Viewer.pixel_of(self, place: Vec2) -> Vec2 {
-  (place - @lens.view().top_left) / @lens.view().size * vec2(960, 600)
+  (place - @lens.view().top_left) / @lens.view().size * @lens.window
 }
 
 pub fn Viewer.sees(self, place: Vec2) -> Bool { is_in_view(@lens, place) }

@@ -1,0 +1,72 @@
+// Where the panels lie in a window, and whether the followed family can be seen past them.
+import shading { Vec2, vec2 }
+import test_tabs { BoundingBox, BrowserTab, css }
+import ./following
+import ./story
+import ./viewer { Viewer }
+
+with test_tabs
+
+fn panels(tab: BrowserTab) -> List<BoundingBox> {
+  tab.bounding_boxes(css("header, aside, .hint, .tools"))
+}
+
+fn is_inside(inner: BoundingBox, outer: BoundingBox) -> Bool {
+  outer.x <= inner.x
+    and inner.x + inner.width <= outer.x + outer.width
+    and outer.y <= inner.y
+    and inner.y + inner.height <= outer.y + outer.height
+}
+
+fn window_box(seen: Viewer) -> BoundingBox {
+  BoundingBox { x: 0.0, y: 0.0, width: F64(seen.lens.window.x), height: F64(seen.lens.window.y) }
+}
+
+fn expect_panels_to_fit(seen: Viewer) {
+  (window, card, boxes) = (window_box(seen), seen.tab.bounding_box(css("aside")), panels(seen.tab))
+  expect card.width * card.height * 3.0 <= window.width * window.height
+  for k, box in boxes {
+    expect is_inside(box, window) and not boxes[..k].any(other => other.overlaps(box))
+  }
+}
+
+// This takes in 80 cm on each side of a place, which is a mother from nose to tail.
+fn is_in_sight(seen: Viewer, place: Vec2) -> Bool {
+  (from, to) = (seen.pixel_of(place - 0.8).to_f64(), seen.pixel_of(place + 0.8).to_f64())
+  seal = BoundingBox { x: from.x, y: from.y, width: to.x - from.x, height: to.y - from.y }
+  is_inside(seal, window_box(seen)) and not panels(seen.tab).any(panel => panel.overlaps(seal))
+}
+
+fn expect_family_in_sight(seen: Viewer) {
+  id = seen.followed else panic("nobody is followed")
+  (mother_at, pup_at) = following.places(seen.twin, id)
+  expect is_in_sight(seen, mother_at) and is_in_sight(seen, pup_at)
+
+  // That goes by the twin's camera. The page's agrees if a tap on her there picks her again.
+  seen.tab.click("Stop following")
+  _ = seen.tap(mother_at)
+  expect seen.tab.texts(css("aside h2")) == [story.name(id)]
+}
+
+test "on a sideways phone, a nursing pair are in sight, and the card covers a third at most" {
+  set_time_limit(6m)
+  (width, height) = each((568, 260), (667, 320), (844, 340))
+  var seen = Viewer(width, height)
+  nursing = seen.twin.mothers.ashore.filter(one => one.errand == :nursing)
+  _ = seen.follow_seal_at(nursing.filter(one => one.body.is_within(9, vec2(36, 25)))[0].body.at)
+  seen.watch(80)
+  expect seen.tab.is_visible("It's hers! Her pup drinks.")
+  expect_family_in_sight(seen)
+  expect_panels_to_fit(seen)
+}
+
+test "on a sideways phone, a searching mother, her pup and their meeting place are in sight" {
+  set_time_limit(6m)
+  var seen = Viewer(667, 320)
+  id = seen.follow_newcomer()
+  seen.watch(200)
+  expect seen.twin.mothers.find(id) is some(one)
+    and one.is_searching()
+    and is_in_sight(seen, one.meeting_place)
+  expect_family_in_sight(seen)
+}
