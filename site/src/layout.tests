@@ -1,4 +1,5 @@
 // Where the panels lie in a window, and whether the followed family can be seen past them.
+import random
 import shading { Vec2, vec2 }
 import test_tabs { BoundingBox, BrowserTab, css }
 import ./following
@@ -27,6 +28,14 @@ fn expect_panels_to_fit(seen: Viewer) {
   expect card.width * card.height * 3.0 <= window.width * window.height
   for k, box in boxes {
     expect is_inside(box, window) and not boxes[..k].any(other => other.overlaps(box))
+  }
+
+  // The ring, the name, two buttons, the sentence, two bars with their words, and the legend.
+  parts = seen.tab.bounding_boxes(css("aside :is(.who > *, .doing, .milk > *, li)"))
+  expect parts.size == 14
+    and not seen.tab.overflows_horizontally(css("aside, aside :is(h2, p, span, b, li, button)"))
+  for k, part in parts {
+    expect is_inside(part, card) and not parts[..k].any(other => other.overlaps(part))
   }
 }
 
@@ -69,4 +78,40 @@ test "on a sideways phone, a searching mother, her pup and their meeting place a
     and one.is_searching()
     and is_in_sight(seen, one.meeting_place)
   expect_family_in_sight(seen)
+}
+
+// One tab is resized again and again, since a page takes seconds to open.
+test "in any short window, with any hint, the panels fit and the family is in sight" {
+  set_time_limit(6m)
+  var seen = Viewer(), rng = random.new(1)
+  _ = seen.follow_newcomer()
+  seen.watch(200)
+  seen.tab.click("Pause")
+  var windows: List<(Int, Int)> = [(480, 260), (568, 260), (768, 512), (769, 260), (1000, 512)]
+  for _ in 0..15 { windows.push((520 + rng.below(481), 260 + rng.below(253))) }
+  for (width, height) in windows {
+    for tool in ["Surf", "Bull", "Follow"] {
+      seen.tab.click(tool)
+      seen.resize(width, height)
+      expect_panels_to_fit(seen)
+    }
+
+    expect_family_in_sight(seen)
+  }
+}
+
+test "a desktop has the card at its top right, and an upright phone has it across the top" {
+  set_time_limit(3m)
+  var seen = Viewer()
+  seen.tab.click("Pause")
+  _ = seen.follow_newcomer()
+  for (width, height, left, card_width) in [
+    (960, 600, 608.0, 336.0), (390, 800, 8.0, 374.0), (320, 480, 8.0, 304.0),
+  ] {
+    seen.resize(width, height)
+    (card, tools) = (seen.tab.bounding_box(css("aside")), seen.tab.bounding_box(css(".tools")))
+    expect (card.x, card.width) == (left, card_width)
+    expect (tools.x * 2.0 + tools.width - F64(width)).abs() < 1.0
+    expect seen.tab.is_visible(css("header")) == (width == 960)
+  }
 }

@@ -32,11 +32,21 @@ pub fn Viewer.watch(edit self, tenths: Int) {
 fn Viewer.step_twin(edit self, tenths: Int) {
   for _ in 0..tenths {
     for _ in 0..6 { @twin.step(step_seconds) }
-    if @followed is some(id) {
-      (mother_at, pup_at) = following.places(@twin, id)
-      @lens.frame(mother_at, pup_at, 0.1)
-    }
+    @keep_up()
   }
+}
+
+fn Viewer.keep_up(edit self) {
+  (mother_at, pup_at) = following.places(@twin, @followed else return)
+  @lens.frame(mother_at, pup_at, 0.1)
+}
+
+// Gives a paused page a new window, and time for its view to settle.
+pub fn Viewer.resize(edit self, width: Int, height: Int) {
+  @tab.resize(width, height)
+  @lens.resize(vec2(F32(width), F32(height)))
+  for _ in 0..80 { @keep_up() }
+  wait(8s)
 }
 
 // Only the last frame is drawn, since the test's GPU is slow.
