@@ -68,6 +68,7 @@ Other tests show that:
 - Bulls who get in each other's way all lie down in the end, and no sleeping bulls can bar a mother's way to her meeting place or the sea.
 - Pups stay on the sand, and one that's carried far away works its way back.
 - A beach that's left alone has waves, and nearly always a bull who strolls within five minutes.
+- In a short window, with a mouse or a touch screen, the card covers a third at most, all of it can be read, and no two panels overlap. The followed mother and pup are framed clear of them. That's tried from 480 by 260 up.
 - The picture shows the land, the seals, calls, tracks, warm patches, surf, terns and markers where the colony has them, and the page's figures match it.
 
 The tests' GPU is drawn in software, so the frame rate on a real one hasn't been measured.
@@ -75,6 +76,8 @@ The tests' GPU is drawn in software, so the frame rate on a real one hasn't been
 ## Choices
 
 The brief doesn't say what becomes of a pup that goes unfed. Here none drowns or starves, and it only grows thinner. After a failed search a mother calls louder, and her own pup heads for their meeting place if it's within ten meters. At most eight waves run at once, and the strongest over a seal carries it. A bull who can't get to his place lies down short of it, and a mother whom a sleeping bull has held up for ten seconds squeezes past him. Every visit opens on the same colony, one minute in.
+
+A window is short if it's wider than it's high, and no more than 512 pixels high. There a smaller card sits at the right, the title gives way to it, and the hint and the tools move to its left. The view frames the family in the corner that's left, and zooms in on one that's near the beach's right end to keep it out from under the card. It never looks past the beach's edges, so on a phone the card can still hide the last five meters or so, and a mother and pup who are more than about 20 meters apart may not both be in view.
 
 ## The code
 

@@ -42,3 +42,22 @@ dialog p { margin-top: 0; color: #dfe4f2; }
   ul { flex-wrap: wrap; gap: 0 0.7rem; }
   .tools button:not(.icon) { padding-inline: 0.5rem; }
 }
+
+/* In a short window, such as a sideways phone's, a smaller card has the right side to itself. The
+   camera frames the family to its left, above the hint. */
+@media (max-height: 32rem) and (orientation: landscape) {
+  aside { inset: 0.5rem 0.5rem auto auto; box-sizing: border-box; width: 15rem; gap: 0.15rem; padding: 0.4rem 0.6rem; }
+  main:has(aside) header { display: none; }
+  main:has(aside) footer { inset: auto 16rem 0.5rem 0.5rem; gap: 0.3rem; }
+  main:has(aside) .tools { flex-wrap: wrap; justify-content: center; }
+  .who { gap: 0; }
+  .who h2 { font-size: 1.1rem; }
+  .voice { width: 1.7rem; }
+  .doing { min-height: 2lh; line-height: 1.3; }
+  .legend { flex-wrap: wrap; gap: 0 0.7rem; margin-top: 0; }
+}
+
+/* On the smallest of those, the tools fit beside the card only without their icons. */
+@media (max-height: 32rem) and (orientation: landscape) and (max-width: 38rem) {
+  main:has(aside) .tools button:not(.icon) svg { display: none; }
+}

@@ -5,9 +5,18 @@ import ./colony/beach
 
 const closest_span: F32 = 7
 
+// The meters that a framed seal needs on each side, which take in the ring that marks a mother.
+const least_room: F32 = 1.2
+
 // `span` is the side of a square with the same area as the view, in meters, so that a phone and a
-// wide screen show about as many seals. `window` is in CSS pixels.
-pub type Camera { pub readonly center: Vec2, span: F32, pub readonly window: Vec2 }
+// wide screen show about as many seals. `window` is in CSS pixels, and so is `clear`. If the
+// panels take the window's right and bottom, that's the size of the corner that they leave.
+pub type Camera {
+  pub readonly center: Vec2,
+  span: F32,
+  pub readonly window: Vec2,
+  clear: Vec2? = none,
+}
 
 pub fn Camera.new() -> Camera {
   Camera { center: vec2(36, 25.5), span: 29, window: vec2(960, 600) }
@@ -24,8 +33,9 @@ pub fn Camera.place_under(self, pixel: Vec2) -> Vec2 {
   @center + (pixel - @window / 2) * @meters_per_pixel()
 }
 
-pub fn Camera.resize(edit self, window: Vec2) {
+pub fn Camera.resize(edit self, window: Vec2, clear: Vec2? = none) {
   @window = window.max(vec2(1, 1))
+  @clear = clear.map(size => size.max(vec2(1, 1)))
   @keep_on_beach()
 }
 
@@ -39,16 +49,28 @@ pub fn Camera.move(edit self, motion: Motion) {
   @keep_on_beach()
 }
 
+// Brings a place toward the middle of what's clear.
 pub fn Camera.glide_to(edit self, place: Vec2, seconds: F32) {
-  @center = @center.mix(place, seconds * 1.5)
+  covered = @window - (@clear else @window)
+  @center = @center.mix(place + covered / 2 * @meters_per_pixel(), seconds * 1.5)
   @keep_on_beach()
 }
 
-// Glides and zooms toward a view that has both places in it, with room around them.
+// Glides and zooms toward a view that has both places in the clear, with room around them.
 pub fn Camera.frame(edit self, a: Vec2, b: Vec2, seconds: F32) {
-  fit = ((a - b).abs() + 11) / @window
-  @span += (max(fit.x, fit.y) * (@window.x * @window.y).sqrt() - @span) * seconds * 0.7
+  @span += (@meters_per_pixel_for(a, b) * (@window.x * @window.y).sqrt() - @span) * seconds * 0.7
   @glide_to(a.mix(b, 0.5), seconds)
+}
+
+fn Camera.meters_per_pixel_for(self, a: Vec2, b: Vec2) -> F32 {
+  roomy = ((a - b).abs() + 11) / (@clear else @window)
+  clear = @clear else return max(roomy.x, roomy.y)
+
+  // The view can't slide past the beach's edge to get them out from under a panel. So near an edge
+  // it zooms in until the beach beyond them fills that panel, as long as they both still fit.
+  beyond = (beach.size - a.max(b) - least_room) / (@window - clear).max(vec2(1, 1))
+  snug = ((a - b).abs() + 2 * least_room) / clear
+  max(min(max(roomy.x, roomy.y), min(beyond.x, beyond.y)), max(snug.x, snug.y))
 }
 
 fn Camera.keep_on_beach(edit self) {

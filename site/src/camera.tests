@@ -6,6 +6,12 @@ test "what's under a pinch stays under it" {
   expect (camera.view().size * 2 - Camera().view().size).length() < 0.001
 }
 
+fn expect_only_beach(camera: Camera) {
+  seen = camera.view()
+  spare = beach.size - seen.top_left - seen.size
+  expect min(seen.top_left.x, seen.top_left.y) > -0.001 and min(spare.x, spare.y) > -0.001
+}
+
 test "no window or gesture shows what's past the edge" (
   width: u16,
   height: u16,
@@ -15,9 +21,7 @@ test "no window or gesture shows what's past the edge" (
   camera.resize(vec2(F32(width), F32(height)))
   for (dx, dy, zoom) in moves {
     camera.move(Motion { x: 10.0, y: 10.0, dx: F64(dx), dy: F64(dy), scale: F64(zoom) / 64.0 })
-    seen = camera.view()
-    spare = beach.size - seen.top_left - seen.size
-    expect min(seen.top_left.x, seen.top_left.y) > -0.001 and min(spare.x, spare.y) > -0.001
+    expect_only_beach(camera)
   }
 }
 
@@ -27,4 +31,61 @@ test "a camera that frames two places comes to show both, on a phone too" {
   for _ in 0..600 { camera.frame(vec2(10, 10), vec2(22, 25), 1.0 / 60) }
   (first, last) = (camera.view().top_left, camera.view().top_left + camera.view().size)
   expect first.x < 10 and first.y < 10 and last.x > 22 and last.y > 25
+}
+
+// Whether a seal at this place is in the corner that the panels leave.
+fn Camera.shows_in_the_clear(self, place: Vec2) -> Bool {
+  (first, last) = (@place_under(vec2(0, 0)), @place_under(@clear else @window))
+  first.x < place.x - 0.7
+    and first.y < place.y - 0.7
+    and place.x + 0.7 < last.x
+    and place.y + 0.7 < last.y
+}
+
+// The last few meters of the beach's right end lie under the card even in the closest view.
+test "a pair who are together are framed in the clear, anywhere but at the right end" (
+  wider: u8,
+  taller: u8,
+  x: u8,
+  y: u8,
+) {
+  window = vec2(568 + F32(wider) * 1.5, 260 + F32(taller))
+  pup_at = beach.on_sand(vec2(F32(x) / 255 * 66, F32(y) / 255 * 36))
+  var camera = Camera()
+  camera.resize(window, clear: window - vec2(248, 100))
+  for _ in 0..600 { camera.frame(pup_at + vec2(0.35, 0.35), pup_at, 1.0 / 60) }
+  expect camera.shows_in_the_clear(pup_at) and camera.shows_in_the_clear(pup_at + vec2(0.35, 0.35))
+}
+
+test "a pair who are far apart are framed in the clear" {
+  (mother_at, pup_at) =
+    each((vec2(30, 30), vec2(42, 18)), (vec2(3, 8), vec2(9, 20)), (vec2(62, 28), vec2(55, 25)))
+  var camera = Camera()
+  camera.resize(vec2(568, 260), clear: vec2(320, 180))
+  for _ in 0..600 { camera.frame(mother_at, pup_at, 1.0 / 60) }
+  expect camera.shows_in_the_clear(mother_at) and camera.shows_in_the_clear(pup_at)
+}
+
+test "after a zoom, gliding keeps that zoom and brings a place to the middle of what's clear" {
+  var camera = Camera()
+  camera.resize(vec2(568, 260), clear: vec2(320, 180))
+  camera.move(Motion { x: 10.0, y: 10.0, scale: 3.0 })
+  size = camera.view().size
+  for _ in 0..600 { camera.glide_to(vec2(30, 30), 1.0 / 60) }
+  expect (camera.place_under(vec2(160, 90)) - vec2(30, 30)).length() < 0.01
+  expect camera.view().size == size
+}
+
+test "whatever the panels leave clear, framing shows nothing past the edge" (
+  window: (u16, u16),
+  clear: (i16, i16),
+  a: (u8, u8),
+  b: (u8, u8),
+) {
+  var camera = Camera()
+  camera.resize(vec2(F32(window.0), F32(window.1)), clear: vec2(F32(clear.0), F32(clear.1)))
+  for _ in 0..20 {
+    camera.frame(vec2(F32(a.0), F32(a.1)) / 3, vec2(F32(b.0), F32(b.1)) / 3, 0.26)
+    expect_only_beach(camera)
+  }
 }

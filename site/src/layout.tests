@@ -60,7 +60,7 @@ fn expect_family_in_sight(seen: Viewer) {
 test "on a sideways phone, a nursing pair are in sight, and the card covers a third at most" {
   set_time_limit(6m)
   (width, height) = each((568, 260), (667, 320), (844, 340))
-  var seen = Viewer(width, height)
+  var seen = Viewer(width, height, has_touch: true)
   nursing = seen.twin.mothers.ashore.filter(one => one.errand == :nursing)
   _ = seen.follow_seal_at(nursing.filter(one => one.body.is_within(9, vec2(36, 25)))[0].body.at)
   seen.watch(80)
@@ -80,23 +80,26 @@ test "on a sideways phone, a searching mother, her pup and their meeting place a
   expect_family_in_sight(seen)
 }
 
-// One tab is resized again and again, since a page takes seconds to open.
+// One tab is resized again and again, since a page takes seconds to open. A touch screen has larger
+// buttons.
 test "in any short window, with any hint, the panels fit and the family is in sight" {
   set_time_limit(6m)
-  var seen = Viewer(), rng = random.new(1)
+  var seen = Viewer(has_touch: each(false, true)), rng = random.new(1)
   _ = seen.follow_newcomer()
   seen.watch(200)
   seen.tab.click("Pause")
   var windows: List<(Int, Int)> = [(480, 260), (568, 260), (768, 512), (769, 260), (1000, 512)]
   for _ in 0..15 { windows.push((520 + rng.below(481), 260 + rng.below(253))) }
   for (width, height) in windows {
+    seen.resize(width, height)
+    expect_family_in_sight(seen)
     for tool in ["Surf", "Bull", "Follow"] {
       seen.tab.click(tool)
-      seen.resize(width, height)
       expect_panels_to_fit(seen)
     }
 
-    expect_family_in_sight(seen)
+    // The tools keep to one row on any phone.
+    if width >= 568 { expect seen.tab.bounding_box(css(".tools")).height < 60.0 }
   }
 }
 

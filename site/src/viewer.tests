@@ -11,9 +11,10 @@ import ./rules/family { Family }
 // camera, which say where in the picture each thing should be.
 pub data Viewer { tab: BrowserTab, twin: World, lens: Camera, followed: Family? = none }
 
-pub fn Viewer.new(width: Int = 960, height: Int = 600) -> Viewer {
+pub fn Viewer.new(width: Int = 960, height: Int = 600, has_touch: Bool = false) -> Viewer {
   tab = open_blank_tab()
   tab.add_gpu()
+  if has_touch { tab.add_touch_screen() }
   tab.resize(width, height)
   tab.set_frame_rate(10)
   tab.visit("/")
@@ -44,9 +45,16 @@ fn Viewer.keep_up(edit self) {
 // Gives a paused page a new window, and time for its view to settle.
 pub fn Viewer.resize(edit self, width: Int, height: Int) {
   @tab.resize(width, height)
-  @lens.resize(vec2(F32(width), F32(height)))
+  @fit_lens(vec2(F32(width), F32(height)))
   for _ in 0..80 { @keep_up() }
   wait(8s)
+}
+
+// In a short window, a family is framed to the left of its card and above the hint.
+fn Viewer.fit_lens(edit self, window: Vec2) {
+  if window.y > 512 or window.y >= window.x { return @lens.resize(window) }
+  (card, hint) = (@tab.bounding_box(css("aside")), @tab.bounding_box(css(".hint")))
+  @lens.resize(window, clear: vec2(F32(card.x), F32(hint.y)))
 }
 
 // Only the last frame is drawn, since the test's GPU is slow.
@@ -69,6 +77,7 @@ pub fn Viewer.tap(self, place: Vec2) -> Vec2 {
 pub fn Viewer.follow_newcomer(edit self) -> Family {
   @tab.click("Follow")
   @followed = following.newcomers(@twin, @lens.center).first()
+  @fit_lens(@lens.window)
   @followed else panic("nobody is coming")
 }
 
@@ -78,6 +87,7 @@ pub fn Viewer.follow_seal_at(edit self, place: Vec2) -> Family {
   id = following.family_at(@twin, @tap(place)) else panic("the tap missed")
   @twin.summon_mother(id)
   @followed = id
+  @fit_lens(@lens.window)
   id
 }
 

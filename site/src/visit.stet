@@ -2,6 +2,7 @@
 import browser
 import gpu
 import graphics
+import page
 import shading { Vec2, vec2 }
 import extra/gestures { Motion }
 import ./camera { Camera }
@@ -133,8 +134,16 @@ fn keep_up(colony: World, seconds: F32) {
 
 fn show(colony: World, canvas: HTMLCanvasElement) {
   graphics.resize_to_display(canvas)
-  @lens.resize(vec2(F32(canvas.client_width), F32(canvas.client_height)))
+  @lens.resize(vec2(F32(canvas.client_width), F32(canvas.client_height)), clear: clear_corner())
   scene.draw(canvas, colony, @round.followed, @lens.view())
   @census = Census.of(colony)
   @told = @round.followed.map(id => Story.of(colony, id))
+}
+
+// In a short window, style.css puts the card beside the hint and the tools. This is then the size
+// of the corner that they leave clear, at the top left.
+fn clear_corner() -> Vec2? {
+  (card, footer) = (try page.rect("aside"), try page.rect("footer"))
+  if footer.x + footer.width > card.x { return none }
+  vec2(F32(card.x), F32(footer.y))
 }
