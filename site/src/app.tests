@@ -152,7 +152,7 @@ fn is_pup_on_foam(colony: World, at: Vec2) -> Bool {
 test "a tap sends foaming surf up the beach, which leaves the sand dark" {
   set_time_limit(12m)
   var seen = Viewer()
-  seen.twin.send_surf(seen.tap(vec2(36, 24)))
+  _ = seen.twin.send_surf(seen.tap(vec2(36, 24)))
   seen.watch(30)
 
   // Pups are drawn over the foam, so this looks down a line where none is riding the wave's edge.

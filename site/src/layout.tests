@@ -88,15 +88,21 @@ test "in any short window, with any hint, the panels fit and the family is in si
   _ = seen.follow_newcomer()
   seen.watch(200)
   seen.tab.click("Pause")
+  for _ in 0..8 { seen.tab.press("s") }
   var windows: List<(Int, Int)> = [(480, 260), (568, 260), (768, 512), (769, 260), (1000, 512)]
   for _ in 0..15 { windows.push((520 + rng.below(481), 260 + rng.below(253))) }
   for (width, height) in windows {
+    seen.tab.click("Follow")
     seen.resize(width, height)
     expect_family_in_sight(seen)
     for tool in ["Surf", "Bull", "Follow"] {
       seen.tab.click(tool)
       expect_panels_to_fit(seen)
     }
+
+    seen.tab.press("s")
+    expect seen.tab.has_text(css(".hint"), "The sea is spent.")
+    expect_panels_to_fit(seen)
 
     // The tools keep to one row on any phone.
     if width >= 568 { expect seen.tab.bounding_box(css(".tools")).height < 60.0 }

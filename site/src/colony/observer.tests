@@ -216,7 +216,7 @@ test "the rules hold through two minutes of havoc, and afterward everyone is fou
   observer.watch(45)
   for _ in 0..40 {
     (x, y) = rng.float32_pair()
-    observer.colony.send_surf(vec2(x, y) * beach.size)
+    _ = observer.colony.send_surf(vec2(x, y) * beach.size)
     observer.colony.send_bull(vec2(y, x) * beach.size)
     observer.watch(3)
   }
@@ -244,7 +244,7 @@ test "the rules hold under eight waves on one spot" {
   set_time_limit(3m)
   var observer = Observer { colony: World.under_way(), top_speed: 15 }
   for target in [vec2(36, 8), vec2(8, 33), vec2(49, 21), vec2(70, 0)] {
-    for _ in 0..12 { observer.colony.send_surf(target) }
+    for _ in 0..12 { _ = observer.colony.send_surf(target) }
     observer.watch(15)
   }
 }
@@ -260,7 +260,7 @@ test "the rules hold when surf is aimed at the mothers who search the water's ed
     wading = observer.colony.mothers.ashore.filter(
       one => one.is_searching() and one.body.at.y > beach.on_sand(one.body.at).y
     )
-    if wading.first() is some(one) { observer.colony.send_surf(one.body.at) }
+    if wading.first() is some(one) { _ = observer.colony.send_surf(one.body.at) }
     observer.watch(1)
   }
 }

@@ -82,22 +82,25 @@ fn World.stir(edit self, seconds: F32) {
   if stroller.goal is none and @rng.chance(0.4) {
     stroller.send_to(stroller.body.at + any_direction(edit @rng) * 6)
   } else {
-    @send_surf(vec2(between(edit @rng, 0, beach.size.x), between(edit @rng, 30, 34)))
+    _ = @send_surf(vec2(between(edit @rng, 0, beach.size.x), between(edit @rng, 30, 34)))
   }
 }
 
 pub fn World.summon_mother(edit self, id: Family) { @mothers.summon(id) }
 
-// The sea has only so many waves to give at once.
-pub fn World.send_surf(edit self, target: Vec2) {
+// The sea has only so many waves to give at once. Returns false if it had none.
+pub fn World.send_surf(edit self, target: Vec2) -> Bool {
   spec has_room = (old @surges).count(surge => surge.ebb() < 1) < 8
+  claim result == has_room
   claim if has_room {
     identical(@surges, old @surges + [Surge.toward(target)])
   } else {
     identical(@surges, old @surges)
   }
 
-  if @surges.count(surge => surge.ebb() < 1) < most_surges { @surges.push(Surge.toward(target)) }
+  if @surges.count(surge => surge.ebb() < 1) >= most_surges { return false }
+  @surges.push(Surge.toward(target))
+  true
 }
 
 fn World.run_surf(edit self, seconds: F32) {

@@ -18,7 +18,7 @@ test "surf shuffles the pups in its way, wipes the tracks there, and leaves the 
   before = World.under_way()
   (target, elsewhere) = (vec2(30, 26), vec2(47, 28))
   var colony = copy before
-  colony.send_surf(target - vec2(0, 3))
+  _ = colony.send_surf(target - vec2(0, 3))
   colony.run(3)
   old_marks = before.tracks.marks.map(mark => mark.to).filter(at => (at - target).length() < 3)
   expect old_marks.size > 0 and not colony.tracks.marks.any(mark => old_marks.has(mark.to))
@@ -125,16 +125,16 @@ test "her next visit from the sea starts where their last reunion was" {
 
 test "a ninth wave is refused, whoever sends it, until one of the eight has ebbed" {
   var colony = World(1)
-  colony.send_surf(vec2(1, 34))
-  for x in 2..=9 { colony.send_surf(vec2(F32(x), 5)) }
+  _ = colony.send_surf(vec2(1, 34))
+  for x in 2..=9 { _ = colony.send_surf(vec2(F32(x), 5)) }
   for _ in 0..20 { colony.stir(100) }
   expect colony.surges.map(surge => surge.x) == [1, 2, 3, 4, 5, 6, 7, 8]
 
   // The first is the shortest. It's still sliding back after six seconds, and is over after seven.
   colony.run(6)
-  colony.send_surf(vec2(10, 5))
+  _ = colony.send_surf(vec2(10, 5))
   colony.run(1)
-  for x in 11..=12 { colony.send_surf(vec2(F32(x), 5)) }
+  for x in 11..=12 { _ = colony.send_surf(vec2(F32(x), 5)) }
   expect colony.surges.map(surge => surge.x) == [1, 2, 3, 4, 5, 6, 7, 8, 11]
 }
 
