@@ -2,7 +2,7 @@
 
 A beach of 2,400 fur seal pups, drawn in the browser by WebGPU. Their mothers come in from the sea full of milk. Each goes to where she last met her pup and calls, in a ring whose color is her pitch and whose dots and dashes are her rhythm. Pups with similar voices answer, and she sniffs them one by one, looping farther and farther out. When she finds her own, a warm patch opens in the sand.
 
-- **Surf:** tap to send a wave, which carries pups off and wipes out tracks.
+- **Surf:** tap to send a wave, which carries pups off and wipes out tracks. If eight are running, the hint says that the sea is spent.
 - **Bull:** tap, and the nearest bull barges over while the pups bolt.
 - **Follow:** tap any mother or pup. You'll see where her pup really is, which ones she has ruled out, and the milk passing between them. If she's at sea, she comes home. **Another**, or F, moves on to a mother who's on her way to her meeting place.
 
@@ -14,8 +14,7 @@ Drag to look around, and scroll or pinch to zoom. S, B and M do what the three t
 
 ## Questions for the owner
 
-1. **Should a tap that can't send a wave show anything?** A ninth wave is dropped without a sign. It could replace the oldest, or the hint could say why.
-2. **Should the keys reach the very edges of the beach?** They act on the middle of the view, which stays about four meters from either end. Reaching those seals would take a cursor that the arrows move.
+1. **Should the keys reach the very edges of the beach?** They act on the middle of the view, which stays about four meters from either end. Reaching those seals would take a cursor that the arrows move.
 
 ## The rules
 
@@ -38,7 +37,7 @@ These are proved of one function each. What the rest of the code gives it, and d
 - Nothing in a search but a reunion moves a meeting place.
 - A pup gets a whole mouthful, unless she runs out or it fills up. A meal is over just when she's empty or it has 1,500 ml, and a pup is hungry below 300 ml.
 - No two families have the same voice. A step in pitch counts as two wrong beats, and a call sounds close enough to a pup if it's out by three, or by four if the pup is hungry. So a mother's call always sounds close enough to her own pup.
-- A wave is sent if fewer than eight are running, and otherwise it's refused.
+- A wave is sent if fewer than eight are running, and otherwise it's refused. The sender is told which.
 - Given the mothers who are on their way, nearest first, Another picks the first who hasn't had a turn. Once they all have, it starts over, but not with the one being followed. If there's no other, it stays with her.
 
 ### Where the proofs stop
@@ -68,6 +67,7 @@ Other tests show that:
 - Bulls who get in each other's way all lie down in the end, and no sleeping bulls can bar a mother's way to her meeting place or the sea.
 - Pups stay on the sand, and one that's carried far away works its way back.
 - A beach that's left alone has waves, and nearly always a bull who strolls within five minutes.
+- When a tap or S is refused a wave, the hint says so, in a status for screen readers. The usual hint is back two seconds after the last refusal, even while paused, or as soon as you send a wave or choose a tool. The refused wave never comes. The sea's own waves, sent or refused, leave the hint alone.
 - In a short window, with a mouse or a touch screen, the card covers a third at most, all of it can be read, and no two panels overlap. The followed mother and pup are framed clear of them. That's tried from 480 by 260 up.
 - The picture shows the land, the seals, calls, tracks, warm patches, surf, terns and markers where the colony has them, and the page's figures match it.
 
@@ -83,4 +83,4 @@ A window is short if it's wider than it's high, and no more than 512 pixels high
 
 It's all in site/src. rules/ is described above. colony/ moves the seals on the CPU, starting from world.stet. paint/ has the shaders, starting from scene.stet, and uses no images. The files at the top are the page, and visit.stet runs its loop.
 
-The page uses Stet's look, icons, dialog, tooltips, shortcuts and extra/gestures. It leaves out extra/zoomable, which scales a piece of markup, since this canvas has to be redrawn sharply by a camera that also moves by itself.
+The page uses Stet's look, icons, dialog, tooltips, shortcuts and extra/gestures. It leaves out extra/zoomable, which scales a piece of markup, since this canvas has to be redrawn sharply by a camera that also moves by itself. It leaves out widgets/toasts too, since a refused wave is told in the hint.

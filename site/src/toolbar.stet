@@ -12,7 +12,13 @@ table hint(tool: Tool) -> Str {
 pub view Toolbar() {
   <footer>
     <p class="hint">
-      {hint(visit.tool)}<span class="wide-only">" Drag to look around, and scroll to zoom."</span>
+      // This stays when it's empty, since a screen reader may miss a status that has just appeared.
+      <span role="status">
+        if visit.is_sea_spent { "The sea is spent. Wait for a wave to run out." }
+      </span>
+      if not visit.is_sea_spent {
+        {hint(visit.tool)}<span class="wide-only">" Drag to look around, and scroll to zoom."</span>
+      }
     </p>
     <div class="glass tools" role="group" aria-label="Tools">
       <ToolButton tool={:surf} icon={icons.waves} label="Surf"/>

@@ -38,6 +38,7 @@ pub OneMinuteIn is Opening {
 pub var has_gpu: Bool? = none
 pub var tool = Tool.surf
 pub var is_paused = false
+pub var is_sea_spent = false
 pub var census = Census {}
 pub var told: Story? = none
 
@@ -52,6 +53,7 @@ pub fn toggle_pause() { @is_paused = not @is_paused }
 
 pub fn choose(chosen: Tool) {
   @tool = chosen
+  @is_sea_spent = false
   if chosen == :follow and @round.followed is none { follow_newcomer() }
 }
 
@@ -106,7 +108,7 @@ pub fn play(canvas: HTMLCanvasElement) {
 
 fn grant(request: Request, edit colony: World) {
   match request {
-    :tap(:surf, place) => colony.send_surf(place)
+    :tap(:surf, place) => send_surf(place, edit colony)
     :tap(:bull, place) => colony.send_bull(place)
     :tap(:follow, place) => follow_family_at(place, edit colony)
     :newcomer => {
@@ -114,6 +116,19 @@ fn grant(request: Request, edit colony: World) {
       @tracking = :both
     }
   }
+}
+
+fn send_surf(place: Vec2, edit colony: World) {
+  if colony.send_surf(place) { @is_sea_spent = false } else { say_sea_is_spent() }
+}
+
+// This goes by the viewer's clock, since the colony's stops while it's paused.
+action say_sea_is_spent() {
+  restart if running
+
+  @is_sea_spent = true
+  await sleep(2s)
+  @is_sea_spent = false
 }
 
 fn follow_family_at(place: Vec2, edit colony: World) {
