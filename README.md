@@ -12,10 +12,6 @@ Drag to look around, and scroll or pinch to zoom. S, B and M do what the three t
     stet prove
     stet test
 
-## Questions for the owner
-
-1. **Should the keys reach the very edges of the beach?** They act on the middle of the view, which stays about four meters from either end. Reaching those seals would take a cursor that the arrows move.
-
 ## The rules
 
 ### Proved
@@ -76,6 +72,8 @@ The tests' GPU is drawn in software, so the frame rate on a real one hasn't been
 ## Choices
 
 The brief doesn't say what becomes of a pup that goes unfed. Here none drowns or starves, and it only grows thinner. After a failed search a mother calls louder, and her own pup heads for their meeting place if it's within ten meters. At most eight waves run at once, and the strongest over a seal carries it. A bull who can't get to his place lies down short of it, and a mother whom a sleeping bull has held up for ten seconds squeezes past him. Every visit opens on the same colony, one minute in.
+
+The keys have no cursor. They act on the middle of the view, which stays about four meters from either end of the beach, so the seals beyond that take a tap.
 
 A window is short if it's wider than it's high, and no more than 512 pixels high. There a smaller card sits at the right, the title gives way to it, and the hint and the tools move to its left. The view frames the family in the corner that's left, and zooms in on one that's near the beach's right end to keep it out from under the card. It never looks past the beach's edges, so on a phone the card can still hide the last five meters or so, and a mother and pup who are more than about 20 meters apart may not both be in view.
 
