@@ -38,7 +38,7 @@ These are proved of one function each. What the rest of the code gives it, and d
 
 ### Where the proofs stop
 
-- They say nothing of how seals move, or that a search ever ends in a reunion.
+- They say nothing of how seals move, how long a rest lasts, or that a search ever ends in a reunion.
 - The 70 cm is measured at the moment of the verdict or the mouthful, between places that are rounded to centimeters. The rounding is only tested.
 - That a mother lands with a full load, and that a meal is cut short when the pair have been parted and only then, are only tested.
 - They don't cover a panic. Indexes and sums that aren't proved safe are checked as the page runs, but none of the rules above is left to such a check.
@@ -63,7 +63,7 @@ Other tests show that:
 - Bulls who get in each other's way all lie down in the end, and no sleeping bulls can bar a mother's way to her meeting place or the sea.
 - Pups stay on the sand, and one that's carried far away works its way back.
 - A beach that's left alone has waves, and nearly always a bull who strolls within five minutes.
-- When a tap or S is refused a wave, the hint says so, in a status for screen readers. The usual hint is back two seconds after the last refusal, even while paused, or as soon as you send a wave or choose a tool. The refused wave never comes. The sea's own waves, sent or refused, leave the hint alone.
+- When a tap or S is refused a wave, the hint says so, in a status for screen readers. The usual hint is back two seconds after the last refusal, even while paused, or as soon as you send a wave or choose a tool. The refused wave never comes. A wave that the sea itself couldn't send shows nothing.
 - In a short window, with a mouse or a touch screen, the card covers a third at most, all of it can be read, and no two panels overlap. The followed mother and pup are framed clear of them. That's tried from 480 by 260 up.
 - The picture shows the land, the seals, calls, tracks, warm patches, surf, terns and markers where the colony has them, and the page's figures match it.
 
@@ -71,7 +71,7 @@ The tests' GPU is drawn in software, so the frame rate on a real one hasn't been
 
 ## Choices
 
-The brief doesn't say what becomes of a pup that goes unfed. Here none drowns or starves, and it only grows thinner. After a failed search a mother calls louder, and her own pup heads for their meeting place if it's within ten meters. At most eight waves run at once, and the strongest over a seal carries it. A bull who can't get to his place lies down short of it, and a mother whom a sleeping bull has held up for ten seconds squeezes past him. Every visit opens on the same colony, one minute in.
+The brief doesn't say what becomes of a pup that goes unfed. Here none drowns or starves, and it only grows thinner. After a failed search a mother calls louder, and her own pup heads for their meeting place if it's within ten meters. At most eight waves run at once, and the strongest over a seal carries it. Only a wave of your own takes down the hint that the sea is spent before its time. A bull who can't get to his place lies down short of it, and a mother whom a sleeping bull has held up for ten seconds squeezes past him. Every visit opens on the same colony, one minute in.
 
 The keys have no cursor. They act on the middle of the view, which stays about four meters from either end of the beach, so the seals beyond that take a tap.
 
