@@ -5,12 +5,27 @@ A beach of 2,400 fur seal pups, drawn in the browser by WebGPU. Their mothers co
 - **Surf:** tap to send a wave, which carries pups off and wipes out tracks. If eight are running, the hint says that the sea is spent.
 - **Bull:** tap, and the nearest bull barges over while the pups bolt.
 - **Follow:** tap any mother or pup. You'll see where her pup really is, which ones she has ruled out, and the milk passing between them. If she's at sea, she comes home. **Another**, or F, moves on to a mother who's on her way to her meeting place.
+- **Guide:** find a pup yourself, by ear. See below.
 
-Drag to look around, and scroll or pinch to zoom. S, B and M do what the three taps do, in the middle of the view. Press `?` for all the keys.
+Drag to look around, and scroll or pinch to zoom. S, B, M and G do what the four taps do, in the middle of the view. Press `?` for all the keys.
 
     stet run      # serves it at http://127.0.0.1:8080
     stet prove
     stet test
+
+## How to play Guide
+
+Choose Guide, and you get the card of the next mother due from the sea. She lands, goes to the meeting place, calls, and waits for you. Nothing marks her pup. Each pup that answers wears its ring until she rules it out or calls again, and **her own pup's ring has exactly the color, dots and dashes that are on her card**, the same way up. It may not be in earshot at all. Faint circles show where she has called since her last rest or parting.
+
+- **Tap a ring,** and she goes and sniffs that pup. A stranger gets a cross, and she waits again.
+- **Tap a cross,** and the hint says that she has ruled that one out.
+- **Tap anywhere else,** and she walks to the nearest dry sand and calls from there.
+
+A tap means the nearest ring or cross within 60 cm. It replaces any walk, and during a call, a sniff or a pause the last one waits its turn. Taps do nothing while she's at sea, making for the meeting place, resting or with her pup. She gives up a walk after nine seconds, and calls from there, or waits if she was going to a pup.
+
+The card counts down her 75 seconds. At zero she finishes any call or sniff, and unless that finds her pup she drops her answers, rests and starts over. At her first reunion the card gives the time and the strangers since her very first call, and the best time since the page opened. If the meal is cut short you have to find her pup again, but the result stands. Guiding ends when she sets off for the sea.
+
+She stays guided while you use Surf or Bull. **Another**, or F, hands her back and guides the next mother. Follow, M or closing the card hands her back too. She then searches on by herself, and earns no result.
 
 ## The rules
 
