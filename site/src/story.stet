@@ -33,6 +33,8 @@ fn describe(one: Mother) -> Text {
   match one.errand {
     :returning => "She's making for the place where they last met."
     :calling => describe_call(one.search.leads.size)
+    :waiting if one.search.leads.is_empty() => "She waits. Where should she call?"
+    :waiting => "She waits. Which one sounds like her?"
     :roaming(_) => "Not here. She loops away to try again."
     :approaching(_) => "That one sounded right. She goes closer."
     :sniffing(_) => "She sniffs it…"

@@ -5,6 +5,7 @@ import ../rules/family { Family }
 import ../rules/search { Search }
 import ./beach
 import ./body { Body, Gait }
+import ./guidance { Guidance }
 
 pub const walk = Gait { speed: 1.7, turning: 2.6 }
 const swim = Gait { speed: 3.4, turning: 1.6 }
@@ -12,6 +13,7 @@ const swim = Gait { speed: 3.4, turning: 1.6 }
 pub type Errand =
   | returning
   | calling
+  | waiting
   | roaming(goal: Vec2)
   | approaching(pup: Family)
   | sniffing(pup: Family)
@@ -22,7 +24,8 @@ pub type Errand =
 
 // `elapsed` counts the seconds of this errand, `held_up` those of them that she has spent against a
 // sleeping bull, and `searched` those of this search. `legs` counts the times that she has moved on
-// to call from somewhere else, and `setbacks` her failed searches.
+// to call from somewhere else, and `setbacks` her failed searches. She has `guidance` only while
+// the viewer guides her.
 pub data Mother {
   search: Search,
   body: Body,
@@ -33,6 +36,7 @@ pub data Mother {
   searched: F32 = 0,
   legs: Int = 0,
   setbacks: Int = 0,
+  guidance: Guidance? = none,
 }
 
 // She begins just out of sight, at sea.
@@ -50,10 +54,12 @@ pub fn Mother.nose(self) -> Vec2 { @body.ahead(0.7) }
 
 pub fn Mother.is_with_pup(self) -> Bool { @errand is :nursing | :napping }
 
+pub fn Mother.is_guided(self) -> Bool { @guidance is not none }
+
 pub fn Mother.is_sniffing(self) -> Bool { @errand is :sniffing(_) }
 
 pub fn Mother.is_searching(self) -> Bool {
-  @errand is :calling | :roaming(_) | :approaching(_) | :sniffing(_)
+  @errand is :calling | :waiting | :roaming(_) | :approaching(_) | :sniffing(_)
 }
 
 pub fn Mother.is_gone(self) -> Bool { @errand == :leaving and @body.at.y > beach.size.y + 1 }
@@ -68,7 +74,7 @@ pub spec fn Mother.heeds_her_nose(self) -> Bool {
     :nursing | :napping | :leaving => @search.recognized == @id()
     :returning => @searched == 0 and @search.leads.is_empty() and @search.recognized is none
     :resting => @searched > 75 and @search.leads.is_empty()
-    :calling | :roaming(_) => true
+    :calling | :waiting | :roaming(_) => true
   }
 }
 
@@ -98,9 +104,15 @@ pub fn Mother.keep_footing(edit self) {
 
 pub fn Mother.begin(edit self, errand: Errand) { (@errand, @elapsed, @held_up) = (errand, 0, 0) }
 
+// A guided mother stays guided, with a clean slate.
+pub fn Mother.clear_guidance(edit self) {
+  if @is_guided() { @guidance = Guidance {} }
+}
+
 // She goes back to the meeting place to call again, and still knows whom she has ruled out.
 pub fn Mother.search_again(edit self) {
   @search.resume()
+  @clear_guidance()
   (@searched, @legs) = (0, 0)
   @begin(:returning)
 }

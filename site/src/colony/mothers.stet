@@ -5,6 +5,7 @@ import ../rules/family { Family, are_close, family_count }
 import ../rules/milk { Milk }
 import ./beach
 import ./body { between }
+import ./guidance { Guidance }
 import ./mother { Mother }
 import ./nursing
 import ./pups { Pups }
@@ -14,10 +15,12 @@ pub const arrivals_a_second: F32 = 1.2
 const elbow_room: F32 = 1.1
 
 // `at_sea` is in the order that they'll come back, and `until_next` counts down to the first.
+// `awaited` is one of those, whom the viewer will guide when she lands.
 pub type Mothers {
   pub ashore: List<Mother> = [],
   pub readonly at_sea: List<Family>,
   until_next: F32 = 0,
+  pub readonly awaited: Family? = none,
 }
 
 pub fn Mothers.new(take at_sea: List<Family>) -> Mothers { Mothers { at_sea } }
@@ -50,6 +53,26 @@ pub fn Mothers.summon(edit self, id: Family) {
   place = @at_sea.find(id) else return
   @at_sea.insert(0, @at_sea.remove(place))
   @until_next = 0
+}
+
+// The mother whom the viewer is guiding, at sea or ashore.
+pub fn Mothers.guided(self) -> Family? {
+  if @ashore.first_where(one => one.is_guided()) is some(one) { one.id() } else { @awaited }
+}
+
+// Hands back any guided mother, and guides the next one due, who keeps her place in the line.
+pub fn Mothers.guide_next(edit self) {
+  previous = @guided()
+  @hand_back()
+  @awaited = @at_sea.first_where(id => id != previous)
+}
+
+pub fn Mothers.hand_back(edit self) {
+  claim @guided() is none and identical(@at_sea, old @at_sea)
+  claim identical(@ashore, (old @ashore).map(one => Mother { ..one, guidance: none }))
+
+  @awaited = none
+  for edit one in @ashore { one.guidance = none }
 }
 
 pub fn Mothers.step(edit self, edit young: Pups, edit supply: Milk, edit rng: Rng, seconds: F32) {
@@ -118,7 +141,9 @@ fn Mothers.land_next(edit self, young: Pups, edit supply: Milk, edit rng: Rng) {
   id = @at_sea.remove(0)
   place = young.all[id].meeting_place
   supply.refill(id)
-  @ashore.push(Mother(id, place, place.x + between(edit rng, -6, 6)))
+  var one = Mother(id, place, place.x + between(edit rng, -6, 6))
+  if @awaited == id { (one.guidance, @awaited) = (Guidance {}, none) }
+  @ashore.push(one)
   @until_next = between(edit rng, 0, 2 / arrivals_a_second)
 }
 

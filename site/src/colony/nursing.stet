@@ -71,8 +71,11 @@ fn curl_around(edit parent: Mother, edit own: Pup, seconds: F32) {
   )
 }
 
-// If they're parted before the meal is over, she has to find it and smell it again.
+// If they're parted before the meal is over, she has to find it and smell it again. Otherwise
+// she sets off for the sea, which ends any guiding.
 fn part(edit parent: Mother, edit own: Pup, supply: Milk) {
   own.watch(parent.body.at, 3)
-  if supply.is_meal_over(parent.id()) { parent.begin(:leaving) } else { parent.search_again() }
+  if not supply.is_meal_over(parent.id()) { return parent.search_again() }
+  parent.guidance = none
+  parent.begin(:leaving)
 }

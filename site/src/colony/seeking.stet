@@ -9,11 +9,11 @@ import ./mother { Mother }
 import ./pup { Pup }
 import ./pups { Pups }
 
-const earshot: F32 = 3.4
+pub const earshot: F32 = 3.4
 const loudest_reach: F32 = 10
 pub const call_seconds: F32 = 1.7
 const sniff_seconds: F32 = 0.8
-const search_seconds: F32 = 75
+pub const search_seconds: F32 = 75
 const rest_seconds: F32 = 5
 
 // She gives up on reaching a pup or a place after this long.
@@ -74,11 +74,16 @@ pub fn step(edit seeker: Mother, edit young: Pups, supply: Milk, seconds: F32) {
   }
 
   if seeker.is_searching() { seeker.searched += seconds }
+  if seeker.is_guided() and seeker.errand == :waiting { heed_guide(edit seeker) }
   match seeker.errand {
     :returning => go_to_meeting_place(edit seeker, edit young, supply, seconds)
     :calling => {
       seeker.body.halt(seconds)
       if seeker.elapsed > call_seconds { decide(edit seeker, young) }
+    }
+    :waiting => {
+      seeker.body.halt(seconds)
+      if not seeker.is_guided() { decide(edit seeker, young) }
     }
     :roaming(goal) => {
       seeker.body.walk_toward(long_way_round(seeker, goal), lope, seconds)
@@ -118,6 +123,13 @@ fn go_to_meeting_place(edit seeker: Mother, edit young: Pups, supply: Milk, seco
 fn call(edit seeker: Mother, edit young: Pups, supply: Milk) {
   seeker.begin(:calling)
 
+  // The viewer chooses among the answers to her latest call alone.
+  nose = seeker.nose()
+  if edit seeker.guidance is some(guide) {
+    guide.calls.push(nose)
+    seeker.search.drop_leads()
+  }
+
   // After a failed search she calls at the top of her voice, which her own pup knows from far off.
   if seeker.setbacks > 0 and young.all[seeker.id()].body.is_within(loudest_reach, seeker.nose()) {
     young.all[seeker.id()].start_home()
@@ -135,8 +147,22 @@ fn call(edit seeker: Mother, edit young: Pups, supply: Milk) {
   }
 }
 
-// She can't tell the answers apart by ear, so she tries the nearest first.
+// A guided mother rests as soon as her time is up.
+fn heed_guide(edit seeker: Mother) {
+  if seeker.searched > search_seconds {
+    seeker.search.drop_leads()
+    seeker.clear_guidance()
+    seeker.begin(:resting)
+  }
+}
+
+// She can't tell the answers apart by ear, so without a guide she tries the nearest first.
 fn decide(edit seeker: Mother, young: Pups) {
+  if seeker.is_guided() {
+    seeker.begin(:waiting)
+    return heed_guide(edit seeker)
+  }
+
   nose = seeker.nose()
   nearest = seeker.search.leads.min_by(id => (young.all[id].body.at - nose).length_squared())
   if nearest is some(pup) {

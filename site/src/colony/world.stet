@@ -88,6 +88,11 @@ fn World.stir(edit self, seconds: F32) {
 
 pub fn World.summon_mother(edit self, id: Family) { @mothers.summon(id) }
 
+pub fn World.guide_next(edit self) { @mothers.guide_next() }
+
+// The guided mother searches on by herself, with her rejections, her answers and her clock.
+pub fn World.hand_back(edit self) { @mothers.hand_back() }
+
 // The sea has only so many waves to give at once. Returns false if it had none.
 pub fn World.send_surf(edit self, target: Vec2) -> Bool {
   spec has_room = (old @surges).count(surge => surge.ebb() < 1) < 8

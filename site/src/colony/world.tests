@@ -185,16 +185,16 @@ test "however waves overlap, each seal is carried just as one of them would carr
   }
 }
 
-const seeker: Family = 505
-const home: Vec2 = vec2(38, 22)
-const far_off: Vec2 = vec2(2, 10)
+pub const seeker: Family = 505
+pub const home: Vec2 = vec2(38, 22)
+pub const far_off: Vec2 = vec2(2, 10)
 
 // A calm beach with one mother, where each pup stays where it's put. The `strangers` sound like her
 // own. `visited` gains a pup each time that she sets off toward it.
-data Stage { colony: World, strangers: List<Family>, visited: List<Family> = [] }
+pub data Stage { colony: World, strangers: List<Family>, visited: List<Family> = [] }
 
 // This many strangers lie in a row from their meeting place, and her own pup lies beyond them.
-fn Stage.new(in_the_way: Int) -> Stage {
+pub fn Stage.new(in_the_way: Int, is_guided: Bool = false) -> Stage {
   var colony = World { ..World(1), mothers: Mothers([seeker]), calm_left: 10_000 }
   colony.milk = Milk(List.filled(family_count, 100))
   for id, edit one in colony.pups.all {
@@ -208,18 +208,19 @@ fn Stage.new(in_the_way: Int) -> Stage {
   for k in 0..in_the_way { stage.put(strangers[k], home - vec2(0, 0.8 + F32(k) * 0.3)) }
   stage.put(seeker, home - vec2(0, 2.8))
   stage.colony.pups.all[seeker].meeting_place = home
+  if is_guided { stage.colony.guide_next() }
   stage.run_until(_ => true)
   stage
 }
 
-fn Stage.put(edit self, pup: Family, at: Vec2) { @colony.pups.all[pup].body.at = at }
+pub fn Stage.put(edit self, pup: Family, at: Vec2) { @colony.pups.all[pup].body.at = at }
 
-fn Stage.her(self) -> read Mother { @colony.mothers.ashore[0] }
+pub fn Stage.her(self) -> read Mother { @colony.mothers.ashore[0] }
 
-fn Stage.card(self) -> Story { Story.of(@colony, seeker) }
+pub fn Stage.card(self) -> Story { Story.of(@colony, seeker) }
 
 // Whatever she loses on the way, her pup gains in the same step.
-fn Stage.run_until(edit self, has_happened: fn(Stage) -> Bool) {
+pub fn Stage.run_until(edit self, has_happened: fn(Stage) -> Bool) {
   for _ in 0..200 * 60 {
     for edit one in @colony.pups.all {
       if one.is_with_mother() { one.stillness = 0 } else { one.hold_still(1) }
@@ -240,7 +241,7 @@ fn Stage.run_until(edit self, has_happened: fn(Stage) -> Bool) {
   panic("it never happened")
 }
 
-fn Stage.part_them(edit self, pup_at: Vec2) {
+pub fn Stage.part_them(edit self, pup_at: Vec2) {
   @put(seeker, pup_at)
   @visited.clear()
   @run_until(now => not now.her().is_with_pup())

@@ -57,6 +57,13 @@ pub fn Search.drop_lead(edit self, pup: Family) {
   @leads = @leads.filter(lead => lead != pup)
 }
 
+// She lets go of all the answers so far. Each is a lead again if it answers again.
+pub fn Search.drop_leads(edit self) {
+  claim @leads.is_empty() and @rejected == old @rejected and @recognized == old @recognized
+
+  @leads = []
+}
+
 // Checks a pup by smell, unless she has rejected it already or it's out of range.
 pub fn Search.sniff(edit self, pup: Family, nose: Spot, pup_at: Spot) -> Verdict {
   spec is_checked = are_close(nose, pup_at) and not old @rejected.has(pup)
