@@ -35,7 +35,9 @@ fn describe(one: Mother) -> Text {
     :calling => describe_call(one.search.leads.size)
     :waiting if one.search.leads.is_empty() => "She waits. Where should she call?"
     :waiting => "She waits. Which one sounds like her?"
+    :roaming(_) if one.is_guided() => "She goes to call from there."
     :roaming(_) => "Not here. She loops away to try again."
+    :approaching(_) if one.is_guided() => "She goes up to the one that you chose."
     :approaching(_) => "That one sounded right. She goes closer."
     :sniffing(_) => "She sniffs it…"
     :resting => "No luck. She rests before a new search."

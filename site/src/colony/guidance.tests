@@ -1,6 +1,7 @@
 // A guided mother, on a calm beach where each pup stays where it's put.
 import shading { vec2 }
 import ../rules/family { Family }
+import ./beach
 import ./mother { Errand }
 import ./world { Stage, World, far_off, home, seeker, step_seconds }
 
@@ -17,6 +18,21 @@ fn run_to(edit stage: Stage, errand: Errand) { stage.run_until(now => now.her().
 fn run_for(edit stage: Stage, seconds: F64) {
   end = stage.colony.time + seconds
   stage.run_until(now => now.colony.time >= end)
+}
+
+// Returns whether the tap was refused, for being on a cross.
+fn tap_pup(edit stage: Stage, pup: Family) -> Bool {
+  stage.colony.steer(stage.colony.pups.all[pup].body.at)
+}
+
+fn begin_sniffing(edit stage: Stage, pup: Family) {
+  expect not tap_pup(edit stage, pup)
+  run_to(edit stage, :sniffing(pup))
+}
+
+fn sniff(edit stage: Stage, pup: Family) {
+  begin_sniffing(edit stage, pup)
+  stage.run_until(now => not now.her().is_sniffing())
 }
 
 fn rings(stage: Stage) -> List<Family> { stage.her().search.leads.sorted() }
@@ -86,4 +102,155 @@ test "a mother who's handed back goes on with her answers and her clock" {
   stage.run_until(_ => true)
   expect stage.her().errand == :approaching(stage.strangers[0]) and stage.her().searched > searched
   expect stage.colony.mothers.guided() is none
+}
+
+test "a ring is sniffed, a cross is refused, and any other tap is a place to call from" {
+  var stage = after_first_call(3)
+  [first, second, third, ..] = copy stage.strangers else panic("too few sound like her")
+  sniff(edit stage, second)
+  run_for(edit stage, 3.0)
+  expect stage.card().rejected == 1 and rings(stage) == [first, third]
+  expect stage.her().errand == :waiting and circles(stage).size == 1
+
+  before = copy stage.colony.mothers
+  expect tap_pup(edit stage, second) and stage.colony.mothers == before
+
+  // This pup sounds nothing like her. Of the two old rings, only one is in earshot of it.
+  (silent, there) = (0, stage.her().body.at + vec2(5, 0))
+  stage.put(silent, there)
+  stage.put(third, there - vec2(2, 0))
+  expect not tap_pup(edit stage, silent)
+  run_to(edit stage, :calling)
+  expect (stage.her().nose() - there).length() < 0.3
+  run_for(edit stage, 5.0)
+  expect rings(stage) == [third] and circles(stage).size == 2
+  expect stage.visited == [second] and stage.card().rejected == 1
+}
+
+test "a tap means the nearest ring or cross within 60 cm, whoever else is nearer" {
+  var stage = after_first_call(2)
+  [ringed, crossed, ..] = copy stage.strangers else panic("too few sound like her")
+  sniff(edit stage, crossed)
+  stage.put(ringed, vec2(40, 20))
+  stage.put(crossed, vec2(41, 20))
+  stage.put(seeker, vec2(39.41, 20))
+  meaning = meaning_of_tap(_, stage.her().search, stage.colony.pups)
+  expect [39.41, 40.49].all(x => meaning(vec2(F32(x), 20)) == :sniff(ringed))
+  expect [40.51, 41.59].all(x => meaning(vec2(F32(x), 20)) == :sniff(crossed))
+  expect [39.39, 41.61].all(x => meaning(vec2(F32(x), 20)) == :call_from(vec2(F32(x), 20)))
+  expect meaning(vec2(40, 45)) == :call_from(vec2(40, beach.shoreline(40) - 1.4))
+}
+
+test "during a sniff the last tap waits its turn, and one on the same stranger comes to nothing" {
+  var stage = after_first_call(4)
+  [first, second, third, fourth, ..] = copy stage.strangers else panic("too few sound like her")
+  begin_sniffing(edit stage, first)
+  expect not tap_pup(edit stage, first)
+  run_for(edit stage, 5.0)
+  expect stage.visited == [first] and stage.her().errand == :waiting
+
+  // A tap on a cross doesn't take the waiting tap's place.
+  begin_sniffing(edit stage, second)
+  expect not tap_pup(edit stage, third) and not tap_pup(edit stage, fourth)
+  expect tap_pup(edit stage, first)
+  run_for(edit stage, 10.0)
+  expect stage.visited == [first, second, fourth] and stage.her().search.rejected == stage.visited
+  expect rings(stage) == [third] and stage.her().errand == :waiting
+}
+
+test "a tap waits for a call to end, and replaces a walk at once" {
+  var stage = Stage(1, is_guided: true)
+  run_to(edit stage, :calling)
+  _ = tap_pup(edit stage, seeker)
+  run_for(edit stage, 1.6)
+  expect stage.her().errand == :calling
+  run_to(edit stage, :approaching(seeker))
+
+  for place in [home + vec2(5, 0), home - vec2(5, 0)] {
+    _ = stage.colony.steer(place)
+    stage.run_until(_ => true)
+    expect stage.her().errand == :roaming(place)
+  }
+
+  sniff(edit stage, stage.strangers[0])
+  expect stage.card().rejected == 1 and circles(stage).size == 1
+}
+
+test "after nine seconds she gives up a walk, and calls unless she was going to a pup" {
+  is_to_pup = each(true, false)
+  var stage = after_first_call(1)
+  (pup, there) = (stage.strangers[0], vec2(68, 22))
+  if is_to_pup { stage.put(pup, there) }
+  _ = stage.colony.steer(there)
+  run_for(edit stage, 8.9)
+  expect stage.her().errand == (if is_to_pup { :approaching(pup) } else { :roaming(there) })
+  run_for(edit stage, 0.2)
+  expect stage.her().errand == (if is_to_pup { :waiting } else { :calling })
+  expect rings(stage).has(pup) == is_to_pup
+}
+
+test "when a sniff is broken off, the pup keeps its ring and she waits for another tap" {
+  var stage = after_first_call(1)
+  pup = stage.strangers[0]
+  begin_sniffing(edit stage, pup)
+  stage.put(pup, home + vec2(3, 0))
+  run_for(edit stage, 10.0)
+  expect stage.her().errand == :waiting and rings(stage) == [pup] and stage.visited == [pup]
+  sniff(edit stage, pup)
+  expect stage.card().rejected == 1
+}
+
+test "at zero she breaks off a walk, but finishes a call or a sniff, and drops the waiting tap" {
+  var stage = after_first_call(2)
+  [first, second, ..] = copy stage.strangers else panic("too few sound like her")
+  (ahead, rests_at) = each((9.0, 75.0), (0.0, 76.22), (1.2, 75.32))
+  stage.run_until(now => now.her().searched > 74.5)
+  stage.put(first, stage.her().body.ahead(1.2))
+  stage.put(second, home + vec2(3, 0))
+  _ = stage.colony.steer(stage.her().body.ahead(F32(ahead)))
+  stage.run_until(now => now.her().searched > 74.99)
+  _ = tap_pup(edit stage, second)
+
+  run_to(edit stage, :resting)
+  expect (F64(stage.her().searched) - rests_at).abs() < 0.05
+  expect stage.card().rejected == (if ahead == 1.2 { 1 } else { 0 })
+  stage.visited.clear()
+  run_to(edit stage, :waiting)
+  run_for(edit stage, 5.0)
+  expect stage.visited.is_empty()
+}
+
+test "a sniff of her own pup that's under way at zero still finds it" {
+  var stage = Stage(0, is_guided: true)
+  stage.run_until(now => now.her().searched > 74.5)
+  stage.put(seeker, stage.her().body.ahead(1.2))
+  sniff(edit stage, seeker)
+  expect stage.her().errand == :nursing and stage.her().searched > 75
+}
+
+fn expect_taps_to_do_nothing(edit stage: Stage) {
+  before = copy stage.colony.mothers
+  expect not tap_pup(edit stage, stage.strangers[0]) and not tap_pup(edit stage, seeker)
+  expect not stage.colony.steer(vec2(50, 30)) and stage.colony.mothers == before
+}
+
+test "taps do nothing while she's returning, resting, with her pup or leaving, or is at sea" {
+  var stage = Stage(1, is_guided: true)
+  expect_taps_to_do_nothing(edit stage)
+  run_to(edit stage, :waiting)
+  sniff(edit stage, stage.strangers[0])
+  run_to(edit stage, :resting)
+  expect_taps_to_do_nothing(edit stage)
+
+  run_to(edit stage, :waiting)
+  _ = tap_pup(edit stage, seeker)
+  for errand in [Errand.nursing, Errand.napping, Errand.leaving] {
+    run_to(edit stage, errand)
+    expect stage.her().is_guided() == (errand != :leaving)
+    expect_taps_to_do_nothing(edit stage)
+  }
+
+  stage.colony = World(1)
+  stage.colony.guide_next()
+  expect_taps_to_do_nothing(edit stage)
 }

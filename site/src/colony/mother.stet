@@ -6,6 +6,7 @@ import ../rules/search { Search }
 import ./beach
 import ./body { Body, Gait }
 import ./guidance { Guidance }
+import ./pups { Pups }
 
 pub const walk = Gait { speed: 1.7, turning: 2.6 }
 const swim = Gait { speed: 3.4, turning: 1.6 }
@@ -104,7 +105,20 @@ pub fn Mother.keep_footing(edit self) {
 
 pub fn Mother.begin(edit self, errand: Errand) { (@errand, @elapsed, @held_up) = (errand, 0, 0) }
 
-// A guided mother stays guided, with a clean slate.
+// Keeps a tap for her next step. Returns true if it was refused for being on a cross.
+pub fn Mother.hear_tap(edit self, place: Vec2, young: Pups) -> Bool {
+  claim identical(self, Mother { ..old self, guidance: @guidance })
+  claim @is_guided() == (old self).is_guided()
+  claim if result or not @is_searching() { identical(self, old self) }
+
+  if not @is_guided() or not @is_searching() { return false }
+  order = guidance.meaning_of_tap(place, @search, young)
+  if order is :sniff(pup) and @search.rejected.has(pup) { return true }
+  if edit @guidance is some(guide) { guide.order = order }
+  false
+}
+
+// A guided mother stays guided, with no tap waiting and no calls behind her.
 pub fn Mother.clear_guidance(edit self) {
   if @is_guided() { @guidance = Guidance {} }
 }

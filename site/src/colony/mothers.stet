@@ -1,6 +1,6 @@
 // The coming and going of the mothers. Most of them are at sea at any time.
 import random { Rng }
-import shading { vec2 }
+import shading { Vec2, vec2 }
 import ../rules/family { Family, are_close, family_count }
 import ../rules/milk { Milk }
 import ./beach
@@ -73,6 +73,12 @@ pub fn Mothers.hand_back(edit self) {
 
   @awaited = none
   for edit one in @ashore { one.guidance = none }
+}
+
+// Passes a tap to the guided mother. Returns true if it meant a pup that she has ruled out.
+pub fn Mothers.steer(edit self, place: Vec2, young: Pups) -> Bool {
+  index = @ashore.find_where(one => one.is_guided()) else return false
+  @ashore[index].hear_tap(place, young)
 }
 
 pub fn Mothers.step(edit self, edit young: Pups, edit supply: Milk, edit rng: Rng, seconds: F32) {

@@ -74,7 +74,10 @@ pub fn step(edit seeker: Mother, edit young: Pups, supply: Milk, seconds: F32) {
   }
 
   if seeker.is_searching() { seeker.searched += seconds }
-  if seeker.is_guided() and seeker.errand == :waiting { heed_guide(edit seeker) }
+  if seeker.is_guided() and seeker.errand is :waiting | :roaming(_) | :approaching(_) {
+    heed_guide(edit seeker)
+  }
+
   match seeker.errand {
     :returning => go_to_meeting_place(edit seeker, edit young, supply, seconds)
     :calling => {
@@ -85,12 +88,7 @@ pub fn step(edit seeker: Mother, edit young: Pups, supply: Milk, seconds: F32) {
       seeker.body.halt(seconds)
       if not seeker.is_guided() { decide(edit seeker, young) }
     }
-    :roaming(goal) => {
-      seeker.body.walk_toward(long_way_round(seeker, goal), lope, seconds)
-      if seeker.body.is_within(1.2, goal) or seeker.elapsed > walk_seconds {
-        call(edit seeker, edit young, supply)
-      }
-    }
+    :roaming(goal) => roam(edit seeker, edit young, supply, goal, seconds)
     :approaching(pup) => approach(edit seeker, edit young, pup, seconds)
     :sniffing(pup) => {
       lean_in(edit seeker, young.all[pup], seconds)
@@ -147,12 +145,20 @@ fn call(edit seeker: Mother, edit young: Pups, supply: Milk) {
   }
 }
 
-// A guided mother rests as soon as her time is up.
+// Unless she's calling or sniffing, a guided mother rests as soon as her time is up, and until then
+// acts on the last tap. That may have been on the very pup that she has just ruled out.
 fn heed_guide(edit seeker: Mother) {
   if seeker.searched > search_seconds {
     seeker.search.drop_leads()
     seeker.clear_guidance()
-    seeker.begin(:resting)
+    return seeker.begin(:resting)
+  }
+
+  edit guide = seeker.guidance else return
+  match guide.order.take() {
+    some(:sniff(pup)) if not seeker.search.rejected.has(pup) => seeker.begin(:approaching(pup))
+    some(:call_from(place)) => seeker.begin(:roaming(place))
+    else => {}
   }
 }
 
@@ -187,6 +193,14 @@ fn favored_side(seeker: Mother) -> F32 {
   if seeker.id() % 2 == 0 { 1 } else { -1 }
 }
 
+// A guided mother goes straight there, and stops with her nose at the place that was tapped.
+fn roam(edit seeker: Mother, edit young: Pups, supply: Milk, goal: Vec2, seconds: F32) {
+  way = if seeker.is_guided() { goal } else { long_way_round(seeker, goal) }
+  seeker.body.walk_toward(way, lope, seconds)
+  is_there = seeker.body.is_within(if seeker.is_guided() { 0.7 } else { 1.2 }, goal)
+  if is_there or seeker.elapsed > walk_seconds { call(edit seeker, edit young, supply) }
+}
+
 // She sets off by turning to her favored side, even if the other would be shorter. That sweeps her
 // past more of the crowd, and ties a loop in her track.
 fn long_way_round(seeker: Mother, goal: Vec2) -> Vec2 {
@@ -205,7 +219,8 @@ fn approach(edit seeker: Mother, edit young: Pups, pup: Family, seconds: F32) {
     young.all[pup].hold_still(sniff_seconds + 2 * seconds)
     seeker.begin(:sniffing(pup))
   } else if seeker.elapsed > walk_seconds {
-    seeker.search.drop_lead(pup)
+    // It keeps its ring, so that a viewer can send her after it again.
+    if not seeker.is_guided() { seeker.search.drop_lead(pup) }
     decide(edit seeker, young)
   }
 }
@@ -231,7 +246,8 @@ fn judge(edit seeker: Mother, edit young: Pups, supply: Milk, pup: Family) {
   if verdict == :stranger { young.all[pup].shy_from(seeker.body.at) }
 
   // When the last answer turns out to be wrong, she calls once more before she moves on.
-  if seeker.search.leads.is_empty() and seeker.searched < search_seconds {
+  is_out_of_answers = seeker.search.leads.is_empty() and seeker.searched < search_seconds
+  if is_out_of_answers and not seeker.is_guided() {
     call(edit seeker, edit young, supply)
   } else {
     decide(edit seeker, young)

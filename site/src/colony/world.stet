@@ -90,6 +90,9 @@ pub fn World.summon_mother(edit self, id: Family) { @mothers.summon(id) }
 
 pub fn World.guide_next(edit self) { @mothers.guide_next() }
 
+// Returns true, and changes nothing, if the tap meant a pup that the guided mother has ruled out.
+pub fn World.steer(edit self, place: Vec2) -> Bool { @mothers.steer(place, @pups) }
+
 // The guided mother searches on by herself, with her rejections, her answers and her clock.
 pub fn World.hand_back(edit self) { @mothers.hand_back() }
 
