@@ -1,5 +1,7 @@
 // The words and figures that the page shows.
 import ./colony/mother { Mother }
+import ./colony/score { Result }
+import ./colony/seeking
 import ./colony/world { World }
 import ./rules/family { Family }
 import ./rules/voice { Voice }
@@ -15,18 +17,48 @@ pub fn Census.of(colony: World) -> Census {
   }
 }
 
-// `load` and `belly` are the milk in the mother and in the pup.
-pub data Story { id: Family, doing: Text, rejected: Int, load: Int, belly: Int }
+// `load` and `belly` are the milk in the mother and in the pup. The rest are for a mother whom the
+// viewer guides: her clock while she has yet to smell her pup, and how well the viewer did.
+pub data Story {
+  id: Family,
+  doing: Text,
+  rejected: Int,
+  load: Int,
+  belly: Int,
+  seconds_left: Int? = none,
+  found: Text? = none,
+  best_seconds: Int? = none,
+}
 
 pub fn Story.of(colony: World, id: Family) -> Story {
   parent = colony.mothers.find(id)
+  result = if colony.score.attempt?.mother == id { colony.score.attempt?.result } else { none }
   Story {
     id,
     doing: if parent is some(one) { describe(one) } else { "She's far out at sea, fishing." },
     rejected: parent?.search.rejected.size else 0,
     load: colony.milk.loads[id],
     belly: colony.milk.bellies[id],
+    seconds_left: if colony.mothers.guided() == id { seconds_left(parent) } else { none },
+    found: result.map(describe_result),
+    best_seconds: if result is none { none } else { colony.score.best_seconds },
   }
+}
+
+// Her clock doesn't start until she has landed and called.
+fn seconds_left(parent: read Mother?) -> Int? {
+  if parent is some(one) and one.is_with_pup() { return none }
+  max(seeking.search_seconds - (parent?.searched else 0), 0).ceil().to_int_clamped()
+}
+
+fn describe_result(result: Result) -> Text {
+  strangers = if result.strangers == 0 {
+    "no strangers"
+  } else {
+    result.strangers.with_noun("stranger", "strangers")
+  }
+
+  "Found in {result.seconds} s, after {strangers}."
 }
 
 fn describe(one: Mother) -> Text {

@@ -27,3 +27,7 @@ test "when pups that she has ruled out answer again, the card says that it count
   caller.begin(:calling)
   expect describe(caller).contains(["nobody new", "one new", "2 new", "3 new"][fresh])
 }
+
+expect describe_result(Result { seconds: 12, strangers: 0 }) == "Found in 12 s, after no strangers."
+expect describe_result(Result { seconds: 20, strangers: 1 }) == "Found in 20 s, after 1 stranger."
+expect describe_result(Result { seconds: 41, strangers: 3 }) == "Found in 41 s, after 3 strangers."

@@ -80,7 +80,7 @@ test "she calls at the meeting place and waits, and sniffs nobody without a tap"
   run_for(edit stage, 30.0)
   expect stage.her().errand == :waiting and stage.visited.is_empty()
   expect rings(stage) == answered and circles(stage).size == 1
-  expect 29.9 < stage.her().searched < 30.1
+  expect stage.card().seconds_left is some(45 | 46) and 29.9 < stage.her().searched < 30.1
 }
 
 test "after 75 seconds of waiting she drops her answers, rests and starts over, still guided" {
@@ -253,4 +253,92 @@ test "taps do nothing while she's returning, resting, with her pup or leaving, o
   stage.colony = World(1)
   stage.colony.guide_next()
   expect_taps_to_do_nothing(edit stage)
+}
+
+// Has her finish a sniff of her own pup this long after the colony's time `since`.
+fn find_pup_at(edit stage: Stage, seconds: F64, since: F64) {
+  stage.run_until(now => now.colony.time > since + seconds - 0.85)
+  stage.put(seeker, stage.her().body.ahead(1.2))
+  sniff(edit stage, seeker)
+  expect stage.her().errand == :nursing and (stage.colony.time - since - seconds).abs() < 0.05
+}
+
+test "the result runs from her first call and across a rest, and the best time is kept" {
+  set_time_limit(3m)
+  var stage = Stage(4, is_guided: true)
+  run_to(edit stage, :calling)
+  var called_at = stage.colony.time
+  for k in 0..2 { sniff(edit stage, stage.strangers[k]) }
+  expect rings(stage).size == 3
+  run_to(edit stage, :resting)
+  expect rings(stage).is_empty() and circles(stage).is_empty()
+  expect (stage.card().seconds_left, stage.card().rejected) == (some(0), 2)
+  run_to(edit stage, :returning)
+  expect (stage.card().seconds_left, stage.card().rejected) == (some(75), 0)
+
+  run_to(edit stage, :waiting)
+  sniff(edit stage, stage.strangers[0])
+  expect stage.card().found is none and stage.card().best_seconds is none
+  find_pup_at(edit stage, 101.6, since: called_at)
+  expect stage.card().found == "Found in 101 s, after 3 strangers."
+  expect stage.card().best_seconds == 101 and stage.card().seconds_left is none
+
+  for (strangers, seconds, found) in [
+    (0, 12.3, "Found in 12 s, after no strangers."),
+    (1, 20.9, "Found in 20 s, after 1 stranger."),
+  ] {
+    stage = stage.again(strangers)
+    run_to(edit stage, :calling)
+    called_at = stage.colony.time
+    if strangers == 1 { sniff(edit stage, stage.strangers[0]) }
+    find_pup_at(edit stage, seconds, since: called_at)
+    expect stage.card().found == found and stage.card().best_seconds == 12
+  }
+}
+
+test "after a parting her pup gets nothing until it's tapped and sniffed, and the result stands" {
+  set_time_limit(3m)
+  var stage = Stage(2, is_guided: true)
+  run_to(edit stage, :waiting)
+  for pup in stage.strangers[..2].list() + [seeker] { sniff(edit stage, pup) }
+
+  stage.run_until(now => now.card().load == 800)
+  earned = stage.card()
+  stage.part_them(stage.her().meeting_place + vec2(2.2, 0))
+  expect stage.her().is_guided() and circles(stage).is_empty()
+  expect (stage.card().seconds_left, stage.card().rejected) == (some(75), 2)
+
+  run_to(edit stage, :waiting)
+  stage.put(seeker, stage.her().nose())
+  run_for(edit stage, 20.0)
+  expect rings(stage) == [seeker] and stage.card().load == 800 and stage.visited.is_empty()
+  sniff(edit stage, seeker)
+  run_to(edit stage, :leaving)
+  expect stage.card().load == 0 and stage.colony.mothers.guided() is none
+  expect earned.found is not none and earned.best_seconds is not none
+  expect (stage.card().found, stage.card().best_seconds) == (earned.found, earned.best_seconds)
+}
+
+test "a tap that waits on a sniff of her own pup isn't left over after a parting" {
+  var stage = Stage(1, is_guided: true)
+  run_to(edit stage, :waiting)
+  begin_sniffing(edit stage, seeker)
+  _ = tap_pup(edit stage, seeker)
+  run_to(edit stage, :nursing)
+  stage.part_them(stage.her().meeting_place + vec2(2.2, 0))
+  run_to(edit stage, :waiting)
+  run_for(edit stage, 5.0)
+  expect stage.visited.is_empty()
+}
+
+test "a mother who's handed back finds her pup by herself, and earns no result" {
+  var stage = Stage(2, is_guided: true)
+  run_to(edit stage, :waiting)
+  for k in 0..2 { sniff(edit stage, stage.strangers[k]) }
+  stage.run_until(now => now.her().searched > 40)
+  stage.colony.hand_back()
+  expect (stage.card().seconds_left, stage.card().rejected) == (none, 2)
+  run_to(edit stage, :nursing)
+  expect stage.visited == stage.strangers[..2].list() + [seeker]
+  expect stage.card().found is none and stage.colony.score.best_seconds is none
 }

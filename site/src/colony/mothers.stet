@@ -57,8 +57,10 @@ pub fn Mothers.summon(edit self, id: Family) {
 
 // The mother whom the viewer is guiding, at sea or ashore.
 pub fn Mothers.guided(self) -> Family? {
-  if @ashore.first_where(one => one.is_guided()) is some(one) { one.id() } else { @awaited }
+  if @guided_ashore() is some(one) { one.id() } else { @awaited }
 }
+
+pub fn Mothers.guided_ashore(self) -> read Mother? { @ashore.first_where(one => one.is_guided()) }
 
 // Hands back any guided mother, and guides the next one due, who keeps her place in the line.
 pub fn Mothers.guide_next(edit self) {

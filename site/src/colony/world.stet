@@ -9,6 +9,7 @@ import ./bull { Bull }
 import ./mothers { Mothers }
 import ./pups { Pups }
 import ./reunions { Reunions }
+import ./score { Score }
 import ./surf { Surge }
 import ./tracks { Tracks }
 import ./upheaval
@@ -25,6 +26,7 @@ pub type World {
   pub readonly milk: Milk,
   pub readonly tracks: Tracks = Tracks(),
   pub readonly reunions: Reunions = Reunions(),
+  pub readonly score: Score = Score(),
   pub readonly surges: List<Surge> = [],
   pub readonly bulls: List<Bull> = [Bull(vec2(13, 22)), Bull(vec2(41, 23)), Bull(vec2(59, 18))],
   pub readonly time: F64 = 0.0,
@@ -68,6 +70,7 @@ pub fn World.step(edit self, seconds: F32) {
   @mothers.step(edit @pups, edit @milk, edit @rng, seconds)
   @pups.step(edit @rng, seconds)
   @reunions.step(@mothers, seconds)
+  if @mothers.guided_ashore() is some(one) { @score.watch(one, @time) }
   @digest(seconds)
   @leave_tracks(seconds)
 }
@@ -88,13 +91,19 @@ fn World.stir(edit self, seconds: F32) {
 
 pub fn World.summon_mother(edit self, id: Family) { @mothers.summon(id) }
 
-pub fn World.guide_next(edit self) { @mothers.guide_next() }
+pub fn World.guide_next(edit self) {
+  @mothers.guide_next()
+  @score.start_over(@mothers.guided())
+}
 
 // Returns true, and changes nothing, if the tap meant a pup that the guided mother has ruled out.
 pub fn World.steer(edit self, place: Vec2) -> Bool { @mothers.steer(place, @pups) }
 
 // The guided mother searches on by herself, with her rejections, her answers and her clock.
-pub fn World.hand_back(edit self) { @mothers.hand_back() }
+pub fn World.hand_back(edit self) {
+  @mothers.hand_back()
+  @score.start_over(none)
+}
 
 // The sea has only so many waves to give at once. Returns false if it had none.
 pub fn World.send_surf(edit self, target: Vec2) -> Bool {

@@ -213,6 +213,15 @@ pub fn Stage.new(in_the_way: Int, is_guided: Bool = false) -> Stage {
   stage
 }
 
+// A fresh stage with another guided mother, for a viewer who has the score of this one.
+pub fn Stage.again(self, in_the_way: Int) -> Stage {
+  var next = Stage(in_the_way)
+  (next.colony.score, next.colony.mothers) = (@colony.score, Mothers([seeker]))
+  next.colony.guide_next()
+  next.run_until(_ => true)
+  next
+}
+
 pub fn Stage.put(edit self, pup: Family, at: Vec2) { @colony.pups.all[pup].body.at = at }
 
 pub fn Stage.her(self) -> read Mother { @colony.mothers.ashore[0] }
