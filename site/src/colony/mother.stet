@@ -90,6 +90,27 @@ pub spec fn Mother.remembers(self, was: Mother) -> Bool {
     }
 }
 
+// The pup that the viewer has tapped, if she has yet to set off toward it.
+pub spec fn Mother.tapped(self) -> Family? {
+  if @guidance?.order is some(:sniff(pup)) { some(pup) } else { none }
+}
+
+// She's `was`, a step later. If she's guided, she goes up to a pup only by using up a tap on it,
+// and one such walk leads to one sniff at most. She stays guided until she sets off for the sea.
+pub spec fn Mother.obeys(self, was: Mother) -> Bool {
+  if was.is_guided() {
+    (@is_guided() or @errand == :leaving)
+      and (@tapped() is none or @tapped() == was.tapped())
+      and if @errand is :approaching(pup) | :sniffing(pup) {
+        was.errand == @errand
+          or was.errand == :approaching(pup)
+          or (was.tapped() == pup and @tapped() is none)
+      }
+  } else {
+    not @is_guided()
+  }
+}
+
 // While she's with her pup she won't be dragged off the sand, where it couldn't follow.
 pub fn Mother.push(edit self, by: Vec2) {
   if @is_with_pup() { @body.push_within(by, beach.on_sand) } else { @body.at += by }
@@ -110,6 +131,11 @@ pub fn Mother.hear_tap(edit self, place: Vec2, young: Pups) -> Bool {
   claim identical(self, Mother { ..old self, guidance: @guidance })
   claim @is_guided() == (old self).is_guided()
   claim if result or not @is_searching() { identical(self, old self) }
+
+  // A tap can only send her to a pup that wears a ring, and that's within 60 cm of it.
+  claim if @tapped() is some(pup) and (old self).tapped() != pup {
+    @search.leads.has(pup) and young.all[pup].body.is_within(0.6, place)
+  }
 
   if not @is_guided() or not @is_searching() { return false }
   order = guidance.meaning_of_tap(place, @search, young)

@@ -44,6 +44,14 @@ pub spec fn Mothers.all_remember(self, since: Mothers) -> Bool {
   }
 }
 
+// Each mother ashore has done only as she was told, or else has just landed, with no tap to act on.
+pub spec fn Mothers.all_obey(self, since: Mothers) -> Bool {
+  every one in @ashore {
+    (any was in since.ashore { one.id() == was.id() and one.obeys(was) })
+      or (one.id() == since.at_sea.first() and one.errand is :returning | :calling and one.tapped() is none)
+  }
+}
+
 spec fn Mothers.ids_ashore(self) -> [Family] { @ashore.map(one => one.id()) }
 
 // A mother who's at sea comes back at once, ahead of her turn.
@@ -88,6 +96,7 @@ pub fn Mothers.step(edit self, edit young: Pups, edit supply: Milk, edit rng: Rn
   claim if (old self).are_each_in_one_place() { @are_each_in_one_place() }
 
   claim @all_remember(old self)
+  claim @all_obey(old self)
 
   // Milk only passes within a family. The next to land fills up at sea.
   claim every id in 0..family_count {
@@ -107,6 +116,7 @@ fn Mothers.run_errands(edit self, edit young: Pups, edit supply: Milk, seconds: 
   claim if (old self).all_heed_their_noses() { @all_heed_their_noses() }
   claim identical(@at_sea, old @at_sea) and identical(@ids_ashore(), (old self).ids_ashore())
   claim every k, one in @ashore { one.remembers((old @ashore)[k]) }
+  claim every k, one in @ashore { one.obeys((old @ashore)[k]) }
   claim every id in 0..family_count {
     supply.loads[id] + supply.bellies[id] == (old supply.loads)[id] + (old supply.bellies)[id]
   }
@@ -157,7 +167,7 @@ fn Mothers.land_next(edit self, young: Pups, edit supply: Milk, edit rng: Rng) {
 
 fn run_errand(edit one: Mother, edit young: Pups, edit supply: Milk, seconds: F32) {
   claim if (old one).heeds_her_nose() { one.heeds_her_nose() }
-  claim one.id() == (old one).id() and one.remembers(old one)
+  claim one.id() == (old one).id() and one.remembers(old one) and one.obeys(old one)
 
   // The pup that she's beside when she gives milk is her own.
   claim supply.loads[one.id()] == (old supply.loads)[one.id()]

@@ -240,6 +240,55 @@ test "the rules hold for families who are followed again and again, until the pu
   expect observer.filled_up > 20 and observer.comebacks > 40
 }
 
+// Taps land on rings, on crosses, on her own pup whether it has answered or not, and anywhere.
+// `unused` has the pups that have been tapped, once for each tap that hasn't led to a sniff yet.
+test "the rules hold however a mother is guided among surf and bulls, and a sniff takes a tap" {
+  set_time_limit(6m)
+  var observer = Observer { colony: World.under_way(), top_speed: 15 }, rng = random.new(4)
+  var unused = List<Family>(), sniffs = 0, rests = 0, results = Set<Family>()
+  for _ in 0..600 * 60 {
+    if observer.colony.mothers.guided() is none or rng.below(12_000) == 0 {
+      observer.colony.guide_next()
+      unused.clear()
+    }
+
+    was = copy (observer.colony.mothers.guided_ashore() else {
+      observer.watch_step()
+      continue
+    })
+
+    // With some mothers the viewer dawdles until she has had to rest.
+    is_dawdling = was.id() % 2 == 0 and was.setbacks == 0 and was.searched < 72
+    if not is_dawdling and rng.below(60) == 0 {
+      pups = was.search.leads
+        + was.search.leads
+        + was.search.rejected
+        + [was.id(), rng.below(family_count)]
+      place = observer.colony.pups.all[pups[rng.below(pups.size)]].body.at
+      _ = observer.colony.steer(place)
+      unused.append(
+        was.search.leads.filter(id => observer.colony.pups.all[id].body.is_within(0.6, place))
+      )
+    }
+
+    if rng.below(1500) == 0 { _ = observer.colony.send_surf(was.body.at) }
+    if rng.below(1500) == 0 { observer.colony.send_bull(was.body.at) }
+    observer.watch_step()
+
+    now = observer.colony.mothers.guided_ashore() else continue
+    if now.errand is :sniffing(pup) and was.errand != now.errand {
+      _ = unused.remove(unused.find(pup) else panic("nobody tapped the pup that she's sniffing"))
+      sniffs += 1
+    }
+
+    if now.errand == :resting and was.errand != :resting { rests += 1 }
+    if observer.colony.score.attempt?.result is not none { results.add(now.id()) }
+    expect now.searched < 76.8 and observer.colony.mothers.ashore.count(one => one.is_guided()) == 1
+  }
+
+  expect sniffs > 20 and rests > 0 and results.size > 2
+}
+
 test "the rules hold under eight waves on one spot" {
   set_time_limit(3m)
   var observer = Observer { colony: World.under_way(), top_speed: 15 }

@@ -32,6 +32,10 @@ pub fn step(edit seeker: Mother, edit young: Pups, supply: Milk, seconds: F32) {
   claim seeker.id() == id
   claim if was.heeds_her_nose() { seeker.heeds_her_nose() }
 
+  // A guided mother sniffs just once for each tap, since a sniff that's over isn't begun again.
+  claim seeker.obeys(was)
+  claim if was.is_sniffing() and seeker.is_sniffing() { was.errand == seeker.errand and not (was.elapsed > 0.8) }
+
   // She forgets her rejections only after a rest, and rests only when she has run out of answers.
   claim (was.errand == :resting and seeker.errand == :returning)
     or (every pup in was.search.rejected { seeker.search.rejected.has(pup) })

@@ -37,6 +37,7 @@ pub type World {
   claim @mothers.all_heed_their_noses()
   claim @mothers.are_each_in_one_place()
   claim every method { @mothers.all_remember(old @mothers) }
+  claim every method except [guide_next, steer, hand_back] { @mothers.all_obey(old @mothers) }
 
 // The mothers who have been away longest come back first, so theirs are the hungriest pups.
 pub fn World.new(seed: Int) -> World {
