@@ -23,7 +23,11 @@ aside { position: fixed; top: 1rem; right: 1rem; display: grid; gap: 0.4rem; wid
 .who { display: flex; align-items: center; gap: 0.3rem; }
 .who h2 { flex: 1; margin-left: 0.4rem; }
 .voice { width: 2.4rem; stroke-width: 1.1; stroke-linecap: round; }
+.guided .voice { width: 3rem; }
 .doing { margin: 0.1rem 0; font-size: 0.85rem; }
+.result { margin: 0; font-size: 0.8rem; color: #b9c2d9; }
+.result b { color: #ffd24d; }
+.result span { white-space: nowrap; }
 .milk { display: grid; grid-template-columns: 4.5rem 1fr 4.2rem; align-items: center; font-size: 0.8rem; color: #b9c2d9; }
 .milk div { height: 0.45rem; border-radius: 1rem; background: rgb(255 255 255 / 0.12); }
 .milk div div { background: #fff1d6; }
@@ -43,6 +47,12 @@ dialog p { margin-top: 0; color: #dfe4f2; }
   .tools button:not(.icon) { padding-inline: 0.5rem; }
 }
 
+/* On an upright phone, the four tools fit in a row only without their icons. */
+@media (max-width: 28rem) {
+  .tools button:not(.icon) { padding-inline: 0.3rem; }
+  .tools button:not(.icon) svg { display: none; }
+}
+
 /* In a short window, such as a sideways phone's, a smaller card has the right side to itself. The
    camera frames the family to its left, above the hint. */
 @media (max-height: 32rem) and (orientation: landscape) {
@@ -55,9 +65,16 @@ dialog p { margin-top: 0; color: #dfe4f2; }
   .voice { width: 1.7rem; }
   .doing { min-height: 2lh; line-height: 1.3; }
   .legend { flex-wrap: wrap; gap: 0 0.7rem; margin-top: 0; }
+
+  /* A guided mother's call has to be read, and her result has to fit, in a card that's no larger. */
+  .guided .voice { flex: none; width: 2.25rem; }
+  .guided .who button:not(.icon) { padding-inline: 0.3rem; }
+  aside:has(.result) { gap: 0.05rem; }
+  aside:has(.result) :is(.doing, .result, .milk, .legend) { margin: 0; font-size: 0.75rem; line-height: 1.2; }
 }
 
 /* On the smallest of those, the tools fit beside the card only without their icons. */
-@media (max-height: 32rem) and (orientation: landscape) and (max-width: 38rem) {
+@media (max-height: 32rem) and (orientation: landscape) and (max-width: 43rem) {
+  main:has(aside) .tools button:not(.icon) { padding-inline: 0.3rem; }
   main:has(aside) .tools button:not(.icon) svg { display: none; }
 }

@@ -10,7 +10,8 @@ const all: List<Command<Action>> = [
   Command { id: :use(:surf), label: "Send surf to the middle of the view", keys: "s" },
   Command { id: :use(:bull), label: "Send a bull there", keys: "b" },
   Command { id: :use(:follow), label: "Follow the mother or pup that's there", keys: "m" },
-  Command { id: :another, label: "Follow another mother", keys: "f" },
+  Command { id: :use(:guide), label: "Guide a mother, or send her there", keys: "g" },
+  Command { id: :another, label: "Follow or guide another mother", keys: "f" },
   Command { id: :pause, label: "Pause or play", keys: "p" },
   Command { id: :help, label: "Show this", keys: "?" },
 ]
@@ -47,6 +48,9 @@ pub view Help() {
       </p>
       <p>
         "Any pup with a voice like hers answers, so she has to sniff each one. When she finds her own, the sand turns warm."
+      </p>
+      <p>
+        "With Guide, you do the listening. Tap the ring that has just the color, dots and dashes on her card, and she sniffs that pup. If none has, tap the sand, and she calls from there. She has 75 seconds before she must rest and start over."
       </p>
       <p>"Drag or use the arrow keys to look around. Scroll, pinch, or press + and - to zoom."</p>
       <shortcuts.Sheet commands={all}/>

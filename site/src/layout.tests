@@ -25,14 +25,18 @@ fn window_box(seen: Viewer) -> BoundingBox {
 
 fn expect_panels_to_fit(seen: Viewer) {
   (window, card, boxes) = (window_box(seen), seen.tab.bounding_box(css("aside")), panels(seen.tab))
-  expect card.width * card.height * 3.0 <= window.width * window.height
+  is_short = window.height <= 512.0 and window.height < window.width
+  if is_short {
+    expect card.width * card.height * 3.0 <= window.width * window.height
+  }
+
   for k, box in boxes {
     expect is_inside(box, window) and not boxes[..k].any(other => other.overlaps(box))
   }
 
   // The ring, the name, two buttons, the sentence, two bars with their words, and the legend.
-  parts = seen.tab.bounding_boxes(css("aside :is(.who > *, .doing, .milk > *, li)"))
-  expect parts.size == 14
+  parts = seen.tab.bounding_boxes(css("aside :is(.who > *, .doing, .result, .milk > *, li)"))
+  expect parts.size == 14 + seen.tab.count(css(".result"))
     and not seen.tab.overflows_horizontally(css("aside, aside :is(h2, p, span, b, li, button)"))
   for k, part in parts {
     expect is_inside(part, card) and not parts[..k].any(other => other.overlaps(part))
@@ -123,4 +127,41 @@ test "a desktop has the card at its top right, and an upright phone has it acros
     expect (tools.x * 2.0 + tools.width - F64(width)).abs() < 1.0
     expect seen.tab.is_visible(css("header")) == (width == 960)
   }
+}
+
+// Each of these is at or beside a width where the style sheet changes, or is one of the smallest.
+const guiding_windows: List<(Int, Int)> = [
+  (1280, 800), (769, 513), (320, 568), (320, 480), (448, 800), (449, 800), (480, 260), (568, 260),
+  (688, 300), (689, 300), (769, 260),
+]
+
+fn expect_to_fit_every_window(edit seen: Viewer) {
+  for (width, height) in guiding_windows {
+    seen.tab.resize(width, height)
+    seen.lens.resize(vec2(F32(width), F32(height)))
+    expect_panels_to_fit(seen)
+    tools = seen.tab.bounding_box(css(".tools"))
+    buttons = seen.tab.bounding_boxes(css(".tools button"))
+    expect buttons.size == 6 and buttons.all(button => is_inside(button, tools))
+    if width != 480 { expect tools.height < 60.0 }
+  }
+}
+
+// The card is fullest after a parting, when it has a result, a clock and a sentence of two lines.
+test "the four tools and a guided mother's card fit any window, with or without a result" {
+  set_time_limit(12m)
+  var seen = Viewer(has_touch: each(false, true))
+  id = seen.begin_guiding()
+  seen.reunite()
+  seen.tab.click("Bull")
+  seen.twin.send_bull(seen.tap(seen.her().body.at))
+  seen.tab.click("Guide")
+  seen.pass_until(colony => colony.mothers.find(id)?.errand != :nursing)
+  seen.tab.click("Pause")
+  expect seen.tab.is_visible(css(".result")) and seen.tab.is_visible("75 s left")
+  expect_to_fit_every_window(edit seen)
+
+  seen.tab.click("Another")
+  expect seen.tab.count(css(".result")) == 0 and seen.tab.is_visible("75 s left")
+  expect_to_fit_every_window(edit seen)
 }

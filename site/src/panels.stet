@@ -20,7 +20,7 @@ pub view Title() {
 }
 
 pub view FamilyCard(told: Story) {
-  <aside class="glass">
+  <aside class="glass" class.guided={told.seconds_left is not none or told.found is not none}>
     <div class="who">
       <VoiceRing id={told.id}/>
       <h2>{story.name(told.id)}</h2>
@@ -34,10 +34,17 @@ pub view FamilyCard(told: Story) {
       </button>
     </div>
     <p class="doing">{told.doing}</p>
+    if told.found is some(found) and told.best_seconds is some(best) {
+      <p class="result"><b>{found}</b>" "<span>"Best: {best} s"</span></p>
+    }
     <MilkBar label="Her milk" amount={told.load}/>
     <MilkBar label="In her pup" amount={told.belly}/>
     <ul class="legend">
-      <li><Icon name={icons.circle} class="own"/>"her pup"</li>
+      if told.seconds_left is some(seconds) {
+        <li><Icon name={icons.timer}/><b role="timer">"{seconds} s left"</b></li>
+      } else {
+        <li><Icon name={icons.circle} class="own"/>"her pup"</li>
+      }
       <li><Icon name={icons.diamond}/>"last met"</li>
       <li><Icon name={icons.x}/>"{told.rejected} ruled out"</li>
     </ul>

@@ -1,12 +1,18 @@
 // The buttons along the bottom, which choose what a tap on the beach does.
 import icons { Icon }
 import ./commands
-import ./visit { Tool }
+import ./visit { Refusal, Tool }
 
 table hint(tool: Tool) -> Str {
   :surf   => "Tap the beach to send a wave."
   :bull   => "Tap the beach, and the nearest bull will barge over."
   :follow => "Tap any mother or pup to follow that family."
+  :guide  => "Tap a ring that matches her call, or sand to call again."
+}
+
+table reason(refusal: Refusal) -> Str {
+  :sea_spent => "The sea is spent. Wait for a wave to run out."
+  :ruled_out => "She has ruled that one out."
 }
 
 pub view Toolbar() {
@@ -14,16 +20,22 @@ pub view Toolbar() {
     <p class="hint">
       // This stays when it's empty, since a screen reader may miss a status that has just appeared.
       <span role="status">
-        if visit.is_sea_spent { "The sea is spent. Wait for a wave to run out." }
+        if visit.refusal is some(why) { {reason(why)} }
       </span>
-      if not visit.is_sea_spent {
-        {hint(visit.tool)}<span class="wide-only">" Drag to look around, and scroll to zoom."</span>
+      if visit.refusal is none {
+        if visit.tool == :guide and not visit.is_guiding {
+          "Tap the beach to guide the next mother to her pup."
+        } else {
+          {hint(visit.tool)}
+        }
+        <span class="wide-only">" Drag to look around, and scroll to zoom."</span>
       }
     </p>
     <div class="glass tools" role="group" aria-label="Tools">
       <ToolButton tool={:surf} icon={icons.waves} label="Surf"/>
       <ToolButton tool={:bull} icon={icons.footprints} label="Bull"/>
       <ToolButton tool={:follow} icon={icons.binoculars} label="Follow"/>
+      <ToolButton tool={:guide} icon={icons.ear} label="Guide"/>
       <IconButton
         icon={if visit.is_paused { icons.play } else { icons.pause }}
         label={if visit.is_paused { "Play" } else { "Pause" }}

@@ -3,6 +3,7 @@ import shading { Vec2, direction, vec2 }
 import test_tabs { BrowserTab, TestColor, css, open_blank_tab, wait }
 import extra/gestures
 import ./camera { Camera }
+import ./colony/mother { Mother }
 import ./colony/world { World, step_seconds }
 import ./following
 import ./rules/family { Family }
@@ -30,6 +31,16 @@ pub fn Viewer.watch(edit self, tenths: Int) {
   @run_page(tenths)
 }
 
+// The same without drawing a frame, which is much quicker.
+pub fn Viewer.pass(edit self, tenths: Int) {
+  @step_twin(tenths)
+  wait(100ms * tenths)
+}
+
+pub fn Viewer.pass_until(edit self, has_happened: fn(World) -> Bool) {
+  wait(100ms * @step_twin_until(has_happened))
+}
+
 fn Viewer.step_twin(edit self, tenths: Int) {
   for _ in 0..tenths {
     for _ in 0..6 { @twin.step(step_seconds) }
@@ -38,6 +49,10 @@ fn Viewer.step_twin(edit self, tenths: Int) {
 }
 
 fn Viewer.keep_up(edit self) {
+  if @twin.mothers.guided() is not none {
+    return @lens.glide_to(@twin.mothers.guided_ashore()?.nose() else return, 0.1)
+  }
+
   (mother_at, pup_at) = following.places(@twin, @followed else return)
   @lens.frame(mother_at, pup_at, 0.1)
 }
@@ -89,6 +104,39 @@ pub fn Viewer.follow_seal_at(edit self, place: Vec2) -> Family {
   @followed = id
   @fit_lens(@lens.window)
   id
+}
+
+// Has the twin guide the next mother, as the page has just been told to.
+pub fn Viewer.guide_next(edit self) -> Family {
+  @twin.guide_next()
+  @followed = @twin.mothers.guided()
+  @fit_lens(@lens.window)
+  @followed else panic("nobody is at sea")
+}
+
+// Chooses Guide, and lets time pass until she has called and is waiting.
+pub fn Viewer.begin_guiding(edit self) -> Family {
+  @tab.click("Guide")
+  id = @guide_next()
+  @pass_until(colony => colony.mothers.find(id)?.errand == :waiting)
+  id
+}
+
+pub fn Viewer.her(self) -> read Mother {
+  @twin.mothers.guided_ashore() else panic("nobody ashore is guided")
+}
+
+pub fn Viewer.steer(edit self, place: Vec2) { _ = @twin.steer(@tap(place)) }
+
+// Taps a pup, and lets time pass until she has sniffed it or called from there.
+pub fn Viewer.send_to(edit self, pup: Family) {
+  @steer(@twin.pups.all[pup].body.at)
+  @pass_until(colony => colony.mothers.guided_ashore()?.errand is some(:waiting | :nursing))
+}
+
+// Guides her to her pup, as a viewer who knew where it was could.
+pub fn Viewer.reunite(edit self) {
+  while not @her().is_with_pup() { @send_to(@her().id()) }
 }
 
 // Turns the wheel, by a negative amount to zoom in.

@@ -15,10 +15,13 @@ import ./story { Census, Story }
 // A hidden tab gets no frames, so the colony catches up by no more than this many seconds.
 const longest_gap: F32 = 0.26
 
-pub type Tool = surf | bull | follow
+pub type Tool = surf | bull | follow | guide
+
+// Why a tap was refused.
+pub type Refusal = sea_spent | ruled_out
 
 // The loop owns the colony, so handlers leave their requests for it.
-type Request = tap(tool: Tool, place: Vec2) | newcomer
+type Request = tap(tool: Tool, place: Vec2) | newcomer | start_guiding | hand_back
 
 // How the camera keeps up with the followed family. A zoom or a drag takes that much control back.
 type Tracking = both | mother | off
@@ -38,7 +41,8 @@ pub OneMinuteIn is Opening {
 pub var has_gpu: Bool? = none
 pub var tool = Tool.surf
 pub var is_paused = false
-pub var is_sea_spent = false
+pub var refusal: Refusal? = none
+pub var is_guiding = false
 pub var census = Census {}
 pub var told: Story? = none
 
@@ -53,13 +57,23 @@ pub fn toggle_pause() { @is_paused = not @is_paused }
 
 pub fn choose(chosen: Tool) {
   @tool = chosen
-  @is_sea_spent = false
-  if chosen == :follow and @round.followed is none { follow_newcomer() }
+  @refusal = none
+  match chosen {
+    :surf | :bull => {}
+    :follow => {
+      @requests.push(:hand_back)
+      if @round.followed is none { follow_newcomer() }
+    }
+    :guide => @requests.push(:start_guiding)
+  }
 }
 
 pub fn follow_newcomer() { @requests.push(:newcomer) }
 
-pub fn stop_following() { @round = Turns() }
+pub fn stop_following() {
+  @round = Turns()
+  @requests.push(:hand_back)
+}
 
 pub fn move_camera(motion: Motion) {
   @lens.move(motion)
@@ -111,35 +125,58 @@ fn grant(request: Request, edit colony: World) {
     :tap(:surf, place) => send_surf(place, edit colony)
     :tap(:bull, place) => colony.send_bull(place)
     :tap(:follow, place) => follow_family_at(place, edit colony)
+    :tap(:guide, _) | :start_guiding if colony.mothers.guided() is none => guide_next(edit colony)
+    :tap(:guide, place) => if colony.steer(place) { refuse(:ruled_out) }
+    :start_guiding => {}
+    :newcomer if colony.score.attempt is not none => guide_next(edit colony)
     :newcomer => {
       @round.pass_on(following.newcomers(colony, @lens.center))
       @tracking = :both
+    }
+    :hand_back => {
+      if colony.mothers.guided() is not none { @tracking = :both }
+      colony.hand_back()
     }
   }
 }
 
 fn send_surf(place: Vec2, edit colony: World) {
-  if colony.send_surf(place) { @is_sea_spent = false } else { say_sea_is_spent() }
+  if not colony.send_surf(place) { return refuse(:sea_spent) }
+  if @refusal == :sea_spent { @refusal = none }
 }
 
 // This goes by the viewer's clock, since the colony's stops while it's paused.
-action say_sea_is_spent() {
+action refuse(why: Refusal) {
   restart if running
 
-  @is_sea_spent = true
+  @refusal = why
   await sleep(2s)
-  @is_sea_spent = false
+  @refusal = none
 }
 
 fn follow_family_at(place: Vec2, edit colony: World) {
-  id = following.family_at(colony, place) else return stop_following()
+  colony.hand_back()
+  id = following.family_at(colony, place) else {
+    @round = Turns()
+    return
+  }
+
   @round.follow(id)
   @tracking = :both
   colony.summon_mother(id)
 }
 
+fn guide_next(edit colony: World) {
+  colony.guide_next()
+  @round.follow(colony.mothers.guided() else return)
+  @tracking = :both
+}
+
 fn keep_up(colony: World, seconds: F32) {
-  (mother_at, pup_at) = following.places(colony, @round.followed else return)
+  id = @round.followed else return
+  if colony.mothers.guided() == id { return keep_up_with_guided(colony, seconds) }
+
+  (mother_at, pup_at) = following.places(colony, id)
   match @tracking {
     :both => @lens.frame(mother_at, pup_at, seconds)
     :mother => @lens.glide_to(mother_at, seconds)
@@ -147,11 +184,18 @@ fn keep_up(colony: World, seconds: F32) {
   }
 }
 
+// The view stays where it is until she lands, and never goes by where her pup is.
+fn keep_up_with_guided(colony: World, seconds: F32) {
+  nose = colony.mothers.guided_ashore()?.nose() else return
+  if @tracking != :off { @lens.glide_to(nose, seconds) }
+}
+
 fn show(colony: World, canvas: HTMLCanvasElement) {
   graphics.resize_to_display(canvas)
   @lens.resize(vec2(F32(canvas.client_width), F32(canvas.client_height)), clear: clear_corner())
   scene.draw(canvas, colony, @round.followed, @lens.view())
   @census = Census.of(colony)
+  @is_guiding = colony.mothers.guided() is not none
   @told = @round.followed.map(id => Story.of(colony, id))
 }
 

@@ -48,7 +48,9 @@ pub spec fn Mothers.all_remember(self, since: Mothers) -> Bool {
 pub spec fn Mothers.all_obey(self, since: Mothers) -> Bool {
   every one in @ashore {
     (any was in since.ashore { one.id() == was.id() and one.obeys(was) })
-      or (one.id() == since.at_sea.first() and one.errand is :returning | :calling and one.tapped() is none)
+      or (one.id() == since.at_sea.first()
+        and one.errand is :returning | :calling
+        and one.tapped() is none)
   }
 }
 

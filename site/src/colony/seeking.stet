@@ -34,7 +34,9 @@ pub fn step(edit seeker: Mother, edit young: Pups, supply: Milk, seconds: F32) {
 
   // A guided mother sniffs just once for each tap, since a sniff that's over isn't begun again.
   claim seeker.obeys(was)
-  claim if was.is_sniffing() and seeker.is_sniffing() { was.errand == seeker.errand and not (was.elapsed > 0.8) }
+  claim if was.is_sniffing() and seeker.is_sniffing() {
+    was.errand == seeker.errand and not (was.elapsed > 0.8)
+  }
 
   // She forgets her rejections only after a rest, and rests only when she has run out of answers.
   claim (was.errand == :resting and seeker.errand == :returning)

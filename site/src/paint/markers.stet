@@ -24,18 +24,20 @@ pub fn draw(edit pass: RenderPass, colony: World, id: Family, shot: Shot) {
 }
 
 fn of_family(colony: World, id: Family, time: F32) -> List<Marker> {
-  var marks: List<Marker> = [
-    Marker {
+  var marks = List<Marker>()
+  is_with_pup = colony.mothers.find(id) is some(one) and one.is_with_pup()
+  if not is_with_pup and colony.mothers.guided() != id {
+    marks.push(Marker {
       shape: :circle,
       at: colony.pups.all[id].body.at,
       radius: 0.55,
       color: gold * (1 + sin(time * 4) * 0.2),
-    },
-  ]
+    })
+  }
+
   parent = colony.mothers.find(id) else return marks
   marks.push(Marker { shape: :circle, at: parent.body.at, radius: 1.1, color: rings.color_of(id) })
-  if parent.is_with_pup() { return marks[1..] }
-  if parent.errand == :leaving { return marks }
+  if is_with_pup or parent.errand == :leaving { return marks }
 
   marks.push(Marker { shape: :diamond, at: parent.meeting_place, radius: 0.35, color: white })
   for stranger in parent.search.rejected {

@@ -1,0 +1,97 @@
+// Guiding a mother from the page. colony/guidance.tests has what she does with each tap.
+import test_tabs { css, role, wait }
+import ./viewer { Viewer }
+
+with test_tabs
+
+const how_to_play = "Tap a ring that matches her call, or sand to call again."
+
+fn name_on_card(seen: Viewer) -> Text { seen.tab.texts(css("aside h2")).join("") }
+
+fn legend(seen: Viewer) -> List<Text> { seen.tab.texts(css(".legend li")) }
+
+// Only a guided mother's card has a clock.
+fn has_clock(seen: Viewer) -> Bool { seen.tab.count(role(:timer)) == 1 }
+
+test "a viewer guides a mother past a stranger to her pup, and then goes on to the next" {
+  set_time_limit(12m)
+  var seen = Viewer()
+  due = seen.twin.mothers.at_sea[0]
+  expect seen.begin_guiding() == due and name_on_card(seen) == story.name(due)
+  called_at = seen.twin.time - 1.7
+  expect seen.tab.has_text(css(".hint"), how_to_play)
+  seen.pass(30)
+  expect legend(seen) == ["71 s left", "last met", "0 ruled out"]
+  expect seen.tab.is_visible("She waits. Which one sounds like her?")
+
+  stranger = seen.her().search.leads.filter(pup => pup != due)[0]
+  seen.send_to(stranger)
+  expect legend(seen)[2] == "1 ruled out"
+  seen.steer(seen.twin.pups.all[stranger].body.at)
+  expect seen.tab.texts(css(".hint")) == ["She has ruled that one out."]
+  seen.pass(19)
+  expect seen.tab.texts(role(:status)) == ["She has ruled that one out."]
+  seen.pass(2)
+  expect seen.tab.has_text(css(".hint"), how_to_play)
+
+  // The page's clock runs on during a pause, and the colony's doesn't.
+  seen.tab.press("p")
+  wait(5s)
+  seen.tab.press("p")
+  seen.reunite()
+  seconds = (seen.twin.time - called_at).floor().to_int_clamped()
+  result = ["Found in {seconds} s, after 1 stranger. Best: {seconds} s"]
+  expect seen.tab.texts(css(".result")) == result and not has_clock(seen)
+
+  seen.pass_until(colony => colony.mothers.guided() is none)
+  expect name_on_card(seen) == story.name(due) and seen.tab.texts(css(".result")) == result
+  expect seen.tab.has_text(css(".hint"), "Tap the beach to guide the next mother")
+  seen.tab.press("f")
+  expect name_on_card(seen) == story.name(seen.guide_next())
+  expect has_clock(seen) and seen.tab.count(css(".result")) == 0
+}
+
+test "Surf and Bull leave her guided, and Another, Follow, M and closing the card hand her back" {
+  set_time_limit(6m)
+  var seen = Viewer()
+  seen.tab.press("g")
+  first = seen.guide_next()
+  seen.pass(30)
+  for tool in ["Bull", "Guide", "Surf"] {
+    seen.tab.click(tool)
+    expect name_on_card(seen) == story.name(first) and has_clock(seen)
+  }
+
+  seen.tab.click("Another")
+  second = seen.guide_next()
+  expect second != first and name_on_card(seen) == story.name(second) and has_clock(seen)
+  seen.tab.click("Follow")
+  expect name_on_card(seen) == story.name(second) and legend(seen)[0] == "her pup"
+
+  // Once she's only followed, Another is as it always was.
+  seen.tab.click("Another")
+  expect not has_clock(seen)
+  seen.tab.click("Guide")
+  expect has_clock(seen)
+  seen.tab.press("m")
+  expect not has_clock(seen)
+  _ = seen.tap(seen.lens.center)
+  expect has_clock(seen)
+  seen.tab.click("Stop following")
+  expect seen.tab.has_text(css(".hint"), "Tap the beach to guide the next mother")
+}
+
+test "G sends her to the middle of the view, once the pause is over, and About explains it" {
+  set_time_limit(6m)
+  var seen = Viewer()
+  _ = seen.begin_guiding()
+  seen.tab.click("Pause")
+  for _ in 0..2 { seen.tab.press("down") }
+  seen.tab.press("g")
+  expect seen.tab.has_text(css(".doing"), "She waits.")
+  seen.tab.click("Play")
+  wait(200ms)
+  expect seen.tab.is_visible("She goes to call from there.")
+  seen.tab.click("About")
+  expect seen.tab.has_text(css("dialog"), "With Guide, you do the listening.")
+}
