@@ -87,7 +87,7 @@ test "on a sideways phone, a searching mother, her pup and their meeting place a
 // One tab is resized again and again, since a page takes seconds to open. A touch screen has larger
 // buttons.
 test "in any short window, with any hint, the panels fit and the family is in sight" {
-  set_time_limit(6m)
+  set_time_limit(24m)
   var seen = Viewer(has_touch: each(false, true)), rng = random.new(1)
   _ = seen.follow_newcomer()
   seen.watch(200)

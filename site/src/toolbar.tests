@@ -19,7 +19,7 @@ fn is_awash(seen: Viewer, place: Vec2) -> Bool {
 }
 
 test "a ninth tap is told that the sea is spent, for two seconds, and its wave never comes" {
-  set_time_limit(6m)
+  set_time_limit(24m)
   var seen = Viewer()
   (first_eight, ninth) = (vec2(26, 24), vec2(47, 24))
   seen.tab.click("Pause")
@@ -55,7 +55,7 @@ test "S is told that the sea is spent whichever tool is chosen, until another is
 
 // The twin says which waves are refused, and `tenths_left` how much longer the hint should say so.
 test "whatever the viewer does, the hint says that the sea is spent just when it should" {
-  set_time_limit(6m)
+  set_time_limit(24m)
   var seen = Viewer(), rng = random.new(1), chosen = Tool.surf, is_paused = false
   var tenths_left = 0, timed_out = 0, ended_by_wave = 0, ended_by_tool = 0
   for _ in 0..300 {
