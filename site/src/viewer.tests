@@ -10,7 +10,13 @@ import ./rules/family { Family }
 
 // The page always begins with the same colony. So a test keeps a twin of the colony and of the
 // camera, which say where in the picture each thing should be.
-pub data Viewer { tab: BrowserTab, twin: World, lens: Camera, followed: Family? = none }
+pub data Viewer {
+  tab: BrowserTab,
+  twin: World,
+  lens: Camera,
+  followed: Family? = none,
+  is_dragged: Bool = false,
+}
 
 pub fn Viewer.new(width: Int = 960, height: Int = 600, has_touch: Bool = false) -> Viewer {
   tab = open_blank_tab()
@@ -49,6 +55,7 @@ fn Viewer.step_twin(edit self, tenths: Int) {
 }
 
 fn Viewer.keep_up(edit self) {
+  if @is_dragged { return }
   if @twin.mothers.guided() is not none {
     return @lens.glide_to(@twin.mothers.guided_ashore()?.nose() else return, 0.1)
   }
@@ -154,6 +161,7 @@ pub fn Viewer.look_closely_at(edit self, place: Vec2) {
   @tab.pointer_down()
   @tab.point_at(css("canvas"), 480.0, 300.0)
   @tab.pointer_up()
+  @is_dragged = true
   @lens.move(gestures.Motion { x: 480.0, y: 300.0, dx: 480.0 - from.x, dy: 300.0 - from.y })
   @scroll(-2000.0)
 }

@@ -13,7 +13,9 @@ fn after_first_call(answering: Int) -> Stage {
   stage
 }
 
-fn run_to(edit stage: Stage, errand: Errand) { stage.run_until(now => now.her().errand == errand) }
+pub fn run_to(edit stage: Stage, errand: Errand) {
+  stage.run_until(now => now.her().errand == errand)
+}
 
 fn run_for(edit stage: Stage, seconds: F64) {
   end = stage.colony.time + seconds
@@ -30,7 +32,7 @@ fn begin_sniffing(edit stage: Stage, pup: Family) {
   run_to(edit stage, :sniffing(pup))
 }
 
-fn sniff(edit stage: Stage, pup: Family) {
+pub fn sniff(edit stage: Stage, pup: Family) {
   begin_sniffing(edit stage, pup)
   stage.run_until(now => not now.her().is_sniffing())
 }

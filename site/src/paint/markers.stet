@@ -2,6 +2,7 @@
 import gpu
 import graphics { RenderPass }
 import shading { Quad, Rgb, Rgba, Vec2, sin, smoothstep, srgb, white }
+import ../colony/seeking
 import ../colony/world { World }
 import ../rules/family { Family }
 import ./light { Shot }
@@ -10,7 +11,7 @@ import ./rings
 const gold: Rgb = srgb(0xffd24d)
 const half_line: F32 = 0.028
 
-type Shape = circle | diamond | cross
+type Shape = circle | diamond | cross | earshot
 
 data Marker { shape: Shape, at: Vec2, radius: F32, color: Rgb }
 
@@ -39,6 +40,10 @@ fn of_family(colony: World, id: Family, time: F32) -> List<Marker> {
   marks.push(Marker { shape: :circle, at: parent.body.at, radius: 1.1, color: rings.color_of(id) })
   if is_with_pup or parent.errand == :leaving { return marks }
 
+  for at in parent.guidance?.calls else [] {
+    marks.push(Marker { shape: :earshot, at, radius: seeking.earshot, color: rings.color_of(id) })
+  }
+
   marks.push(Marker { shape: :diamond, at: parent.meeting_place, radius: 0.35, color: white })
   for stranger in parent.search.rejected {
     marks.push(Marker {
@@ -56,9 +61,13 @@ fn of_family(colony: World, id: Family, time: F32) -> List<Marker> {
 fn Marker.color_at(self, at: Vec2, shot: Shot) -> Rgba {
   offset = (at - @at).abs()
   distance = match @shape {
-    :circle => (offset.length() - @radius).abs()
+    :circle | :earshot => (offset.length() - @radius).abs()
     :diamond => (offset.x + offset.y - @radius).abs() * 0.7
     :cross => (offset - min((offset.x + offset.y) / 2, @radius)).length()
+  }
+
+  if @shape == :earshot {
+    return @color.opaque() * (shot.coverage(distance - half_line) * 0.2)
   }
 
   edge = light.shadow.opaque() * (smoothstep(0.13, 0, distance) * 0.6)

@@ -19,8 +19,16 @@ const pitch_colors: [u32; voice.pitch_count] = [
 
 const pitch_light: List<Rgb> = pitch_colors.map(srgb)
 
-// The rhythm goes around the ring `repeats` times.
-data Ring { at: Vec2, radius: F32, thickness: F32, color: Rgba, rhythm: u32, repeats: F32 }
+// The rhythm goes around the ring `repeats` times, from `lead` beats before its right side.
+data Ring {
+  at: Vec2,
+  radius: F32,
+  thickness: F32,
+  color: Rgba,
+  rhythm: u32,
+  repeats: F32,
+  lead: F32 = 0,
+}
 
 pub fn draw(edit pass: RenderPass, colony: World, shot: Shot) {
   pass.draw_quads(
@@ -31,12 +39,55 @@ pub fn draw(edit pass: RenderPass, colony: World, shot: Shot) {
   )
 }
 
+// The rings that a guided mother's answers wear. Each lies on a dark band, so that it's clear on
+// anything, and the bands go first, so that none hides a neighbor's ring.
+pub fn draw_worn(edit pass: RenderPass, colony: World, shot: Shot) {
+  rings = gpu.Buffer.of(worn(colony))
+  pass.draw_quads(
+    rings,
+    :alpha,
+    ring => Quad.square(ring.at, ring.radius + ring.thickness * 4),
+    (pixel, ring) => {
+      off_line = ((pixel.position_2d() - ring.at).length() - ring.radius).abs()
+      light.shadow.with_alpha(shot.coverage(off_line - ring.thickness * 2.4) * 0.98)
+    },
+  )
+  pass.draw_quads(
+    rings,
+    :alpha,
+    ring => Quad.square(ring.at, ring.radius + ring.thickness * 4),
+    (pixel, ring) => {
+      ring.color.rgb().with_alpha(shot.coverage(ring.distance_to_beat(pixel.position_2d())))
+    },
+  )
+}
+
+// Like the crosses, these aren't marked while she lies with her pup.
+fn wearers(colony: World) -> List<Family> {
+  guided = colony.mothers.guided_ashore() else return []
+  if guided.is_with_pup() { [] } else { guided.search.leads }
+}
+
+// As on the card, the middle of the first beat is at the right.
+fn worn(colony: World) -> List<Ring> {
+  wearers(colony).map(id => Ring {
+    at: colony.pups.all[id].body.at,
+    radius: 0.5,
+    thickness: 0.033,
+    color: color_of(id).opaque(),
+    rhythm: Voice.of(id).rhythm,
+    repeats: 2,
+    lead: 0.5,
+  })
+}
+
 pub fn color_of(id: Family) -> Rgb { pitch_light[Voice.of(id).pitch] }
 
 fn sounding(colony: World) -> List<Ring> {
   var rings = List<Ring>()
+  still = wearers(colony)
   for id, one in colony.pups.all {
-    if 0 < one.since_cry < pup.cry_seconds {
+    if 0 < one.since_cry < pup.cry_seconds and not still.has(Family(id)) {
       rings.push(
         Ring.of(id, one.body.ahead(0.3), one.since_cry / pup.cry_seconds, 0.65, repeats: 2)
       )
@@ -92,15 +143,19 @@ fn Ring.of(id: Family, at: Vec2, progress: F32, widest: F32, repeats: F32) -> Ri
 }
 
 fn Ring.color_at(self, at: Vec2, shot: Shot) -> Rgba? {
-  offset = at - @at
-  off_line = offset.length() - @radius
-  if off_line.abs() > @thickness * 4 { return none }
+  if ((at - @at).length() - @radius).abs() > @thickness * 4 { return none }
 
-  beat = fract(offset.y.atan2(offset.x) / tau * @repeats) * beat_count
+  distance = @distance_to_beat(at)
+  halo = smoothstep(@thickness * 3, -@thickness, distance) * 0.25
+  @color.rgb().with_alpha(@color.a * max(shot.coverage(distance), halo))
+}
+
+// The distance to the nearest dot or dash, which is negative inside it.
+fn Ring.distance_to_beat(self, at: Vec2) -> F32 {
+  offset = at - @at
+  beat = fract(offset.y.atan2(offset.x) / tau * @repeats + @lead / beat_count) * beat_count
   is_long = (@rhythm >> beat.to_int_clamped(0, beat_count - 1)) & 1 == 1
   beat_length = @radius * tau / (@repeats * beat_count)
   past_end = max((fract(beat) - 0.5).abs() - (if is_long { 0.27 } else { 0 }), 0) * beat_length
-  distance = vec2(past_end, off_line).length() - @thickness
-  halo = smoothstep(@thickness * 3, -@thickness, distance) * 0.25
-  @color.rgb().with_alpha(@color.a * max(shot.coverage(distance), halo))
+  vec2(past_end, offset.length() - @radius).length() - @thickness
 }

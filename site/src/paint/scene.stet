@@ -37,5 +37,6 @@ pub fn draw(canvas: HTMLCanvasElement, colony: World, followed: Family?, view: C
     warmth.draw_glow(edit pass, colony.reunions.warm)
     rings.draw(edit pass, colony, shot)
     if followed is some(id) { markers.draw(edit pass, colony, id, shot) }
+    rings.draw_worn(edit pass, colony, shot)
   })
 }

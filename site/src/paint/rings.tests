@@ -1,0 +1,59 @@
+import shading { direction }
+import test_tabs { TestColor, css }
+import ../viewer { Viewer }
+
+with test_tabs
+
+// Each of the card's sixteen strokes, as its angle in radians and whether it's a dash.
+fn beats_on_card(seen: Viewer) -> List<(F32, Bool)> {
+  List.filled_by(16, k => {
+    line = css(".voice line:nth-of-type({k + 1})")
+    degrees =
+      seen.tab.attribute(line, "transform")?.replace("rotate(", "").replace(")", "").to_float()
+    half_length = seen.tab.attribute(line, "y2")?.to_float() else panic("it has no length")
+    (F32(degrees else panic("it isn't turned")) / 360 * tau, half_length > 0.5)
+  })
+}
+
+fn is_card_color(seen: Viewer, color: TestColor) -> Bool {
+  stroke = seen.tab.attribute(css(".voice"), "stroke") else panic("it has no color")
+  parts = stroke
+    .replace("rgb(", "")
+    .replace(")", "")
+    .split(' ')
+    .list()
+    .filter_map(part => part.to_float())
+  (parts[0] - F64(color.r)).abs()
+      + (parts[1] - F64(color.g)).abs()
+      + (parts[2] - F64(color.b)).abs()
+    < 6.0
+}
+
+// Where two rings cross, neither can be read, but each has its rhythm twice.
+test "her own pup wears just the color, dots and dashes of her card, the same way up" {
+  set_time_limit(12m)
+  var seen = Viewer()
+  id = seen.begin_guiding()
+  while not seen.her().search.leads.has(id) { seen.send_to(id) }
+  seen.pass(20)
+  seen.look_closely_at(seen.twin.pups.all[id].body.at)
+  seen.watch(1)
+
+  at = seen.twin.pups.all[id].body.at
+  others = worn(seen.twin).filter(ring => ring.at != at)
+  expect others.size == seen.her().search.leads.size - 1
+  var read_beats = Set<Int>()
+  for k, (angle, is_dash) in beats_on_card(seen) {
+    middle = at + direction(angle) * 0.5
+    if others.any(ring => ((middle - ring.at).length() - 0.5).abs() < 0.12) { continue }
+    expect is_card_color(seen, seen.color_at(middle))
+    for side in [F32(-0.11), 0.11] {
+      end = seen.color_at(at + direction(angle + side) * 0.5)
+      expect if is_dash { is_card_color(seen, end) } else { end.g < 70 }
+    }
+
+    read_beats.add(k % 8)
+  }
+
+  expect read_beats.size == 8
+}
