@@ -26,7 +26,7 @@ aside { position: fixed; top: 1rem; right: 1rem; display: grid; gap: 0.4rem; wid
 .guided .voice { width: 3rem; }
 .doing { margin: 0.1rem 0; font-size: 0.85rem; }
 .result { margin: 0; font-size: 0.8rem; color: #b9c2d9; }
-.result b { color: #ffd24d; }
+.result b { display: inline-block; color: #ffd24d; }
 .result span { white-space: nowrap; }
 .milk { display: grid; grid-template-columns: 4.5rem 1fr 4.2rem; align-items: center; font-size: 0.8rem; color: #b9c2d9; }
 .milk div { height: 0.45rem; border-radius: 1rem; background: rgb(255 255 255 / 0.12); }

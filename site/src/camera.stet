@@ -10,12 +10,14 @@ const least_room: F32 = 1.2
 
 // `span` is the side of a square with the same area as the view, in meters, so that a phone and a
 // wide screen show about as many seals. `window` is in CSS pixels, and so is `clear`. If the
-// panels take the window's right and bottom, that's the size of the corner that they leave.
+// panels take the window's right and bottom, that's the size of the corner that they leave. They
+// may take the `top` pixels of that as well.
 pub type Camera {
   pub readonly center: Vec2,
   span: F32,
   pub readonly window: Vec2,
   clear: Vec2? = none,
+  top: F32 = 0,
 }
 
 pub fn Camera.new() -> Camera {
@@ -33,9 +35,10 @@ pub fn Camera.place_under(self, pixel: Vec2) -> Vec2 {
   @center + (pixel - @window / 2) * @meters_per_pixel()
 }
 
-pub fn Camera.resize(edit self, window: Vec2, clear: Vec2? = none) {
+pub fn Camera.resize(edit self, window: Vec2, clear: Vec2? = none, top: F32 = 0) {
   @window = window.max(vec2(1, 1))
   @clear = clear.map(size => size.max(vec2(1, 1)))
+  @top = top
   @keep_on_beach()
 }
 
@@ -51,25 +54,31 @@ pub fn Camera.move(edit self, motion: Motion) {
 
 // Brings a place toward the middle of what's clear.
 pub fn Camera.glide_to(edit self, place: Vec2, seconds: F32) {
-  covered = @window - (@clear else @window)
+  covered = @window - (@clear else @window) - vec2(0, @top)
   @center = @center.mix(place + covered / 2 * @meters_per_pixel(), seconds * 1.5)
   @keep_on_beach()
 }
 
-// Glides and zooms toward a view that has both places in the clear, with room around them.
-pub fn Camera.frame(edit self, a: Vec2, b: Vec2, seconds: F32) {
-  @span += (@meters_per_pixel_for(a, b) * (@window.x * @window.y).sqrt() - @span) * seconds * 0.7
+// Glides and zooms toward a view that has both places in the clear, with `room` meters to spare.
+pub fn Camera.frame(edit self, a: Vec2, b: Vec2, seconds: F32, room: F32 = 11) {
+  wanted = @meters_per_pixel_for(a, b, room) * (@window.x * @window.y).sqrt()
+  @span += (wanted - @span) * seconds * 0.7
   @glide_to(a.mix(b, 0.5), seconds)
 }
 
-fn Camera.meters_per_pixel_for(self, a: Vec2, b: Vec2) -> F32 {
-  roomy = ((a - b).abs() + 11) / (@clear else @window)
+fn Camera.meters_per_pixel_for(self, a: Vec2, b: Vec2, room: F32) -> F32 {
+  open = ((@clear else @window) - vec2(0, @top)).max(vec2(1, 1))
+  roomy = ((a - b).abs() + room) / open
   clear = @clear else return max(roomy.x, roomy.y)
 
   // The view can't slide past the beach's edge to get them out from under a panel. So near an edge
   // it zooms in until the beach beyond them fills that panel, as long as they both still fit.
-  beyond = (beach.size - a.max(b) - least_room) / (@window - clear).max(vec2(1, 1))
-  snug = ((a - b).abs() + 2 * least_room) / clear
+  var beyond = (beach.size - a.max(b) - least_room) / (@window - clear).max(vec2(1, 1))
+  if @top > 0 {
+    beyond.y = min(beyond.y, (min(a.y, b.y) - least_room) / @top)
+  }
+
+  snug = ((a - b).abs() + 2 * least_room) / open
   max(min(max(roomy.x, roomy.y), min(beyond.x, beyond.y)), max(snug.x, snug.y))
 }
 

@@ -35,7 +35,7 @@ test "a camera that frames two places comes to show both, on a phone too" {
 
 // Whether a seal at this place is in the corner that the panels leave.
 fn Camera.shows_in_the_clear(self, place: Vec2) -> Bool {
-  (first, last) = (@place_under(vec2(0, 0)), @place_under(@clear else @window))
+  (first, last) = (@place_under(vec2(0, @top)), @place_under(@clear else @window))
   first.x < place.x - 0.7
     and first.y < place.y - 0.7
     and place.x + 0.7 < last.x
@@ -64,6 +64,24 @@ test "a pair who are far apart are framed in the clear" {
   camera.resize(vec2(568, 260), clear: vec2(320, 180))
   for _ in 0..600 { camera.frame(mother_at, pup_at, 1.0 / 60) }
   expect camera.shows_in_the_clear(mother_at) and camera.shows_in_the_clear(pup_at)
+}
+
+// The card ends and the hint begins at these heights in the real page.
+test "under a card at the top, a mother is framed in the clear, from the grass to the sea" (
+  x: u8,
+  y: u8,
+) {
+  (window, top, bottom) =
+    each((vec2(320, 568), 189, 445), (vec2(390, 800), 189, 680), (vec2(1280, 800), 197, 709))
+  at = beach.on_sand(vec2(F32(x) / 255 * 72, F32(y) / 255 * 36))
+  var camera = Camera()
+  camera.resize(window, clear: vec2(window.x, F32(bottom)), top: F32(top))
+  for _ in 0..600 { camera.frame(at, at, 1.0 / 60, room: 8.4) }
+
+  // Even in the closest view the card hides the top 3.1 meters, which may take in a part of her.
+  expect camera.shows_in_the_clear(vec2(at.x, max(at.y, 3.85)))
+  expect camera.place_under(vec2(0, F32(top))).y < at.y - 0.3
+  expect_only_beach(camera)
 }
 
 test "after a zoom, gliding keeps that zoom and brings a place to the middle of what's clear" {

@@ -1,6 +1,6 @@
 // Where the panels lie in a window, and whether the followed family can be seen past them.
 import random
-import shading { Vec2, vec2 }
+import shading { Vec2, direction, vec2 }
 import test_tabs { BoundingBox, BrowserTab, css }
 import ./following
 import ./story
@@ -164,4 +164,33 @@ test "the four tools and a guided mother's card fit any window, with or without 
   seen.tab.click("Another")
   expect seen.tab.count(css(".result")) == 0 and seen.tab.is_visible("75 s left")
   expect_to_fit_every_window(edit seen)
+}
+
+test "once the view has settled, a guided mother and every ring are clear of the panels" {
+  set_time_limit(12m)
+  (width, height, least_radius) = each((1280, 800, 28), (320, 568, 14), (568, 260, 8))
+  var seen = Viewer(width, height, has_touch: width < 1000)
+  id = seen.begin_guiding()
+  seen.pass(50)
+  expect_panels_to_fit(seen)
+
+  nose = seen.her().nose()
+  answers = seen.her().search.leads.map(pup => seen.twin.pups.all[pup].body.at)
+  expect answers.size > 1 and answers.all(at => is_in_sight(seen, at))
+  expect is_in_sight(seen, seen.her().body.at)
+  expect List
+    .filled_by(8, k => nose + direction(F32(k) * 0.785) * 3.3)
+    .all(at => is_in_sight(seen, at))
+  expect seen.pixel_of(nose + 0.5).x - seen.pixel_of(nose).x > F32(least_radius)
+
+  // That goes by the twin's camera. The page's agrees if taps on the edges of a cross find it, and
+  // it stays where it is while the hint says so.
+  stranger = seen.her().search.leads.filter(pup => pup != id)[0]
+  seen.send_to(stranger)
+  seen.pass(40)
+  for k in 0..4 {
+    seen.steer(seen.twin.pups.all[stranger].body.at + direction(F32(k) * 1.57) * 0.5)
+    seen.pass(15)
+    expect seen.tab.texts(css(".hint")) == ["She has ruled that one out."]
+  }
 }

@@ -57,7 +57,8 @@ fn Viewer.step_twin(edit self, tenths: Int) {
 fn Viewer.keep_up(edit self) {
   if @is_dragged { return }
   if @twin.mothers.guided() is not none {
-    return @lens.glide_to(@twin.mothers.guided_ashore()?.nose() else return, 0.1)
+    nose = @twin.mothers.guided_ashore()?.nose() else return
+    return @lens.frame(nose, nose, 0.1, room: following.guiding_room)
   }
 
   (mother_at, pup_at) = following.places(@twin, @followed else return)
@@ -72,11 +73,17 @@ pub fn Viewer.resize(edit self, width: Int, height: Int) {
   wait(8s)
 }
 
-// In a short window, a family is framed to the left of its card and above the hint.
+// In a short window, a family is framed to the left of its card and above the hint. In any other, a
+// guided mother is framed between the two.
 fn Viewer.fit_lens(edit self, window: Vec2) {
-  if window.y > 512 or window.y >= window.x { return @lens.resize(window) }
+  is_short = window.y <= 512 and window.y < window.x
+  if not is_short and @twin.mothers.guided() is none { return @lens.resize(window) }
   (card, hint) = (@tab.bounding_box(css("aside")), @tab.bounding_box(css(".hint")))
-  @lens.resize(window, clear: vec2(F32(card.x), F32(hint.y)))
+  if is_short {
+    @lens.resize(window, clear: vec2(F32(card.x), F32(hint.y)))
+  } else {
+    @lens.resize(window, clear: vec2(window.x, F32(hint.y)), top: F32(card.y + card.height))
+  }
 }
 
 // Only the last frame is drawn, since the test's GPU is slow.
@@ -135,9 +142,12 @@ pub fn Viewer.her(self) -> read Mother {
 
 pub fn Viewer.steer(edit self, place: Vec2) { _ = @twin.steer(@tap(place)) }
 
-// Taps a pup, and lets time pass until she has sniffed it or called from there.
+// Taps a pup, or the sand on the way to one that's out of sight, and lets time pass until she has
+// sniffed or called.
 pub fn Viewer.send_to(edit self, pup: Family) {
-  @steer(@twin.pups.all[pup].body.at)
+  nose = @her().nose()
+  way = @twin.pups.all[pup].body.at - nose
+  @steer(nose + way * min(3.8 / way.length(), 1))
   @pass_until(colony => colony.mothers.guided_ashore()?.errand is some(:waiting | :nursing))
 }
 

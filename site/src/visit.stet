@@ -23,7 +23,8 @@ pub type Refusal = sea_spent | ruled_out
 // The loop owns the colony, so handlers leave their requests for it.
 type Request = tap(tool: Tool, place: Vec2) | newcomer | start_guiding | hand_back
 
-// How the camera keeps up with the followed family. A zoom or a drag takes that much control back.
+// How the camera keeps up with the followed family, where `both` is a guided mother and her
+// earshot. A zoom or a drag takes that much control back.
 type Tracking = both | mother | off
 
 // How many tenths of a second the colony has run when a visit opens. It's a port so that a test can
@@ -187,16 +188,39 @@ fn keep_up(colony: World, seconds: F32) {
 // The view stays where it is until she lands, and never goes by where her pup is.
 fn keep_up_with_guided(colony: World, seconds: F32) {
   nose = colony.mothers.guided_ashore()?.nose() else return
-  if @tracking != :off { @lens.glide_to(nose, seconds) }
+  match @tracking {
+    :both => @lens.frame(nose, nose, seconds, room: following.guiding_room)
+    :mother => @lens.glide_to(nose, seconds)
+    :off => {}
+  }
 }
 
 fn show(colony: World, canvas: HTMLCanvasElement) {
   graphics.resize_to_display(canvas)
-  @lens.resize(vec2(F32(canvas.client_width), F32(canvas.client_height)), clear: clear_corner())
+  @is_guiding = colony.mothers.guided() is not none
+  fit_lens(vec2(F32(canvas.client_width), F32(canvas.client_height)))
   scene.draw(canvas, colony, @round.followed, @lens.view())
   @census = Census.of(colony)
-  @is_guiding = colony.mothers.guided() is not none
   @told = @round.followed.map(id => Story.of(colony, id))
+}
+
+// A guided mother's answers have to be tapped, so she's kept clear of the panels in any window.
+fn fit_lens(window: Vec2) {
+  // A refusal may take fewer lines than the hint, and the view isn't to move for that.
+  if @is_guiding and @refusal is not none and window == @lens.window { return }
+
+  corner = clear_corner()
+  if @is_guiding and corner is none and clear_band() is some((top, bottom)) {
+    @lens.resize(window, clear: vec2(window.x, bottom), top: top)
+  } else {
+    @lens.resize(window, clear: corner)
+  }
+}
+
+// From the bottom of the card to the top of the hint.
+fn clear_band() -> (F32, F32)? {
+  (card, footer) = (try page.rect("aside"), try page.rect("footer"))
+  (F32(card.y + card.height), F32(footer.y))
 }
 
 // In a short window, style.css puts the card beside the hint and the tools. This is then the size

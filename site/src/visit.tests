@@ -34,9 +34,9 @@ test "a viewer guides a mother past a stranger to her pup, and then goes on to t
   seen.pass(2)
   expect seen.tab.has_text(css(".hint"), how_to_play)
 
-  // The page's clock runs on during a pause, and the colony's doesn't.
+  // Eight seconds pass on the page's clock, and none on the colony's.
   seen.tab.press("p")
-  wait(5s)
+  seen.resize(960, 600)
   seen.tab.press("p")
   seen.reunite()
   seconds = (seen.twin.time - called_at).floor().to_int_clamped()
@@ -86,7 +86,7 @@ test "G sends her to the middle of the view, once the pause is over, and About e
   var seen = Viewer()
   _ = seen.begin_guiding()
   seen.tab.click("Pause")
-  for _ in 0..2 { seen.tab.press("down") }
+  for _ in 0..3 { seen.tab.press("left") }
   seen.tab.press("g")
   expect seen.tab.has_text(css(".doing"), "She waits.")
   seen.tab.click("Play")

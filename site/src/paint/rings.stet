@@ -40,9 +40,10 @@ pub fn draw(edit pass: RenderPass, colony: World, shot: Shot) {
 }
 
 // The rings that a guided mother's answers wear. Each lies on a dark band, so that it's clear on
-// anything, and the bands go first, so that none hides a neighbor's ring.
-pub fn draw_worn(edit pass: RenderPass, colony: World, shot: Shot) {
-  rings = gpu.Buffer.of(worn(colony))
+// anything, and the bands go first, so that none hides a neighbor's ring. `css_pixel` is
+// in meters.
+pub fn draw_worn(edit pass: RenderPass, colony: World, shot: Shot, css_pixel: F32) {
+  rings = gpu.Buffer.of(worn(colony, css_pixel))
   pass.draw_quads(
     rings,
     :alpha,
@@ -68,12 +69,14 @@ fn wearers(colony: World) -> List<Family> {
   if guided.is_with_pup() { [] } else { guided.search.leads }
 }
 
-// As on the card, the middle of the first beat is at the right.
-fn worn(colony: World) -> List<Ring> {
+// As on the card, the middle of the first beat is at the right. In a close view the rings draw in
+// around their pups, so that zooming untangles a huddle.
+fn worn(colony: World, css_pixel: F32) -> List<Ring> {
+  radius = (24 * css_pixel).clamp(0.28, 0.5)
   wearers(colony).map(id => Ring {
     at: colony.pups.all[id].body.at,
-    radius: 0.5,
-    thickness: 0.033,
+    radius,
+    thickness: radius * 0.062,
     color: color_of(id).opaque(),
     rhythm: Voice.of(id).rhythm,
     repeats: 2,

@@ -29,7 +29,7 @@ fn is_card_color(seen: Viewer, color: TestColor) -> Bool {
     < 6.0
 }
 
-// Where two rings cross, neither can be read, but each has its rhythm twice.
+// It lies in a huddle. Where two rings cross, neither can be read, but each has its rhythm twice.
 test "her own pup wears just the color, dots and dashes of her card, the same way up" {
   set_time_limit(12m)
   var seen = Viewer()
@@ -40,15 +40,17 @@ test "her own pup wears just the color, dots and dashes of her card, the same wa
   seen.watch(1)
 
   at = seen.twin.pups.all[id].body.at
-  others = worn(seen.twin).filter(ring => ring.at != at)
-  expect others.size == seen.her().search.leads.size - 1
+  radius: F32 = 0.28
+  others =
+    seen.her().search.leads.filter(pup => pup != id).map(pup => seen.twin.pups.all[pup].body.at)
+  expect others.any(other => (other - at).length() < 1)
   var read_beats = Set<Int>()
   for k, (angle, is_dash) in beats_on_card(seen) {
-    middle = at + direction(angle) * 0.5
-    if others.any(ring => ((middle - ring.at).length() - 0.5).abs() < 0.12) { continue }
+    middle = at + direction(angle) * radius
+    if others.any(other => ((middle - other).length() - radius).abs() < 0.06) { continue }
     expect is_card_color(seen, seen.color_at(middle))
     for side in [F32(-0.11), 0.11] {
-      end = seen.color_at(at + direction(angle + side) * 0.5)
+      end = seen.color_at(at + direction(angle + side) * radius)
       expect if is_dash { is_card_color(seen, end) } else { end.g < 70 }
     }
 

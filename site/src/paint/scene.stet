@@ -20,6 +20,7 @@ import ./warmth
 pub fn draw(canvas: HTMLCanvasElement, colony: World, followed: Family?, view: Camera2d) {
   frame = Frame.new(canvas)
   shot = Shot { view, pixel: view.size.y / F32(frame.height), time: F32(colony.time) }
+  css_pixel = view.size.y / F32(max(canvas.client_height, 1))
   frame.render_to_screen(black, (edit pass) => {
     pass.camera = view
     pass.fill(
@@ -37,6 +38,6 @@ pub fn draw(canvas: HTMLCanvasElement, colony: World, followed: Family?, view: C
     warmth.draw_glow(edit pass, colony.reunions.warm)
     rings.draw(edit pass, colony, shot)
     if followed is some(id) { markers.draw(edit pass, colony, id, shot) }
-    rings.draw_worn(edit pass, colony, shot)
+    rings.draw_worn(edit pass, colony, shot, css_pixel)
   })
 }
