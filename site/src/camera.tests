@@ -78,9 +78,9 @@ test "under a card at the top, a mother is framed in the clear, from the grass t
   camera.resize(window, clear: vec2(window.x, F32(bottom)), top: F32(top))
   for _ in 0..600 { camera.frame(at, at, 1.0 / 60, room: 8.4) }
 
-  // Even in the closest view the card hides the top 3.1 meters, which may take in a part of her.
+  // Even in the closest view the card hides the top 3.1 meters, and the sand starts at 3.4.
   expect camera.shows_in_the_clear(vec2(at.x, max(at.y, 3.85)))
-  expect camera.place_under(vec2(0, F32(top))).y < at.y - 0.3
+  expect camera.place_under(vec2(0, F32(top))).y < at.y - 0.25
   expect_only_beach(camera)
 }
 

@@ -9,10 +9,12 @@ import ../colony/reunions { Reunion }
 import ./light { Shot }
 import ./sand
 
-const heart: Rgb = srgb(0xffe9a8)
-const gold: Rgb = srgb(0xffbf5e)
-const coral: Rgb = srgb(0xf98f58)
-const rose: Rgb = srgb(0xf47c7c)
+// These are hardly lighter than the sand, so that a pale ring is as clear on a patch as off it.
+const heart: Rgb = srgb(0xca9278)
+const gold: Rgb = srgb(0xca866e)
+const coral: Rgb = srgb(0xc67c70)
+const rose: Rgb = srgb(0xb87a84)
+const spark: Rgb = srgb(0xffe9a8)
 
 const widest: F32 = 2.2
 const motes_each = 9
@@ -36,18 +38,14 @@ pub fn draw_glow(edit pass: RenderPass, warm: [Reunion]) {
     gpu.Buffer.of(warm.map(Patch.of)),
     :add,
     patch => patch.quad(),
-    (pixel, patch) => {
-      nearness = smoothstep(0.5, 0, (pixel.uv - 0.5).length())
-      coral.mix(gold, nearness)
-        .with_alpha(nearness * nearness * (0.05 + patch.flash) * patch.strength)
-    },
+    (pixel, patch) => patch.glow(smoothstep(0.5, 0, (pixel.uv - 0.5).length())),
   )
   pass.draw_quads(
     gpu.Buffer.of(warm.flat_map(motes_above)),
     :add,
     mote => Quad.square(mote.at, 0.16),
     (pixel, mote) => {
-      heart.with_alpha(smoothstep(0.5, 0, (pixel.uv - 0.5).length()).powi(5) * mote.brightness)
+      spark.with_alpha(smoothstep(0.5, 0, (pixel.uv - 0.5).length()).powi(5) * mote.brightness)
     },
   )
 }
@@ -65,6 +63,11 @@ fn Patch.of(reunion: Reunion) -> Patch {
 }
 
 fn Patch.quad(self) -> Quad { Quad.square(@at, @radius * 1.2) }
+
+// `nearness` is 1 in the middle, and 0 at the edge.
+fn Patch.glow(self, nearness: F32) -> Rgba {
+  coral.mix(gold, nearness).with_alpha(nearness * nearness * (0.04 + @flash * 0.08) * @strength)
+}
 
 // Three washes lie one inside another. Each is strongest at its edge, where the paint has pooled.
 fn Patch.color_at(self, at: Vec2, shot: Shot) -> Rgba {
@@ -90,6 +93,6 @@ fn motes_above(reunion: Reunion) -> List<Mote> {
     life = fract(reunion.age * (0.12 + luck * 0.14))
     at = reunion.at
       + direction(F32(k) * 2.4 + life * 1.5) * (0.3 + life.sqrt() * widest * (0.6 + luck * 0.5))
-    Mote { at, brightness: smoothstep(0, 0.1, life) * (1 - life) * reunion.warmth }
+    Mote { at, brightness: smoothstep(0, 0.1, life) * (1 - life) * reunion.warmth * 0.3 }
   })
 }
