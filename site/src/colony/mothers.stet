@@ -109,8 +109,38 @@ pub fn Mothers.step(edit self, edit young: Pups, edit supply: Milk, edit rng: Rn
   @until_next -= seconds
   if @until_next <= 0 and not @at_sea.is_empty() { @land_next(young, edit supply, edit rng) }
 
+  // Each mother is one who was ashore before, in the same place in the list, or is the new one.
+  spec were = old @ashore
+  spec landed = @ashore
+  prove landed.size >= were.size
+  prove every k, one in landed {
+    if k < were.size {
+      identical(one, were[k])
+    } else {
+      one.id() == old @at_sea.first()
+        and one.errand == :returning
+        and one.search.rejected.is_empty()
+        and one.tapped() is none
+    }
+  }
+
   @make_room(seconds)
   @run_errands(edit young, edit supply, seconds)
+  prove @ashore.size == landed.size
+  prove every k, one in @ashore { one.remembers(landed[k]) }
+  prove every k, one in @ashore { one.obeys(landed[k]) }
+  prove every k, one in @ashore {
+    if k < were.size { one.remembers(were[k]) and one.obeys(were[k]) }
+  }
+
+  prove every k, one in @ashore {
+    if k >= were.size {
+      one.search.rejected.is_empty() and one.errand is :returning | :calling
+    }
+  }
+
+  prove @all_remember(old self)
+  prove @all_obey(old self)
   @see_off()
 }
 
@@ -119,6 +149,13 @@ fn Mothers.run_errands(edit self, edit young: Pups, edit supply: Milk, seconds: 
   claim identical(@at_sea, old @at_sea) and identical(@ids_ashore(), (old self).ids_ashore())
   claim every k, one in @ashore { one.remembers((old @ashore)[k]) }
   claim every k, one in @ashore { one.obeys((old @ashore)[k]) }
+  claim every k, one in @ashore {
+    if (old @ashore)[k].errand == :returning {
+      one.errand is :returning | :calling
+        and one.search.rejected == (old @ashore)[k].search.rejected
+    }
+  }
+
   claim every id in 0..family_count {
     supply.loads[id] + supply.bellies[id] == (old supply.loads)[id] + (old supply.bellies)[id]
   }
@@ -134,6 +171,7 @@ fn Mothers.run_errands(edit self, edit young: Pups, edit supply: Milk, seconds: 
 fn Mothers.see_off(edit self) {
   claim if (old self).all_heed_their_noses() { @all_heed_their_noses() }
   claim if (old self).are_each_in_one_place() { @are_each_in_one_place() }
+  claim identical(@ashore, (old @ashore).filter(one => not one.is_gone()))
 
   proof each_goes_or_stays(@ashore)
   @at_sea.append(@ashore.filter(one => one.is_gone()).map(one => one.id()))
@@ -170,6 +208,9 @@ fn Mothers.land_next(edit self, young: Pups, edit supply: Milk, edit rng: Rng) {
 fn run_errand(edit one: Mother, edit young: Pups, edit supply: Milk, seconds: F32) {
   claim if (old one).heeds_her_nose() { one.heeds_her_nose() }
   claim one.id() == (old one).id() and one.remembers(old one) and one.obeys(old one)
+  claim if (old one).errand == :returning {
+    one.errand is :returning | :calling and one.search.rejected == (old one).search.rejected
+  }
 
   // The pup that she's beside when she gives milk is her own.
   claim supply.loads[one.id()] == (old supply.loads)[one.id()]
@@ -188,6 +229,10 @@ fn run_errand(edit one: Mother, edit young: Pups, edit supply: Milk, seconds: F3
 fn Mothers.make_room(edit self, seconds: F32) {
   claim if (old self).all_heed_their_noses() { @all_heed_their_noses() }
   claim identical(@at_sea, old @at_sea) and identical(@ids_ashore(), (old self).ids_ashore())
+  claim @ashore.size == (old @ashore).size
+  claim every k, one in @ashore {
+    identical(one, Mother { ..(old @ashore)[k], body: one.body })
+  }
 
   for i in 0..@ashore.size {
     if @ashore[i].is_sniffing() or @ashore[i].is_with_pup() { continue }

@@ -2,6 +2,7 @@
 import gpu
 import graphics { RenderPass }
 import shading { Quad, Rgb, Rgba, Vec2, sin, smoothstep, srgb, white }
+import ../colony/mother { Mother }
 import ../colony/seeking
 import ../colony/world { World }
 import ../rules/family { Family }
@@ -25,6 +26,13 @@ pub fn draw(edit pass: RenderPass, colony: World, id: Family, shot: Shot) {
 }
 
 fn of_family(colony: World, id: Family, time: F32) -> List<Marker> {
+  // While she's guided, the only pups that are marked are strangers whom she has ruled out.
+  claim if colony.mothers.guided() == id {
+    every mark in result {
+      colony.mothers.find(id) is some(one) and mark.is_known_to(one, colony)
+    }
+  }
+
   var marks = List<Marker>()
   is_with_pup = colony.mothers.find(id) is some(one) and one.is_with_pup()
   if not is_with_pup and colony.mothers.guided() != id {
@@ -55,6 +63,15 @@ fn of_family(colony: World, id: Family, time: F32) -> List<Marker> {
   }
 
   marks
+}
+
+spec fn Marker.is_known_to(self, parent: Mother, colony: World) -> Bool {
+  match @shape {
+    :circle => identical(@at, parent.body.at)
+    :diamond => identical(@at, parent.meeting_place)
+    :earshot => parent.guidance is some(guide) and (any at in guide.calls { identical(@at, at) })
+    :cross => any pup in parent.search.rejected { identical(@at, colony.pups.all[pup].body.at) }
+  }
 }
 
 // A dark edge keeps the line clear against foam and warm sand.
