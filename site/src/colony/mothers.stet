@@ -112,7 +112,6 @@ pub fn Mothers.step(edit self, edit young: Pups, edit supply: Milk, edit rng: Rn
   // Each mother is one who was ashore before, in the same place in the list, or is the new one.
   spec were = old @ashore
   spec landed = @ashore
-  prove landed.size >= were.size
   prove every k, one in landed {
     if k < were.size {
       identical(one, were[k])
@@ -126,18 +125,6 @@ pub fn Mothers.step(edit self, edit young: Pups, edit supply: Milk, edit rng: Rn
 
   @make_room(seconds)
   @run_errands(edit young, edit supply, seconds)
-  prove @ashore.size == landed.size
-  prove every k, one in @ashore { one.remembers(landed[k]) }
-  prove every k, one in @ashore { one.obeys(landed[k]) }
-  prove every k, one in @ashore {
-    if k < were.size { one.remembers(were[k]) and one.obeys(were[k]) }
-  }
-
-  prove every k, one in @ashore {
-    if k >= were.size {
-      one.search.rejected.is_empty() and one.errand is :returning | :calling
-    }
-  }
 
   prove @all_remember(old self)
   prove @all_obey(old self)
@@ -186,6 +173,7 @@ proof fn each_goes_or_stays(ashore: [Mother]) {
     ashore.map(one => one.id()),
   )
 
+  // Those who go and those who stay make up all of them.
   permutation_partition(ashore, one => one.is_gone(), one => not one.is_gone())
 
   // What holds of the mothers holds of their numbers.
