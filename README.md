@@ -31,7 +31,7 @@ She stays guided while you use Surf or Bull. **Another**, or F, hands her back a
 
 ### Proved
 
-These hold of the whole colony, whatever waves and bulls are sent. The state that they're about is kept in whole numbers, in site/src/rules. The compiler checks that the page has no other way to move milk, to sniff or to wipe a mother's memory than the functions that are proved.
+These hold of the whole colony, whatever waves and bulls are sent, and however a mother is guided. The state that they're about is kept in whole numbers, in site/src/rules. The compiler checks that the page has no other way to move milk, to sniff or to wipe a mother's memory than the functions that are proved.
 
 - A mother nurses only her own pup, and only after she has sniffed it since she last set off for their meeting place, as she does on landing, after a rest and when a meal is cut short. She doesn't set off for the sea before that. Both the sniff and each mouthful have to be within 70 cm. A sniff that ends with her own pup in that range always succeeds.
 - From landing to leaving, she never goes up to or sniffs a pup that she has rejected, unless she has rested since. Until then, its answers never put it back on her list to visit. A sniff that ends with a stranger in range always rejects it, and crosses just that pup off the list.
@@ -40,16 +40,21 @@ These hold of the whole colony, whatever waves and bulls are sent. The state tha
 - The milk that she loses is exactly what her pup gains, and no other family's milk changes. Every drop that was ever made is in a mother, in a pup, or digested, and no pup digests while its mother is lying with it.
 - Every mother is in just one place, at sea or ashore. None gains milk once she has landed.
 - When she recognizes her pup, the place where it's lying becomes their meeting place.
+- A guided mother goes up to a pup only by using up a tap on it, and sniffs only the pup that she has gone up to, once. She stays guided until she's handed back or sets off for the sea.
 
 These are proved of one function each. What the rest of the code gives it, and does with its answer, is only tested.
 
 - When a pair stop lying together, she goes back to sea if the meal is over, and otherwise to their meeting place.
-- A search turns to a rest only once it has gone on for 75 seconds from its first call, or from her first since a parting, and she has no answers left to check.
+- A search turns to a rest only once it has gone on for 75 seconds from its first call, or from her first since a parting, and she has no answers left to check. A guided mother drops hers then.
 - Nothing in a search but a reunion moves a meeting place.
 - A pup gets a whole mouthful, unless she runs out or it fills up. A meal is over just when she's empty or it has 1,500 ml, and a pup is hungry below 300 ml.
 - No two families have the same voice. A step in pitch counts as two wrong beats, and a call sounds close enough to a pup if it's out by three, or by four if the pup is hungry. So a mother's call always sounds close enough to her own pup.
 - A wave is sent if fewer than eight are running, and otherwise it's refused. The sender is told which.
 - Given the mothers who are on their way, nearest first, Another picks the first who hasn't had a turn. Once they all have, it starts over, but not with the one being followed. If there's no other, it stays with her.
+- A tap can only send a guided mother to a pup that's on her list of answers and within 60 cm of it. One that's refused for being on a cross changes nothing, and nor does one while she's making for the meeting place, resting or with her pup. That the nearest ring or cross is the one meant is only tested.
+- While she's guided, the markers lie only on her, the meeting place, the places where she has called and the pups that she has ruled out. So there's no gold ring. That the answers' rings, the card, the hint and the view give nothing away is only tested.
+- Handing her back changes nothing else about her or any other mother ashore.
+- A result stands until she's handed back, and only a reunion earns one. The best time never gets worse, and is never worse than the result beside it. Counting the seconds and the strangers is only tested.
 
 ### Where the proofs stop
 
@@ -60,7 +65,7 @@ These are proved of one function each. What the rest of the code gives it, and d
 
 ### Only tested
 
-An observer with its own notes watches every step of the opening minute, half an hour of the opening beach, two minutes of surf and bulls, eight waves on one spot, surf along the water's edge, and families that are followed until their pups are full. It checks the rules of smell and milk again, to the milliliter, and sees that:
+An observer with its own notes watches every step of the opening minute, half an hour of the opening beach, two minutes of surf and bulls, eight waves on one spot, surf along the water's edge, families that are followed until their pups are full, and ten minutes of guiding by random taps among surf and bulls. It checks the rules of smell and milk again, to the milliliter, and sees that:
 
 - Each search, each return from a parting, and each later visit from the sea starts with a call at the last meeting place. She gets within about a meter of it, or 3.5 if the way is blocked.
 - She leaves only when she's empty or her pup is full. Within eight minutes of the surf and bulls, every mother who was caught in them has fed her pup and gone.
@@ -80,6 +85,10 @@ Other tests show that:
 - A beach that's left alone has waves, and nearly always a bull who strolls within five minutes.
 - When a tap or S is refused a wave, the hint says so, in a status for screen readers. The usual hint is back two seconds after the last refusal, even while paused, or as soon as you send a wave or choose a tool. The refused wave never comes. A wave that the sea itself couldn't send shows nothing.
 - In a short window, with a mouse or a touch screen, the card covers a third at most, all of it can be read, and no two panels overlap. The followed mother and pup are framed clear of them. That's tried from 480 by 260 up.
+- A guided mother lands in her turn, and does with each tap, with her clock and after a parting what "How to play Guide" says. The tools and keys start and end her guiding as it says, too.
+- Two beaches that differ only in where her unheard pup lies have the same card, marks and answers to taps, and she moves the same way on both. The view goes by her alone.
+- Her own pup's ring has the very color, dots and dashes of her card, the same way up. A warm patch is always darker than the dimmest ring.
+- The four tools and her card fit from 320 by 480 and 480 by 260 up, with or without a result. At 1280 by 800, 320 by 568 and 568 by 260, her whole earshot is framed clear of the panels.
 - The picture shows the land, the seals, calls, tracks, warm patches, surf, terns and markers where the colony has them, and the page's figures match it.
 
 The tests' GPU is drawn in software, so the frame rate on a real one hasn't been measured.
@@ -88,12 +97,16 @@ The tests' GPU is drawn in software, so the frame rate on a real one hasn't been
 
 The brief doesn't say what becomes of a pup that goes unfed. Here none drowns or starves, and it only grows thinner. After a failed search a mother calls louder, and her own pup heads for their meeting place if it's within ten meters. At most eight waves run at once, and the strongest over a seal carries it. Only a wave of your own takes down the hint that the sea is spent before its time. A bull who can't get to his place lies down short of it, and a mother whom a sleeping bull has held up for ten seconds squeezes past him. Every visit opens on the same colony, one minute in.
 
+With Guide, the view stays where it is until she lands. Her rings and circles are hidden while she lies with her pup, as her crosses are. A pup keeps its ring if she gives up walking to it, and the rings draw in as you zoom, so that a huddle can be read. The clock is rounded up. A stranger counts again if she rules it out again after a rest, and a sniff that's broken off doesn't count. Another passes over a guided mother who's still at sea, and still guides the next one from a card whose mother has left. With no such card, F follows a mother as it always has. Handing her back takes her result off the card, though the best time is kept.
+
 The keys have no cursor. They act on the middle of the view, which stays about four meters from either end of the beach, so the seals beyond that take a tap.
 
 A window is short if it's wider than it's high, and no more than 512 pixels high. There a smaller card sits at the right, the title gives way to it, and the hint and the tools move to its left. The view frames the family in the corner that's left, and zooms in on one that's near the beach's right end to keep it out from under the card. It never looks past the beach's edges, so on a phone the card can still hide the last five meters or so, and a mother and pup who are more than about 20 meters apart may not both be in view.
+
+A guided mother is framed in that corner too, and in any other window between the card and the hint. On an upright phone the card can hide the top three or four meters of the beach, where the grass ends. The tools lose their icons in a window up to 448 pixels wide, or up to 688 beside a short window's card.
 
 ## The code
 
 It's all in site/src. rules/ is described above. colony/ moves the seals on the CPU, starting from world.stet. paint/ has the shaders, starting from scene.stet, and uses no images. The files at the top are the page, and visit.stet runs its loop.
 
-The page uses Stet's look, icons, dialog, tooltips, shortcuts and extra/gestures. It leaves out extra/zoomable, which scales a piece of markup, since this canvas has to be redrawn sharply by a camera that also moves by itself. It leaves out widgets/toasts too, since a refused wave is told in the hint.
+The page uses Stet's look, icons, dialog, tooltips, shortcuts and extra/gestures. It leaves out extra/zoomable, which scales a piece of markup, since this canvas has to be redrawn sharply by a camera that also moves by itself. It leaves out widgets/toasts too, since a refused tap is told in the hint.
