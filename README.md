@@ -7,15 +7,23 @@ A beach of 2,400 fur seal pups, drawn in the browser by WebGPU. Their mothers co
 - **Follow:** tap any mother or pup. You'll see where her pup really is, which ones she has ruled out, and the milk passing between them. If she's at sea, she comes home. **Another**, or F, moves on to a mother who's on her way to her meeting place.
 - **Guide:** find a pup yourself, by ear. See below.
 
-Drag to look around, and scroll or pinch to zoom. S, B, M and G do what the four taps do, in the middle of the view. Press `?` for all the keys.
+Drag to look around, and scroll or pinch to zoom. S, B, M and G do what the four taps do, in the middle of the view. If you lose the family on the card, tap an arrow at the window's edge, or press C. Press `?` for all the keys.
 
     stet run      # serves it at http://127.0.0.1:8080
     stet prove
     stet test
 
+## Arrows
+
+When the middle of the mother on the card, or of her pup, is outside the window, an arrow at the window's edge points to it. Hers has her call's color, and the pup's is gold. It gives the distance from the middle of the view, to the nearest meter, and a screen reader gets "Her pup, 14 m away" or "Iollina, 14 m away". A mother who's far out at sea has none, and while the two lie together only the pup has one. **A guided mother's pup has none unless she's lying with it,** since that would give it away.
+
+An arrow sits where the line from the window's middle to the seal meets the edge, and moves aside to stay clear of the panels and the other arrow.
+
+**Tap either arrow, or press C,** and the view follows again as it did when the card opened, even while paused. That tap doesn't use the chosen tool, and neither it nor C changes anything in the colony. With no card there are no arrows, and C does nothing.
+
 ## How to play Guide
 
-Choose Guide, and you get the card of the next mother due from the sea. She lands, goes to the meeting place, calls, and waits for you. Nothing marks her pup. Each pup that answers wears its ring until she rules it out or calls again, and **her own pup's ring has exactly the color, dots and dashes that are on her card**, the same way up. It may not be in earshot at all. Faint circles show where she has called since her last rest or parting.
+Choose Guide, and you get the card of the next mother due from the sea. She lands, goes to the meeting place, calls, and waits for you. Nothing marks her pup. Each pup that answers wears its ring until she rules it out or calls again, and **her own pup's ring has exactly the color, dots and dashes that are on her card**, the same way up. It may not be in earshot at all. Circles in her call's color, with dark edges, show where she has called since her last rest or parting.
 
 - **Tap a ring,** and she goes and sniffs that pup. A stranger gets a cross, and she waits again.
 - **Tap a cross,** and the hint says that she has ruled that one out.
