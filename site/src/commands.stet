@@ -4,7 +4,7 @@ import widgets/dialog
 import widgets/shortcuts { Command }
 import ./visit { Tool }
 
-type Action = use(Tool) | another | pause | help
+type Action = use(Tool) | another | come_back | pause | help
 
 const all: List<Command<Action>> = [
   Command { id: :use(:surf), label: "Send surf to the middle of the view", keys: "s" },
@@ -12,6 +12,7 @@ const all: List<Command<Action>> = [
   Command { id: :use(:follow), label: "Follow the mother or pup that's there", keys: "m" },
   Command { id: :use(:guide), label: "Guide a mother, or send her there", keys: "g" },
   Command { id: :another, label: "Follow or guide another mother", keys: "f" },
+  Command { id: :come_back, label: "Come back to the family on the card", keys: "c" },
   Command { id: :pause, label: "Pause or play", keys: "p" },
   Command { id: :help, label: "Show this", keys: "?" },
 ]
@@ -29,6 +30,7 @@ pub fn press(event: KeyEvent) {
   match @listener.press(event, all) {
     some(:use(tool)) => visit.use_tool(tool, middle.x, middle.y)
     some(:another) => visit.follow_newcomer()
+    some(:come_back) => visit.come_back()
     some(:pause) => visit.toggle_pause()
     some(:help) => show_help()
     none => {

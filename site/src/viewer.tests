@@ -69,6 +69,11 @@ fn Viewer.keep_up(edit self) {
 pub fn Viewer.resize(edit self, width: Int, height: Int) {
   @tab.resize(width, height)
   @fit_lens(vec2(F32(width), F32(height)))
+  @settle()
+}
+
+// Gives a paused page time for its view to settle.
+pub fn Viewer.settle(edit self) {
   for _ in 0..80 { @keep_up() }
   wait(8s)
 }
@@ -174,6 +179,20 @@ pub fn Viewer.look_closely_at(edit self, place: Vec2) {
   @is_dragged = true
   @lens.move(gestures.Motion { x: 480.0, y: 300.0, dx: 480.0 - from.x, dy: 300.0 - from.y })
   @scroll(-2000.0)
+}
+
+// Drags until a place is `offset` meters from the window's middle, or the beach ends. Each stroke
+// starts where no window has a panel or an arrow.
+pub fn Viewer.drag_until(edit self, place: Vec2, offset: Vec2) {
+  from = (@lens.window * vec2(0.3, 0.5)).map(x => x.round()).to_f64()
+  way = (@pixel_of(@lens.center + offset) - @pixel_of(place)).map(x => x.round()).to_f64()
+  to = from + way
+  @tab.point_at(css("canvas"), from.x, from.y)
+  @tab.pointer_down()
+  @tab.point_at(css("canvas"), to.x, to.y)
+  @tab.pointer_up()
+  @is_dragged = true
+  @lens.move(gestures.Motion { x: to.x, y: to.y, dx: way.x, dy: way.y })
 }
 
 // Waits until one of the places that `find` gives is in view, and looks closely at it.

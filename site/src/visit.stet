@@ -76,6 +76,11 @@ pub fn stop_following() {
   @requests.push(:hand_back)
 }
 
+// Undoes any drag or zoom. This leaves no request for the loop, so it can't touch the colony.
+pub fn come_back() {
+  if @round.followed is not none { @tracking = :both }
+}
+
 pub fn move_camera(motion: Motion) {
   @lens.move(motion)
   @tracking = if motion.scale == 1.0 or @tracking == :off { :off } else { :mother }

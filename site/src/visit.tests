@@ -1,5 +1,7 @@
-// Guiding a mother from the page. colony/guidance.tests has what she does with each tap.
+// Guiding a mother from the page, and coming back to one. colony/guidance.tests has what she does
+// with each tap.
 import test_tabs { css, role, wait }
+import ./rules/family { Family }
 import ./viewer { Viewer }
 
 with test_tabs
@@ -94,4 +96,35 @@ test "G sends her to the middle of the view, once the pause is over, and About e
   expect seen.tab.is_visible("She goes to call from there.")
   seen.tab.click("About")
   expect seen.tab.has_text(css("dialog"), "With Guide, you do the listening.")
+}
+
+// A tap with Follow picks the same mother again only if the page's view is where the twin's is.
+fn expect_to_be_under_the_twins_view(edit seen: Viewer, id: Family) {
+  _ = seen.follow_seal_at(following.places(seen.twin, id).0)
+  expect name_on_card(seen) == story.name(id)
+}
+
+test "after a drag, C brings the view back, even while paused, and with no card it does nothing" {
+  set_time_limit(6m)
+  var seen = Viewer()
+  id = seen.follow_newcomer()
+  seen.pass(100)
+  seen.tab.click("Pause")
+  at = following.places(seen.twin, id).0
+  seen.drag_until(at, vec2(-8, 2))
+  seen.tab.press("c")
+  seen.is_dragged = false
+  seen.settle()
+  expect_to_be_under_the_twins_view(edit seen, id)
+
+  seen.drag_until(at, vec2(-5, 2))
+  seen.tab.click("Stop following")
+  seen.tab.press("c")
+  seen.settle()
+  expect seen.tab.count(css("aside")) == 0
+  _ = seen.tap(at)
+  expect name_on_card(seen) == story.name(id)
+
+  seen.tab.click("About")
+  expect seen.tab.is_visible("Come back to the family on the card")
 }
