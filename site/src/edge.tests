@@ -24,7 +24,7 @@ fn whole_edge(width: Int, height: Int) -> List<Pixel> {
   places
 }
 
-fn is_apart(at: Pixel, box: Box) -> Bool {
+pub fn is_apart(at: Pixel, box: Box) -> Bool {
   max(box.left - (at.x + 24), at.x - 24 - box.right) >= 4
     or max(box.top - (at.y + 24), at.y - 24 - box.bottom) >= 4
 }
