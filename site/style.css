@@ -36,7 +36,11 @@ aside { position: fixed; top: 1rem; right: 1rem; display: grid; gap: 0.4rem; wid
 .legend li { display: flex; align-items: center; gap: 0.3rem; }
 .legend .own { color: #ffd24d; }
 
-dialog { background: #171d33; }
+/* The page gives an arrow its place, its size in pixels and its color. */
+.arrow { position: fixed; display: grid; place-content: center; justify-items: center; gap: 1px; min-width: 0; min-height: 0; padding: 0; border: 2px solid; border-radius: 14px; font-size: 12px; font-weight: 600; line-height: 1; font-variant-numeric: tabular-nums; white-space: nowrap; background: rgb(15 20 38 / 0.9); user-select: none; }
+.arrow svg { width: 24px; height: 24px; stroke-width: 3; }
+
+dialog { width: 44rem; background: #171d33; }
 dialog p { margin-top: 0; color: #dfe4f2; }
 
 /* On a phone, the card takes the title's place. */

@@ -9,7 +9,7 @@ import ./colony/world { World }
 import ./commands
 import ./rules/milk { Milk }
 import ./rules/search { Search }
-import ./panels { FamilyCard, Title }
+import ./panels { ArrowButton, FamilyCard, Title }
 import ./toolbar { Toolbar }
 import ./visit { OneMinuteIn, Opening }
 
@@ -31,7 +31,10 @@ view Page() {
       <p class="alert">"This page needs WebGPU."</p>
     } else {
       <Title/>
-      if visit.told is some(told) { <FamilyCard told={told}/> }
+      if visit.told is some(told) {
+        <FamilyCard told={told}/>
+        for arrow in visit.pointing { <ArrowButton arrow={arrow} id={told.id}/> }
+      }
       <Toolbar/>
     }
     <commands.Help/>

@@ -55,6 +55,9 @@ pub view Help() {
         "With Guide, you do the listening. Tap the ring that has just the color, dots and dashes on her card, and she sniffs that pup. If none has, tap the sand, and she calls from there. She has 75 seconds before she must rest and start over."
       </p>
       <p>"Drag or use the arrow keys to look around. Scroll, pinch, or press + and - to zoom."</p>
+      <p>
+        "If the mother on the card or her pup is out of view, an arrow at the edge says which way and how far. Hers has her call's color, and the pup's is gold, though with Guide you have to find the pup first. Tap an arrow, or press C, and the view follows again."
+      </p>
       <shortcuts.Sheet commands={all}/>
       <button class="primary" on.click={@shows_help = false}>"Back to the beach"</button>
     </dialog.Dialog>

@@ -194,3 +194,48 @@ test "once the view has settled, a guided mother and every ring are clear of the
     expect seen.tab.texts(css(".hint")) == ["She has ruled that one out."]
   }
 }
+
+fn expect_both_arrows_to_fit(seen: Viewer) {
+  [gold, hers] = seen.tab.bounding_boxes(css(".arrow")) else panic("there aren't two arrows")
+  expect not gold.overlaps(hers) and not seen.tab.overflows_horizontally(css(".arrow"))
+  boxes = panels(seen.tab)
+  for box in [gold, hers] {
+    expect is_inside(box, window_box(seen)) and min(box.width, box.height) >= 44.0
+    expect not boxes.any(panel => panel.overlaps(box))
+  }
+}
+
+// Whether the line from the window's middle to a place passes behind a panel.
+fn is_beyond(seen: Viewer, place: Vec2, panel: BoundingBox) -> Bool {
+  List
+    .filled_by(100, k => seen.pixel_of(seen.lens.center.mix(place, F32(k) / 100)).to_f64())
+    .any(at => panel.overlaps(BoundingBox { x: at.x, y: at.y, width: 1.0, height: 1.0 }))
+}
+
+test "on a phone, both arrows can be read and tapped, beyond the card or beyond the tools" {
+  set_time_limit(12m)
+  (width, height, across, past_card, past_tools) = each(
+    (320, 568, 8, vec2(F32(0), -12), vec2(F32(0), 12)),
+    (568, 260, 14, vec2(F32(12), -2), vec2(F32(-5), 8)),
+    (480, 260, 14, vec2(F32(12), -2), vec2(F32(-5), 8)),
+  )
+  var seen = Viewer(width, height, has_touch: true)
+  id = seen.follow_newcomer()
+  seen.pass(140)
+  seen.tab.click("Pause")
+  expect seen.twin.mothers.find(id) is some(one) and one.is_searching()
+  (mother_at, pup_at) = following.places(seen.twin, id)
+  for k, (panel, offset) in [("aside", past_card), (".tools", past_tools)] {
+    seen.drag_until(mother_at, vec2(3, 3))
+    seen.zoom_until(F32(across))
+    seen.drag_until(mother_at.mix(pup_at, 0.5), offset)
+    box = seen.tab.bounding_box(css(panel))
+    expect is_beyond(seen, mother_at, box) and is_beyond(seen, pup_at, box)
+    expect_both_arrows_to_fit(seen)
+
+    seen.tab.tap(seen.arrows()[k])
+    seen.is_dragged = false
+    seen.settle()
+    expect seen.arrows().is_empty()
+  }
+}

@@ -1,5 +1,8 @@
-// The title with its counts, and the card of the family that's being followed.
+// The title with its counts, and the card and the arrows of the family that's being followed.
 import icons { Icon }
+import ./arrows { Arrow }
+import ./edge
+import ./paint/markers
 import ./paint/rings
 import ./rules/family { Family, family_count }
 import ./rules/milk
@@ -75,4 +78,30 @@ view VoiceRing(id: Family) {
       <line x1="8.5" x2="8.5" y1={-half} y2={half} transform="rotate({F64(beat) * 22.5})"/>
     }
   </svg>
+}
+
+// An arrow may appear just where a drag has ended, and a quick tap on it there still counts.
+pub view ArrowButton(arrow: Arrow, id: Family) {
+  (name, light) = match arrow.seal {
+    :pup => (Text("Her pup"), markers.gold)
+    :mother => (story.name(id), rings.color_of(id))
+  }
+
+  color = light.to_srgb() * 255
+  box = edge.box_around(arrow.middle)
+
+  <button
+    class="plain arrow"
+    aria-label="{name}, {arrow.meters} m away"
+    style.left="{box.left}px"
+    style.top="{box.top}px"
+    style.width="{edge.side}px"
+    style.height="{edge.side}px"
+    style.color="rgb({F64(color.r)} {F64(color.g)} {F64(color.b)})"
+    data-allow-double-press=""
+    on.click={visit.come_back()}
+  >
+    <Icon name={icons.arrow_right} style.rotate="{F64(arrow.radians)}rad"/>
+    "{arrow.meters} m"
+  </button>
 }

@@ -169,6 +169,19 @@ pub fn Viewer.scroll(edit self, amount: F64) {
   }
 }
 
+// Turns the wheel until the window is this many meters across, to half a percent.
+pub fn Viewer.zoom_until(edit self, across: F32) {
+  middle = @lens.window.to_f64() / 2.0
+  for _ in 0..20 {
+    dy = F64((across / @lens.view().size.x).ln() * 100).round()
+    if dy == 0.0 { return }
+    @tab.scroll_by(css("canvas"), 0.0, dy)
+    @lens.move(gestures.wheel(PointerEvent { x: middle.x, y: middle.y, dy }, always_zooms: true))
+  }
+
+  panic("the view won't zoom that far")
+}
+
 // Drags a place that's in view to the middle, and zooms in on it.
 pub fn Viewer.look_closely_at(edit self, place: Vec2) {
   from = @pixel_of(place).map(x => x.round()).to_f64()
@@ -185,14 +198,20 @@ pub fn Viewer.look_closely_at(edit self, place: Vec2) {
 // starts where no window has a panel or an arrow.
 pub fn Viewer.drag_until(edit self, place: Vec2, offset: Vec2) {
   from = (@lens.window * vec2(0.3, 0.5)).map(x => x.round()).to_f64()
-  way = (@pixel_of(@lens.center + offset) - @pixel_of(place)).map(x => x.round()).to_f64()
-  to = from + way
-  @tab.point_at(css("canvas"), from.x, from.y)
-  @tab.pointer_down()
-  @tab.point_at(css("canvas"), to.x, to.y)
-  @tab.pointer_up()
+  way = @pixel_of(@lens.center + offset) - @pixel_of(place)
+  strokes = (way / @lens.window / vec2(0.28, 0.45)).max_abs_component().ceil()
+  for k in 0..strokes.to_int_clamped() {
+    done = (way * F32(k) / strokes).map(x => x.round())
+    stroke = ((way * F32(k + 1) / strokes).map(x => x.round()) - done).to_f64()
+    to = from + stroke
+    @tab.point_at(css("canvas"), from.x, from.y)
+    @tab.pointer_down()
+    @tab.point_at(css("canvas"), to.x, to.y)
+    @tab.pointer_up()
+    @lens.move(gestures.Motion { x: to.x, y: to.y, dx: stroke.x, dy: stroke.y })
+  }
+
   @is_dragged = true
-  @lens.move(gestures.Motion { x: to.x, y: to.y, dx: way.x, dy: way.y })
 }
 
 // Waits until one of the places that `find` gives is in view, and looks closely at it.
@@ -217,6 +236,11 @@ fn Viewer.step_twin_until(edit self, has_happened: fn(World) -> Bool) -> Int {
   }
 
   panic("it never happened")
+}
+
+// What a screen reader calls each arrow.
+pub fn Viewer.arrows(self) -> List<Text> {
+  List.filled_by(@tab.count(css(".arrow")), k => @tab.name_of(css(".arrow:nth-of-type({k + 1})")))
 }
 
 pub fn Viewer.pixel_of(self, place: Vec2) -> Vec2 {

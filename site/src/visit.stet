@@ -5,8 +5,10 @@ import graphics
 import page
 import shading { Vec2, vec2 }
 import extra/gestures { Motion }
+import ./arrows { Arrow }
 import ./camera { Camera }
 import ./colony/world { World, step_seconds }
+import ./edge { Box }
 import ./following
 import ./paint/scene
 import ./rules/turns { Turns }
@@ -46,6 +48,7 @@ pub var refusal: Refusal? = none
 pub var is_guiding = false
 pub var census = Census {}
 pub var told: Story? = none
+pub var pointing: List<Arrow> = []
 
 var lens = Camera()
 var tracking = Tracking.off
@@ -207,6 +210,20 @@ fn show(colony: World, canvas: HTMLCanvasElement) {
   scene.draw(canvas, colony, @round.followed, @lens.view())
   @census = Census.of(colony)
   @told = @round.followed.map(id => Story.of(colony, id))
+  @pointing = @round.followed.map(id => arrows.of_family(colony, id, @lens, panel_boxes())) else []
+}
+
+// The title has no size while it gives way to the card.
+fn panel_boxes() -> List<Box> {
+  ["header", "aside", ".hint", ".tools"]
+    .filter_map(selector => page.rect(selector))
+    .filter(rect => rect.width > 0.0)
+    .map(rect => Box {
+      left: rect.x.floor().to_int_clamped(),
+      top: rect.y.floor().to_int_clamped(),
+      right: (rect.x + rect.width).ceil().to_int_clamped(),
+      bottom: (rect.y + rect.height).ceil().to_int_clamped(),
+    })
 }
 
 // A guided mother's answers have to be tapped, so she's kept clear of the panels in any window.

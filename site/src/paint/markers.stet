@@ -9,7 +9,7 @@ import ../rules/family { Family }
 import ./light { Shot }
 import ./rings
 
-const gold: Rgb = srgb(0xffd24d)
+pub const gold: Rgb = srgb(0xffd24d)
 const half_line: F32 = 0.028
 
 type Shape = circle | diamond | cross | earshot
