@@ -74,7 +74,8 @@ spec fn Marker.is_known_to(self, parent: Mother, colony: World) -> Bool {
   }
 }
 
-// A dark edge keeps the line clear against foam and warm sand.
+// A dark edge keeps the line clear against foam and warm sand. An earshot's is darker, since it
+// crosses open sand, which is nearly the color of a blue call.
 fn Marker.color_at(self, at: Vec2, shot: Shot) -> Rgba {
   offset = (at - @at).abs()
   distance = match @shape {
@@ -83,10 +84,12 @@ fn Marker.color_at(self, at: Vec2, shot: Shot) -> Rgba {
     :cross => (offset - min((offset.x + offset.y) / 2, @radius)).length()
   }
 
-  if @shape == :earshot {
-    return @color.opaque() * (shot.coverage(distance - half_line) * 0.2)
+  darkness = if @shape == :earshot {
+    smoothstep(0.1, 0.04, distance) * 0.85
+  } else {
+    smoothstep(0.13, 0, distance) * 0.6
   }
 
-  edge = light.shadow.opaque() * (smoothstep(0.13, 0, distance) * 0.6)
+  edge = light.shadow.opaque() * darkness
   edge.mix(@color.opaque(), shot.coverage(distance - half_line))
 }

@@ -1,6 +1,13 @@
-import shading { vec2 }
+import shading { Camera2d, direction, vec2 }
+import test_tabs { css }
+import ../colony/beach
 import ../colony/guidance { run_to, sniff }
 import ../colony/world { Stage, home, seeker }
+import ../rules/family { family_count }
+import ../rules/voice { Voice }
+import ../story
+import ../viewer { Viewer }
+import ./sand
 
 fn marks_on(stage: Stage) -> List<Marker> { of_family(stage.colony, seeker, 0) }
 
@@ -68,4 +75,49 @@ test "a parting brings back the crosses but not the gold ring, which waits until
   sniff(edit stage, seeker)
   run_to(edit stage, :leaving)
   expect has_gold_ring(stage.colony, seeker)
+}
+
+// With the 0.05 that WCAG adds, so that one of these over another is their contrast.
+fn lightness(color: Rgb) -> F32 {
+  0.2126 * color.r + 0.7152 * color.g + 0.0722 * color.b + 0.05
+}
+
+// A pixel is 1/60 m across on a desktop, and 1/18 m in the smallest window.
+test "in every color, an earshot circle is three times as light as its edge, all over the sand" {
+  pitch = each(0..10)
+  pixel = each(F32(1.0 / 60), F32(1.0 / 18))
+  id = List.filled_by(family_count, k => Family(k)).filter(k => Voice.of(k).pitch == pitch)[0]
+  shot = Shot { view: Camera2d { top_left: vec2(0, 0), size: beach.size }, pixel, time: 0 }
+  for k in 0..500 {
+    at = beach.on_sand(vec2(F32(k % 25) * 2.9, F32(k / 25) * 1.8))
+    ground = sand.color_at(at, shot)
+    circle = Marker {
+      shape: :earshot,
+      at: at - vec2(3.4, 0),
+      radius: 3.4,
+      color: rings.color_of(id),
+    }
+
+    (line, edge) =
+      (circle.color_at(at, shot), circle.color_at(at + vec2(0.028 + pixel / 2, 0), shot))
+    expect line.a > 0.99
+    expect lightness(line.rgb()) > 3 * lightness(ground * (1 - edge.a) + edge.rgb())
+  }
+}
+
+test "Tivora's earshot is drawn in her own blue, with a dark edge" with test_tabs {
+  set_time_limit(6m)
+  var seen = Viewer()
+  seen.pass_until(colony => story.name(colony.mothers.at_sea[0]) == "Tivora")
+  _ = seen.begin_guiding()
+  expect seen.tab.texts(css("aside h2")) == ["Tivora"]
+  seen.watch(30)
+
+  // She's at the beach's left end, so this looks at the circle's right half.
+  called_at = seen.her().guidance?.calls.first() else panic("she hasn't called")
+  for k in -4..=4 {
+    way = direction(F32(k) * 0.393)
+    (line, edge) = (seen.color_at(called_at + way * 3.4), seen.color_at(called_at + way * 3.46))
+    expect line.b > 245 and (line.r - 163).abs() < 10 and edge.b < 140
+  }
 }
