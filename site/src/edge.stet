@@ -49,6 +49,14 @@ fn Box.surrounds(self, at: Pixel) -> Bool { @left < at.x < @right and @top < at.
 // The place on `along`'s outline that's nearest to `wanted`, and where an arrow is clear of all
 // that's `taken`. It's none if there's no such place.
 pub fn nearest_clear(wanted: Pixel, along: Box, taken: [Box]) -> Pixel? {
+  claim if result is some(at) {
+    along.has_on_outline(at) and every box in taken { keeps_off(at, box) }
+  }
+
+  claim if along.has_on_outline(wanted) and (every box in taken { keeps_off(wanted, box) }) {
+    result is not none
+  }
+
   // That place is level with the wanted one, or else against something, in each direction.
   berths = taken.map(box => box.berth())
   xs = [wanted.x, along.left, along.right].list() + berths.flat_map(box => [box.left, box.right])
@@ -57,4 +65,9 @@ pub fn nearest_clear(wanted: Pixel, along: Box, taken: [Box]) -> Pixel? {
     .flat_map(x => ys.map(y => Pixel { x, y }))
     .filter(at => along.has_on_outline(at) and not berths.any(box => box.surrounds(at)))
     .min_by(at => (at.x - wanted.x).pow(2) + (at.y - wanted.y).pow(2))
+}
+
+// There are four pixels between the box and an arrow whose middle is there.
+spec fn keeps_off(at: Pixel, box: Box) -> Bool {
+  at.x + 28 <= box.left or box.right <= at.x - 28 or at.y + 28 <= box.top or box.bottom <= at.y - 28
 }

@@ -81,6 +81,8 @@ pub fn stop_following() {
 
 // Undoes any drag or zoom. This leaves no request for the loop, so it can't touch the colony.
 pub fn come_back() {
+  claim identical(@requests, old @requests) and @is_paused == old @is_paused
+
   if @round.followed is not none { @tracking = :both }
 }
 
