@@ -63,6 +63,10 @@ These are proved of one function each. What the rest of the code gives it, and d
 - While she's guided, the markers lie only on her, the meeting place, the places where she has called and the pups that she has ruled out. So there's no gold ring. That the answers' rings, the card, the hint and the view give nothing away is only tested.
 - Handing her back changes nothing else about her or any other mother ashore.
 - A result stands until she's handed back, and only a reunion earns one. The best time never gets worse, and is never worse than the result beside it. Counting the seconds and the strangers is only tested.
+- Her pup has an arrow just when its middle is outside the view, unless she's guided and isn't lying with it. She has one just when she's in from the sea, outside the view and not lying with it. There are no others, and each arrow's distance and direction are those of its own seal. That the view is what the window shows is only tested.
+- While a guided mother isn't lying with her pup, her arrows are the same wherever the pups are.
+- A place that's found for an arrow is four pixels clear of all that it was told to avoid. That one is found whenever the edge has room, that it's the nearest, and measuring the panels are only tested.
+- Coming back sends nothing to the colony, and neither pauses nor plays it. That an arrow's tap and C do nothing else is only tested.
 
 ### Where the proofs stop
 
@@ -97,6 +101,8 @@ Other tests show that:
 - Two beaches that differ only in where her unheard pup lies have the same card, marks and answers to taps, and she moves the same way on both. The view goes by her alone.
 - Her own pup's ring has the very color, dots and dashes of her card, the same way up. A warm patch is always darker than the dimmest ring.
 - The four tools and her card fit from 320 by 480 and 480 by 260 up, with or without a result. At 1280 by 800, 320 by 568 and 568 by 260, her whole earshot is framed clear of the panels.
+- The arrows read, point, sit and are colored as "Arrows" says, and a tap or C brings the view back, while paused too. At 320 by 568, 568 by 260 and 480 by 260, two that are beyond the card or the tools overlap neither a panel nor each other.
+- In each of the ten colors, an earshot circle has a contrast of at least 3 to 1 with its dark edge, on sand.
 - The picture shows the land, the seals, calls, tracks, warm patches, surf, terns and markers where the colony has them, and the page's figures match it.
 
 The tests' GPU is drawn in software, so the frame rate on a real one hasn't been measured.
@@ -106,6 +112,8 @@ The tests' GPU is drawn in software, so the frame rate on a real one hasn't been
 The brief doesn't say what becomes of a pup that goes unfed. Here none drowns or starves, and it only grows thinner. After a failed search a mother calls louder, and her own pup heads for their meeting place if it's within ten meters. At most eight waves run at once, and the strongest over a seal carries it. Only a wave of your own takes down the hint that the sea is spent before its time. A bull who can't get to his place lies down short of it, and a mother whom a sleeping bull has held up for ten seconds squeezes past him. Every visit opens on the same colony, one minute in.
 
 With Guide, the view stays where it is until she lands. Her rings and circles are hidden while she lies with her pup, as her crosses are. A pup keeps its ring if she gives up walking to it, and the rings draw in as you zoom, so that a huddle can be read. The clock is rounded up. A stranger counts again if she rules it out again after a rest, and a sniff that's broken off doesn't count. Another passes over a guided mother who's still at sea, and still guides the next one from a card whose mother has left. With no such card, F follows a mother as it always has. Handing her back takes her result off the card, though the best time is kept.
+
+An arrow that has to move aside goes to the nearest room along the window's edge, which may be round a corner, and points to its seal from there. The mother's gives way to the pup's. In a window so small that the panels leave no room at the edge, an arrow lies over a panel or under the tools. A seal that's in the window but behind a panel has no arrow. Once a mother is leaving, the view follows just her pup, so a tap on her arrow goes to the pup too. With Guide, coming back frames her earshot.
 
 The keys have no cursor. They act on the middle of the view, which stays about four meters from either end of the beach, so the seals beyond that take a tap.
 
@@ -117,4 +125,4 @@ A guided mother is framed in that corner too, and in any other window between th
 
 It's all in site/src. rules/ is described above. colony/ moves the seals on the CPU, starting from world.stet. paint/ has the shaders, starting from scene.stet, and uses no images. The files at the top are the page, and visit.stet runs its loop.
 
-The page uses Stet's look, icons, dialog, tooltips, shortcuts and extra/gestures. It leaves out extra/zoomable, which scales a piece of markup, since this canvas has to be redrawn sharply by a camera that also moves by itself. It leaves out widgets/toasts too, since a refused tap is told in the hint.
+The page uses Stet's look, icons, dialog, tooltips, shortcuts and extra/gestures. It leaves out extra/zoomable, which scales a piece of markup, since this canvas has to be redrawn sharply by a camera that also moves by itself. It leaves out widgets/toasts too, since a refused tap is told in the hint, and widgets/floating, which keeps a box beside one anchor but not clear of other panels, as an arrow has to be.
