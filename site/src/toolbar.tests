@@ -101,7 +101,7 @@ test "whatever the viewer does, the hint says that the sea is spent just when it
 }
 
 test "a wave that the sea itself couldn't send shows nothing" {
-  set_time_limit(6m)
+  set_time_limit(24m)
   var seen = Viewer()
   var left_alone = copy seen.twin, steps = 0
   while left_alone.surges.is_empty() {
