@@ -39,41 +39,45 @@ She stays guided while you use Surf or Bull. **Another**, or F, hands her back a
 
 ### Proved
 
-These hold of the whole colony, whatever waves and bulls are sent, and however a mother is guided. The state that they're about is kept in whole numbers, in site/src/rules. The compiler checks that the page has no other way to move milk, to sniff or to wipe a mother's memory than the functions that are proved.
+A mother's **answers** are the pups that have answered her call, and that she has yet to check. A **parting** is a meal that's cut short. She sets off for their **meeting place** on landing, after a rest and after a parting.
 
-- A mother nurses only her own pup, and only after she has sniffed it since she last set off for their meeting place, as she does on landing, after a rest and when a meal is cut short. She doesn't set off for the sea before that. Both the sniff and each mouthful have to be within 70 cm. A sniff that ends with her own pup in that range always succeeds.
-- From landing to leaving, she never goes up to or sniffs a pup that she has rejected, unless she has rested since. Until then, its answers never put it back on her list to visit. A sniff that ends with a stranger in range always rejects it, and crosses just that pup off the list.
-- She lands with no rejections, forgets them all at the end of a rest, and forgets none at any other time, however often a meal is cut short.
-- Whenever she sets off for their meeting place, she has no answers left over and her search's clock is at zero.
+These hold of the whole colony, whatever waves and bulls are sent, and however a mother is guided. The compiler checks that the page has no other way to move milk, to sniff or to wipe a mother's memory than the functions that are proved.
+
+- A mother nurses only her own pup. Each time that she sets off for their meeting place, she has to sniff it anew before she can nurse it or go back to sea.
+- The sniff and each mouthful have to be within 70 cm. A sniff that ends in that range always settles it: she knows her own pup, or rules out just that stranger.
+- From landing to leaving, she never goes up to or sniffs a pup that she has ruled out, or counts it among her answers, unless she has rested since.
+- She lands with nobody ruled out. She forgets them all at the end of a rest, and forgets none at any other time, even after a parting.
+- She sets off for their meeting place with no answers left over, and with her search's clock at zero.
 - The milk that she loses is exactly what her pup gains, and no other family's milk changes. Every drop that was ever made is in a mother, in a pup, or digested, and no pup digests while its mother is lying with it.
 - Every mother is in just one place, at sea or ashore. None gains milk once she has landed.
-- When she recognizes her pup, the place where it's lying becomes their meeting place.
-- A guided mother goes up to a pup only by using up a tap on it, and sniffs only the pup that she has gone up to, once. She stays guided until she's handed back or sets off for the sea.
+- A guided mother goes up to a pup only if it was tapped, and sniffs it once at most for each tap. If she's guided ashore, she stays so until she's handed back or sets off for the sea. That the mother on the card is the one who lands guided is only tested.
 
-These are proved of one function each. What the rest of the code gives it, and does with its answer, is only tested.
+These are proved of one function each. What the rest of the code gives that function, and does with its answer, is only tested.
 
+- Ruling out a stranger leaves her other answers as they were.
 - When a pair stop lying together, she goes back to sea if the meal is over, and otherwise to their meeting place.
-- A search turns to a rest only once it has gone on for 75 seconds from its first call, or from her first since a parting, and she has no answers left to check. A guided mother drops hers then.
-- Nothing in a search but a reunion moves a meeting place.
-- A pup gets a whole mouthful, unless she runs out or it fills up. A meal is over just when she's empty or it has 1,500 ml, and a pup is hungry below 300 ml.
-- No two families have the same voice. A step in pitch counts as two wrong beats, and a call sounds close enough to a pup if it's out by three, or by four if the pup is hungry. So a mother's call always sounds close enough to her own pup.
+- She doesn't rest until she has no answers left and has searched for 75 seconds. Those count from her first call after she sets off for their meeting place.
+- A reunion makes the place where her pup is lying their meeting place. Nothing else in a search moves it.
+- A nursing pup gets a whole mouthful, unless she runs out or it fills up. A meal is over just when she's empty or it has 1,500 ml, and a pup is hungry below 300 ml.
+- No two families have the same voice. A call sounds close enough to a pup if it's within three beats of its own, or four if the pup is hungry, and a step in pitch counts as two beats. So a mother's call always sounds close enough to her own pup.
 - A wave is sent if fewer than eight are running, and otherwise it's refused. The sender is told which.
-- Given the mothers who are on their way, nearest first, Another picks the first who hasn't had a turn. Once they all have, it starts over, but not with the one being followed. If there's no other, it stays with her.
-- A tap can only send a guided mother to a pup that's on her list of answers and within 60 cm of it. One that's refused for being on a cross changes nothing, and nor does one while she's making for the meeting place, resting or with her pup. That the nearest ring or cross is the one meant is only tested.
-- While she's guided, the markers lie only on her, the meeting place, the places where she has called and the pups that she has ruled out. So there's no gold ring. That the answers' rings, the card, the hint and the view give nothing away is only tested.
+- Of the mothers who are on their way, Another picks the first who hasn't had a turn. Once they all have, it starts over, but not with the one being followed. If there's no other, it stays with her. That nearer ones come first is only tested.
+- A tap can send a guided mother only to one of her answers, within 60 cm of the tap. A tap that's refused for being on a cross changes nothing. Nor does one while she's making for the meeting place, resting or with her pup. That a tap means the nearest ring or cross is only tested.
+- While she's guided, there's no gold ring on her pup. The only marks are on her, the meeting place, the places where she has called and the pups that she has ruled out. That the answers' rings, the card, the hint and the view give nothing away is only tested.
 - Handing her back changes nothing else about her or any other mother ashore.
-- A result stands until she's handed back, and only a reunion earns one. The best time never gets worse, and is never worse than the result beside it. Counting the seconds and the strangers is only tested.
-- Her pup has an arrow just when its middle is outside the view, unless she's guided and isn't lying with it. She has one just when she's in from the sea, outside the view and not lying with it. There are no others, and each arrow's distance and direction are those of its own seal. That the view is what the window shows is only tested.
-- While a guided mother isn't lying with her pup, her arrows are the same wherever the pups are.
-- A place that's found for an arrow is four pixels clear of all that it was told to avoid. That one is found whenever the edge has room, that it's the nearest, and measuring the panels are only tested.
+- Only a reunion earns a result, and it stands until she's handed back. The best time never gets worse, and is never worse than the result beside it. Counting the seconds and the strangers is only tested.
+- Her pup has an arrow just when its middle is outside the view, unless she's guided and isn't lying with it. She has one just when she's in from the sea, outside the view and not lying with it. There are no others, and each gives the distance and direction of its own seal. That the view is what the window shows is only tested.
+- While a guided mother isn't lying with her pup, her arrow doesn't depend on where any pup is.
+- When room is found for an arrow, it's four pixels clear of all that it was told to avoid. Measuring the panels, and finding the nearest room on the seal's side, are only tested.
 - Coming back sends nothing to the colony, and neither pauses nor plays it. That an arrow's tap and C do nothing else is only tested.
 
 ### Where the proofs stop
 
-- They say nothing of how seals move, how long a rest lasts, or that a search ever ends in a reunion.
-- The 70 cm is measured at the moment of the verdict or the mouthful, between places that are rounded to centimeters. The rounding is only tested.
-- That a mother lands with a full load, and that a meal is cut short when the pair have been parted and only then, are only tested.
-- They don't cover a panic. Indexes and sums that aren't proved safe are checked as the page runs, but none of the rules above is left to such a check.
+- They mostly say what can't happen. It's only tested that a search ends in a reunion, that a guided mother acts on a tap and rests when her time is up, that her reunion earns a result, and that the view comes back.
+- They say nothing of how seals move, or how long a rest lasts.
+- The 70 cm is measured from her nose as a sniff ends, and from the middle of her body at each mouthful. Finding those places, and rounding them to centimeters, are only tested.
+- That a mother lands with a full load, and that a meal is cut short just when the pair are pushed apart, are only tested.
+- They don't rule out a panic. Indexes and sums that aren't proved safe are checked as the page runs, but none of the rules above is left to such a check.
 
 ### Only tested
 
@@ -123,6 +127,6 @@ A guided mother is framed in that corner too, and in any other window between th
 
 ## The code
 
-It's all in site/src. rules/ is described above. colony/ moves the seals on the CPU, starting from world.stet. paint/ has the shaders, starting from scene.stet, and uses no images. The files at the top are the page, and visit.stet runs its loop.
+It's all in site/src. rules/ has the rules of milk, smell, voices and turns, in whole numbers. colony/ moves the seals on the CPU, starting from world.stet. paint/ has the shaders, starting from scene.stet, and uses no images. The files at the top are the page, and visit.stet runs its loop.
 
 The page uses Stet's look, icons, dialog, tooltips, shortcuts and extra/gestures. It leaves out extra/zoomable, which scales a piece of markup, since this canvas has to be redrawn sharply by a camera that also moves by itself. It leaves out widgets/toasts too, since a refused tap is told in the hint, and widgets/floating, which keeps a box beside one anchor but not clear of other panels, as an arrow has to be.
