@@ -44,13 +44,20 @@ fn expect_panels_to_fit(seen: Viewer) {
 }
 
 // This takes in 80 cm on each side of a place, which is a mother from nose to tail.
-fn is_in_sight(seen: Viewer, place: Vec2) -> Bool {
+pub fn is_in_sight(seen: Viewer, place: Vec2) -> Bool {
   (from, to) = (seen.pixel_of(place - 0.8).to_f64(), seen.pixel_of(place + 0.8).to_f64())
   seal = BoundingBox { x: from.x, y: from.y, width: to.x - from.x, height: to.y - from.y }
   is_inside(seal, window_box(seen)) and not panels(seen.tab).any(panel => panel.overlaps(seal))
 }
 
-fn expect_family_in_sight(seen: Viewer) {
+// The 80 cm around each of these places take in her earshot, and any ring on its edge.
+pub fn expect_earshot_in_sight(seen: Viewer) {
+  expect is_in_sight(seen, seen.her().body.at)
+  for k in 0..8 { expect is_in_sight(seen, seen.her().nose() + direction(F32(k) * 0.785) * 3.3) }
+  for pup in seen.her().search.leads { expect is_in_sight(seen, seen.twin.pups.all[pup].body.at) }
+}
+
+pub fn expect_family_in_sight(seen: Viewer) {
   id = seen.followed else panic("nobody is followed")
   (mother_at, pup_at) = following.places(seen.twin, id)
   expect is_in_sight(seen, mother_at) and is_in_sight(seen, pup_at)
@@ -175,12 +182,8 @@ test "once the view has settled, a guided mother and every ring are clear of the
   expect_panels_to_fit(seen)
 
   nose = seen.her().nose()
-  answers = seen.her().search.leads.map(pup => seen.twin.pups.all[pup].body.at)
-  expect answers.size > 1 and answers.all(at => is_in_sight(seen, at))
-  expect is_in_sight(seen, seen.her().body.at)
-  expect List
-    .filled_by(8, k => nose + direction(F32(k) * 0.785) * 3.3)
-    .all(at => is_in_sight(seen, at))
+  expect seen.her().search.leads.size > 1
+  expect_earshot_in_sight(seen)
   expect seen.pixel_of(nose + 0.5).x - seen.pixel_of(nose).x > F32(least_radius)
 
   // That goes by the twin's camera. The page's agrees if taps on the edges of a cross find it, and

@@ -91,6 +91,9 @@ fn Viewer.fit_lens(edit self, window: Vec2) {
   }
 }
 
+// Draws a paused page.
+pub fn Viewer.look(self) { @run_page(1) }
+
 // Only the last frame is drawn, since the test's GPU is slow.
 fn Viewer.run_page(self, tenths: Int) {
   wait(100ms * (tenths - 1))

@@ -5,7 +5,7 @@ import ../viewer { Viewer }
 with test_tabs
 
 // Each of the card's sixteen strokes, as its angle in radians and whether it's a dash.
-fn beats_on_card(seen: Viewer) -> List<(F32, Bool)> {
+pub fn beats_on_card(seen: Viewer) -> List<(F32, Bool)> {
   List.filled_by(16, k => {
     line = css(".voice line:nth-of-type({k + 1})")
     degrees =

@@ -1,0 +1,98 @@
+// Seals at the beach's edges, on the page. camera.tests tries every place and window.
+import shading { direction, vec2 }
+import test_tabs { css }
+import ./following
+import ./layout { expect_earshot_in_sight, expect_family_in_sight, is_in_sight }
+import ./paint/rings { beats_on_card }
+import ./story
+import ./viewer { Viewer }
+
+with test_tabs
+
+// Chooses Guide after some tenths of a second, and pauses eight seconds after her first call.
+fn guiding(name: Str, width: Int, height: Int, tenths: Int) -> Viewer {
+  var seen = Viewer(width, height)
+  seen.pass(tenths)
+  _ = seen.begin_guiding()
+  expect seen.tab.texts(css("aside h2")) == [name]
+  seen.watch(63)
+  seen.tab.click("Pause")
+  seen
+}
+
+// Her pup's ring is where the twin's view has it, with a bright dash for each one on her card.
+fn expect_ring_in_picture(seen: Viewer) {
+  at = seen.twin.pups.all[seen.her().id()].body.at
+  radius = (24 * seen.lens.view().size.x / seen.lens.window.x).clamp(0.28, 0.5)
+  others = seen.her().search.leads
+    .filter(pup => pup != seen.her().id())
+    .map(pup => seen.twin.pups.all[pup].body.at)
+  dashes = beats_on_card(seen)
+    .filter(beat => beat.1)
+    .map(beat => at + direction(beat.0) * radius)
+    .filter(dash => others.all(other => (dash - other).length() > radius * 1.3))
+  expect dashes.size >= 2 and dashes.all(dash => seen.color_at(dash).g > 140)
+}
+
+test "at the beach's right end, Livuna's rings are in sight, and a tap on one finds her pup" {
+  set_time_limit(12m)
+  (width, height, tenths) = each((1280, 800, 390), (568, 260, 388))
+  var seen = guiding("Livuna", width, height, tenths)
+  expect seen.her().search.leads.size == 2
+  expect_earshot_in_sight(seen)
+  expect_ring_in_picture(seen)
+
+  (sand, sea) = (seen.color_at(vec2(75, 31)), seen.color_at(vec2(75, 38)))
+  expect sand.r > 70 and sand.b > sand.r and sea.b > sea.r + 40
+
+  seen.tab.click("Play")
+  seen.send_to(seen.her().id())
+  expect seen.tab.has_text(css(".result"), "after no strangers.")
+}
+
+test "from a view that's past the beach's end, a drag moves just as far, and C brings it back" {
+  set_time_limit(24m)
+  (name, width, height, tenths) = each(("Tivette", 1366, 625, 447), ("Tithea", 568, 260, 1824))
+  var seen = guiding(name, width, height, tenths)
+  expect_earshot_in_sight(seen)
+  expect_ring_in_picture(seen)
+
+  nose = seen.her().nose()
+  before = seen.pixel_of(nose)
+  seen.drag_until(nose, seen.lens.place_under(before + vec2(40, 0)) - seen.lens.center)
+  seen.look()
+  expect (seen.pixel_of(nose) - before - vec2(40, 0)).length() < 0.01
+  expect_ring_in_picture(seen)
+
+  seen.tab.press("c")
+  seen.is_dragged = false
+  seen.settle()
+  seen.look()
+  expect (seen.pixel_of(nose) - before).length() < 1
+  expect_ring_in_picture(seen)
+}
+
+test "on an upright phone, a pair by the grass are between the card and the hint" {
+  set_time_limit(12m)
+  var seen = Viewer(320, 568)
+  seen.pass(366)
+  seen.tab.click("Pause")
+  [liny] = seen.twin.mothers.ashore.filter(one => story.name(one.id()) == "Liny") else {
+    panic("she isn't ashore")
+  }
+
+  expect liny.body.is_within(0.2, vec2(33, 5.1))
+  seen.drag_until(liny.body.at, vec2(0, 0))
+  expect seen.follow_seal_at(liny.body.at) == liny.id()
+  seen.is_dragged = false
+  seen.settle()
+  (mother_at, pup_at) = following.places(seen.twin, liny.id())
+  expect seen.tab.is_visible("It's hers! Her pup drinks.")
+  expect is_in_sight(seen, mother_at) and is_in_sight(seen, pup_at)
+
+  seen.drag_until(pup_at, vec2(0, -20))
+  seen.tab.click("Her pup, 20 m away")
+  seen.is_dragged = false
+  seen.settle()
+  expect_family_in_sight(seen)
+}
