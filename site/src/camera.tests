@@ -1,3 +1,5 @@
+import ./following
+
 test "what's under a pinch stays under it" {
   var camera = Camera()
   held = camera.place_under(vec2(300, 200))
@@ -106,4 +108,60 @@ test "whatever the panels leave clear, framing shows nothing past the edge" (
     camera.frame(vec2(F32(a.0), F32(a.1)) / 3, vec2(F32(b.0), F32(b.1)) / 3, 0.26)
     expect_only_beach(camera)
   }
+}
+
+// A camera in a window that's at least 480 by 260 or 320 by 480, with the most that the panels take
+// of such a window. It has been zoomed and dragged to anywhere.
+fn in_any_window(is_short: Bool, extra: (u8, u8), moved: (i16, i16, u8)) -> Camera {
+  (wider, taller) = (F32(extra.0).powi(2) / 16, F32(extra.1).powi(2) / 32)
+  var camera = Camera()
+  if is_short {
+    window = vec2(480 + wider, 260 + taller / 8)
+    camera.resize(window, clear: window - vec2(248, 180))
+  } else {
+    window = vec2(320 + wider, 480 + taller)
+    camera.resize(window, clear: window - vec2(0, 125), top: 245)
+  }
+
+  scale = F64(moved.2) / 64.0
+  camera.move(Motion { x: 10.0, y: 10.0, dx: F64(moved.0), dy: F64(moved.1), scale })
+  camera
+}
+
+// Anywhere that a seal can be, from the grass to where the mothers come in from the sea.
+fn anywhere(at: (u8, u8)) -> Vec2 { vec2(F32(at.0) / 255 * 72, 2.5 + F32(at.1) / 255 * 44.5) }
+
+fn Camera.is_clear_around(self, place: Vec2, radius: F32) -> Bool {
+  @shows_in_the_clear(place - (radius - 0.7)) and @shows_in_the_clear(place + (radius - 0.7))
+}
+
+test "wherever a guided mother is, in any window, her earshot and its rings come into the clear" (
+  is_short: Bool,
+  extra: (u8, u8),
+  moved: (i16, i16, u8),
+  at: (u8, u8),
+) {
+  var camera = in_any_window(is_short, extra, moved)
+  for _ in 0..120 {
+    camera.frame(anywhere(at), anywhere(at), 0.1, room: following.guiding_room)
+  }
+
+  expect camera.is_clear_around(anywhere(at), 4.1)
+}
+
+// They're too far apart only if a mother would have to be drawn less than ten pixels long.
+test "wherever a pair are, in any window, they come into the clear unless they're too far apart" (
+  is_short: Bool,
+  extra: (u8, u8),
+  moved: (i16, i16, u8),
+  at: (u8, u8),
+  other: (u8, u8),
+  apart: u8,
+) {
+  var camera = in_any_window(is_short, extra, moved)
+  room = ((camera.clear else camera.window) - vec2(0, camera.top)) * 0.15 - 2.4
+  pup_at = anywhere(at)
+  mother_at = pup_at + ((anywhere(other) - pup_at) * F32(apart) / 255).max(-room).min(room)
+  for _ in 0..120 { camera.frame(mother_at, pup_at, 0.1) }
+  expect camera.is_clear_around(mother_at, 1.1) and camera.is_clear_around(pup_at, 1.1)
 }

@@ -1,6 +1,7 @@
 // Seals at the beach's edges, on the page. camera.tests tries every place and window.
 import shading { direction, vec2 }
-import test_tabs { css }
+import test_tabs { css, wait }
+import ./colony/beach
 import ./following
 import ./layout { expect_earshot_in_sight, expect_family_in_sight, is_in_sight }
 import ./paint/rings { beats_on_card }
@@ -95,4 +96,44 @@ test "on an upright phone, a pair by the grass are between the card and the hint
   seen.is_dragged = false
   seen.settle()
   expect_family_in_sight(seen)
+}
+
+// The smallest windows, the ticket's, and two that are far from the beach's own shape.
+const odd_windows: List<(Int, Int)> = [
+  (320, 480), (480, 260), (320, 568), (1366, 625), (769, 513), (2400, 260), (320, 1800),
+]
+
+test "in any window, a pup in any corner of the beach is in sight once it's followed" {
+  set_time_limit(24m)
+  var seen = Viewer(has_touch: true)
+  seen.tab.click("Pause")
+  for k, (width, height) in odd_windows + odd_windows.reversed()[..5] {
+    corner = beach.size * vec2(F32(k % 2), F32(k / 2 % 2))
+    at = seen.twin.pups.all.min_by(one => (one.body.at - corner).length())?.body.at else corner
+    seen.resize(960, 600)
+    seen.drag_until(at, vec2(0, 0))
+    _ = seen.follow_seal_at(at)
+    seen.is_dragged = false
+    seen.resize(width, height)
+    expect_family_in_sight(seen)
+  }
+}
+
+test "in any window, a guided mother at the beach's end has her whole earshot in sight" {
+  set_time_limit(24m)
+  var seen = Viewer(has_touch: true)
+  seen.pass(390)
+  id = seen.begin_guiding()
+  stranger = seen.her().search.leads.filter(pup => pup != id)[0]
+  seen.send_to(stranger)
+  seen.tab.click("Pause")
+  for (width, height) in odd_windows {
+    seen.resize(width, height)
+    expect_earshot_in_sight(seen)
+
+    // That goes by the twin's camera. The page's agrees if a tap on a cross finds it.
+    seen.steer(seen.twin.pups.all[stranger].body.at)
+    expect seen.tab.texts(css(".hint")) == ["She has ruled that one out."]
+    wait(3s)
+  }
 }
