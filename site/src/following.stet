@@ -5,9 +5,9 @@ import ./colony/seeking
 import ./colony/world { World }
 import ./rules/family { Family }
 
-// The meters that the view takes in around a guided mother's nose: her earshot, and a ring at each
-// edge of it.
-pub const guiding_room: F32 = 2 * (seeking.earshot + 0.8)
+// The meters that the view takes in around a guided mother's nose: her earshot, and a ring at its
+// edge.
+pub const guiding_radius: F32 = seeking.earshot + 0.8
 
 // A mother is drawn over the pups, so she's chosen ahead of them.
 pub fn family_at(colony: World, place: Vec2) -> Family? {

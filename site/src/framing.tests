@@ -16,8 +16,9 @@ fn guiding(name: Str, width: Int, height: Int, tenths: Int) -> Viewer {
   seen.pass(tenths)
   _ = seen.begin_guiding()
   expect seen.tab.texts(css("aside h2")) == [name]
-  seen.watch(63)
+  seen.pass(63)
   seen.tab.click("Pause")
+  seen.look()
   seen
 }
 

@@ -53,7 +53,10 @@ pub fn is_in_sight(seen: Viewer, place: Vec2) -> Bool {
 // The 80 cm around each of these places take in her earshot, and any ring on its edge.
 pub fn expect_earshot_in_sight(seen: Viewer) {
   expect is_in_sight(seen, seen.her().body.at)
-  for k in 0..8 { expect is_in_sight(seen, seen.her().nose() + direction(F32(k) * 0.785) * 3.3) }
+  for k in 0..8 {
+    expect is_in_sight(seen, seen.her().nose() + direction(F32(k) * 0.785) * 3.3)
+  }
+
   for pup in seen.her().search.leads { expect is_in_sight(seen, seen.twin.pups.all[pup].body.at) }
 }
 

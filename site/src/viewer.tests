@@ -58,7 +58,7 @@ fn Viewer.keep_up(edit self) {
   if @is_dragged { return }
   if @twin.mothers.guided() is not none {
     nose = @twin.mothers.guided_ashore()?.nose() else return
-    return @lens.frame(nose, nose, 0.1, room: following.guiding_room)
+    return @lens.frame_around(nose, following.guiding_radius, 0.1)
   }
 
   (mother_at, pup_at) = following.places(@twin, @followed else return)
@@ -78,16 +78,15 @@ pub fn Viewer.settle(edit self) {
   wait(8s)
 }
 
-// In a short window, a family is framed to the left of its card and above the hint. In any other, a
-// guided mother is framed between the two.
+// In a short window, a family is framed to the left of its card and above the hint. In any other,
+// it's framed between the two.
 fn Viewer.fit_lens(edit self, window: Vec2) {
-  is_short = window.y <= 512 and window.y < window.x
-  if not is_short and @twin.mothers.guided() is none { return @lens.resize(window) }
+  if @tab.count(css("aside")) == 0 { return @lens.resize(window) }
   (card, hint) = (@tab.bounding_box(css("aside")), @tab.bounding_box(css(".hint")))
-  if is_short {
-    @lens.resize(window, clear: vec2(F32(card.x), F32(hint.y)))
+  if window.y <= 512 and window.y < window.x {
+    @lens.resize(window, clearing: :corner(vec2(F32(card.x), F32(hint.y))))
   } else {
-    @lens.resize(window, clear: vec2(window.x, F32(hint.y)), top: F32(card.y + card.height))
+    @lens.resize(window, clearing: :band(F32(card.y + card.height), F32(hint.y)))
   }
 }
 

@@ -6,7 +6,7 @@ import page
 import shading { Vec2, vec2 }
 import extra/gestures { Motion }
 import ./arrows { Arrow }
-import ./camera { Camera }
+import ./camera { Camera, Clearing }
 import ./colony/world { World, step_seconds }
 import ./edge { Box }
 import ./following
@@ -199,8 +199,8 @@ fn keep_up(colony: World, seconds: F32) {
 fn keep_up_with_guided(colony: World, seconds: F32) {
   nose = colony.mothers.guided_ashore()?.nose() else return
   match @tracking {
-    :both => @lens.frame(nose, nose, seconds, room: following.guiding_room)
-    :mother => @lens.glide_to(nose, seconds)
+    :both => @lens.frame_around(nose, following.guiding_radius, seconds)
+    :mother => @lens.glide_to(nose, seconds, radius: following.guiding_radius)
     :off => {}
   }
 }
@@ -228,29 +228,21 @@ fn panel_boxes() -> List<Box> {
     })
 }
 
-// A guided mother's answers have to be tapped, so she's kept clear of the panels in any window.
 fn fit_lens(window: Vec2) {
   // A refusal may take fewer lines than the hint, and the view isn't to move for that.
   if @is_guiding and @refusal is not none and window == @lens.window { return }
 
-  corner = clear_corner()
-  if @is_guiding and corner is none and clear_band() is some((top, bottom)) {
-    @lens.resize(window, clear: vec2(window.x, bottom), top: top)
+  @lens.resize(window, clearing: clearing())
+}
+
+// In a short window, style.css puts the card beside the hint and the tools. In any other, it's
+// above them, and reaches lower than the title.
+fn clearing() -> Clearing {
+  card = page.rect("aside") else return :whole
+  footer = page.rect("footer") else return :whole
+  if footer.x + footer.width > card.x {
+    :band(F32(card.y + card.height), F32(footer.y))
   } else {
-    @lens.resize(window, clear: corner)
+    :corner(vec2(F32(card.x), F32(footer.y)))
   }
-}
-
-// From the bottom of the card to the top of the hint.
-fn clear_band() -> (F32, F32)? {
-  (card, footer) = (try page.rect("aside"), try page.rect("footer"))
-  (F32(card.y + card.height), F32(footer.y))
-}
-
-// In a short window, style.css puts the card beside the hint and the tools. This is then the size
-// of the corner that they leave clear, at the top left.
-fn clear_corner() -> Vec2? {
-  (card, footer) = (try page.rect("aside"), try page.rect("footer"))
-  if footer.x + footer.width > card.x { return none }
-  vec2(F32(card.x), F32(footer.y))
 }

@@ -24,6 +24,9 @@ pub fn shoreline(x: F32) -> F32 { 34.5 + cos(x * 0.087) * 1.6 + sin(x * 0.31) * 
 // The y at which the sand meets the grass.
 pub fn grass_line(x: F32) -> F32 { 4.4 + cos(x * 0.087) * 1.3 + sin(x * 0.4 + 1) * 0.6 }
 
+// The grass line is never below this.
+pub const lowest_grass: F32 = 4.4 + 1.3 + 0.6
+
 // The nearest place, more or less, that's on dry sand and clear of the boulders.
 pub fn on_sand(at: Vec2) -> Vec2 {
   x = at.x.clamp(0.8, size.x - 0.8)

@@ -327,3 +327,15 @@ test "answers that she hadn't checked before a meal aren't left over after a par
   stage.part_them(far_off)
   expect stage.her().errand == :returning and stage.her().search.leads.is_empty()
 }
+
+test "a wave and a bull that are sent past the beach's edges leave every seal on it" {
+  target = each(vec2(F32(-3), 20), vec2(75, -9), vec2(-150, -30), vec2(220, 70))
+  var colony = World.under_way(tenths: 150)
+  expect colony.send_surf(target)
+  colony.send_bull(target)
+  for _ in 0..100 { colony.step(0.1) }
+  places = colony.pups.all.map(one => one.body.at)
+    + colony.mothers.ashore.map(one => one.body.at)
+    + colony.bulls.map(one => one.body.at)
+  expect places.all(at => 0 < at.x < 72 and 0 < at.y < 48)
+}

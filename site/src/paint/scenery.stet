@@ -13,11 +13,9 @@ const grass_tip: Rgb = srgb(0x86ad84)
 
 data Tussock { at: Vec2, radius: F32 }
 
-const tussocks: List<Tussock> = List.filled_by(300, k => {
-  x = (F32(k % 60) + random(k)) / 60 * beach.size.x
-  inland = F32(k / 60) * 1.3 + random(k + 500) * 1.1
-  Tussock { at: vec2(x, beach.grass_line(x) - inland), radius: 0.75 + random(k + 900) * 0.6 }
-})
+// The tussocks grow in rows behind the grass line, with this many to the length of the beach.
+const columns = 60
+const spacing: Vec2 = vec2(beach.size.x / columns, 1.3)
 
 pub fn draw(edit pass: RenderPass, shot: Shot) {
   pass.draw_quads(
@@ -27,11 +25,31 @@ pub fn draw(edit pass: RenderPass, shot: Shot) {
     (pixel, boulder) => boulder_color(boulder, pixel.position_2d(), shot),
   )
   pass.draw_quads(
-    gpu.Buffer.of(tussocks),
+    gpu.Buffer.of(tussocks_in(shot)),
     :premultiplied,
     tussock => Quad.square(tussock.at, tussock.radius * 1.2),
     (pixel, tussock) => tussock.color_at(pixel.position_2d(), shot),
   )
+}
+
+// The grass carries on past the beach's edges, as far as the view looks.
+fn tussocks_in(shot: Shot) -> List<Tussock> {
+  (first, last) = (shot.view.top_left - 3, shot.view.top_left + shot.view.size + 3)
+  var seen = List<Tussock>()
+  for row in 0..((beach.lowest_grass - first.y) / spacing.y).to_int_clamped() {
+    for column in (first.x / spacing.x).to_int_clamped()..=(last.x / spacing.x).to_int_clamped() {
+      seen.push(Tussock.of(row, column))
+    }
+  }
+
+  seen
+}
+
+fn Tussock.of(row: Int, column: Int) -> Tussock {
+  k = row * columns + column.floor_mod(columns)
+  x = (F32(column) + random(k)) * spacing.x
+  inland = F32(row) * spacing.y + random(k + 500) * 1.1
+  Tussock { at: vec2(x, beach.grass_line(x) - inland), radius: 0.75 + random(k + 900) * 0.6 }
 }
 
 // A boulder is a low cap with flat faces chipped from it. The lowest face at a point is its
