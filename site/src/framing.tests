@@ -13,7 +13,7 @@ with test_tabs
 // Chooses Guide after some tenths of a second, and pauses eight seconds after her first call.
 fn guiding(name: Str, width: Int, height: Int, tenths: Int) -> Viewer {
   var seen = Viewer(width, height)
-  seen.pass(tenths)
+  seen.skip(tenths)
   _ = seen.begin_guiding()
   expect seen.tab.texts(css("aside h2")) == [name]
   seen.pass(63)
@@ -77,7 +77,7 @@ test "from a view that's past the beach's end, a drag moves just as far, and C b
 test "on an upright phone, a pair by the grass are between the card and the hint" {
   set_time_limit(12m)
   var seen = Viewer(320, 568)
-  seen.pass(366)
+  seen.skip(366)
   seen.tab.click("Pause")
   [liny] = seen.twin.mothers.ashore.filter(one => story.name(one.id()) == "Liny") else {
     panic("she isn't ashore")
@@ -123,7 +123,7 @@ test "in any window, a pup in any corner of the beach is in sight once it's foll
 test "in any window, a guided mother at the beach's end has her whole earshot in sight" {
   set_time_limit(24m)
   var seen = Viewer(has_touch: true)
-  seen.pass(390)
+  seen.skip(390)
   id = seen.begin_guiding()
   stranger = seen.her().search.leads.filter(pup => pup != id)[0]
   seen.send_to(stranger)

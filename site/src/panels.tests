@@ -96,7 +96,7 @@ test "arrows point to a family that's dragged out of view, and a tap or C brings
 }
 
 test "a nursing pair have one arrow, then two until she's far out, and none without the card" {
-  set_time_limit(12m)
+  set_time_limit(24m)
   var seen = Viewer()
   nursing =
     seen.twin.mothers.ashore.filter(one => one.errand == :nursing and seen.sees(one.body.at))

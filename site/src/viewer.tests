@@ -43,6 +43,14 @@ pub fn Viewer.pass(edit self, tenths: Int) {
   wait(100ms * tenths)
 }
 
+// The same in fewer frames, for a long wait with no card open.
+pub fn Viewer.skip(edit self, tenths: Int) {
+  @tab.set_frame_rate(4)
+  @pass(tenths - tenths % 5)
+  @tab.set_frame_rate(10)
+  @pass(tenths % 5)
+}
+
 pub fn Viewer.pass_until(edit self, has_happened: fn(World) -> Bool) {
   wait(100ms * @step_twin_until(has_happened))
 }
