@@ -40,7 +40,7 @@ pub data Mother {
   guidance: Guidance? = none,
 }
 
-// She begins just out of sight, at sea.
+// She begins at sea, just past the beach's bottom edge.
 pub fn Mother.new(id: Family, meeting_place: Vec2, from_x: F32) -> Mother {
   Mother {
     search: Search(id),

@@ -63,6 +63,9 @@ fn of_mother(one: Mother, load: Load, time: F32) -> Figure {
   var figure = posed(one.body, build, coat, cry, is_asleep: one.errand is :napping | :resting)
   if one.is_sniffing() { figure.bend += sin(one.elapsed * 23) * 0.18 }
   figure.depth = smoothstep(-0.3, 4, one.body.at.y - beach.shoreline(one.body.at.x))
+
+  // The view may take in the place where she comes and goes, a meter past the beach's bottom edge.
+  figure.dive = saturate(one.body.at.y - beach.size.y)
   figure
 }
 

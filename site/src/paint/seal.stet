@@ -16,7 +16,7 @@ const underwater: Rgb = rgb(0.03, 0.25, 0.33)
 pub data Build { length: F32, chest: F32, neck: F32, head: F32 }
 
 // `paddle` swings the flippers, from -1 to 1. `spread` lifts them from the sides, `cry` opens the
-// mouth and `depth` sinks it in the sea, each from 0 to 1.
+// mouth, `depth` sinks it in the sea and `dive` takes it out of sight, each from 0 to 1.
 pub data Figure {
   at: Vec2,
   facing: Vec2,
@@ -27,6 +27,7 @@ pub data Figure {
   spread: F32,
   cry: F32,
   depth: F32 = 0,
+  dive: F32 = 0,
   is_asleep: Bool,
 }
 
@@ -103,7 +104,7 @@ fn Figure.flippers(self, point: Vec2) -> Surface {
 
 fn Figure.shadow_at(self, at: Vec2) -> Rgba {
   distance = @trunk(@straighten(at - @shadow_shift())).distance
-  light.shadow.with_alpha(smoothstep(0.08, -0.04, distance) * 0.55 * (1 - @depth * 0.7))
+  light.shadow.with_alpha(smoothstep(0.08, -0.04, distance) * 0.55 * (1 - @depth * 0.7) * (1 - @dive))
 }
 
 fn Figure.color_at(self, at: Vec2, shot: Shot) -> Rgba {
@@ -112,7 +113,7 @@ fn Figure.color_at(self, at: Vec2, shot: Shot) -> Rgba {
   features =
     face.features(on_head, @coat, @cry, @is_asleep, shot.pixel / (@build.head * @build.length))
   color = @body_color(point, shot) * (1 - features.a) + features
-  color.mix(underwater.opaque() * color.a, @depth * 0.6) * (1 - @depth * 0.3)
+  color.mix(underwater.opaque() * color.a, @depth * 0.6) * ((1 - @depth * 0.3) * (1 - @dive))
 }
 
 fn Figure.body_color(self, point: Vec2, shot: Shot) -> Rgba {
