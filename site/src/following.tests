@@ -2,6 +2,7 @@ import random
 import shading { vec2 }
 import test_tabs { css }
 import ./colony/body { any_direction, between }
+import ./colony/mother { Mother }
 import ./story
 import ./viewer { Viewer }
 
@@ -28,10 +29,8 @@ test "nearer newcomers come first" {
   expect from_the_right[0] > 48 and from_the_right[from_the_right.size - 1] < 24
 }
 
-// The last card would be in the way.
-fn card_after_tap(seen: Viewer, place: Vec2) -> List<Text> {
-  seen.tab.click("Stop following")
-  _ = seen.tap(place)
+fn card_after_tap(edit seen: Viewer, place: Vec2) -> List<Text> {
+  _ = seen.follow_seal_at(place)
   seen.tab.texts(css("aside h2"))
 }
 
@@ -39,16 +38,16 @@ test "a tap on a pup beside a passer-by picks the pup, and one on her picks her"
   set_time_limit(6m)
   var seen = Viewer()
   seen.tab.click("Pause")
-  seen.tab.click("Follow")
   pup_at = vec2(F32(45.7), 17.7)
-  expect card_after_tap(seen, pup_at) == ["Lithuna"]
+  expect card_after_tap(edit seen, pup_at) == ["Lithuna"]
+  seen.settle()
   seen.look()
   ring = seen.color_at(pup_at + vec2(0.55, 0.02))
   expect ring.r > 200 and ring.b < 140
 
   feren = seen.twin.mothers.ashore.filter(one => story.name(one.id()) == "Feren")[0]
-  expect card_after_tap(seen, vec2(45.1, 18.3)) == ["Feren"]
-  expect card_after_tap(seen, feren.body.ahead(0.6)) == ["Feren"]
+  expect card_after_tap(edit seen, vec2(45.1, 18.3)) == ["Feren"]
+  expect card_after_tap(edit seen, feren.body.ahead(0.6)) == ["Feren"]
 
   seen.drag_until(pup_at, vec2(0, 0))
   seen.tab.press("m")

@@ -55,7 +55,7 @@ fn of_pup(one: Pup, id: Int, belly: Belly, time: F32) -> Figure {
 }
 
 // She grows slimmer as her pup grows rounder.
-fn of_mother(one: Mother, load: Load, time: F32) -> Figure {
+pub fn of_mother(one: Mother, load: Load, time: F32) -> Figure {
   chest = 0.13 + F32(load) / milk.full_load * 0.035 + sin(time * 1.2 + F32(one.id())) * 0.003
   build = Build { length: 1.55, chest, neck: 0.11, head: 0.078 }
   cry: F32 = if one.errand == :calling { gape(one.elapsed / seeking.call_seconds) } else { 0 }

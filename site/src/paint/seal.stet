@@ -93,6 +93,9 @@ fn Figure.trunk(self, point: Vec2) -> Surface {
   back.blend(neck, 0.05).blend(skull.blend(muzzle, 0.02), 0.025)
 }
 
+// Whether a place on the beach is under its head or trunk, as they're drawn.
+pub fn Figure.has_trunk_at(self, at: Vec2) -> Bool { @trunk(@straighten(at)).distance <= 0 }
+
 fn Figure.flippers(self, point: Vec2) -> Surface {
   mirrored = vec2(point.x, point.y.abs())
   sweep = 2.8 - @spread * 0.65 + @paddle * shading.sign(point.y) * 0.6
