@@ -41,6 +41,7 @@ aside { position: fixed; top: 1rem; right: 1rem; display: grid; gap: 0.4rem; wid
 .arrow svg { width: 24px; height: 24px; stroke-width: 3; }
 
 dialog { width: 44rem; background: #171d33; }
+dialog h2 { outline: none; }
 dialog p { margin-top: 0; color: #dfe4f2; }
 
 /* On a phone, the card takes the title's place. */

@@ -44,7 +44,8 @@ pub fn press(event: KeyEvent) {
 pub view Help() {
   if @shows_help {
     <dialog.Dialog aria-label="About this beach" on.close={@shows_help = false}>
-      <h2>"One Pup Among Thousands"</h2>
+      // Otherwise the focus would start at the button, and scroll all this out of sight.
+      <h2 tabindex="-1" autofocus>"One Pup Among Thousands"</h2>
       <p>
         "A fur seal comes back from the sea full of milk, and it's all for one pup. She goes to where they last met, and calls. The ring's color is her pitch, and its dots and dashes are her rhythm."
       </p>
