@@ -1,5 +1,6 @@
 // Guiding a mother from the page, and coming back to one. colony/guidance.tests has what she does
 // with each tap.
+import shading { vec2 }
 import test_tabs { css, role, wait }
 import ./rules/family { Family }
 import ./viewer { Viewer }
@@ -127,4 +128,44 @@ test "after a drag, C brings the view back, even while paused, and with no card 
 
   seen.tab.click("About")
   expect seen.tab.is_visible("Come back to the family on the card")
+}
+
+test "Guide passes over a mother whose pup Follow has ringed, and she lands in her turn" {
+  set_time_limit(6m)
+  var seen = Viewer()
+  seen.tab.click("Pause")
+  iollina = seen.twin.mothers.at_sea[0]
+  for tool in ["Guide", "Follow"] {
+    seen.tab.click(tool)
+    expect name_on_card(seen) == "Iollina"
+  }
+
+  seen.tab.click("Guide")
+  expect name_on_card(seen) == "Lilly" and has_clock(seen)
+  seen.tab.press("f")
+  expect name_on_card(seen) == "Tivora" and has_clock(seen)
+
+  // The twin is left alone, so a tap finds Iollina only if she has come as she would have.
+  seen.tab.click("Stop following")
+  seen.tab.click("Play")
+  seen.pass_until(colony => colony.mothers.find(iollina)?.errand is some(:approaching(_)))
+  seen.tab.click("Pause")
+  at = following.places(seen.twin, iollina).0
+  seen.drag_until(at, vec2(0, 0))
+  _ = seen.follow_seal_at(at)
+  expect name_on_card(seen) == "Iollina"
+  expect seen.tab.is_visible("That one sounded right. She goes closer.")
+}
+
+test "Guide passes over a mother whom a tap has called home, but not one whose card was closed" {
+  set_time_limit(6m)
+  var seen = Viewer()
+  seen.tab.click("Pause")
+  _ = seen.follow_seal_at(vec2(31.3, 25.4))
+  expect name_on_card(seen) == "Bryllis"
+  for _ in 0..2 {
+    seen.tab.click("Guide")
+    expect name_on_card(seen) == "Iollina" and has_clock(seen)
+    seen.tab.click("Stop following")
+  }
 }
