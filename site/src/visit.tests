@@ -1,5 +1,6 @@
 // Guiding a mother from the page, and coming back to one. colony/guidance.tests has what she does
 // with each tap.
+import random
 import shading { vec2 }
 import test_tabs { css, role, wait }
 import ./rules/family { Family }
@@ -168,4 +169,40 @@ test "Guide passes over a mother whom a tap has called home, but not one whose c
     expect name_on_card(seen) == "Iollina" and has_clock(seen)
     seen.tab.click("Stop following")
   }
+}
+
+// This goes by the card alone, whose legend has the gold ring just when her pup does. The page is
+// paused, so the line at sea changes only when a tap calls a mother home.
+test "whatever the viewer does, Guide gives the next mother due whose pup hasn't been shown" {
+  set_time_limit(12m)
+  var seen = Viewer(), rng = random.new(1), shown = Set<Text>(), passed_over = 0
+  var line = seen.twin.mothers.at_sea.map(id => story.name(id))
+  seen.tab.click("Pause")
+  for _ in 0..120 {
+    (last, was_guiding) = (name_on_card(seen), has_clock(seen))
+    step = ["Guide", "g", "f", "f", "Follow", "m", "m", "Stop following"][rng.below(8)]
+    if step == "m" { seen.tab.press(["left", "right"][rng.below(2)]) }
+    if step.size == 1 {
+      seen.tab.press(step)
+    } else if step != "Stop following" or last != "" {
+      seen.tab.click(step)
+    }
+
+    name = name_on_card(seen)
+    if if was_guiding { step == "f" } else { step == "Guide" or step == "g" } {
+      due = line.filter(other => not was_guiding or other != last)
+      expect has_clock(seen) and name == due.filter(other => not shown.has(other))[0]
+      if name != due[0] { passed_over += 1 }
+    }
+
+    if has_clock(seen) {
+      expect not shown.has(name)
+    } else if line.find(name) is some(place) {
+      expect legend(seen)[0] == "her pup"
+      shown.add(name)
+      if step == "m" { line.insert(0, line.remove(place)) }
+    }
+  }
+
+  expect passed_over > 10 and shown.size > 10
 }
