@@ -137,6 +137,7 @@ pub fn Viewer.follow_seal_at(edit self, place: Vec2) -> Family {
 
 // Has the twin guide the next mother, as the page has just been told to.
 pub fn Viewer.guide_next(edit self) -> Family {
+  if @followed is some(id) { @twin.note_followed(id) }
   @twin.guide_next()
   @followed = @twin.mothers.guided()
   @fit_lens(@lens.window)

@@ -126,6 +126,7 @@ pub fn play(canvas: HTMLCanvasElement) {
       unspent -= step_seconds
     }
 
+    if @round.followed is some(id) { colony.note_followed(id) }
     keep_up(colony, seconds)
     show(colony, canvas)
   }

@@ -178,7 +178,7 @@ test "whatever the viewer does, Guide gives the next mother due whose pup hasn't
   var seen = Viewer(), rng = random.new(1), shown = Set<Text>(), passed_over = 0
   var line = seen.twin.mothers.at_sea.map(id => story.name(id))
   seen.tab.click("Pause")
-  for _ in 0..120 {
+  for _ in 0..160 {
     (last, was_guiding) = (name_on_card(seen), has_clock(seen))
     step = ["Guide", "g", "f", "f", "Follow", "m", "m", "Stop following"][rng.below(8)]
     if step == "m" { seen.tab.press(["left", "right"][rng.below(2)]) }

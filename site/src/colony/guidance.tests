@@ -71,6 +71,34 @@ test "guiding the next hands the last one back, even if she's still at sea" {
   expect not colony.mothers.ashore.any(one => one.is_guided())
 }
 
+test "a mother whose pup was shown lands in her turn, unguided, and can be guided next trip" {
+  set_time_limit(3m)
+  var colony = World(1)
+  [first, second, ..] = copy colony.mothers.at_sea else panic("the sea is empty")
+  colony.note_followed(first)
+  colony.guide_next()
+  colony.note_followed(second)
+  colony.guide_next()
+  colony.guide_next()
+  expect colony.mothers.guided() == second
+
+  colony.step(step_seconds)
+  expect colony.mothers.ashore.map(one => (one.id(), one.is_guided())) == [(first, false)]
+
+  // Her card stays open for as long as she's ashore, and perhaps for a moment after.
+  colony.hand_back()
+  while colony.mothers.find(first) is not none {
+    colony.note_followed(first)
+    colony.step(0.1)
+  }
+
+  is_still_followed = each(false, true)
+  if is_still_followed { colony.note_followed(first) }
+  colony.summon_mother(first)
+  colony.guide_next()
+  expect colony.mothers.guided() == colony.mothers.at_sea[if is_still_followed { 1 } else { 0 }]
+}
+
 test "she calls at the meeting place and waits, and sniffs nobody without a tap" {
   var stage = Stage(2, is_guided: true), unguided = Stage(2)
   run_to(edit stage, :calling)

@@ -15,13 +15,18 @@ pub const arrivals_a_second: F32 = 1.2
 const elbow_room: F32 = 1.1
 
 // `at_sea` is in the order that they'll come back, and `until_next` counts down to the first.
-// `awaited` is one of those, whom the viewer will guide when she lands.
+// `awaited` is one of those, whom the viewer will guide when she lands. `shown` has those whose
+// pups the viewer has been shown on this trip.
 pub type Mothers {
   pub ashore: List<Mother> = [],
   pub readonly at_sea: List<Family>,
   until_next: F32 = 0,
   pub readonly awaited: Family? = none,
+  shown: List<Family> = [],
 }
+  // The viewer is never to guide one of them, and each stays among them until she lands.
+  claim if @awaited is some(id) { not @shown.has(id) }
+  claim every method except [step, land_next] { every id in old @shown { @shown.has(id) } }
 
 pub fn Mothers.new(take at_sea: List<Family>) -> Mothers { Mothers { at_sea } }
 
@@ -72,11 +77,22 @@ pub fn Mothers.guided(self) -> Family? {
 
 pub fn Mothers.guided_ashore(self) -> read Mother? { @ashore.first_where(one => one.is_guided()) }
 
-// Hands back any guided mother, and guides the next one due, who keeps her place in the line.
+// Takes note that a family is on the card. Unless she's guided, that puts a gold ring on her pup.
+pub fn Mothers.note_followed(edit self, id: Family) {
+  claim identical(self, Mothers { ..old self, shown: @shown })
+  claim if @at_sea.has(id) and @awaited != id { @shown.has(id) } else { @shown == old @shown }
+
+  if @at_sea.has(id) and @awaited != id and not @shown.has(id) { @shown.push(id) }
+}
+
+// Hands back any guided mother, and guides the next one due whose pup hasn't been shown. Everyone
+// keeps her place in the line.
 pub fn Mothers.guide_next(edit self) {
+  claim @guided_ashore() is none and identical(@at_sea, old @at_sea)
+
   previous = @guided()
   @hand_back()
-  @awaited = @at_sea.first_where(id => id != previous)
+  @awaited = @at_sea.first_where(id => id != previous and not @shown.has(id))
 }
 
 pub fn Mothers.hand_back(edit self) {
@@ -99,6 +115,7 @@ pub fn Mothers.step(edit self, edit young: Pups, edit supply: Milk, edit rng: Rn
 
   claim @all_remember(old self)
   claim @all_obey(old self)
+  claim every id in old @shown { @shown.has(id) or @ids_ashore().has(id) }
 
   // Milk only passes within a family. The next to land fills up at sea.
   claim every id in 0..family_count {
@@ -185,6 +202,7 @@ fn Mothers.land_next(edit self, young: Pups, edit supply: Milk, edit rng: Rng) {
   claim if (old self).are_each_in_one_place() { @are_each_in_one_place() }
 
   id = @at_sea.remove(0)
+  @shown.retain(other => other != id)
   place = young.all[id].meeting_place
   supply.refill(id)
   var one = Mother(id, place, place.x + between(edit rng, -6, 6))

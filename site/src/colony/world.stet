@@ -92,6 +92,8 @@ fn World.stir(edit self, seconds: F32) {
 
 pub fn World.summon_mother(edit self, id: Family) { @mothers.summon(id) }
 
+pub fn World.note_followed(edit self, id: Family) { @mothers.note_followed(id) }
+
 pub fn World.guide_next(edit self) {
   @mothers.guide_next()
   @score.start_over(@mothers.guided())
