@@ -206,3 +206,20 @@ test "whatever the viewer does, Guide gives the next mother due whose pup hasn't
 
   expect passed_over > 10 and shown.size > 10
 }
+
+test "at each of two calls from one spot, a guided mother has the same three pups to check" {
+  set_time_limit(6m)
+  var seen = Viewer(), ringed = List<List<Family>>()
+  seen.tab.click("Guide")
+  id = seen.guide_next()
+  for _ in 0..2 {
+    seen.pass_until(colony => colony.mothers.find(id)?.errand == :calling)
+    expect name_on_card(seen) == "Iollina"
+    expect seen.tab.texts(css(".doing")) == ["She calls, and has 3 pups to check."]
+    ringed.push(seen.her().search.leads.sorted())
+    seen.pass(40)
+    seen.steer(seen.her().body.at)
+  }
+
+  expect ringed[0].size == 3 and ringed[0] == ringed[1]
+}
