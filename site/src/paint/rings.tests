@@ -1,5 +1,7 @@
+import random
 import shading { direction }
 import test_tabs { TestColor, css }
+import ../story { Story }
 import ../viewer { Viewer }
 
 with test_tabs
@@ -58,4 +60,30 @@ test "her own pup wears just the color, dots and dashes of her card, the same wa
   }
 
   expect read_beats.size == 8
+}
+
+// She's sent to rings and to sand at random, and now and then she's handed back as she calls.
+test "whenever a guided mother calls, her card counts the rings, and an unguided one's doesn't" {
+  set_time_limit(3m)
+  var colony = World.under_way(tenths: 50), rng = random.new(1), counts = Set<Int>()
+  for _ in 0..3000 {
+    if colony.mothers.guided() is none { colony.guide_next() }
+    colony.step(0.1)
+    one = copy (colony.mothers.guided_ashore() else continue)
+    rings = worn(colony, 0.02)
+    if one.errand == :calling {
+      pups = if rings.size > 1 { "{rings.size} pups" } else { ["nobody", "one pup"][rings.size] }
+      expect Story.of(colony, one.id()).doing == "She calls, and has {pups} to check."
+      counts.add(min(rings.size, 2))
+      if rng.chance(0.01) {
+        colony.hand_back()
+        expect Story.of(colony, one.id()).doing.contains(" new ")
+      }
+    } else if one.errand == :waiting {
+      sand = one.nose() + direction(F32(rng.below(7))) * F32(rng.below(6))
+      _ = colony.steer(rings.get(rng.below(6))?.at else sand)
+    }
+  }
+
+  expect counts.size == 3
 }
