@@ -64,6 +64,7 @@ fn describe_result(result: Result) -> Text {
 fn describe(one: Mother) -> Text {
   match one.errand {
     :returning => "She's making for the place where they last met."
+    :calling if one.is_guided() => describe_guided_call(one.search.leads.size)
     :calling => describe_call(one.search.leads.size)
     :waiting if one.search.leads.is_empty() => "She waits. Where should she call?"
     :waiting => "She waits. Which one sounds like her?"
@@ -84,6 +85,15 @@ fn describe_call(answers: Int) -> Text {
     0 => "She calls, and nobody new answers."
     1 => "She calls, and one new pup answers."
     else => "She calls, and {answers} new pups answer."
+  }
+}
+
+// She hears them all afresh at each call, so they needn't be new.
+fn describe_guided_call(rings: Int) -> Text {
+  match rings {
+    0 => "She calls, and has nobody to check."
+    1 => "She calls, and has one pup to check."
+    else => "She calls, and has {rings} pups to check."
   }
 }
 
