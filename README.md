@@ -4,7 +4,7 @@ A beach of 2,400 fur seal pups, drawn in the browser by WebGPU. Their mothers co
 
 - **Surf:** tap to send a wave, which carries pups off and wipes out tracks. If eight are running, the hint says that the sea is spent.
 - **Bull:** tap, and the nearest bull barges over while the pups bolt.
-- **Follow:** tap any mother or pup. You'll see where her pup really is, which ones she has ruled out, and the milk passing between them. If she's at sea, she comes home. **Another**, or F, moves on to a mother who's on her way to her meeting place.
+- **Follow:** tap any mother or pup. A tap on a mother's head or trunk picks her, and any other picks the nearest middle within 90 cm, or else closes the card. You'll see where her pup really is, which ones she has ruled out, and the milk passing between them. If she's at sea, she comes home. **Another**, or F, moves on to a mother who's on her way to her meeting place.
 - **Guide:** find a pup yourself, by ear. See below.
 
 Drag to look around, and scroll or pinch to zoom. S, B, M and G do what the four taps do, in the middle of the view. If you lose the family on the card, tap an arrow at the window's edge, or press C. Press `?` for all the keys.
@@ -12,6 +12,12 @@ Drag to look around, and scroll or pinch to zoom. S, B, M and G do what the four
     stet run      # serves it at http://127.0.0.1:8080
     stet prove
     stet test
+
+## The view
+
+Once the view has settled, a guided mother and her whole earshot are in the window and clear of every panel. So are a followed mother and her pup, unless they're too far apart to fit. That holds anywhere on the beach, in any window from 320 by 480 and 480 by 260 up. The view looks past the beach's edges where it has to, and the land and sea carry on there.
+
+The panels need only fit at the browser's usual font size of 16 pixels.
 
 ## Arrows
 
@@ -23,7 +29,7 @@ An arrow sits where the line from the window's middle to the seal meets the edge
 
 ## How to play Guide
 
-Choose Guide, and you get the card of the next mother due from the sea. She lands, goes to the meeting place, calls, and waits for you. Nothing marks her pup. Each pup that answers wears its ring until she rules it out or calls again, and **her own pup's ring has exactly the color, dots and dashes that are on her card**, the same way up. It may not be in earshot at all. Circles in her call's color, with dark edges, show where she has called since her last rest or parting.
+Choose Guide, and you get the card of the next mother due from the sea. She lands, goes to the meeting place, calls, and waits for you. As she calls, the card counts the pups that she has to check. Nothing marks her pup. Each pup that answers wears its ring until she rules it out or calls again, and **her own pup's ring has exactly the color, dots and dashes that are on her card**, the same way up. It may not be in earshot at all. Circles in her call's color, with dark edges, show where she has called since her last rest or parting.
 
 - **Tap a ring,** and she goes and sniffs that pup. A stranger gets a cross, and she waits again.
 - **Tap a cross,** and the hint says that she has ruled that one out.
@@ -34,6 +40,8 @@ A tap means the nearest ring or cross within 60 cm. It replaces any walk, and du
 The card counts down her 75 seconds. At zero she finishes any call or sniff, and unless that finds her pup she drops her answers, rests and starts over. At her first reunion the card gives the time and the strangers since her very first call, and the best time since the page opened. If the meal is cut short you have to find her pup again, but the result stands. Guiding ends when she sets off for the sea.
 
 She stays guided while you use Surf or Bull. **Another**, or F, hands her back and guides the next mother. Follow, M or closing the card hands her back too. She then searches on by herself, and earns no result.
+
+Guide, G, Another and F pass over any mother whose pup has had its gold ring while she's been at sea on this trip. She lands in her turn and searches by herself, and can be guided after her next trip.
 
 ## The rules
 
@@ -51,6 +59,7 @@ These hold of the whole colony, whatever waves and bulls are sent, and however a
 - The milk that she loses is exactly what her pup gains, and no other family's milk changes. Every drop that was ever made is in a mother, in a pup, or digested, and no pup digests while its mother is lying with it.
 - Every mother is in just one place, at sea or ashore. None gains milk once she has landed.
 - A guided mother goes up to a pup only if it was tapped, and sniffs it once at most for each tap. If she's guided ashore, she stays so until she's handed back or sets off for the sea. That the mother on the card is the one who lands guided is only tested.
+- If the colony is told that a mother at sea is being followed, and isn't guided, she can't be chosen for guiding until she has landed. That the page tells it of every gold ring, that Guide takes the next one due, and that she can be guided after her next trip are only tested.
 
 These are proved of one function each. What the rest of the code gives that function, and does with its answer, is only tested.
 
@@ -100,11 +109,15 @@ Other tests show that:
 - Pups stay on the sand, and one that's carried far away works its way back.
 - A beach that's left alone has waves, and nearly always a bull who strolls within five minutes.
 - When a tap or S is refused a wave, the hint says so, in a status for screen readers. The usual hint is back two seconds after the last refusal, even while paused, or as soon as you send a wave or choose a tool. The refused wave never comes. A wave that the sea itself couldn't send shows nothing.
-- In a short window, with a mouse or a touch screen, the card covers a third at most, all of it can be read, and no two panels overlap. The followed mother and pup are framed clear of them. That's tried from 480 by 260 up.
+- In a short window, with a mouse or a touch screen, the card covers a third at most, all of it can be read, and no two panels overlap. That's tried from 480 by 260 up.
+- A guided mother's earshot and a followed pair are framed as "The view" says. That's tried on the camera alone with random places and windows, and on the page at each corner of the beach, in windows up to 2400 by 260 and 320 by 1800. A drag or a zoom from there makes no jump, and the grass has no gap.
+- With Follow, a tap picks the seal that it should, all around each mother, and among surf too.
+- About opens at its top each time, in windows that are too small for all of it.
 - A guided mother lands in her turn, and does with each tap, with her clock and after a parting what "How to play Guide" says. The tools and keys start and end her guiding as it says, too.
 - Two beaches that differ only in where her unheard pup lies have the same card, marks and answers to taps, and she moves the same way on both. The view goes by her alone.
+- At each of a guided mother's calls, her card counts the rings that are drawn.
 - Her own pup's ring has the very color, dots and dashes of her card, the same way up. A warm patch is always darker than the dimmest ring.
-- The four tools and her card fit from 320 by 480 and 480 by 260 up, with or without a result. At 1280 by 800, 320 by 568 and 568 by 260, her whole earshot is framed clear of the panels.
+- The four tools and her card fit from 320 by 480 and 480 by 260 up, with or without a result.
 - The arrows read, point, sit and are colored as "Arrows" says, and a tap or C brings the view back, while paused too. At 320 by 568, 568 by 260 and 480 by 260, two that are beyond the card or the tools overlap neither a panel nor each other.
 - In each of the ten colors, an earshot circle has a contrast of at least 3 to 1 with its dark edge, on sand.
 - The picture shows the land, the seals, calls, tracks, warm patches, surf, terns and markers where the colony has them, and the page's figures match it.
@@ -119,11 +132,13 @@ With Guide, the view stays where it is until she lands. Her rings and circles ar
 
 An arrow that has to move aside goes to the nearest room along the window's edge, which may be round a corner, and points to its seal from there. The mother's gives way to the pup's. In a window so small that the panels leave no room at the edge, an arrow lies over a panel or under the tools. A seal that's in the window but behind a panel has no arrow. Once a mother is leaving, the view follows just her pup, so a tap on her arrow goes to the pup too. With Guide, coming back frames her earshot.
 
-The keys have no cursor. They act on the middle of the view, which stays about four meters from either end of the beach, so the seals beyond that take a tap.
+The keys have no cursor. They act on the middle of the view, which the arrow keys can't take nearer than about four meters to either end of the beach, so the seals beyond that take a tap.
 
-A window is short if it's wider than it's high, and no more than 512 pixels high. There a smaller card sits at the right, the title gives way to it, and the hint and the tools move to its left. The view frames the family in the corner that's left, and zooms in on one that's near the beach's right end to keep it out from under the card. It never looks past the beach's edges, so on a phone the card can still hide the last five meters or so, and a mother and pup who are more than about 20 meters apart may not both be in view.
+A mother's flippers aren't part of her trunk. Where two mothers overlap, a tap picks the one on top. A pup counts as shown even if its gold ring was outside the window, since an arrow pointed to it.
 
-A guided mother is framed in that corner too, and in any other window between the card and the hint. On an upright phone the card can hide the top three or four meters of the beach, where the grass ends. The tools lose their icons in a window up to 448 pixels wide, or up to 688 beside a short window's card.
+A window is short if it's wider than it's high, and no more than 512 pixels high. There a smaller card sits at the right, the title gives way to it, and the hint and the tools move to its left. The view frames the family in the corner that's left. In any other window it keeps them below the card and above the hint. The tools lose their icons in a window up to 448 pixels wide, or up to 688 beside a short window's card.
+
+To fit a pair, the view zooms out as far as 15 cm to a pixel, where a mother is ten pixels long. If they don't fit then, they're too far apart, and it shows the place between them. That takes about 40 meters up and down the beach at 320 by 568, and 13 in the smallest window. A drag goes no farther past an edge than the view was framed or zoomed. Closing the card leaves the view where it is, and then a drag only takes it back toward the beach. The seals never go past the beach's ends, so a guided mother or a bull who's sent there stops at the end. A mother fades in and out where she comes from the open sea.
 
 ## The code
 

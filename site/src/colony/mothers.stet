@@ -26,7 +26,9 @@ pub type Mothers {
 }
   // The viewer is never to guide one of them, and each stays among them until she lands.
   claim if @awaited is some(id) { not @shown.has(id) }
-  claim every method except [step, land_next] { every id in old @shown { @shown.has(id) } }
+  claim every method except [step, land_next] {
+    every id in old @shown { @shown.has(id) }
+  }
 
 pub fn Mothers.new(take at_sea: List<Family>) -> Mothers { Mothers { at_sea } }
 

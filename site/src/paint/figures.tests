@@ -1,4 +1,3 @@
-import shading { vec2 }
 import ../colony/world { step_seconds }
 
 test "a mother comes up out of the sea and dives into it, and never pops into sight or out" {

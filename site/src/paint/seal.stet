@@ -107,7 +107,9 @@ fn Figure.flippers(self, point: Vec2) -> Surface {
 
 fn Figure.shadow_at(self, at: Vec2) -> Rgba {
   distance = @trunk(@straighten(at - @shadow_shift())).distance
-  light.shadow.with_alpha(smoothstep(0.08, -0.04, distance) * 0.55 * (1 - @depth * 0.7) * (1 - @dive))
+  light.shadow.with_alpha(
+    smoothstep(0.08, -0.04, distance) * 0.55 * (1 - @depth * 0.7) * (1 - @dive)
+  )
 }
 
 fn Figure.color_at(self, at: Vec2, shot: Shot) -> Rgba {
