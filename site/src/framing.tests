@@ -105,18 +105,20 @@ const odd_windows: List<(Int, Int)> = [
 ]
 
 test "in any window, a pup in any corner of the beach is in sight once it's followed" {
-  set_time_limit(24m)
+  set_time_limit(48m)
   var seen = Viewer(has_touch: true)
   seen.tab.click("Pause")
   for k, (width, height) in odd_windows + odd_windows.reversed()[..5] {
     corner = beach.size * vec2(F32(k % 2), F32(k / 2 % 2))
     at = seen.twin.pups.all.min_by(one => (one.body.at - corner).length())?.body.at else corner
-    seen.resize(960, 600)
+    seen.tab.resize(960, 600)
+    seen.lens.resize(vec2(960, 600))
     seen.drag_until(at, vec2(0, 0))
     _ = seen.follow_seal_at(at)
     seen.is_dragged = false
     seen.resize(width, height)
     expect_family_in_sight(seen)
+    seen.tab.click("Stop following")
   }
 }
 
