@@ -99,7 +99,8 @@ test "on an upright phone, a pair by the grass are between the card and the hint
   expect_family_in_sight(seen)
 }
 
-// The smallest windows, the ticket's, and two that are far from the beach's own shape.
+// The two smallest windows, a phone, a laptop, the smallest that's laid out as a desktop, and two
+// that are far from the beach's own shape.
 const odd_windows: List<(Int, Int)> = [
   (320, 480), (480, 260), (320, 568), (1366, 625), (769, 513), (2400, 260), (320, 1800),
 ]

@@ -29,7 +29,7 @@ fn color_on_card(seen: Viewer) -> Text {
   "rgb({parts.filter_map(part => part.to_float()).map(part => part.to_fixed(0)).join(", ")})"
 }
 
-// A searching mother whose pup is 9.4 meters to her right, as in the ticket.
+// A searching mother whose pup is 9.4 meters to her right.
 fn far_from_her_pup(colony: World) -> Family? {
   colony.mothers.ashore
     .first_where(one => {

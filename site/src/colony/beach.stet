@@ -5,6 +5,10 @@ import ../rules/family { Spot }
 
 pub const size: Vec2 = vec2(72, 46)
 
+// Mothers come and go this many meters past the beach's bottom edge, where the open sea begins.
+pub const offing: F32 = 1
+pub const open_sea: F32 = size.y + offing
+
 pub data Boulder { at: Vec2, radius: F32 }
 
 // They stand far enough apart that no seal can be wedged between two.
@@ -21,11 +25,18 @@ pub const boulders: [Boulder; _] = [
 // The y at which the sand meets a calm sea.
 pub fn shoreline(x: F32) -> F32 { 34.5 + cos(x * 0.087) * 1.6 + sin(x * 0.31) * 0.45 }
 
+// The grass line strays from its mean by a long sweep and a short ripple.
+const grass_mean: F32 = 4.4
+const grass_sweep: F32 = 1.3
+const grass_ripple: F32 = 0.6
+
 // The y at which the sand meets the grass.
-pub fn grass_line(x: F32) -> F32 { 4.4 + cos(x * 0.087) * 1.3 + sin(x * 0.4 + 1) * 0.6 }
+pub fn grass_line(x: F32) -> F32 {
+  grass_mean + cos(x * 0.087) * grass_sweep + sin(x * 0.4 + 1) * grass_ripple
+}
 
 // The grass line is never below this.
-pub const lowest_grass: F32 = 4.4 + 1.3 + 0.6
+pub const lowest_grass: F32 = grass_mean + grass_sweep + grass_ripple
 
 // The nearest place, more or less, that's on dry sand and clear of the boulders.
 pub fn on_sand(at: Vec2) -> Vec2 {

@@ -40,11 +40,11 @@ pub data Mother {
   guidance: Guidance? = none,
 }
 
-// She begins at sea, just past the beach's bottom edge.
+// She begins where the open sea does.
 pub fn Mother.new(id: Family, meeting_place: Vec2, from_x: F32) -> Mother {
   Mother {
     search: Search(id),
-    body: Body { at: vec2(from_x, beach.size.y + 1), facing: vec2(0, -1) },
+    body: Body { at: vec2(from_x, beach.open_sea), facing: vec2(0, -1) },
     meeting_place,
   }
 }
@@ -63,7 +63,7 @@ pub fn Mother.is_searching(self) -> Bool {
   @errand is :calling | :waiting | :roaming(_) | :approaching(_) | :sniffing(_)
 }
 
-pub fn Mother.is_gone(self) -> Bool { @errand == :leaving and @body.at.y > beach.size.y + 1 }
+pub fn Mother.is_gone(self) -> Bool { @errand == :leaving and @body.at.y > beach.open_sea }
 
 // She never goes up to a pup that she has rejected. She neither lies down with her pup nor goes
 // back to sea until she knows it by smell. She sets off for their meeting place with her clock at

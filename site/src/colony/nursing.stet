@@ -1,5 +1,4 @@
 // What follows a reunion: a meal, a nap together, and the walk back to the sea.
-import shading { Vec2, vec2 }
 import ../rules/family { are_close, family_count }
 import ../rules/milk { Milk }
 import ./beach

@@ -64,8 +64,8 @@ pub fn of_mother(one: Mother, load: Load, time: F32) -> Figure {
   if one.is_sniffing() { figure.bend += sin(one.elapsed * 23) * 0.18 }
   figure.depth = smoothstep(-0.3, 4, one.body.at.y - beach.shoreline(one.body.at.x))
 
-  // The view may take in the place where she comes and goes, a meter past the beach's bottom edge.
-  figure.dive = saturate(one.body.at.y - beach.size.y)
+  // The view may take in the place where she comes and goes, so she has faded out by there.
+  figure.dive = saturate((one.body.at.y - beach.size.y) / beach.offing)
   figure
 }
 

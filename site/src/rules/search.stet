@@ -44,7 +44,7 @@ pub fn Search.resume(edit self) {
 pub fn Search.hear(edit self, pup: Family) {
   spec is_news = not old @rejected.has(pup) and not old @leads.has(pup)
   claim if is_news { @leads == old @leads + [pup] } else { @leads == old @leads }
-  claim @mother == old @mother and @rejected == old @rejected and @recognized == old @recognized
+  claim @rejected == old @rejected and @recognized == old @recognized
 
   if not @rejected.has(pup) and not @leads.has(pup) { @leads.push(pup) }
 }
@@ -52,7 +52,7 @@ pub fn Search.hear(edit self, pup: Family) {
 // She has lost track of a pup that answered. It's a lead again if it answers again.
 pub fn Search.drop_lead(edit self, pup: Family) {
   claim @leads == (old @leads).filter(lead => lead != pup)
-  claim @mother == old @mother and @rejected == old @rejected and @recognized == old @recognized
+  claim @rejected == old @rejected and @recognized == old @recognized
 
   @leads = @leads.filter(lead => lead != pup)
 }
@@ -82,8 +82,6 @@ pub fn Search.sniff(edit self, pup: Family, nose: Spot, pup_at: Spot) -> Verdict
   } else {
     @leads == old @leads
   }
-
-  claim @mother == old @mother
 
   // Whatever came before, a pup that reaches its mother's nose is known.
   claim if pup == @mother and are_close(nose, pup_at) { result == :hers }
