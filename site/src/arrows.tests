@@ -1,8 +1,7 @@
 import shading { direction }
 import extra/gestures { Motion }
-import ./colony/guidance { run_to, sniff }
 import ./colony/mother { Errand }
-import ./colony/world { Stage, home, seeker }
+import ./helpers/stage { Stage, home, seeker }
 
 // The title, the card, the hint and the tools, as the page has them at 1280 by 800.
 const desktop: List<Box> = [
@@ -36,7 +35,7 @@ fn degrees(arrow: Arrow) -> Int { rounded(arrow.radians * 57.2958) }
 // She's searching, and her pup is 9.4 meters to her right.
 fn apart() -> Stage {
   var stage = Stage(1)
-  run_to(edit stage, :calling)
+  stage.run_to(:calling)
   stage.put(seeker, stage.her().body.at + vec2(9.4, 0))
   stage
 }
@@ -82,11 +81,11 @@ test "she has an arrow until she lies with her pup, and again until she's far ou
   var stage = Stage(1)
   expect pointed_out(stage) == [:pup, :mother]
   for errand in [Errand.nursing, :napping] {
-    run_to(edit stage, errand)
+    stage.run_to(errand)
     expect pointed_out(stage) == [:pup]
   }
 
-  run_to(edit stage, :leaving)
+  stage.run_to(:leaving)
   stage.run_until(now => now.her().body.at.y > home.y + 12)
   expect pointed_out(stage) == [:pup, :mother]
   by_the_pup = lens_with(stage.colony.pups.all[seeker].body.at, vec2(0, 0))
@@ -99,9 +98,9 @@ test "she has an arrow until she lies with her pup, and again until she's far ou
 test "a guided mother's pup has an arrow only once she has smelled it, and none after a parting" {
   set_time_limit(3m)
   var stage = Stage(1, is_guided: true)
-  run_to(edit stage, :waiting)
+  stage.run_to(:waiting)
   expect pointed_out(stage) == [:mother]
-  sniff(edit stage, seeker)
+  stage.sniff(seeker)
   expect pointed_out(stage) == [:pup]
 
   stage.run_until(now => now.card().load == 800)
@@ -122,7 +121,7 @@ test "a guided mother who's still at sea has no arrows at all" {
 
 test "where her unsmelled pup lies doesn't move a guided mother's arrow aside" {
   var stage = Stage(0, is_guided: true)
-  run_to(edit stage, :waiting)
+  stage.run_to(:waiting)
   lens = lens_with(stage.her().body.at, vec2(14, 0))
   alone = shown(stage, lens)
   for offset in [vec2(F32(0), 0), vec2(6, 0), vec2(-14, 0), vec2(-30, 0)] {

@@ -1,40 +1,17 @@
 // A guided mother, on a calm beach where each pup stays where it's put.
 import shading { vec2 }
+import ../helpers/stage { Stage, far_off, home, seeker }
 import ../rules/family { Family }
 import ./beach
 import ./mother { Errand }
-import ./world { Stage, World, far_off, home, seeker, step_seconds }
+import ./world { World, step_seconds }
 
 // She has made her first call, which this many strangers answered. Her own pup is out of earshot.
 fn after_first_call(answering: Int) -> Stage {
   var stage = Stage(answering, is_guided: true)
   stage.put(seeker, far_off)
-  run_to(edit stage, :waiting)
+  stage.run_to(:waiting)
   stage
-}
-
-pub fn run_to(edit stage: Stage, errand: Errand) {
-  stage.run_until(now => now.her().errand == errand)
-}
-
-fn run_for(edit stage: Stage, seconds: F64) {
-  end = stage.colony.time + seconds
-  stage.run_until(now => now.colony.time >= end)
-}
-
-// Returns whether the tap was refused, for being on a cross.
-fn tap_pup(edit stage: Stage, pup: Family) -> Bool {
-  stage.colony.steer(stage.colony.pups.all[pup].body.at)
-}
-
-fn begin_sniffing(edit stage: Stage, pup: Family) {
-  expect not tap_pup(edit stage, pup)
-  run_to(edit stage, :sniffing(pup))
-}
-
-pub fn sniff(edit stage: Stage, pup: Family) {
-  begin_sniffing(edit stage, pup)
-  stage.run_until(now => not now.her().is_sniffing())
 }
 
 fn rings(stage: Stage) -> List<Family> { stage.her().search.leads.sorted() }
@@ -101,13 +78,13 @@ test "a mother whose pup was shown lands in her turn, unguided, and can be guide
 
 test "she calls at the meeting place and waits, and sniffs nobody without a tap" {
   var stage = Stage(2, is_guided: true), unguided = Stage(2)
-  run_to(edit stage, :calling)
-  run_to(edit unguided, :calling)
+  stage.run_to(:calling)
+  unguided.run_to(:calling)
   answered = rings(stage)
   expect answered == rings(unguided) and answered.size == 3 and answered.has(seeker)
   expect stage.her().body.is_within(1, home) and circles(stage) == [stage.her().nose()]
 
-  run_for(edit stage, 30.0)
+  stage.run_for(30.0)
   expect stage.her().errand == :waiting and stage.visited.is_empty()
   expect rings(stage) == answered and circles(stage).size == 1
   expect stage.card().seconds_left is some(45 | 46) and 29.9 < stage.her().searched < 30.1
@@ -115,21 +92,21 @@ test "she calls at the meeting place and waits, and sniffs nobody without a tap"
 
 test "after 75 seconds of waiting she drops her answers, rests and starts over, still guided" {
   var stage = after_first_call(3)
-  run_to(edit stage, :resting)
+  stage.run_to(:resting)
   expect 75 < stage.her().searched < 75.02
   expect rings(stage).is_empty() and circles(stage).is_empty()
 
-  run_to(edit stage, :waiting)
+  stage.run_to(:waiting)
   expect stage.her().is_guided() and stage.her().searched < 2
   expect rings(stage).size == 3 and circles(stage).size == 1 and stage.visited.is_empty()
 }
 
 test "a mother who's handed back goes on with her answers and her clock" {
   var stage = after_first_call(1)
-  run_for(edit stage, 40.0)
+  stage.run_for(40.0)
   searched = stage.her().searched
   stage.colony.hand_back()
-  stage.run_until(_ => true)
+  stage.step()
   expect stage.her().errand == :approaching(stage.strangers[0]) and stage.her().searched > searched
   expect stage.colony.mothers.guided() is none
 }
@@ -137,22 +114,22 @@ test "a mother who's handed back goes on with her answers and her clock" {
 test "a ring is sniffed, a cross is refused, and any other tap is a place to call from" {
   var stage = after_first_call(3)
   [first, second, third, ..] = copy stage.strangers else panic("too few sound like her")
-  sniff(edit stage, second)
-  run_for(edit stage, 3.0)
+  stage.sniff(second)
+  stage.run_for(3.0)
   expect stage.card().rejected == 1 and rings(stage) == [first, third]
   expect stage.her().errand == :waiting and circles(stage).size == 1
 
   before = copy stage.colony.mothers
-  expect tap_pup(edit stage, second) and stage.colony.mothers == before
+  expect stage.tap_pup(second) and stage.colony.mothers == before
 
   // This pup sounds nothing like her. Of the two old rings, only one is in earshot of it.
   (silent, there) = (0, stage.her().body.at + vec2(5, 0))
   stage.put(silent, there)
   stage.put(third, there - vec2(2, 0))
-  expect not tap_pup(edit stage, silent)
-  run_to(edit stage, :calling)
+  expect not stage.tap_pup(silent)
+  stage.run_to(:calling)
   expect (stage.her().nose() - there).length() < 0.3
-  run_for(edit stage, 5.0)
+  stage.run_for(5.0)
   expect rings(stage) == [third] and circles(stage).size == 2
   expect stage.visited == [second] and stage.card().rejected == 1
 }
@@ -160,7 +137,7 @@ test "a ring is sniffed, a cross is refused, and any other tap is a place to cal
 test "a tap means the nearest ring or cross within 60 cm, whoever else is nearer" {
   var stage = after_first_call(2)
   [ringed, crossed, ..] = copy stage.strangers else panic("too few sound like her")
-  sniff(edit stage, crossed)
+  stage.sniff(crossed)
   stage.put(ringed, vec2(40, 20))
   stage.put(crossed, vec2(41, 20))
   stage.put(seeker, vec2(39.41, 20))
@@ -174,35 +151,35 @@ test "a tap means the nearest ring or cross within 60 cm, whoever else is nearer
 test "during a sniff the last tap waits its turn, and one on the same stranger comes to nothing" {
   var stage = after_first_call(4)
   [first, second, third, fourth, ..] = copy stage.strangers else panic("too few sound like her")
-  begin_sniffing(edit stage, first)
-  expect not tap_pup(edit stage, first)
-  run_for(edit stage, 5.0)
+  stage.begin_sniffing(first)
+  expect not stage.tap_pup(first)
+  stage.run_for(5.0)
   expect stage.visited == [first] and stage.her().errand == :waiting
 
   // A tap on a cross doesn't take the waiting tap's place.
-  begin_sniffing(edit stage, second)
-  expect not tap_pup(edit stage, third) and not tap_pup(edit stage, fourth)
-  expect tap_pup(edit stage, first)
-  run_for(edit stage, 10.0)
+  stage.begin_sniffing(second)
+  expect not stage.tap_pup(third) and not stage.tap_pup(fourth)
+  expect stage.tap_pup(first)
+  stage.run_for(10.0)
   expect stage.visited == [first, second, fourth] and stage.her().search.rejected == stage.visited
   expect rings(stage) == [third] and stage.her().errand == :waiting
 }
 
 test "a tap waits for a call to end, and replaces a walk at once" {
   var stage = Stage(1, is_guided: true)
-  run_to(edit stage, :calling)
-  _ = tap_pup(edit stage, seeker)
-  run_for(edit stage, 1.6)
+  stage.run_to(:calling)
+  _ = stage.tap_pup(seeker)
+  stage.run_for(1.6)
   expect stage.her().errand == :calling
-  run_to(edit stage, :approaching(seeker))
+  stage.run_to(:approaching(seeker))
 
   for place in [home + vec2(5, 0), home - vec2(5, 0)] {
     _ = stage.colony.steer(place)
-    stage.run_until(_ => true)
+    stage.step()
     expect stage.her().errand == :roaming(place)
   }
 
-  sniff(edit stage, stage.strangers[0])
+  stage.sniff(stage.strangers[0])
   expect stage.card().rejected == 1 and circles(stage).size == 1
 }
 
@@ -212,9 +189,9 @@ test "after nine seconds she gives up a walk, and calls unless she was going to 
   (pup, there) = (stage.strangers[0], vec2(68, 22))
   if is_to_pup { stage.put(pup, there) }
   _ = stage.colony.steer(there)
-  run_for(edit stage, 8.9)
+  stage.run_for(8.9)
   expect stage.her().errand == (if is_to_pup { :approaching(pup) } else { :roaming(there) })
-  run_for(edit stage, 0.2)
+  stage.run_for(0.2)
   expect stage.her().errand == (if is_to_pup { :waiting } else { :calling })
   expect rings(stage).has(pup) == is_to_pup
 }
@@ -222,11 +199,11 @@ test "after nine seconds she gives up a walk, and calls unless she was going to 
 test "when a sniff is broken off, the pup keeps its ring and she waits for another tap" {
   var stage = after_first_call(1)
   pup = stage.strangers[0]
-  begin_sniffing(edit stage, pup)
+  stage.begin_sniffing(pup)
   stage.put(pup, home + vec2(3, 0))
-  run_for(edit stage, 10.0)
+  stage.run_for(10.0)
   expect stage.her().errand == :waiting and rings(stage) == [pup] and stage.visited == [pup]
-  sniff(edit stage, pup)
+  stage.sniff(pup)
   expect stage.card().rejected == 1
 }
 
@@ -239,14 +216,14 @@ test "at zero she breaks off a walk, but finishes a call or a sniff, and drops t
   stage.put(second, home + vec2(3, 0))
   _ = stage.colony.steer(stage.her().body.ahead(F32(ahead)))
   stage.run_until(now => now.her().searched > 74.99)
-  _ = tap_pup(edit stage, second)
+  _ = stage.tap_pup(second)
 
-  run_to(edit stage, :resting)
+  stage.run_to(:resting)
   expect (F64(stage.her().searched) - rests_at).abs() < 0.05
   expect stage.card().rejected == (if ahead == 1.2 { 1 } else { 0 })
   stage.visited.clear()
-  run_to(edit stage, :waiting)
-  run_for(edit stage, 5.0)
+  stage.run_to(:waiting)
+  stage.run_for(5.0)
   expect stage.visited.is_empty()
 }
 
@@ -254,28 +231,28 @@ test "a sniff of her own pup that's under way at zero still finds it" {
   var stage = Stage(0, is_guided: true)
   stage.run_until(now => now.her().searched > 74.5)
   stage.put(seeker, stage.her().body.ahead(1.2))
-  sniff(edit stage, seeker)
+  stage.sniff(seeker)
   expect stage.her().errand == :nursing and stage.her().searched > 75
 }
 
 fn expect_taps_to_do_nothing(edit stage: Stage) {
   before = copy stage.colony.mothers
-  expect not tap_pup(edit stage, stage.strangers[0]) and not tap_pup(edit stage, seeker)
+  expect not stage.tap_pup(stage.strangers[0]) and not stage.tap_pup(seeker)
   expect not stage.colony.steer(vec2(50, 30)) and stage.colony.mothers == before
 }
 
 test "taps do nothing while she's returning, resting, with her pup or leaving, or is at sea" {
   var stage = Stage(1, is_guided: true)
   expect_taps_to_do_nothing(edit stage)
-  run_to(edit stage, :waiting)
-  sniff(edit stage, stage.strangers[0])
-  run_to(edit stage, :resting)
+  stage.run_to(:waiting)
+  stage.sniff(stage.strangers[0])
+  stage.run_to(:resting)
   expect_taps_to_do_nothing(edit stage)
 
-  run_to(edit stage, :waiting)
-  _ = tap_pup(edit stage, seeker)
+  stage.run_to(:waiting)
+  _ = stage.tap_pup(seeker)
   for errand in [Errand.nursing, Errand.napping, Errand.leaving] {
-    run_to(edit stage, errand)
+    stage.run_to(errand)
     expect stage.her().is_guided() == (errand != :leaving)
     expect_taps_to_do_nothing(edit stage)
   }
@@ -289,25 +266,25 @@ test "taps do nothing while she's returning, resting, with her pup or leaving, o
 fn find_pup_at(edit stage: Stage, seconds: F64, since: F64) {
   stage.run_until(now => now.colony.time > since + seconds - 0.85)
   stage.put(seeker, stage.her().body.ahead(1.2))
-  sniff(edit stage, seeker)
+  stage.sniff(seeker)
   expect stage.her().errand == :nursing and (stage.colony.time - since - seconds).abs() < 0.05
 }
 
 test "the result runs from her first call and across a rest, and the best time is kept" {
   set_time_limit(3m)
   var stage = Stage(4, is_guided: true)
-  run_to(edit stage, :calling)
+  stage.run_to(:calling)
   var called_at = stage.colony.time
-  for k in 0..2 { sniff(edit stage, stage.strangers[k]) }
+  for k in 0..2 { stage.sniff(stage.strangers[k]) }
   expect rings(stage).size == 3
-  run_to(edit stage, :resting)
+  stage.run_to(:resting)
   expect rings(stage).is_empty() and circles(stage).is_empty()
   expect (stage.card().seconds_left, stage.card().rejected) == (some(0), 2)
-  run_to(edit stage, :returning)
+  stage.run_to(:returning)
   expect (stage.card().seconds_left, stage.card().rejected) == (some(75), 0)
 
-  run_to(edit stage, :waiting)
-  sniff(edit stage, stage.strangers[0])
+  stage.run_to(:waiting)
+  stage.sniff(stage.strangers[0])
   expect stage.card().found is none and stage.card().best_seconds is none
   find_pup_at(edit stage, 101.6, since: called_at)
   expect stage.card().found == "Found in 101 s, after 3 strangers."
@@ -318,9 +295,9 @@ test "the result runs from her first call and across a rest, and the best time i
     (1, 20.9, "Found in 20 s, after 1 stranger."),
   ] {
     stage = stage.again(strangers)
-    run_to(edit stage, :calling)
+    stage.run_to(:calling)
     called_at = stage.colony.time
-    if strangers == 1 { sniff(edit stage, stage.strangers[0]) }
+    if strangers == 1 { stage.sniff(stage.strangers[0]) }
     find_pup_at(edit stage, seconds, since: called_at)
     expect stage.card().found == found and stage.card().best_seconds == 12
   }
@@ -329,8 +306,8 @@ test "the result runs from her first call and across a rest, and the best time i
 test "after a parting her pup gets nothing until it's tapped and sniffed, and the result stands" {
   set_time_limit(3m)
   var stage = Stage(2, is_guided: true)
-  run_to(edit stage, :waiting)
-  for pup in stage.strangers[..2].list() + [seeker] { sniff(edit stage, pup) }
+  stage.run_to(:waiting)
+  for pup in stage.strangers[..2].list() + [seeker] { stage.sniff(pup) }
 
   stage.run_until(now => now.card().load == 800)
   earned = stage.card()
@@ -338,12 +315,12 @@ test "after a parting her pup gets nothing until it's tapped and sniffed, and th
   expect stage.her().is_guided() and circles(stage).is_empty()
   expect (stage.card().seconds_left, stage.card().rejected) == (some(75), 2)
 
-  run_to(edit stage, :waiting)
+  stage.run_to(:waiting)
   stage.put(seeker, stage.her().nose())
-  run_for(edit stage, 20.0)
+  stage.run_for(20.0)
   expect rings(stage) == [seeker] and stage.card().load == 800 and stage.visited.is_empty()
-  sniff(edit stage, seeker)
-  run_to(edit stage, :leaving)
+  stage.sniff(seeker)
+  stage.run_to(:leaving)
   expect stage.card().load == 0 and stage.colony.mothers.guided() is none
   expect earned.found is not none and earned.best_seconds is not none
   expect (stage.card().found, stage.card().best_seconds) == (earned.found, earned.best_seconds)
@@ -351,24 +328,24 @@ test "after a parting her pup gets nothing until it's tapped and sniffed, and th
 
 test "a tap that waits on a sniff of her own pup isn't left over after a parting" {
   var stage = Stage(1, is_guided: true)
-  run_to(edit stage, :waiting)
-  begin_sniffing(edit stage, seeker)
-  _ = tap_pup(edit stage, seeker)
-  run_to(edit stage, :nursing)
+  stage.run_to(:waiting)
+  stage.begin_sniffing(seeker)
+  _ = stage.tap_pup(seeker)
+  stage.run_to(:nursing)
   stage.part_them(stage.her().meeting_place + vec2(2.2, 0))
-  run_to(edit stage, :waiting)
-  run_for(edit stage, 5.0)
+  stage.run_to(:waiting)
+  stage.run_for(5.0)
   expect stage.visited.is_empty()
 }
 
 test "a mother who's handed back finds her pup by herself, and earns no result" {
   var stage = Stage(2, is_guided: true)
-  run_to(edit stage, :waiting)
-  for k in 0..2 { sniff(edit stage, stage.strangers[k]) }
+  stage.run_to(:waiting)
+  for k in 0..2 { stage.sniff(stage.strangers[k]) }
   stage.run_until(now => now.her().searched > 40)
   stage.colony.hand_back()
   expect (stage.card().seconds_left, stage.card().rejected) == (none, 2)
-  run_to(edit stage, :nursing)
+  stage.run_to(:nursing)
   expect stage.visited == stage.strangers[..2].list() + [seeker]
   expect stage.card().found is none and stage.colony.score.best_seconds is none
 }

@@ -12,11 +12,15 @@ fn Trial.new(id: Family, pup_at: Vec2) -> Trial {
   Trial { seeker: Mother(id, home, 30), young, supply: Milk(List.filled(family_count, 0)), rng }
 }
 
+fn Trial.step(edit self) {
+  @young.step(edit @rng, 1.0 / 30)
+  @seeker.elapsed += 1.0 / 30
+  step(edit @seeker, edit @young, @supply, 1.0 / 30)
+}
+
 fn Trial.reaches(edit self, within_seconds: Int, is_done: fn(Mother) -> Bool) -> Bool {
   for _ in 0..within_seconds * 30 {
-    @young.step(edit @rng, 1.0 / 30)
-    @seeker.elapsed += 1.0 / 30
-    step(edit @seeker, edit @young, @supply, 1.0 / 30)
+    @step()
     if is_done(@seeker) { return true }
   }
 
@@ -104,7 +108,7 @@ test "she turns her favored way toward the next place, even if that takes most o
   trial.seeker.begin(:roaming(home + vec2(0, -6)))
   while trial.seeker.errand != :calling {
     before = copy trial.seeker.body.facing
-    _ = trial.reaches(1, _ => true)
+    trial.step()
     turned += before.cross(trial.seeker.body.facing)
   }
 

@@ -1,7 +1,19 @@
 import shading { vec2 }
-import ../rules/voice
-import ../story { Story }
+import ../helpers/stage { Stage, far_off, home, seeker }
 import ./mother { Mother }
+
+// Only this file may write a World's fields, so a Stage sets its scene through these three.
+pub fn calm_beach(mother: Family) -> World {
+  milk = Milk(List.filled(family_count, 100))
+  World { ..World(1), mothers: Mothers([mother]), milk, calm_left: 10_000 }
+}
+
+pub fn pups_to_place(edit colony: World) -> edit Pups { colony.pups }
+
+pub fn start_another_game(edit colony: World, mother: Family, take score: Score) {
+  (colony.score, colony.mothers) = (score, Mothers([mother]))
+  colony.guide_next()
+}
 
 fn World.run(edit self, seconds: Int) {
   for _ in 0..seconds * 60 { @step(step_seconds) }
@@ -185,77 +197,6 @@ test "however waves overlap, each seal is carried just as one of them would carr
   }
 }
 
-pub const seeker: Family = 505
-pub const home: Vec2 = vec2(38, 22)
-pub const far_off: Vec2 = vec2(2, 10)
-
-// A calm beach with one mother, where each pup stays where it's put. The `strangers` sound like her
-// own. `visited` gains a pup each time that she sets off toward it.
-pub data Stage { colony: World, strangers: List<Family>, visited: List<Family> = [] }
-
-// This many strangers lie in a row from their meeting place, and her own pup lies beyond them.
-pub fn Stage.new(in_the_way: Int, is_guided: Bool = false) -> Stage {
-  var colony = World { ..World(1), mothers: Mothers([seeker]), calm_left: 10_000 }
-  colony.milk = Milk(List.filled(family_count, 100))
-  for id, edit one in colony.pups.all {
-    one.body.at = beach.on_sand(vec2(1 + F32(id % 40) / 2, 8 + F32(id / 40) / 3))
-  }
-
-  strangers = List
-    .filled_by(family_count, id => Family(id))
-    .filter(id => id != seeker and voice.answers(id, seeker, false))
-  var stage = Stage { colony, strangers }
-  for k in 0..in_the_way { stage.put(strangers[k], home - vec2(0, 0.8 + F32(k) * 0.3)) }
-  stage.put(seeker, home - vec2(0, 2.8))
-  stage.colony.pups.all[seeker].meeting_place = home
-  if is_guided { stage.colony.guide_next() }
-  stage.run_until(_ => true)
-  stage
-}
-
-// A fresh stage with another guided mother, for a viewer who has the score of this one.
-pub fn Stage.again(self, in_the_way: Int) -> Stage {
-  var next = Stage(in_the_way)
-  (next.colony.score, next.colony.mothers) = (@colony.score, Mothers([seeker]))
-  next.colony.guide_next()
-  next.run_until(_ => true)
-  next
-}
-
-pub fn Stage.put(edit self, pup: Family, at: Vec2) { @colony.pups.all[pup].body.at = at }
-
-pub fn Stage.her(self) -> read Mother { @colony.mothers.ashore[0] }
-
-pub fn Stage.card(self) -> Story { Story.of(@colony, seeker) }
-
-// Whatever she loses on the way, her pup gains in the same step.
-pub fn Stage.run_until(edit self, has_happened: fn(Stage) -> Bool) {
-  for _ in 0..200 * 60 {
-    for edit one in @colony.pups.all {
-      if one.is_with_mother() { one.stillness = 0 } else { one.hold_still(1) }
-    }
-
-    (before, errand) = (@card(), @colony.mothers.find(seeker)?.errand)
-    @colony.step(step_seconds)
-    lost = before.load - @card().load
-    if lost > 0 { expect @card().belly - before.belly == lost }
-    if @colony.mothers.find(seeker)?.errand is some(:approaching(pup))
-        and errand != some(:approaching(pup)) {
-      @visited.push(pup)
-    }
-
-    if has_happened(self) { return }
-  }
-
-  panic("it never happened")
-}
-
-pub fn Stage.part_them(edit self, pup_at: Vec2) {
-  @put(seeker, pup_at)
-  @visited.clear()
-  @run_until(now => not now.her().is_with_pup())
-}
-
 test "she keeps her rejections through two partings, adds to them, and lands again with none" {
   set_time_limit(3m)
   var stage = Stage(3)
@@ -268,7 +209,7 @@ test "she keeps her rejections through two partings, adds to them, and lands aga
   expect stage.card().rejected == 3 and stage.her().search.rejected == first_three
 
   stage.put(fourth, met_at + vec2(1, 0))
-  stage.run_until(now => now.her().errand == :calling)
+  stage.run_to(:calling)
   expect stage.her().body.is_within(1, met_at)
   expect first_three.all(pup => stage.colony.pups.all[pup].since_cry < 0.1)
   stage.run_until(now => now.card().load == 500)
@@ -276,7 +217,7 @@ test "she keeps her rejections through two partings, adds to them, and lands aga
 
   stage.part_them(stage.her().body.at + vec2(0, -2.2))
   expect (stage.card().rejected, stage.card().load) == (4, 500)
-  stage.run_until(now => now.her().errand == :leaving)
+  stage.run_to(:leaving)
   expect stage.visited == [seeker] and (stage.card().rejected, stage.card().load) == (4, 0)
 
   stage.run_until(now => now.card().load == 1200)
@@ -290,7 +231,7 @@ test "a parted pup that's put back at her side gets nothing until her sniff is o
   at_her_side = stage.colony.pups.all[seeker].body.at
   stage.part_them(far_off)
   stage.put(seeker, at_her_side)
-  stage.run_until(now => now.her().errand == :sniffing(seeker))
+  stage.run_to(:sniffing(seeker))
   stage.run_until(now => not now.her().is_sniffing())
   expect stage.her().errand == :nursing and stage.card().load == 800
   stage.run_until(now => now.card().load == 799)
@@ -300,14 +241,14 @@ test "after a parting she has a fresh 75 seconds, and forgets only when she has 
   set_time_limit(3m)
   var stage = Stage(5)
   five = stage.strangers[..5].list()
-  stage.run_until(now => now.her().errand == :sniffing(seeker))
+  stage.run_to(:sniffing(seeker))
   stage.colony.mothers.ashore[0].searched = 69.2
   stage.run_until(now => now.card().load == 800)
   stage.part_them(far_off)
-  stage.run_until(now => now.her().errand == :calling)
+  stage.run_to(:calling)
   called_at = stage.colony.time
 
-  stage.run_until(now => now.her().errand == :resting)
+  stage.run_to(:resting)
   expect 75.0 < stage.colony.time - called_at < 90.0
   expect stage.visited.is_empty() and stage.her().search.rejected == five
 

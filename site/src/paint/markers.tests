@@ -1,8 +1,7 @@
 import shading { Camera2d, direction, vec2 }
 import test_tabs { css }
 import ../colony/beach
-import ../colony/guidance { run_to, sniff }
-import ../colony/world { Stage, home, seeker }
+import ../helpers/stage { Stage, home, seeker }
 import ../rules/family { family_count }
 import ../rules/voice { Voice }
 import ../story
@@ -35,8 +34,8 @@ test "until she has smelled her pup, nothing that's shown depends on where it is
       expect left.colony.steer(tap) == right.colony.steer(tap)
     }
 
-    left.run_until(_ => true)
-    right.run_until(_ => true)
+    left.step()
+    right.step()
     expect left.card() == right.card() and marks_on(left) == marks_on(right)
     expect left.her() == right.her()
   }
@@ -47,7 +46,7 @@ test "until she has smelled her pup, nothing that's shown depends on where it is
   left.colony.hand_back()
   expect has_gold_ring(left.colony, seeker) and count(left, :earshot) == 0
   expect left.card().rejected == 2
-  run_to(edit left, :sniffing(left.strangers[2]))
+  left.run_to(:sniffing(left.strangers[2]))
   expect left.her().body.is_within(1.5, third)
 }
 
@@ -62,18 +61,18 @@ test "nothing is marked while a guided mother is still at sea" {
 test "a parting brings back the crosses but not the gold ring, which waits until she leaves" {
   set_time_limit(3m)
   var stage = Stage(2, is_guided: true)
-  run_to(edit stage, :waiting)
-  for pup in stage.strangers[..2].list() + [seeker] { sniff(edit stage, pup) }
+  stage.run_to(:waiting)
+  for pup in stage.strangers[..2].list() + [seeker] { stage.sniff(pup) }
   stage.run_until(now => now.card().load == 800)
   expect marks_on(stage).map(mark => mark.at) == [stage.her().body.at]
 
   stage.part_them(stage.her().meeting_place + vec2(2.2, 0))
   expect marks_on(stage).map(mark => mark.shape) == [:circle, :diamond, :cross, :cross]
-  run_to(edit stage, :waiting)
+  stage.run_to(:waiting)
   expect count(stage, :earshot) == 1 and not has_gold_ring(stage.colony, seeker)
 
-  sniff(edit stage, seeker)
-  run_to(edit stage, :leaving)
+  stage.sniff(seeker)
+  stage.run_to(:leaving)
   expect has_gold_ring(stage.colony, seeker)
 }
 
