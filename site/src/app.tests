@@ -1,14 +1,13 @@
 import math { tau }
 import shading { Vec2, direction, vec2 }
 import test_tabs { TestColor, css, open_tab, wait }
-import extra/gestures { Motion }
 import ./colony/beach
 import ./colony/world { World }
 import ./following
 import ./paint/terns
 import ./rules/voice { Voice }
 import ./story
-import ./viewer { Viewer }
+import ./helpers/viewer { Viewer }
 import ./visit { Opening }
 
 with test_tabs
@@ -32,8 +31,8 @@ test "a browser with no GPU is told so" {
 test "the whole beach has grass at the top, then sand, then sea" {
   set_time_limit(3m)
   var seen = Viewer()
-  seen.scroll(2000.0)
-  seen.watch(3)
+  seen.zoom_all_the_way_out()
+  seen.play_and_draw(3)
 
   grass = seen.tab.color_at(css("canvas"), 480.0, 5.0)
   sand = seen.tab.color_at(css("canvas"), 480.0, 395.0)
@@ -51,7 +50,7 @@ test "the whole beach has grass at the top, then sand, then sea" {
 test "the pups are drawn where they are" {
   set_time_limit(3m)
   var seen = Viewer()
-  seen.watch(3)
+  seen.play_and_draw(3)
   places = seen.twin.pups.all
     .map(one => one.body.at)
     .filter(at => seen.sees(at) and is_clear_of_mothers(seen, at))
@@ -62,7 +61,7 @@ test "the mothers are drawn where they are, and move with them" {
   set_time_limit(12m)
   var seen = Viewer()
   for _ in 0..2 {
-    seen.watch(20)
+    seen.play_and_draw(20)
     places = seen.twin.mothers.ashore
       .map(one => one.body.at)
       .filter(at => seen.sees(at) and beach.on_sand(at) == at)
@@ -79,7 +78,7 @@ fn is_bright(color: TestColor) -> Bool { max(color.r, max(color.g, color.b)) > 2
 test "a call is a ring of dots and dashes that spell her rhythm" {
   set_time_limit(3m)
   var seen = Viewer()
-  nose = seen.wait_for(
+  nose = seen.play_and_draw_close_up(
     colony => colony.mothers.ashore
       .filter(one => one.errand == :calling and 0.6 < one.elapsed < 1)
       .map(one => one.nose())
@@ -98,7 +97,7 @@ test "a call is a ring of dots and dashes that spell her rhythm" {
 test "an answer is a smaller ring, around the pup" {
   set_time_limit(3m)
   var seen = Viewer()
-  at = seen.wait_for(
+  at = seen.play_and_draw_close_up(
     colony => colony.pups.all.filter(one => 0.5 < one.since_cry < 0.75).map(one => one.body.at)
   )
   crier = seen.twin.pups.all.filter(one => one.body.at == at)[0]
@@ -114,7 +113,7 @@ test "an answer is a smaller ring, around the pup" {
 test "a search leaves a pale track" {
   set_time_limit(3m)
   var seen = Viewer()
-  end = seen.wait_for(
+  end = seen.play_and_draw_close_up(
     colony => colony.tracks.marks
       .filter(mark => mark.depth > 0.85 and is_open_sand(colony, mark.to))
       .map(mark => mark.to)
@@ -133,7 +132,7 @@ fn warm_points_around(seen: Viewer, at: Vec2) -> Int {
 test "a reunion opens a warm patch where the sand was cool" {
   set_time_limit(12m)
   var seen = Viewer()
-  at = seen.wait_for(colony => {
+  at = seen.play_and_draw_close_up(colony => {
     about_to_meet = colony.mothers.ashore.filter(one => one.errand == :sniffing(one.id()))
     about_to_meet
       .filter(one => not colony.reunions.warm.any(other => one.body.is_within(4, other.at)))
@@ -141,7 +140,7 @@ test "a reunion opens a warm patch where the sand was cool" {
   })
 
   expect warm_points_around(seen, at) == 0
-  seen.watch(40)
+  seen.play_and_draw(40)
   expect warm_points_around(seen, at) >= 3
 }
 
@@ -153,7 +152,7 @@ test "a tap sends foaming surf up the beach, which leaves the sand dark" {
   set_time_limit(12m)
   var seen = Viewer()
   _ = seen.twin.send_surf(seen.tap(vec2(36, 24)))
-  seen.watch(30)
+  seen.play_and_draw(30)
 
   // Pups are drawn over the foam, so this looks down a line where none is riding the wave's edge.
   columns =
@@ -163,7 +162,7 @@ test "a tap sends foaming surf up the beach, which leaves the sand dark" {
   expect colors.count(color => color.r > 190 and color.b > 210) >= 2
   expect colors.count(color => color.g > color.r + 40) >= 6
 
-  seen.watch(50)
+  seen.play_and_draw(50)
   bare =
     column[6..].filter(at => seen.twin.pups.near(at, 0.6).is_empty()).map(at => seen.color_at(at))
   expect bare.count(color => color.r < 105 and color.g < color.r + 30) > bare.size / 2
@@ -174,13 +173,13 @@ fn is_brown(color: TestColor) -> Bool { color.b + 15 < color.r < 140 }
 test "the nearest bull lumbers to a tap" {
   set_time_limit(12m)
   var seen = Viewer()
-  seen.watch(1)
+  seen.play_and_draw(1)
   expect is_brown(seen.color_at(vec2(41, 23)))
 
   seen.tab.click("Bull")
   expect seen.tab.has_text(css(".hint"), "the nearest bull")
   seen.twin.send_bull(seen.tap(vec2(32, 26)))
-  seen.watch(80)
+  seen.play_and_draw(80)
   expect seen.twin.bulls[0].body.is_within(1, vec2(32, 26))
   expect is_brown(seen.color_at(seen.twin.bulls[0].body.at))
   expect not is_brown(seen.color_at(vec2(41, 23)))
@@ -195,7 +194,7 @@ test "a followed mother, her pup, their meeting place and the pups that she reje
     one => one.is_searching() and one.search.rejected.size > 0 and seen.sees(one.body.at)
   )
   id = seen.follow_seal_at(seekers[0].body.at)
-  seen.watch(20)
+  seen.play_and_draw(20)
 
   parent = seen.twin.mothers.find(id) else panic("she has gone")
   halo = seen.color_at(seen.twin.pups.all[id].body.at + vec2(0.55, 0))
@@ -233,7 +232,7 @@ test "the card's count and the crosses are still there when a bull has cut her m
   id = seen.follow_seal_at(parent.body.at)
   seen.tab.click("Bull")
   seen.twin.send_bull(seen.tap(parent.body.at))
-  seen.watch_until(colony => colony.mothers.find(id)?.errand != :nursing)
+  seen.play_until_and_draw(colony => colony.mothers.find(id)?.errand != :nursing)
 
   expect seen.tab.texts(css(".legend li"))[2] == "{parent.search.rejected.size} ruled out"
   expect seen.twin.mothers.find(id)?.search.recognized is none
@@ -246,13 +245,13 @@ test "the card tells her story from the search to the meal, and the title keeps 
   set_time_limit(12m)
   var seen = Viewer()
   id = seen.follow_newcomer()
-  seen.watch(1)
+  seen.play_and_draw(1)
   expect seen.tab.texts(css("h2")) == [story.name(id)]
   expect seen.tab.is_visible("She's making for the place where they last met.")
   expect seen.tab.count(css(`.milk [style="width: 80%;"]`)) == 1
   expect seen.tab.texts(css(".milk b")) == ["1,200 ml", "{seen.twin.milk.bellies[id]} ml"]
 
-  seen.watch_until(colony => colony.milk.loads[id] < 900)
+  seen.play_until_and_draw(colony => colony.milk.loads[id] < 900)
   (colony, parent) = (seen.twin, seen.twin.mothers.find(id) else panic("she has gone"))
   expect seen.tab.is_visible("It's hers! Her pup drinks.")
   expect seen.tab.is_visible("{parent.search.rejected.size} ruled out")
@@ -321,7 +320,7 @@ AtFirstLanding is Opening {
 
 test "with nobody else on her way, the card stays" with Opening = AtFirstLanding {} {
   set_time_limit(3m)
-  seen = Viewer { ..Viewer(), twin: World.under_way(tenths: 1) }
+  seen = Viewer(opening_tenths: 1)
   seen.tab.click("Pause")
   [only] = seen.twin.mothers.ashore else panic("more than one has landed")
   seen.tab.click("Follow")
@@ -337,17 +336,16 @@ test "the keys move the view, send a bull, pause, follow and explain" {
   set_time_limit(12m)
   var seen = Viewer()
   seen.tab.click("Surf")
-  seen.tab.press("left")
-  seen.lens.move(Motion { x: 480.0, y: 300.0, dx: 96.0 })
+  seen.press_left()
   seen.tab.press("b")
   seen.twin.send_bull(seen.lens.center)
-  seen.watch(20)
+  seen.play_and_draw(20)
 
   // The twin stands still while the page is paused, and they still agree afterward.
   seen.tab.press("p")
   wait(3s)
   seen.tab.click("Play")
-  seen.watch(1)
+  seen.play_and_draw(1)
   expect is_brown(seen.color_at(seen.twin.bulls[0].body.at))
   expect not is_brown(seen.color_at(vec2(41, 23)))
 
@@ -363,10 +361,7 @@ test "the keys alone can pick out a pup, and bring its mother home" {
   set_time_limit(6m)
   var seen = Viewer()
   seen.tab.click("Pause")
-  while following.family_at(seen.twin, seen.lens.center) is none {
-    seen.tab.press("left")
-    seen.lens.move(Motion { x: 480.0, y: 300.0, dx: 96.0 })
-  }
+  while following.family_at(seen.twin, seen.lens.center) is none { seen.press_left() }
 
   id = following.family_at(seen.twin, seen.lens.center) else panic("the loop found one")
   seen.tab.press("m")
@@ -382,16 +377,16 @@ test "the colony goes on from where it was when a lost GPU comes back" {
   var seen = Viewer()
   seen.tab.click("Bull")
   seen.twin.send_bull(seen.tap(vec2(36, 23)))
-  seen.watch(40)
+  seen.play_and_draw(40)
   seen.tab.lose_gpu(missing_for: 1s)
-  seen.watch(30)
+  seen.play_and_draw(30)
   expect is_brown(seen.color_at(seen.twin.bulls[0].body.at))
 }
 
 test "a white tern flies over" {
   set_time_limit(3m)
   var seen = Viewer()
-  at = seen.wait_for(
+  at = seen.play_and_draw_close_up(
     colony => List.filled_by(7, k => terns.place(k, F32(colony.time))).filter(place => place.y < 30)
   )
   expect seen.color_at(at).r > 200 and seen.color_at(at).b > 200
@@ -402,7 +397,7 @@ test "tapping a pup whose mother is at sea brings her home" {
   var seen = Viewer()
   id = seen.follow_seal_at(seen.twin.pups.all[seen.twin.pups.near(vec2(38, 26), 2)[0]].body.at)
   expect seen.twin.mothers.at_sea.has(id)
-  seen.watch(2)
+  seen.play_and_draw(2)
   expect seen.tab.texts(css("h2")) == [story.name(id)]
   expect seen.tab.is_visible("She's making for the place where they last met.")
 }
@@ -410,7 +405,7 @@ test "tapping a pup whose mother is at sea brings her home" {
 test "a seal is drawn head first, so a bull's pale mane is ahead of his middle" {
   set_time_limit(3m)
   var seen = Viewer()
-  _ = seen.wait_for(colony => [colony.bulls[1].body.at])
+  _ = seen.play_and_draw_close_up(colony => [colony.bulls[1].body.at])
   sleeper = seen.twin.bulls[1].body
   expect seen.color_at(sleeper.ahead(0.5)).g > seen.color_at(sleeper.ahead(-0.5)).g + 20
 }

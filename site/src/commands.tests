@@ -1,5 +1,5 @@
 import test_tabs { BrowserTab, css, wait }
-import ./viewer { Viewer }
+import ./helpers/viewer { Viewer }
 
 with test_tabs
 

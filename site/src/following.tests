@@ -4,7 +4,7 @@ import test_tabs { css }
 import ./colony/body { any_direction, between }
 import ./colony/mother { Mother }
 import ./story
-import ./viewer { Viewer }
+import ./helpers/viewer { Viewer }
 
 test "a tap picks the mother or the pup under it, and nobody in the grass" {
   colony = World.under_way()
@@ -40,8 +40,8 @@ test "a tap on a pup beside a passer-by picks the pup, and one on her picks her"
   seen.tab.click("Pause")
   pup_at = vec2(F32(45.7), 17.7)
   expect card_after_tap(edit seen, pup_at) == ["Lithuna"]
-  seen.settle()
-  seen.look()
+  seen.settle_while_paused()
+  seen.draw_while_paused()
   ring = seen.color_at(pup_at + vec2(0.55, 0.02))
   expect ring.r > 200 and ring.b < 140
 

@@ -6,19 +6,19 @@ import ./following
 import ./layout { expect_earshot_in_sight, expect_family_in_sight, is_in_sight }
 import ./paint/rings { beats_on_card }
 import ./story
-import ./viewer { Viewer }
+import ./helpers/viewer { Viewer }
 
 with test_tabs
 
 // Chooses Guide after some tenths of a second, and pauses eight seconds after her first call.
 fn guiding(name: Str, width: Int, height: Int, tenths: Int) -> Viewer {
   var seen = Viewer(width, height)
-  seen.skip(tenths)
+  seen.play_in_few_frames(tenths)
   _ = seen.begin_guiding()
   expect seen.tab.texts(css("aside h2")) == [name]
-  seen.pass(63)
+  seen.play(63)
   seen.tab.click("Pause")
-  seen.look()
+  seen.draw_while_paused()
   seen
 }
 
@@ -62,14 +62,13 @@ test "from a view that's past the beach's end, a drag moves just as far, and C b
   nose = seen.her().nose()
   before = seen.pixel_of(nose)
   seen.drag_until(nose, seen.lens.place_under(before + vec2(40, 0)) - seen.lens.center)
-  seen.look()
+  seen.draw_while_paused()
   expect (seen.pixel_of(nose) - before - vec2(40, 0)).length() < 0.01
   expect_ring_in_picture(seen)
 
-  seen.tab.press("c")
-  seen.is_dragged = false
-  seen.settle()
-  seen.look()
+  seen.come_back_by_key()
+  seen.settle_while_paused()
+  seen.draw_while_paused()
   expect (seen.pixel_of(nose) - before).length() < 1
   expect_ring_in_picture(seen)
 }
@@ -77,7 +76,7 @@ test "from a view that's past the beach's end, a drag moves just as far, and C b
 test "on an upright phone, a pair by the grass are between the card and the hint" {
   set_time_limit(12m)
   var seen = Viewer(320, 568)
-  seen.skip(366)
+  seen.play_in_few_frames(366)
   seen.tab.click("Pause")
   [liny] = seen.twin.mothers.ashore.filter(one => story.name(one.id()) == "Liny") else {
     panic("she isn't ashore")
@@ -86,16 +85,14 @@ test "on an upright phone, a pair by the grass are between the card and the hint
   expect liny.body.is_within(0.2, vec2(33, 5.1))
   seen.drag_until(liny.body.at, vec2(0, 0))
   expect seen.follow_seal_at(liny.body.at) == liny.id()
-  seen.is_dragged = false
-  seen.settle()
+  seen.settle_while_paused()
   (mother_at, pup_at) = following.places(seen.twin, liny.id())
   expect seen.tab.is_visible("It's hers! Her pup drinks.")
   expect is_in_sight(seen, mother_at) and is_in_sight(seen, pup_at)
 
   seen.drag_until(pup_at, vec2(0, -20))
-  seen.tab.click("Her pup, 20 m away")
-  seen.is_dragged = false
-  seen.settle()
+  seen.come_back_by_arrow("Her pup, 20 m away")
+  seen.settle_while_paused()
   expect_family_in_sight(seen)
 }
 
@@ -112,27 +109,27 @@ test "in any window, a pup in any corner of the beach is in sight once it's foll
   for k, (width, height) in odd_windows + odd_windows.reversed()[..5] {
     corner = beach.size * vec2(F32(k % 2), F32(k / 2 % 2))
     at = seen.twin.pups.all.min_by(one => (one.body.at - corner).length())?.body.at else corner
-    seen.tab.resize(960, 600)
-    seen.lens.resize(vec2(960, 600))
+    seen.resize(960, 600)
     seen.drag_until(at, vec2(0, 0))
     _ = seen.follow_seal_at(at)
-    seen.is_dragged = false
     seen.resize(width, height)
+    seen.settle_while_paused()
     expect_family_in_sight(seen)
-    seen.tab.click("Stop following")
+    seen.close_card()
   }
 }
 
 test "in any window, a guided mother at the beach's end has her whole earshot in sight" {
   set_time_limit(24m)
   var seen = Viewer(has_touch: true)
-  seen.skip(390)
+  seen.play_in_few_frames(390)
   id = seen.begin_guiding()
   stranger = seen.her().search.leads.filter(pup => pup != id)[0]
   seen.send_to(stranger)
   seen.tab.click("Pause")
   for (width, height) in odd_windows {
     seen.resize(width, height)
+    seen.settle_while_paused()
     expect_earshot_in_sight(seen)
 
     // That goes by the twin's camera. The page's agrees if a tap on a cross finds it.

@@ -4,7 +4,7 @@ import shading { Vec2, direction, vec2 }
 import test_tabs { BoundingBox, BrowserTab, css }
 import ./following
 import ./story
-import ./viewer { Viewer }
+import ./helpers/viewer { Viewer }
 
 with test_tabs
 
@@ -77,7 +77,7 @@ test "on a sideways phone, a nursing pair are in sight, and the card covers a th
   var seen = Viewer(width, height, has_touch: true)
   nursing = seen.twin.mothers.ashore.filter(one => one.errand == :nursing)
   _ = seen.follow_seal_at(nursing.filter(one => one.body.is_within(9, vec2(36, 25)))[0].body.at)
-  seen.watch(80)
+  seen.play_and_draw(80)
   expect seen.tab.is_visible("It's hers! Her pup drinks.")
   expect_family_in_sight(seen)
   expect_panels_to_fit(seen)
@@ -87,7 +87,7 @@ test "on a sideways phone, a searching mother, her pup and their meeting place a
   set_time_limit(6m)
   var seen = Viewer(667, 320)
   id = seen.follow_newcomer()
-  seen.watch(200)
+  seen.play_and_draw(200)
   expect seen.twin.mothers.find(id) is some(one)
     and one.is_searching()
     and is_in_sight(seen, one.meeting_place)
@@ -100,7 +100,7 @@ test "in any short window, with any hint, the panels fit and the family is in si
   set_time_limit(24m)
   var seen = Viewer(has_touch: each(false, true)), rng = random.new(1)
   _ = seen.follow_newcomer()
-  seen.watch(200)
+  seen.play_and_draw(200)
   seen.tab.click("Pause")
   for _ in 0..8 { seen.tab.press("s") }
   var windows: List<(Int, Int)> = [(480, 260), (568, 260), (768, 512), (769, 260), (1000, 512)]
@@ -108,6 +108,7 @@ test "in any short window, with any hint, the panels fit and the family is in si
   for (width, height) in windows {
     seen.tab.click("Follow")
     seen.resize(width, height)
+    seen.settle_while_paused()
     expect_family_in_sight(seen)
     for tool in ["Surf", "Bull", "Follow"] {
       seen.tab.click(tool)
@@ -132,6 +133,7 @@ test "a desktop has the card at its top right, and an upright phone has it acros
     (960, 600, 608.0, 336.0), (390, 800, 8.0, 374.0), (320, 480, 8.0, 304.0),
   ] {
     seen.resize(width, height)
+    seen.settle_while_paused()
     (card, tools) = (seen.tab.bounding_box(css("aside")), seen.tab.bounding_box(css(".tools")))
     expect (card.x, card.width) == (left, card_width)
     expect (tools.x * 2.0 + tools.width - F64(width)).abs() < 1.0
@@ -147,8 +149,7 @@ const guiding_windows: List<(Int, Int)> = [
 
 fn expect_to_fit_every_window(edit seen: Viewer) {
   for (width, height) in guiding_windows {
-    seen.tab.resize(width, height)
-    seen.lens.resize(vec2(F32(width), F32(height)))
+    seen.resize(width, height)
     expect_panels_to_fit(seen)
     tools = seen.tab.bounding_box(css(".tools"))
     buttons = seen.tab.bounding_boxes(css(".tools button"))
@@ -166,7 +167,7 @@ test "the four tools and a guided mother's card fit any window, with or without 
   seen.tab.click("Bull")
   seen.twin.send_bull(seen.tap(seen.her().body.at))
   seen.tab.click("Guide")
-  seen.pass_until(colony => colony.mothers.find(id)?.errand != :nursing)
+  seen.play_until(colony => colony.mothers.find(id)?.errand != :nursing)
   seen.tab.click("Pause")
   expect seen.tab.is_visible(css(".result")) and seen.tab.is_visible("75 s left")
   expect_to_fit_every_window(edit seen)
@@ -181,7 +182,7 @@ test "once the view has settled, a guided mother and every ring are clear of the
   (width, height, least_radius) = each((1280, 800, 28), (320, 568, 14), (568, 260, 8))
   var seen = Viewer(width, height, has_touch: width < 1000)
   id = seen.begin_guiding()
-  seen.pass(50)
+  seen.play(50)
   expect_panels_to_fit(seen)
 
   nose = seen.her().nose()
@@ -193,10 +194,10 @@ test "once the view has settled, a guided mother and every ring are clear of the
   // it stays where it is while the hint says so.
   stranger = seen.her().search.leads.filter(pup => pup != id)[0]
   seen.send_to(stranger)
-  seen.pass(40)
+  seen.play(40)
   for k in 0..4 {
     seen.steer(seen.twin.pups.all[stranger].body.at + direction(F32(k) * 1.57) * 0.5)
-    seen.pass(15)
+    seen.play(15)
     expect seen.tab.texts(css(".hint")) == ["She has ruled that one out."]
   }
 }
@@ -227,7 +228,7 @@ test "on a phone, both arrows can be read and tapped, beyond the card or beyond 
   )
   var seen = Viewer(width, height, has_touch: true)
   id = seen.follow_newcomer()
-  seen.pass(140)
+  seen.play(140)
   seen.tab.click("Pause")
   expect seen.twin.mothers.find(id) is some(one) and one.is_searching()
   (mother_at, pup_at) = following.places(seen.twin, id)
@@ -239,9 +240,8 @@ test "on a phone, both arrows can be read and tapped, beyond the card or beyond 
     expect is_beyond(seen, mother_at, box) and is_beyond(seen, pup_at, box)
     expect_both_arrows_to_fit(seen)
 
-    seen.tab.tap(seen.arrows()[k])
-    seen.is_dragged = false
-    seen.settle()
+    seen.come_back_by_arrow(seen.arrows()[k], by_finger: true)
+    seen.settle_while_paused()
     expect seen.arrows().is_empty()
   }
 }

@@ -3,7 +3,7 @@ import shading { Vec2, vec2 }
 import test_tabs { css, role }
 import ./colony/world { World }
 import ./following
-import ./viewer { Viewer }
+import ./helpers/viewer { Viewer }
 
 with test_tabs
 
@@ -49,7 +49,7 @@ fn expect_view_to_have_kept_up(edit seen: Viewer, id: Family) {
 test "arrows point to a family that's dragged out of view, and a tap or C brings it back" {
   set_time_limit(12m)
   var seen = Viewer(1280, 800)
-  seen.pass_until(colony => far_from_her_pup(colony) is not none)
+  seen.play_until(colony => far_from_her_pup(colony) is not none)
   seen.tab.click("Pause")
 
   // With the sea spent, the hint would tell of any tap that tried to send a wave.
@@ -57,7 +57,7 @@ test "arrows point to a family that's dragged out of view, and a tap or C brings
   id = far_from_her_pup(seen.twin) else panic("she has gone")
   (mother_at, pup_at) = following.places(seen.twin, id)
   expect seen.follow_seal_at(mother_at) == id
-  seen.settle()
+  seen.settle_while_paused()
   expect seen.arrows().is_empty()
 
   seen.drag_until(pup_at, vec2(7, 2))
@@ -78,20 +78,18 @@ test "arrows point to a family that's dragged out of view, and a tap or C brings
 
   seen.tab.click("Surf")
   card = seen.tab.texts(css("aside, .census"))
-  seen.tab.click(hers)
+  seen.come_back_by_arrow(hers)
   expect seen.tab.texts(role(:status)).join("") == ""
-  seen.is_dragged = false
-  seen.settle()
+  seen.settle_while_paused()
   expect seen.arrows().is_empty() and seen.tab.is_visible("Play")
   expect seen.tab.texts(css("aside, .census")) == card
 
   for _ in 0..2 {
     seen.tab.click("Play")
-    seen.pass(80)
+    seen.play(80)
     seen.tab.click("Pause")
     expect_view_to_have_kept_up(edit seen, id)
-    seen.tab.press("c")
-    seen.is_dragged = false
+    seen.come_back_by_key()
   }
 }
 
@@ -104,8 +102,8 @@ test "a nursing pair have one arrow, then two until she's far out, and none with
   seen.drag_until(following.places(seen.twin, id).1, vec2(0, 15))
   expect seen.arrows() == ["Her pup, 15 m away"]
 
-  seen.pass_until(colony => colony.mothers.find(id)?.errand == :leaving)
-  seen.pass(20)
+  seen.play_until(colony => colony.mothers.find(id)?.errand == :leaving)
+  seen.play(20)
   (mother_at, pup_at) =
     (seen.twin.mothers.find(id)?.body.at else vec2(0, 0), seen.twin.pups.all[id].body.at)
   expect seen.arrows() == [
@@ -113,7 +111,7 @@ test "a nursing pair have one arrow, then two until she's far out, and none with
     "{story.name(id)}, {meters_to(seen, mother_at)} m away",
   ]
 
-  seen.pass_until(colony => colony.mothers.find(id) is none)
+  seen.play_until(colony => colony.mothers.find(id) is none)
   expect seen.tab.is_visible("She's far out at sea, fishing.")
   expect seen.arrows() == ["Her pup, {meters_to(seen, seen.twin.pups.all[id].body.at)} m away"]
 
@@ -143,9 +141,8 @@ test "a guided mother's arrow doesn't steer her, and her pup has none until she'
   hers = "{story.name(id)}, 14 m away"
   expect seen.arrows() == [hers]
 
-  seen.tab.click(hers)
-  seen.is_dragged = false
-  seen.pass(50)
+  seen.come_back_by_arrow(hers)
+  seen.play(50)
   expect seen.arrows().is_empty() and seen.tab.has_text(css(".doing"), "She waits.")
   seen.tab.click("Pause")
   seen.drag_until(seen.her().body.at, vec2(0, -14))

@@ -2,7 +2,7 @@ import random
 import shading { Vec2, vec2 }
 import test_tabs { css, role, wait }
 import ./colony/world { step_seconds }
-import ./viewer { Viewer }
+import ./helpers/viewer { Viewer }
 
 with test_tabs
 
@@ -33,10 +33,10 @@ test "a ninth tap is told that the sea is spent, for two seconds, and its wave n
   expect shown_hint(seen) == usual(:surf)
 
   seen.tab.click("Play")
-  seen.watch(30)
+  seen.play_and_draw(30)
   expect is_awash(seen, first_eight) and not is_awash(seen, ninth)
   for _ in 0..8 {
-    seen.watch(15)
+    seen.play_and_draw(15)
     expect not is_awash(seen, ninth)
   }
 }
@@ -110,7 +110,7 @@ test "a wave that the sea itself couldn't send shows nothing" {
   }
 
   // The viewer takes all eight a second before the sea would have sent its first.
-  seen.watch(steps / 6 - 10)
+  seen.play_and_draw(steps / 6 - 10)
   for _ in 0..8 { seen.tab.press("s") }
   wait(2s)
   expect shown_hint(seen) == usual(:surf)

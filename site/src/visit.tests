@@ -4,7 +4,7 @@ import random
 import shading { vec2 }
 import test_tabs { css, role, wait }
 import ./rules/family { Family }
-import ./viewer { Viewer }
+import ./helpers/viewer { Viewer }
 
 with test_tabs
 
@@ -24,7 +24,7 @@ test "a viewer guides a mother past a stranger to her pup, and then goes on to t
   expect seen.begin_guiding() == due and name_on_card(seen) == story.name(due)
   called_at = seen.twin.time - 1.7
   expect seen.tab.has_text(css(".hint"), how_to_play)
-  seen.pass(30)
+  seen.play(30)
   expect legend(seen) == ["71 s left", "last met", "0 ruled out"]
   expect seen.tab.is_visible("She waits. Which one sounds like her?")
 
@@ -33,21 +33,21 @@ test "a viewer guides a mother past a stranger to her pup, and then goes on to t
   expect legend(seen)[2] == "1 ruled out"
   seen.steer(seen.twin.pups.all[stranger].body.at)
   expect seen.tab.texts(css(".hint")) == ["She has ruled that one out."]
-  seen.pass(19)
+  seen.play(19)
   expect seen.tab.texts(role(:status)) == ["She has ruled that one out."]
-  seen.pass(2)
+  seen.play(2)
   expect seen.tab.has_text(css(".hint"), how_to_play)
 
   // Eight seconds pass on the page's clock, and none on the colony's.
   seen.tab.press("p")
-  seen.resize(960, 600)
+  seen.settle_while_paused()
   seen.tab.press("p")
   seen.reunite()
   seconds = (seen.twin.time - called_at).floor().to_int_clamped()
   result = ["Found in {seconds} s, after 1 stranger. Best: {seconds} s"]
   expect seen.tab.texts(css(".result")) == result and not has_clock(seen)
 
-  seen.pass_until(colony => colony.mothers.guided() is none)
+  seen.play_until(colony => colony.mothers.guided() is none)
   expect name_on_card(seen) == story.name(due) and seen.tab.texts(css(".result")) == result
   expect seen.tab.has_text(css(".hint"), "Tap the beach to guide the next mother")
   seen.tab.press("f")
@@ -60,7 +60,7 @@ test "Surf and Bull leave her guided, and Another, Follow, M and closing the car
   var seen = Viewer()
   seen.tab.press("g")
   first = seen.guide_next()
-  seen.pass(30)
+  seen.play(30)
   for tool in ["Bull", "Guide", "Surf"] {
     seen.tab.click(tool)
     expect name_on_card(seen) == story.name(first) and has_clock(seen)
@@ -110,19 +110,18 @@ test "after a drag, C brings the view back, even while paused, and with no card 
   set_time_limit(6m)
   var seen = Viewer()
   id = seen.follow_newcomer()
-  seen.pass(100)
+  seen.play(100)
   seen.tab.click("Pause")
   at = following.places(seen.twin, id).0
   seen.drag_until(at, vec2(-8, 2))
-  seen.tab.press("c")
-  seen.is_dragged = false
-  seen.settle()
+  seen.come_back_by_key()
+  seen.settle_while_paused()
   expect_to_be_under_the_twins_view(edit seen, id)
 
   seen.drag_until(at, vec2(-5, 2))
-  seen.tab.click("Stop following")
-  seen.tab.press("c")
-  seen.settle()
+  seen.close_card()
+  seen.come_back_by_key()
+  seen.settle_while_paused()
   expect seen.tab.count(css("aside")) == 0
   _ = seen.tap(at)
   expect name_on_card(seen) == story.name(id)
@@ -149,7 +148,7 @@ test "Guide passes over a mother whose pup Follow has ringed, and she lands in h
   // The twin is left alone, so a tap finds Iollina only if she has come as she would have.
   seen.tab.click("Stop following")
   seen.tab.click("Play")
-  seen.pass_until(colony => colony.mothers.find(iollina)?.errand is some(:approaching(_)))
+  seen.play_until(colony => colony.mothers.find(iollina)?.errand is some(:approaching(_)))
   seen.tab.click("Pause")
   at = following.places(seen.twin, iollina).0
   seen.drag_until(at, vec2(0, 0))
@@ -213,11 +212,11 @@ test "at each of two calls from one spot, a guided mother has the same three pup
   seen.tab.click("Guide")
   id = seen.guide_next()
   for _ in 0..2 {
-    seen.pass_until(colony => colony.mothers.find(id)?.errand == :calling)
+    seen.play_until(colony => colony.mothers.find(id)?.errand == :calling)
     expect name_on_card(seen) == "Iollina"
     expect seen.tab.texts(css(".doing")) == ["She calls, and has 3 pups to check."]
     ringed.push(seen.her().search.leads.sorted())
-    seen.pass(40)
+    seen.play(40)
     seen.steer(seen.her().body.at)
   }
 

@@ -5,7 +5,7 @@ import ../helpers/stage { Stage, home, seeker }
 import ../rules/family { family_count }
 import ../rules/voice { Voice }
 import ../story
-import ../viewer { Viewer }
+import ../helpers/viewer { Viewer }
 import ./sand
 
 fn marks_on(stage: Stage) -> List<Marker> { of_family(stage.colony, seeker, 0) }
@@ -107,10 +107,10 @@ test "in every color, an earshot circle is three times as light as its edge, all
 test "Tivora's earshot is drawn in her own blue, with a dark edge" with test_tabs {
   set_time_limit(6m)
   var seen = Viewer()
-  seen.pass_until(colony => story.name(colony.mothers.at_sea[0]) == "Tivora")
+  seen.play_until(colony => story.name(colony.mothers.at_sea[0]) == "Tivora")
   _ = seen.begin_guiding()
   expect seen.tab.texts(css("aside h2")) == ["Tivora"]
-  seen.watch(30)
+  seen.play_and_draw(30)
 
   // She's at the beach's left end, so this looks at the circle's right half.
   called_at = seen.her().guidance?.calls.first() else panic("she hasn't called")

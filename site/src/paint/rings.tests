@@ -2,7 +2,7 @@ import random
 import shading { direction }
 import test_tabs { TestColor, css }
 import ../story { Story }
-import ../viewer { Viewer }
+import ../helpers/viewer { Viewer }
 
 with test_tabs
 
@@ -37,9 +37,9 @@ test "her own pup wears just the color, dots and dashes of her card, the same wa
   var seen = Viewer()
   id = seen.begin_guiding()
   while not seen.her().search.leads.has(id) { seen.send_to(id) }
-  seen.pass(20)
-  seen.look_closely_at(seen.twin.pups.all[id].body.at)
-  seen.watch(1)
+  seen.play(20)
+  seen.zoom_in_on(seen.twin.pups.all[id].body.at)
+  seen.play_and_draw(1)
 
   at = seen.twin.pups.all[id].body.at
   radius: F32 = 0.28
