@@ -7,6 +7,8 @@ import ./following
 import ./paint/terns
 import ./rules/voice { Voice }
 import ./story
+import ./helpers/colors { is_brown }
+import ./helpers/reading { legend, name_on_card }
 import ./helpers/viewer { Viewer }
 import ./visit { Opening }
 
@@ -168,8 +170,6 @@ test "a tap sends foaming surf up the beach, which leaves the sand dark" {
   expect bare.count(color => color.r < 105 and color.g < color.r + 30) > bare.size / 2
 }
 
-fn is_brown(color: TestColor) -> Bool { color.b + 15 < color.r < 140 }
-
 test "the nearest bull lumbers to a tap" {
   set_time_limit(12m)
   var seen = Viewer()
@@ -234,7 +234,7 @@ test "the card's count and the crosses are still there when a bull has cut her m
   seen.twin.send_bull(seen.tap(parent.body.at))
   seen.play_until_and_draw(colony => colony.mothers.find(id)?.errand != :nursing)
 
-  expect seen.tab.texts(css(".legend li"))[2] == "{parent.search.rejected.size} ruled out"
+  expect legend(seen)[2] == "{parent.search.rejected.size} ruled out"
   expect seen.twin.mothers.find(id)?.search.recognized is none
   for pup in parent.search.rejected {
     expect is_white(seen.color_at(seen.twin.pups.all[pup].body.at))
@@ -246,7 +246,7 @@ test "the card tells her story from the search to the meal, and the title keeps 
   var seen = Viewer()
   id = seen.follow_newcomer()
   seen.play_and_draw(1)
-  expect seen.tab.texts(css("h2")) == [story.name(id)]
+  expect name_on_card(seen) == story.name(id)
   expect seen.tab.is_visible("She's making for the place where they last met.")
   expect seen.tab.count(css(`.milk [style="width: 80%;"]`)) == 1
   expect seen.tab.texts(css(".milk b")) == ["1,200 ml", "{seen.twin.milk.bellies[id]} ml"]
@@ -265,12 +265,10 @@ test "the card tells her story from the search to the meal, and the title keeps 
   ]
 
   seen.tab.click("Another")
-  expect seen.tab.texts(css("h2")) != [story.name(id)] and seen.tab.count(css("aside")) == 1
+  expect name_on_card(seen) != story.name(id) and seen.tab.count(css("aside")) == 1
   seen.tab.click("Stop following")
   expect seen.tab.count(css("aside")) == 0
 }
-
-fn name_on_card(seen: Viewer) -> Text { seen.tab.texts(css("aside h2")).join("") }
 
 test "Another and F give every mother on her way a turn, and then start over" {
   set_time_limit(3m)
@@ -398,7 +396,7 @@ test "tapping a pup whose mother is at sea brings her home" {
   id = seen.follow_seal_at(seen.twin.pups.all[seen.twin.pups.near(vec2(38, 26), 2)[0]].body.at)
   expect seen.twin.mothers.at_sea.has(id)
   seen.play_and_draw(2)
-  expect seen.tab.texts(css("h2")) == [story.name(id)]
+  expect name_on_card(seen) == story.name(id)
   expect seen.tab.is_visible("She's making for the place where they last met.")
 }
 

@@ -1,6 +1,7 @@
 import shading { direction }
 import extra/gestures { Motion }
 import ./colony/mother { Errand }
+import ./helpers/boxes { is_apart }
 import ./helpers/stage { Stage, home, seeker }
 
 // The title, the card, the hint and the tools, as the page has them at 1280 by 800.
@@ -140,9 +141,7 @@ test "in every direction, two arrows are in the window, clear, and aimed at thei
     for (arrow, other) in [(gold, hers), (hers, gold)] {
       (x, y) = (arrow.middle.x, arrow.middle.y)
       expect min(min(x, 1280 - x), min(y, 800 - y)) == 28
-      expect (desktop + [edge.box_around(other.middle)]).all(
-        box => edge.is_apart(arrow.middle, box)
-      )
+      expect (desktop + [edge.box_around(other.middle)]).all(box => is_apart(arrow.middle, box))
       way = at - lens.place_under(vec2(F32(x), F32(y)))
       expect (direction(arrow.radians) * way.length() - way).length() < 0.01
     }

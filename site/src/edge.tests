@@ -1,3 +1,5 @@
+import ./helpers/boxes { is_apart }
+
 test "an arrow stays where it's wanted, or moves along the edge until it's past what's there" {
   (along, title) = (track(1280, 800), Box { left: 16, top: 16, right: 355, bottom: 86 })
   expect nearest_clear(Pixel { x: 524, y: 28 }, along, [title]) == Pixel { x: 524, y: 28 }
@@ -22,11 +24,6 @@ fn whole_edge(width: Int, height: Int) -> List<Pixel> {
   }
 
   places
-}
-
-pub fn is_apart(at: Pixel, box: Box) -> Bool {
-  max(box.left - (at.x + 24), at.x - 24 - box.right) >= 4
-    or max(box.top - (at.y + 24), at.y - 24 - box.bottom) >= 4
 }
 
 fn squared_distance(a: Pixel, b: Pixel) -> Int {

@@ -1,9 +1,10 @@
 import random
 import shading { vec2 }
-import test_tabs { css }
+import test_tabs
 import ./colony/body { any_direction, between }
 import ./colony/mother { Mother }
 import ./story
+import ./helpers/reading { name_on_card }
 import ./helpers/viewer { Viewer }
 
 test "a tap picks the mother or the pup under it, and nobody in the grass" {
@@ -29,9 +30,9 @@ test "nearer newcomers come first" {
   expect from_the_right[0] > 48 and from_the_right[from_the_right.size - 1] < 24
 }
 
-fn card_after_tap(edit seen: Viewer, place: Vec2) -> List<Text> {
+fn card_after_tap(edit seen: Viewer, place: Vec2) -> Text {
   _ = seen.follow_seal_at(place)
-  seen.tab.texts(css("aside h2"))
+  name_on_card(seen)
 }
 
 test "a tap on a pup beside a passer-by picks the pup, and one on her picks her" with test_tabs {
@@ -39,19 +40,19 @@ test "a tap on a pup beside a passer-by picks the pup, and one on her picks her"
   var seen = Viewer()
   seen.tab.click("Pause")
   pup_at = vec2(F32(45.7), 17.7)
-  expect card_after_tap(edit seen, pup_at) == ["Lithuna"]
+  expect card_after_tap(edit seen, pup_at) == "Lithuna"
   seen.settle_while_paused()
   seen.draw_while_paused()
   ring = seen.color_at(pup_at + vec2(0.55, 0.02))
   expect ring.r > 200 and ring.b < 140
 
   feren = seen.twin.mothers.ashore.filter(one => story.name(one.id()) == "Feren")[0]
-  expect card_after_tap(edit seen, vec2(45.1, 18.3)) == ["Feren"]
-  expect card_after_tap(edit seen, feren.body.ahead(0.6)) == ["Feren"]
+  expect card_after_tap(edit seen, vec2(45.1, 18.3)) == "Feren"
+  expect card_after_tap(edit seen, feren.body.ahead(0.6)) == "Feren"
 
   seen.drag_until(pup_at, vec2(0, 0))
   seen.tab.press("m")
-  expect seen.tab.texts(css("aside h2")) == ["Lithuna"]
+  expect name_on_card(seen) == "Lithuna"
 }
 
 // These two bound a mother's shape from inside and from outside, without going by how she's drawn.

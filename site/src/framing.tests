@@ -3,9 +3,9 @@ import shading { direction, vec2 }
 import test_tabs { css, wait }
 import ./colony/beach
 import ./following
-import ./layout { expect_earshot_in_sight, expect_family_in_sight, is_in_sight }
-import ./paint/rings { beats_on_card }
 import ./story
+import ./helpers/reading { beats_on_card, name_on_card }
+import ./helpers/sight { expect_earshot_in_sight, expect_family_in_sight, is_in_sight }
 import ./helpers/viewer { Viewer }
 
 with test_tabs
@@ -15,7 +15,7 @@ fn guiding(name: Str, width: Int, height: Int, tenths: Int) -> Viewer {
   var seen = Viewer(width, height)
   seen.play_in_few_frames(tenths)
   _ = seen.begin_guiding()
-  expect seen.tab.texts(css("aside h2")) == [name]
+  expect name_on_card(seen) == name
   seen.play(63)
   seen.tab.click("Pause")
   seen.draw_while_paused()

@@ -1,27 +1,13 @@
 // Where the panels lie in a window, and whether the followed family can be seen past them.
 import random
 import shading { Vec2, direction, vec2 }
-import test_tabs { BoundingBox, BrowserTab, css }
+import test_tabs { BoundingBox, css }
 import ./following
-import ./story
+import ./helpers/boxes { is_inside, panels, window_box }
+import ./helpers/sight { expect_earshot_in_sight, expect_family_in_sight, is_in_sight }
 import ./helpers/viewer { Viewer }
 
 with test_tabs
-
-fn panels(tab: BrowserTab) -> List<BoundingBox> {
-  tab.bounding_boxes(css("header, aside, .hint, .tools"))
-}
-
-fn is_inside(inner: BoundingBox, outer: BoundingBox) -> Bool {
-  outer.x <= inner.x
-    and inner.x + inner.width <= outer.x + outer.width
-    and outer.y <= inner.y
-    and inner.y + inner.height <= outer.y + outer.height
-}
-
-fn window_box(seen: Viewer) -> BoundingBox {
-  BoundingBox { x: 0.0, y: 0.0, width: F64(seen.lens.window.x), height: F64(seen.lens.window.y) }
-}
 
 fn expect_panels_to_fit(seen: Viewer) {
   (window, card, boxes) = (window_box(seen), seen.tab.bounding_box(css("aside")), panels(seen.tab))
@@ -41,34 +27,6 @@ fn expect_panels_to_fit(seen: Viewer) {
   for k, part in parts {
     expect is_inside(part, card) and not parts[..k].any(other => other.overlaps(part))
   }
-}
-
-// This takes in 80 cm on each side of a place, which is a mother from nose to tail.
-pub fn is_in_sight(seen: Viewer, place: Vec2) -> Bool {
-  (from, to) = (seen.pixel_of(place - 0.8).to_f64(), seen.pixel_of(place + 0.8).to_f64())
-  seal = BoundingBox { x: from.x, y: from.y, width: to.x - from.x, height: to.y - from.y }
-  is_inside(seal, window_box(seen)) and not panels(seen.tab).any(panel => panel.overlaps(seal))
-}
-
-// The 80 cm around each of these places take in her earshot, and any ring on its edge.
-pub fn expect_earshot_in_sight(seen: Viewer) {
-  expect is_in_sight(seen, seen.her().body.at)
-  for k in 0..8 {
-    expect is_in_sight(seen, seen.her().nose() + direction(F32(k) * 0.785) * 3.3)
-  }
-
-  for pup in seen.her().search.leads { expect is_in_sight(seen, seen.twin.pups.all[pup].body.at) }
-}
-
-pub fn expect_family_in_sight(seen: Viewer) {
-  id = seen.followed else panic("nobody is followed")
-  (mother_at, pup_at) = following.places(seen.twin, id)
-  expect is_in_sight(seen, mother_at) and is_in_sight(seen, pup_at)
-
-  // That goes by the twin's camera. The page's agrees if a tap on her there picks her again.
-  seen.tab.click("Stop following")
-  _ = seen.tap(mother_at)
-  expect seen.tab.texts(css("aside h2")) == [story.name(id)]
 }
 
 test "on a sideways phone, a nursing pair are in sight, and the card covers a third at most" {

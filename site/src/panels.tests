@@ -3,6 +3,7 @@ import shading { Vec2, vec2 }
 import test_tabs { css, role }
 import ./colony/world { World }
 import ./following
+import ./helpers/reading { color_on_card }
 import ./helpers/viewer { Viewer }
 
 with test_tabs
@@ -21,12 +22,6 @@ fn style(seen: Viewer, target: Str, property: Str) -> Text {
 fn degrees(seen: Viewer, label: Str) -> Int {
   radians = style(seen, css(`[aria-label="` + label + `"] svg`), "rotate").replace("rad", "")
   ((radians.to_float() else panic("it isn't turned")) * 57.2958).round().to_int_clamped()
-}
-
-fn color_on_card(seen: Viewer) -> Text {
-  stroke = seen.tab.attribute(css(".voice"), "stroke") else panic("it has no color")
-  parts = stroke.replace("rgb(", "").replace(")", "").split(' ').list()
-  "rgb({parts.filter_map(part => part.to_float()).map(part => part.to_fixed(0)).join(", ")})"
 }
 
 // A searching mother whose pup is 9.4 meters to her right.
@@ -74,7 +69,8 @@ test "arrows point to a family that's dragged out of view, and a tap or C brings
   expect 510.0 < middle_of(seen, gold).0 < 535.0 and middle_of(seen, gold).1 == 28.0
   expect middle_of(seen, hers) == (28.0, 114.0) and -120 < degrees(seen, hers) < -115
   expect not seen.tab.bounding_box(hers).overlaps(seen.tab.bounding_box(css("header")))
-  expect style(seen, hers, "color") == color_on_card(seen)
+  her_color = color_on_card(seen).map(part => part.to_fixed(0)).join(", ")
+  expect style(seen, hers, "color") == "rgb({her_color})"
 
   seen.tab.click("Surf")
   card = seen.tab.texts(css("aside, .census"))

@@ -4,18 +4,12 @@ import random
 import shading { vec2 }
 import test_tabs { css, role, wait }
 import ./rules/family { Family }
+import ./helpers/reading { has_clock, legend, name_on_card }
 import ./helpers/viewer { Viewer }
 
 with test_tabs
 
 const how_to_play = "Tap a ring that matches her call, or sand to call again."
-
-fn name_on_card(seen: Viewer) -> Text { seen.tab.texts(css("aside h2")).join("") }
-
-fn legend(seen: Viewer) -> List<Text> { seen.tab.texts(css(".legend li")) }
-
-// Only a guided mother's card has a clock.
-fn has_clock(seen: Viewer) -> Bool { seen.tab.count(role(:timer)) == 1 }
 
 test "a viewer guides a mother past a stranger to her pup, and then goes on to the next" {
   set_time_limit(12m)

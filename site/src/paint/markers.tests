@@ -1,10 +1,12 @@
 import shading { Camera2d, direction, vec2 }
-import test_tabs { css }
+import test_tabs
 import ../colony/beach
 import ../helpers/stage { Stage, home, seeker }
 import ../rules/family { family_count }
 import ../rules/voice { Voice }
 import ../story
+import ../helpers/colors { luminance }
+import ../helpers/reading { name_on_card }
 import ../helpers/viewer { Viewer }
 import ./sand
 
@@ -76,9 +78,9 @@ test "a parting brings back the crosses but not the gold ring, which waits until
   expect has_gold_ring(stage.colony, seeker)
 }
 
-// With the 0.05 that WCAG adds, so that one of these over another is their contrast.
-fn lightness(color: Rgb) -> F32 {
-  0.2126 * color.r + 0.7152 * color.g + 0.0722 * color.b + 0.05
+// As WCAG has it.
+fn contrast(lighter: Rgb, darker: Rgb) -> F32 {
+  (luminance(lighter) + 0.05) / (luminance(darker) + 0.05)
 }
 
 // A pixel is 1/60 m across on a desktop, and 1/18 m in the smallest window.
@@ -100,7 +102,7 @@ test "in every color, an earshot circle is three times as light as its edge, all
     (line, edge) =
       (circle.color_at(at, shot), circle.color_at(at + vec2(0.028 + pixel / 2, 0), shot))
     expect line.a > 0.99
-    expect lightness(line.rgb()) > 3 * lightness(ground * (1 - edge.a) + edge.rgb())
+    expect contrast(line.rgb(), ground * (1 - edge.a) + edge.rgb()) > 3
   }
 }
 
@@ -109,7 +111,7 @@ test "Tivora's earshot is drawn in her own blue, with a dark edge" with test_tab
   var seen = Viewer()
   seen.play_until(colony => story.name(colony.mothers.at_sea[0]) == "Tivora")
   _ = seen.begin_guiding()
-  expect seen.tab.texts(css("aside h2")) == ["Tivora"]
+  expect name_on_card(seen) == "Tivora"
   seen.play_and_draw(30)
 
   // She's at the beach's left end, so this looks at the circle's right half.

@@ -1,34 +1,15 @@
 import random
 import shading { direction }
-import test_tabs { TestColor, css }
+import test_tabs { TestColor }
+import ../helpers/reading { beats_on_card, color_on_card }
 import ../story { Story }
 import ../helpers/viewer { Viewer }
 
 with test_tabs
 
-// Each of the card's sixteen strokes, as its angle in radians and whether it's a dash.
-pub fn beats_on_card(seen: Viewer) -> List<(F32, Bool)> {
-  List.filled_by(16, k => {
-    line = css(".voice line:nth-of-type({k + 1})")
-    degrees =
-      seen.tab.attribute(line, "transform")?.replace("rotate(", "").replace(")", "").to_float()
-    half_length = seen.tab.attribute(line, "y2")?.to_float() else panic("it has no length")
-    (F32(degrees else panic("it isn't turned")) / 360 * tau, half_length > 0.5)
-  })
-}
-
 fn is_card_color(seen: Viewer, color: TestColor) -> Bool {
-  stroke = seen.tab.attribute(css(".voice"), "stroke") else panic("it has no color")
-  parts = stroke
-    .replace("rgb(", "")
-    .replace(")", "")
-    .split(' ')
-    .list()
-    .filter_map(part => part.to_float())
-  (parts[0] - F64(color.r)).abs()
-      + (parts[1] - F64(color.g)).abs()
-      + (parts[2] - F64(color.b)).abs()
-    < 6.0
+  [red, green, blue] = color_on_card(seen) else panic("it isn't a color")
+  (red - F64(color.r)).abs() + (green - F64(color.g)).abs() + (blue - F64(color.b)).abs() < 6.0
 }
 
 // It lies in a huddle. Where two rings cross, neither can be read, but each has its rhythm twice.

@@ -1,7 +1,6 @@
 import shading { Camera2d, vec2 }
+import ../helpers/colors { luminance }
 import ./rings
-
-fn lightness(color: Rgb) -> F32 { 0.2126 * color.r + 0.7152 * color.g + 0.0722 * color.b }
 
 test "a patch never grows as light as the dimmest ring, even in its first flash" (
   id: u8,
@@ -18,6 +17,6 @@ test "a patch never grows as light as the dimmest ring, even in its first flash"
   seen = ground * (1 - wash.a) + wash.rgb() + glow.rgb() * glow.a
 
   // A pebble may be lighter than that by itself.
-  dimmest = List.filled_by(10, pitch => lightness(rings.color_of(pitch))).min() else 0
-  expect lightness(seen) < max(dimmest * 0.8, lightness(ground))
+  dimmest = List.filled_by(10, pitch => luminance(rings.color_of(pitch))).min() else 0
+  expect luminance(seen) < max(dimmest * 0.8, luminance(ground))
 }
