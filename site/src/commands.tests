@@ -1,35 +1,46 @@
-import test_tabs { BrowserTab, css, wait }
+// The keys, on the page. about.tests has the help that lists them.
+import shading { vec2 }
+import test_tabs { css, wait }
+import ./following
+import ./helpers/colors { is_brown }
+import ./helpers/reading { name_on_card }
 import ./helpers/viewer { Viewer }
+import ./story
 
 with test_tabs
 
-fn shows_all_of(tab: BrowserTab, target: Str) -> Bool {
-  (about, part) = (tab.bounding_box(css("dialog")), tab.bounding_box(target))
-  max(about.y, 0.0) <= part.y and part.y + part.height <= about.y + about.height
+test "the keys move the view, send a bull, pause and follow" {
+  set_time_limit(12m)
+  var seen = Viewer()
+  seen.tab.click("Surf")
+  seen.press_left()
+  seen.tab.press("b")
+  seen.twin.send_bull(seen.lens.center)
+  seen.play_and_draw(20)
+
+  // The twin stands still while the page is paused, and they still agree afterward.
+  seen.tab.press("p")
+  wait(3s)
+  seen.tab.click("Play")
+  seen.play_and_draw(1)
+  expect is_brown(seen.color_at(seen.twin.bulls[0].body.at))
+  expect not is_brown(seen.color_at(vec2(41, 23)))
+
+  seen.tab.press("f")
+  expect seen.tab.count(css("aside")) == 1
 }
 
-fn expect_about_at_its_top(tab: BrowserTab) {
-  expect shows_all_of(tab, css("dialog h2")) and shows_all_of(tab, css("dialog h2 + p"))
-  expect not shows_all_of(tab, "Back to the beach")
-}
-
-test "About opens at its top every time, in a window that's too small for all of it" {
+test "the keys alone can pick out a pup, and bring its mother home" {
   set_time_limit(6m)
-  seen = Viewer()
+  var seen = Viewer()
   seen.tab.click("Pause")
-  for (width, height) in [(320, 568), (1366, 625), (320, 480), (480, 260)] {
-    seen.tab.resize(width, height)
-    seen.tab.click("About")
-    expect_about_at_its_top(seen.tab)
+  while following.family_at(seen.twin, seen.lens.center) is none { seen.press_left() }
 
-    seen.tab.scroll_by(css("dialog"), 0.0, 5000.0)
-    wait(500ms)
-    expect shows_all_of(seen.tab, "Back to the beach")
-    seen.tab.click("Back to the beach")
-    seen.tab.press("?")
-    expect_about_at_its_top(seen.tab)
-
-    seen.tab.press("escape")
-    expect seen.tab.count(css("dialog")) == 0
-  }
+  id = following.family_at(seen.twin, seen.lens.center) else panic("the loop found one")
+  seen.tab.press("m")
+  expect name_on_card(seen) == story.name(id)
+  expect seen.tab.is_visible("She's far out at sea, fishing.")
+  seen.tab.press("p")
+  wait(200ms)
+  expect seen.tab.is_visible("She's making for the place where they last met.")
 }

@@ -1,14 +1,133 @@
-// Seals at the beach's edges, on the page. camera.tests tries every place and window.
-import shading { direction, vec2 }
-import test_tabs { css, wait }
+// How the page's view frames the family on the card. camera.tests tries every place and window.
+import shading { Vec2, direction, vec2 }
+import test_tabs { BoundingBox, css, wait }
 import ./colony/beach
 import ./following
-import ./story
+import ./helpers/boxes { expect_panels_to_fit, is_inside, panels, short_windows, window_box }
 import ./helpers/reading { beats_on_card, name_on_card }
-import ./helpers/sight { expect_earshot_in_sight, expect_family_in_sight, is_in_sight }
 import ./helpers/viewer { Viewer }
+import ./rules/family { Family }
+import ./story
 
 with test_tabs
+
+// This takes in 80 cm on each side of a place, which is a mother from nose to tail.
+fn is_in_sight(seen: Viewer, place: Vec2) -> Bool {
+  (from, to) = (seen.pixel_of(place - 0.8).to_f64(), seen.pixel_of(place + 0.8).to_f64())
+  seal = BoundingBox { x: from.x, y: from.y, width: to.x - from.x, height: to.y - from.y }
+  is_inside(seal, window_box(seen)) and not panels(seen.tab).any(panel => panel.overlaps(seal))
+}
+
+// The 80 cm around each of these places take in her earshot, and any ring on its edge.
+fn expect_earshot_in_sight(seen: Viewer) {
+  expect is_in_sight(seen, seen.her().body.at)
+  for k in 0..8 {
+    expect is_in_sight(seen, seen.her().nose() + direction(F32(k) * 0.785) * 3.3)
+  }
+
+  for pup in seen.her().search.leads { expect is_in_sight(seen, seen.twin.pups.all[pup].body.at) }
+}
+
+fn expect_family_in_sight(seen: Viewer) {
+  id = seen.followed else panic("nobody is followed")
+  (mother_at, pup_at) = following.places(seen.twin, id)
+  expect is_in_sight(seen, mother_at) and is_in_sight(seen, pup_at)
+
+  // That goes by the twin's camera. The page's agrees if a tap on her there picks her again.
+  seen.tab.click("Stop following")
+  _ = seen.tap(mother_at)
+  expect name_on_card(seen) == story.name(id)
+}
+
+test "on a sideways phone, a nursing pair are in sight, and the card covers a third at most" {
+  set_time_limit(6m)
+  (width, height) = each((568, 260), (667, 320), (844, 340))
+  var seen = Viewer(width, height, has_touch: true)
+  nursing = seen.twin.mothers.ashore.filter(one => one.errand == :nursing)
+  _ = seen.follow_seal_at(nursing.filter(one => one.body.is_within(9, vec2(36, 25)))[0].body.at)
+  seen.play_and_draw(80)
+  expect seen.tab.is_visible("It's hers! Her pup drinks.")
+  expect_family_in_sight(seen)
+  expect_panels_to_fit(seen)
+}
+
+test "on a sideways phone, a searching mother, her pup and their meeting place are in sight" {
+  set_time_limit(6m)
+  var seen = Viewer(667, 320)
+  id = seen.follow_newcomer()
+  seen.play_and_draw(200)
+  expect seen.twin.mothers.find(id) is some(one)
+    and one.is_searching()
+    and is_in_sight(seen, one.meeting_place)
+  expect_family_in_sight(seen)
+}
+
+// One tab is resized again and again, since a page takes seconds to open. A touch screen has larger
+// buttons.
+test "in any short window, the family is in sight" {
+  set_time_limit(24m)
+  var seen = Viewer(has_touch: each(false, true))
+  _ = seen.follow_newcomer()
+  seen.play(200)
+  seen.tab.click("Pause")
+  for (width, height) in short_windows() {
+    seen.resize(width, height)
+    seen.settle_while_paused()
+    expect_family_in_sight(seen)
+  }
+}
+
+test "once the view has settled, a guided mother and every ring are clear of the panels" {
+  set_time_limit(12m)
+  (width, height, least_radius) = each((1280, 800, 28), (320, 568, 14), (568, 260, 8))
+  var seen = Viewer(width, height, has_touch: width < 1000)
+  id = seen.begin_guiding()
+  seen.play(50)
+  expect_panels_to_fit(seen)
+
+  nose = seen.her().nose()
+  expect seen.her().search.leads.size > 1
+  expect_earshot_in_sight(seen)
+  expect seen.pixel_of(nose + 0.5).x - seen.pixel_of(nose).x > F32(least_radius)
+
+  // That goes by the twin's camera. The page's agrees if taps on the edges of a cross find it, and
+  // it stays where it is while the hint says so.
+  stranger = seen.her().search.leads.filter(pup => pup != id)[0]
+  seen.send_to(stranger)
+  seen.play(40)
+  for k in 0..4 {
+    seen.steer(seen.twin.pups.all[stranger].body.at + direction(F32(k) * 1.57) * 0.5)
+    seen.play(15)
+    expect seen.tab.texts(css(".hint")) == ["She has ruled that one out."]
+  }
+}
+
+// A tap with Follow picks the same mother again only if the page's view is where the twin's is.
+fn expect_to_be_under_the_twins_view(edit seen: Viewer, id: Family) {
+  _ = seen.follow_seal_at(following.places(seen.twin, id).0)
+  expect name_on_card(seen) == story.name(id)
+}
+
+test "after a drag, C brings the view back, even while paused, and with no card it does nothing" {
+  set_time_limit(6m)
+  var seen = Viewer()
+  id = seen.follow_newcomer()
+  seen.play(100)
+  seen.tab.click("Pause")
+  at = following.places(seen.twin, id).0
+  seen.drag_until(at, vec2(-8, 2))
+  seen.come_back_by_key()
+  seen.settle_while_paused()
+  expect_to_be_under_the_twins_view(edit seen, id)
+
+  seen.drag_until(at, vec2(-5, 2))
+  seen.close_card()
+  seen.come_back_by_key()
+  seen.settle_while_paused()
+  expect seen.tab.count(css("aside")) == 0
+  _ = seen.tap(at)
+  expect name_on_card(seen) == story.name(id)
+}
 
 // Chooses Guide after some tenths of a second, and pauses eight seconds after her first call.
 fn guiding(name: Str, width: Int, height: Int, tenths: Int) -> Viewer {

@@ -1,11 +1,12 @@
-// Guiding a mother from the page, and coming back to one. colony/guidance.tests has what she does
-// with each tap.
+// Guiding a mother from the page. colony/guidance.tests has what she does with each tap.
 import random
 import shading { vec2 }
 import test_tabs { css, role, wait }
-import ./rules/family { Family }
+import ./following
 import ./helpers/reading { has_clock, legend, name_on_card }
 import ./helpers/viewer { Viewer }
+import ./rules/family { Family }
+import ./story
 
 with test_tabs
 
@@ -79,7 +80,7 @@ test "Surf and Bull leave her guided, and Another, Follow, M and closing the car
   expect seen.tab.has_text(css(".hint"), "Tap the beach to guide the next mother")
 }
 
-test "G sends her to the middle of the view, once the pause is over, and About explains it" {
+test "G sends her to the middle of the view, once the pause is over" {
   set_time_limit(6m)
   var seen = Viewer()
   _ = seen.begin_guiding()
@@ -90,38 +91,6 @@ test "G sends her to the middle of the view, once the pause is over, and About e
   seen.tab.click("Play")
   wait(200ms)
   expect seen.tab.is_visible("She goes to call from there.")
-  seen.tab.click("About")
-  expect seen.tab.has_text(css("dialog"), "With Guide, you do the listening.")
-}
-
-// A tap with Follow picks the same mother again only if the page's view is where the twin's is.
-fn expect_to_be_under_the_twins_view(edit seen: Viewer, id: Family) {
-  _ = seen.follow_seal_at(following.places(seen.twin, id).0)
-  expect name_on_card(seen) == story.name(id)
-}
-
-test "after a drag, C brings the view back, even while paused, and with no card it does nothing" {
-  set_time_limit(6m)
-  var seen = Viewer()
-  id = seen.follow_newcomer()
-  seen.play(100)
-  seen.tab.click("Pause")
-  at = following.places(seen.twin, id).0
-  seen.drag_until(at, vec2(-8, 2))
-  seen.come_back_by_key()
-  seen.settle_while_paused()
-  expect_to_be_under_the_twins_view(edit seen, id)
-
-  seen.drag_until(at, vec2(-5, 2))
-  seen.close_card()
-  seen.come_back_by_key()
-  seen.settle_while_paused()
-  expect seen.tab.count(css("aside")) == 0
-  _ = seen.tap(at)
-  expect name_on_card(seen) == story.name(id)
-
-  seen.tab.click("About")
-  expect seen.tab.is_visible("Come back to the family on the card")
 }
 
 test "Guide passes over a mother whose pup Follow has ringed, and she lands in her turn" {

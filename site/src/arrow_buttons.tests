@@ -1,10 +1,13 @@
-// The arrows, on the page. layout.tests has them in small windows.
+// The arrows, on the page. arrows.tests has the rules that place them.
 import shading { Vec2, vec2 }
-import test_tabs { css, role }
+import test_tabs { BoundingBox, css, role }
 import ./colony/world { World }
 import ./following
+import ./helpers/boxes { is_inside, panels, window_box }
 import ./helpers/reading { color_on_card }
 import ./helpers/viewer { Viewer }
+import ./rules/family { Family }
+import ./story
 
 with test_tabs
 
@@ -89,6 +92,10 @@ test "arrows point to a family that's dragged out of view, and a tap or C brings
   }
 }
 
+fn meters_to(seen: Viewer, place: Vec2) -> Text {
+  F64((place - seen.lens.center).length()).to_fixed(0)
+}
+
 test "a nursing pair have one arrow, then two until she's far out, and none without the card" {
   set_time_limit(24m)
   var seen = Viewer()
@@ -115,20 +122,6 @@ test "a nursing pair have one arrow, then two until she's far out, and none with
   expect seen.arrows().is_empty()
 }
 
-test "About explains the arrows, and all of it shows at 1280 by 800" {
-  set_time_limit(3m)
-  seen = Viewer(1280, 800)
-  seen.tab.click("About")
-  expect seen.tab.has_text(css("dialog"), "Tap an arrow, or press C")
-  (about, heading) = (seen.tab.bounding_box(css("dialog")), seen.tab.bounding_box(css("dialog h2")))
-  back = seen.tab.bounding_box("Back to the beach")
-  expect about.y < heading.y and back.y + back.height < about.y + about.height
-}
-
-fn meters_to(seen: Viewer, place: Vec2) -> Text {
-  F64((place - seen.lens.center).length()).to_fixed(0)
-}
-
 test "a guided mother's arrow doesn't steer her, and her pup has none until she's handed back" {
   set_time_limit(12m)
   var seen = Viewer()
@@ -146,4 +139,48 @@ test "a guided mother's arrow doesn't steer her, and her pup has none until she'
 
   seen.tab.click("Follow")
   expect seen.arrows().size == 2 and seen.arrows()[0].starts_with("Her pup, ")
+}
+
+fn expect_both_arrows_to_fit(seen: Viewer) {
+  [gold, hers] = seen.tab.bounding_boxes(css(".arrow")) else panic("there aren't two arrows")
+  expect not gold.overlaps(hers) and not seen.tab.overflows_horizontally(css(".arrow"))
+  boxes = panels(seen.tab)
+  for box in [gold, hers] {
+    expect is_inside(box, window_box(seen)) and min(box.width, box.height) >= 44.0
+    expect not boxes.any(panel => panel.overlaps(box))
+  }
+}
+
+// Whether the line from the window's middle to a place passes behind a panel.
+fn is_beyond(seen: Viewer, place: Vec2, panel: BoundingBox) -> Bool {
+  List
+    .filled_by(100, k => seen.pixel_of(seen.lens.center.mix(place, F32(k) / 100)).to_f64())
+    .any(at => panel.overlaps(BoundingBox { x: at.x, y: at.y, width: 1.0, height: 1.0 }))
+}
+
+test "on a phone, both arrows can be read and tapped, beyond the card or beyond the tools" {
+  set_time_limit(12m)
+  (width, height, across, past_card, past_tools) = each(
+    (320, 568, 8, vec2(F32(0), -12), vec2(F32(0), 12)),
+    (568, 260, 14, vec2(F32(12), -2), vec2(F32(-5), 8)),
+    (480, 260, 14, vec2(F32(12), -2), vec2(F32(-5), 8)),
+  )
+  var seen = Viewer(width, height, has_touch: true)
+  id = seen.follow_newcomer()
+  seen.play(140)
+  seen.tab.click("Pause")
+  expect seen.twin.mothers.find(id) is some(one) and one.is_searching()
+  (mother_at, pup_at) = following.places(seen.twin, id)
+  for k, (panel, offset) in [("aside", past_card), (".tools", past_tools)] {
+    seen.drag_until(mother_at, vec2(3, 3))
+    seen.zoom_until(F32(across))
+    seen.drag_until(mother_at.mix(pup_at, 0.5), offset)
+    box = seen.tab.bounding_box(css(panel))
+    expect is_beyond(seen, mother_at, box) and is_beyond(seen, pup_at, box)
+    expect_both_arrows_to_fit(seen)
+
+    seen.come_back_by_arrow(seen.arrows()[k], by_finger: true)
+    seen.settle_while_paused()
+    expect seen.arrows().is_empty()
+  }
 }
