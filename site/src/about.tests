@@ -56,3 +56,11 @@ test "? opens About over a card, and it explains Guide and lists the keys until 
   seen.tab.click("Back to the beach")
   expect not seen.tab.is_visible("Pause or play")
 }
+
+test "the other keys do nothing while About is open" {
+  set_time_limit(6m)
+  seen = Viewer()
+  for button in ["Pause", "About"] { seen.tab.click(button) }
+  for key in ["f", "g", "p", "escape"] { seen.tab.press(key) }
+  expect seen.tab.count(css("dialog, aside")) == 0 and seen.tab.is_visible("Play")
+}

@@ -38,6 +38,15 @@ test "the card tells her story from the search to the meal, and the title keeps 
   expect seen.tab.count(css("aside")) == 0
 }
 
+test "choosing Follow again leaves the same mother on the card" {
+  set_time_limit(6m)
+  seen = Viewer()
+  for button in ["Pause", "Follow"] { seen.tab.click(button) }
+  expect name_on_card(seen) == "Sollika"
+  for button in ["Surf", "Follow"] { seen.tab.click(button) }
+  expect name_on_card(seen) == "Sollika"
+}
+
 test "tapping a pup whose mother is at sea brings her home" {
   set_time_limit(3m)
   var seen = Viewer()

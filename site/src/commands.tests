@@ -13,7 +13,7 @@ test "the keys move the view, send a bull, pause and follow" {
   set_time_limit(12m)
   var seen = Viewer()
   seen.tab.click("Surf")
-  seen.press_left()
+  seen.press_view_key("left")
   seen.tab.press("b")
   seen.twin.send_bull(seen.lens.center)
   seen.play_and_draw(20)
@@ -34,7 +34,7 @@ test "the keys alone can pick out a pup, and bring its mother home" {
   set_time_limit(6m)
   var seen = Viewer()
   seen.tab.click("Pause")
-  while following.family_at(seen.twin, seen.lens.center) is none { seen.press_left() }
+  while following.family_at(seen.twin, seen.lens.center) is none { seen.press_view_key("left") }
 
   id = following.family_at(seen.twin, seen.lens.center) else panic("the loop found one")
   seen.tab.press("m")

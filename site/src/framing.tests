@@ -4,7 +4,7 @@ import test_tabs { BoundingBox, css, wait }
 import ./colony/beach
 import ./following
 import ./helpers/boxes { expect_panels_to_fit, is_inside, panels, short_windows, window_box }
-import ./helpers/reading { beats_on_card, name_on_card }
+import ./helpers/reading { beats_on_card, is_card_color, name_on_card }
 import ./helpers/viewer { Viewer }
 import ./rules/family { Family }
 import ./story
@@ -129,6 +129,29 @@ test "after a drag, C brings the view back, even while paused, and with no card 
   expect name_on_card(seen) == story.name(id)
 }
 
+test "after a zoom the view keeps up with the mother alone, until C frames both again" {
+  set_time_limit(12m)
+  var seen = Viewer()
+  id = seen.follow_newcomer()
+  seen.play(20)
+  for _ in 0..12 { seen.press_view_key("+") }
+  across = seen.lens.view().size.x
+  seen.play_and_draw(100)
+  (mother_at, pup_at) = following.places(seen.twin, id)
+  expect name_on_card(seen) == "Sollika" and seen.sees(mother_at)
+  expect (seen.lens.view().size.x - across).abs() < 0.001
+  expect seen.arrows() == ["Her pup, {(pup_at - seen.lens.center).length().round()} m away"]
+
+  // The ring that marks her is where the twin's view has it, all the way around.
+  for k in 0..4 {
+    expect is_card_color(seen, seen.color_at(mother_at + direction(F32(k) * 1.57) * 1.1))
+  }
+
+  seen.come_back_by_key()
+  seen.play(80)
+  expect seen.arrows().is_empty()
+}
+
 // Chooses Guide after some tenths of a second, and pauses eight seconds after her first call.
 fn guiding(name: Str, width: Int, height: Int, tenths: Int) -> Viewer {
   var seen = Viewer(width, height)
@@ -190,6 +213,36 @@ test "from a view that's past the beach's end, a drag moves just as far, and C b
   seen.draw_while_paused()
   expect (seen.pixel_of(nose) - before).length() < 1
   expect_ring_in_picture(seen)
+}
+
+test "closing the card leaves the view past the beach's end, and a drag only takes it back" {
+  set_time_limit(24m)
+  var seen = Viewer(1280, 800)
+  seen.play_in_few_frames(390)
+  seen.tab.click("Guide")
+  expect story.name(seen.guide_next()) == "Livuna" and name_on_card(seen) == "Livuna"
+  seen.play(160)
+  seen.tab.click("Pause")
+  seen.settle_while_paused()
+  seen.draw_while_paused()
+  expect seen.lens.place_under(seen.lens.window).x > beach.size.x + 2
+
+  // Her marks go with the card, so these keep away from them.
+  places = seen.sample_places().filter(at => (at - seen.her().nose()).length() > 4.5)
+  (colors, first_pixel) = (places.map(at => seen.color_at(at)), seen.pixel_of(places[0]))
+  expect Set.of(colors).size > 12
+  seen.close_card()
+  seen.settle_while_paused()
+  for (drag, moved) in [(0, 0), (-100, 0), (100, 100), (-100, 100)] {
+    if drag != 0 { seen.drag(vec2(400, 400), vec2(400 + F32(drag), 400)) }
+    seen.draw_while_paused()
+    expect (seen.pixel_of(places[0]) - first_pixel - vec2(F32(moved), 0)).length() < 0.01
+
+    // The light is dimmer toward the window's edges, so a place that has moved changes a little.
+    for k, at in places {
+      expect (seen.color_at(at).g - colors[k].g).abs() <= (if moved == 0 { 0 } else { 8 })
+    }
+  }
 }
 
 test "on an upright phone, a pair by the grass are between the card and the hint" {

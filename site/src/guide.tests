@@ -133,6 +133,39 @@ test "Guide passes over a mother whom a tap has called home, but not one whose c
   }
 }
 
+test "F can come back to a mother who was guided, since her pup hasn't been shown" {
+  set_time_limit(6m)
+  seen = Viewer()
+  for button in ["Pause", "Guide"] { seen.tab.click(button) }
+  expect name_on_card(seen) == "Iollina"
+  for name in ["Lilly", "Iollina", "Lilly"] {
+    seen.tab.press("f")
+    expect name_on_card(seen) == name and has_clock(seen)
+  }
+}
+
+test "while she's at sea the view stays put, and M on the sea closes her card and shows nothing" {
+  set_time_limit(12m)
+  var seen = Viewer()
+  seen.tab.click("Pause")
+  for _ in 0..12 { seen.press_view_key("down") }
+  seen.draw_while_paused()
+  places = seen.sample_places()
+  before = places.map(at => seen.color_at(at))
+  seen.tab.click("Guide")
+  expect name_on_card(seen) == "Iollina"
+  seen.settle_while_paused()
+  seen.draw_while_paused()
+  expect places.map(at => seen.color_at(at)) == before and Set.of(before).size > 12
+
+  seen.tab.press("m")
+  expect seen.tab.count(css("aside")) == 0
+  hint = seen.tab.texts(css(".hint"))[0]
+  expect hint.starts_with("Tap the beach to guide the next mother to her pup.")
+  seen.tab.press("g")
+  expect name_on_card(seen) == "Iollina"
+}
+
 // This goes by the card alone, whose legend has the gold ring just when her pup does. The page is
 // paused, so the line at sea changes only when a tap calls a mother home.
 test "whatever the viewer does, Guide gives the next mother due whose pup hasn't been shown" {

@@ -1,6 +1,6 @@
 // Reading the card back from the page.
 import math { tau }
-import test_tabs { css, role }
+import test_tabs { TestColor, css, role }
 import ./viewer { Viewer }
 
 // This is empty if there's no card.
@@ -15,6 +15,11 @@ pub fn has_clock(seen: Viewer) -> Bool { seen.tab.count(role(:timer)) == 1 }
 pub fn color_on_card(seen: Viewer) -> List<F64> {
   stroke = seen.tab.attribute(css(".voice"), "stroke") else panic("it has no color")
   stroke.replace("rgb(", "").replace(")", "").split(' ').list().filter_map(part => part.to_float())
+}
+
+pub fn is_card_color(seen: Viewer, color: TestColor) -> Bool {
+  [red, green, blue] = color_on_card(seen) else panic("it isn't a color")
+  (red - F64(color.r)).abs() + (green - F64(color.g)).abs() + (blue - F64(color.b)).abs() < 6.0
 }
 
 // Each of the card's sixteen strokes, as its angle in radians and whether it's a dash.

@@ -17,6 +17,7 @@ pub type Viewer {
   pub readonly lens: Camera,
   pub readonly followed: Family? = none,
   is_dragged: Bool = false,
+  is_zoomed: Bool = false,
 }
 
 // A test that passes `opening_tenths` has to give the page the same Opening.
@@ -112,11 +113,15 @@ fn Viewer.keep_up(edit self) {
   if @is_dragged { return }
   if @twin.mothers.guided() is not none {
     nose = @twin.mothers.guided_ashore()?.nose() else return
+    if @is_zoomed {
+      return @lens.glide_to(nose, 0.1, radius: following.guiding_radius)
+    }
+
     return @lens.frame_around(nose, following.guiding_radius, 0.1)
   }
 
   (mother_at, pup_at) = following.places(@twin, @followed else return)
-  @lens.frame(mother_at, pup_at, 0.1)
+  if @is_zoomed { @lens.glide_to(mother_at, 0.1) } else { @lens.frame(mother_at, pup_at, 0.1) }
 }
 
 pub fn Viewer.resize(edit self, width: Int, height: Int) {
@@ -165,9 +170,9 @@ pub fn Viewer.guide_next(edit self) -> Family {
   @note_card(@twin.mothers.guided() else panic("nobody is at sea"))
 }
 
-// A new card has the view follow again.
 fn Viewer.note_card(edit self, id: Family) -> Family {
-  (@followed, @is_dragged) = (id, false)
+  @followed = id
+  @follow_again()
   @fit_lens(@lens.window)
   id
 }
@@ -181,13 +186,15 @@ pub fn Viewer.close_card(edit self) {
 
 pub fn Viewer.come_back_by_key(edit self) {
   @tab.press("c")
-  @is_dragged = false
+  @follow_again()
 }
 
 pub fn Viewer.come_back_by_arrow(edit self, label: Str, by_finger: Bool = false) {
   if by_finger { @tab.tap(label) } else { @tab.click(label) }
-  @is_dragged = false
+  @follow_again()
 }
+
+fn Viewer.follow_again(edit self) { (@is_dragged, @is_zoomed) = (false, false) }
 
 // Chooses Guide, and plays until she has called and is waiting.
 pub fn Viewer.begin_guiding(edit self) -> Family {
@@ -224,7 +231,7 @@ pub fn Viewer.drag(edit self, from: Vec2, to: Vec2) {
   @tab.pointer_down()
   @tab.point_at(css("canvas"), end.x, end.y)
   @tab.pointer_up()
-  @drag_lens(Motion { x: end.x, y: end.y, dx: end.x - start.x, dy: end.y - start.y })
+  @move_lens(Motion { x: end.x, y: end.y, dx: end.x - start.x, dy: end.y - start.y })
 }
 
 // Drags until a place is `offset` meters from the window's middle, or the beach ends. Each stroke
@@ -238,16 +245,24 @@ pub fn Viewer.drag_until(edit self, place: Vec2, offset: Vec2) {
   }
 }
 
-// The key moves the view by a tenth of the window.
-pub fn Viewer.press_left(edit self) {
-  @tab.press("left")
-  middle = @middle().to_f64()
-  @drag_lens(Motion { x: middle.x, y: middle.y, dx: F64(@lens.window.x) / 10.0 })
+// An arrow key moves the view by a tenth of the window, and + doubles what's in it.
+pub fn Viewer.press_view_key(edit self, key: Str) {
+  @tab.press(key)
+  (middle, tenth) = (@middle().to_f64(), @lens.window.to_f64() / 10.0)
+  still = Motion { x: middle.x, y: middle.y }
+  @move_lens(match key {
+    "left" => Motion { ..still, dx: tenth.x }
+    "down" => Motion { ..still, dy: -tenth.y }
+    "+" => Motion { ..still, scale: 2.0 }
+    else => panic("the twin doesn't know that key")
+  })
 }
 
-fn Viewer.drag_lens(edit self, motion: Motion) {
+// With no card, the view can't go back out to where it was.
+fn Viewer.move_lens(edit self, motion: Motion) {
   @lens.move(motion)
-  @is_dragged = true
+  if @followed is none { @lens.resize(@lens.window) }
+  if motion.scale == 1.0 { @is_dragged = true } else { @is_zoomed = true }
 }
 
 pub fn Viewer.zoom_all_the_way_out(edit self) {
@@ -275,7 +290,7 @@ pub fn Viewer.zoom_until(edit self, across: F32) {
 fn Viewer.turn_wheel(edit self, dy: F64) {
   @tab.scroll_by(css("canvas"), 0.0, dy)
   middle = @middle().to_f64()
-  @lens.move(gestures.wheel(PointerEvent { x: middle.x, y: middle.y, dy }, always_zooms: true))
+  @move_lens(gestures.wheel(PointerEvent { x: middle.x, y: middle.y, dy }, always_zooms: true))
 }
 
 // What a screen reader calls each arrow.
@@ -285,6 +300,14 @@ pub fn Viewer.arrows(self) -> List<Text> {
 
 pub fn Viewer.color_at(self, place: Vec2) -> TestColor {
   @tab.color_at(css("canvas"), F64(@pixel_of(place).x), F64(@pixel_of(place).y))
+}
+
+// Places at the middles of pixels, in two rows across the window's left half.
+pub fn Viewer.sample_places(self) -> List<Vec2> {
+  List.filled_by(24, k => {
+    share = vec2(0.03 + F32(k % 12) * 0.04, 0.4 + F32(k / 12) * 0.3)
+    @lens.place_under(whole(@lens.window * share) + 0.5)
+  })
 }
 
 pub fn Viewer.pixel_of(self, place: Vec2) -> Vec2 {

@@ -1,16 +1,11 @@
 import random
 import shading { direction }
-import test_tabs { TestColor }
-import ../helpers/reading { beats_on_card, color_on_card }
+import test_tabs
+import ../helpers/reading { beats_on_card, is_card_color }
 import ../story { Story }
 import ../helpers/viewer { Viewer }
 
 with test_tabs
-
-fn is_card_color(seen: Viewer, color: TestColor) -> Bool {
-  [red, green, blue] = color_on_card(seen) else panic("it isn't a color")
-  (red - F64(color.r)).abs() + (green - F64(color.g)).abs() + (blue - F64(color.b)).abs() < 6.0
-}
 
 // It lies in a huddle. Where two rings cross, neither can be read, but each has its rhythm twice.
 test "her own pup wears just the color, dots and dashes of her card, the same way up" {
