@@ -11,6 +11,9 @@ import ./pups { Pups }
 pub const walk = Gait { speed: 1.7, turning: 2.6 }
 const swim = Gait { speed: 3.4, turning: 1.6 }
 
+// In meters.
+pub const middle_to_nose: F32 = 0.7
+
 pub type Errand =
   | returning
   | calling
@@ -51,7 +54,7 @@ pub fn Mother.new(id: Family, meeting_place: Vec2, from_x: F32) -> Mother {
 
 pub fn Mother.id(self) -> Family { @search.mother }
 
-pub fn Mother.nose(self) -> Vec2 { @body.ahead(0.7) }
+pub fn Mother.nose(self) -> Vec2 { @body.ahead(middle_to_nose) }
 
 pub fn Mother.is_with_pup(self) -> Bool { @errand is :nursing | :napping }
 
@@ -145,14 +148,14 @@ pub fn Mother.hear_tap(edit self, place: Vec2, young: Pups) -> Bool {
 }
 
 // A guided mother stays guided, with no tap waiting and no calls behind her.
-pub fn Mother.clear_guidance(edit self) {
+pub fn Mother.forget_tap_and_calls(edit self) {
   if @is_guided() { @guidance = Guidance {} }
 }
 
 // She goes back to the meeting place to call again, and still knows whom she has ruled out.
 pub fn Mother.search_again(edit self) {
   @search.resume()
-  @clear_guidance()
+  @forget_tap_and_calls()
   (@searched, @legs) = (0, 0)
   @begin(:returning)
 }
