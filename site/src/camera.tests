@@ -21,6 +21,7 @@ test "no window or gesture shows what's past the edge" (
 ) {
   var camera = Camera()
   camera.resize(vec2(F32(width), F32(height)))
+  camera.draw_in_bounds()
   for (dx, dy, zoom) in moves {
     camera.move(Motion { x: 10.0, y: 10.0, dx: F64(dx), dy: F64(dy), scale: F64(zoom) / 64.0 })
     expect_only_beach(camera)
@@ -143,7 +144,7 @@ test "wherever a pair are, in any window, they come into the clear unless they'r
   apart: u8,
 ) {
   var camera = in_any_window(is_short, extra, moved)
-  room = camera.clear().size * 0.15 - 2.4
+  room = camera.clearing.size_in(camera.window) * 0.15 - 2.4
   pup_at = anywhere(at)
   mother_at = pup_at + ((anywhere(other) - pup_at) * F32(apart) / 255).max(-room).min(room)
   for _ in 0..120 { camera.frame(mother_at, pup_at, 0.1) }
@@ -198,10 +199,12 @@ test "a drag can go back to a view that's past the edge, until the card is close
   expect (camera.center - framed - vec2(-300, 300) * camera.meters_per_pixel()).length() < 0.001
   camera.move(back)
   camera.resize(camera.window)
+  camera.draw_in_bounds()
   expect (camera.center - framed).length() < 0.001
 
   camera.move(away)
   camera.resize(camera.window)
+  camera.draw_in_bounds()
   camera.move(back)
   expect_only_beach(camera)
 }

@@ -6,7 +6,8 @@ import page
 import shading { Vec2, vec2 }
 import extra/gestures { Motion }
 import ./arrows { Arrow }
-import ./camera { Camera, Clearing }
+import ./camera { Camera }
+import ./clearing { Clearing }
 import ./colony/world { World, step_seconds }
 import ./edge { Box }
 import ./following
@@ -233,12 +234,16 @@ fn fit_lens(window: Vec2) {
   // A refusal may take fewer lines than the hint, and the view isn't to move for that.
   if @is_guiding and @refusal is not none and window == @lens.window { return }
 
-  @lens.resize(window, clearing: clearing())
+  clear = find_clearing()
+  @lens.resize(window, clearing: clear)
+
+  // With no card there's nothing to come back to, so the bounds close in behind the view.
+  if clear == :whole { @lens.draw_in_bounds() }
 }
 
 // In a short window, style.css puts the card beside the hint and the tools. In any other, it's
 // above them, and reaches lower than the title.
-fn clearing() -> Clearing {
+fn find_clearing() -> Clearing {
   card = page.rect("aside") else return :whole
   footer = page.rect("footer") else return :whole
   if footer.x + footer.width > card.x {

@@ -132,7 +132,11 @@ pub fn Viewer.resize(edit self, width: Int, height: Int) {
 // In a short window, a family is framed to the left of its card and above the hint. In any other,
 // it's framed between the two.
 fn Viewer.fit_lens(edit self, window: Vec2) {
-  if @tab.count(css("aside")) == 0 { return @lens.resize(window) }
+  if @tab.count(css("aside")) == 0 {
+    @lens.resize(window)
+    return @lens.draw_in_bounds()
+  }
+
   (card, hint) = (@tab.bounding_box(css("aside")), @tab.bounding_box(css(".hint")))
   if window.y <= 512 and window.y < window.x {
     @lens.resize(window, clearing: :corner(vec2(F32(card.x), F32(hint.y))))
@@ -261,7 +265,7 @@ pub fn Viewer.press_view_key(edit self, key: Str) {
 // With no card, the view can't go back out to where it was.
 fn Viewer.move_lens(edit self, motion: Motion) {
   @lens.move(motion)
-  if @followed is none { @lens.resize(@lens.window) }
+  if @followed is none { @lens.draw_in_bounds() }
   if motion.scale == 1.0 { @is_dragged = true } else { @is_zoomed = true }
 }
 
