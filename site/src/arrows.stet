@@ -36,12 +36,11 @@ pub fn of_family(colony: World, id: Family, lens: Camera, panels: [Box]) -> List
   }
 
   var arrows = List<Arrow>()
-  is_with_pup = colony.mothers.find(id) is some(one) and one.is_with_pup()
-  if is_with_pup or colony.mothers.guided() != id {
+  if not colony.mothers.is_pup_secret(id) {
     point_out(edit arrows, :pup, colony.pups.all[id].body.at, lens, panels)
   }
 
-  if not is_with_pup and colony.mothers.find(id) is some(one) {
+  if colony.mothers.find(id) is some(one) and not one.is_with_pup() {
     point_out(edit arrows, :mother, one.body.at, lens, panels)
   }
 

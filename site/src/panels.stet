@@ -23,7 +23,7 @@ pub view Title() {
 }
 
 pub view FamilyCard(told: Story) {
-  <aside class="glass" class.guided={told.seconds_left is not none or told.found is not none}>
+  <aside class="glass" class.guided={told.game != :off}>
     <div class="who">
       <VoiceRing id={told.id}/>
       <h2>{story.name(told.id)}</h2>

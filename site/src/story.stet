@@ -3,6 +3,7 @@ import ./colony/mother { Mother }
 import ./colony/score { Result }
 import ./colony/seeking
 import ./colony/world { World }
+import ./game { Game }
 import ./rules/family { Family }
 import ./rules/voice { Voice }
 
@@ -17,29 +18,31 @@ pub fn Census.of(colony: World) -> Census {
   }
 }
 
-// `load` and `belly` are the milk in the mother and in the pup. The rest are for a mother whom the
-// viewer guides: her clock while she has yet to smell her pup, and how well the viewer did.
+// `load` and `belly` are the milk in the mother and in the pup. The rest are for a game of Guide:
+// how it stands, her clock while she has yet to smell her pup, and how well the viewer did.
 pub data Story {
   id: Family,
   doing: Text,
   rejected: Int,
   load: Int,
   belly: Int,
+  game: Game = :off,
   seconds_left: Int? = none,
   found: Text? = none,
   best_seconds: Int? = none,
 }
 
 pub fn Story.of(colony: World, id: Family) -> Story {
-  parent = colony.mothers.find(id)
-  result = if colony.score.attempt?.mother == id { colony.score.attempt?.result } else { none }
+  (parent, game) = (colony.mothers.find(id), Game.of_mother(colony, id))
+  result = if game == :off { none } else { colony.score.attempt?.result }
   Story {
     id,
     doing: if parent is some(one) { describe(one) } else { "She's far out at sea, fishing." },
     rejected: parent?.search.rejected.size else 0,
     load: colony.milk.loads[id],
     belly: colony.milk.bellies[id],
-    seconds_left: if colony.mothers.guided() == id { seconds_left(parent) } else { none },
+    game,
+    seconds_left: if game == :under_way { seconds_left(parent) } else { none },
     found: result.map(describe_result),
     best_seconds: if result is none { none } else { colony.score.best_seconds },
   }

@@ -23,7 +23,7 @@ pub view Toolbar() {
         if visit.refusal is some(why) { {reason(why)} }
       </span>
       if visit.refusal is none {
-        if visit.tool == :guide and not visit.is_guiding {
+        if visit.tool == :guide and visit.told?.game != :under_way {
           "Tap the beach to guide the next mother to her pup."
         } else {
           {hint(visit.tool)}

@@ -11,6 +11,7 @@ import ./clearing { Clearing }
 import ./colony/world { World, step_seconds }
 import ./edge { Box }
 import ./following
+import ./game { Game }
 import ./paint/scene
 import ./rules/turns { Turns }
 import ./story { Census, Story }
@@ -46,7 +47,6 @@ pub var has_gpu: Bool? = none
 pub var tool = Tool.surf
 pub var is_paused = false
 pub var refusal: Refusal? = none
-pub var is_guiding = false
 pub var census = Census {}
 pub var told: Story? = none
 pub var pointing: List<Arrow> = []
@@ -133,21 +133,24 @@ pub fn play(canvas: HTMLCanvasElement) {
   }
 }
 
+// Only a game that's under way has a mother to steer. But the card of one that's over is still
+// Guide's, so from there too Another goes on to the next game.
 fn grant(request: Request, edit colony: World) {
+  game = Game.of(colony)
   match request {
     :tap(:surf, place) => send_surf(place, edit colony)
     :tap(:bull, place) => colony.send_bull(place)
     :tap(:follow, place) => follow_family_at(place, edit colony)
-    :tap(:guide, _) | :start_guiding if colony.mothers.guided() is none => guide_next(edit colony)
+    :tap(:guide, _) | :start_guiding if game != :under_way => guide_next(edit colony)
     :tap(:guide, place) => if colony.steer(place) { refuse(:ruled_out) }
     :start_guiding => {}
-    :newcomer if colony.score.attempt is not none => guide_next(edit colony)
+    :newcomer if game != :off => guide_next(edit colony)
     :newcomer => {
       @round.pass_on(following.newcomers(colony, @lens.center))
       @tracking = :both
     }
     :hand_back => {
-      if colony.mothers.guided() is not none { @tracking = :both }
+      if game == :under_way { @tracking = :both }
       colony.hand_back()
     }
   }
@@ -187,7 +190,7 @@ fn guide_next(edit colony: World) {
 
 fn keep_up(colony: World, seconds: F32) {
   id = @round.followed else return
-  if colony.mothers.guided() == id { return keep_up_with_guided(colony, seconds) }
+  if Game.of(colony) == :under_way { return keep_up_with_guided(colony, seconds) }
 
   (mother_at, pup_at) = following.places(colony, id)
   match @tracking {
@@ -209,8 +212,7 @@ fn keep_up_with_guided(colony: World, seconds: F32) {
 
 fn show(colony: World, canvas: HTMLCanvasElement) {
   graphics.resize_to_display(canvas)
-  @is_guiding = colony.mothers.guided() is not none
-  fit_lens(vec2(F32(canvas.client_width), F32(canvas.client_height)))
+  fit_lens(vec2(F32(canvas.client_width), F32(canvas.client_height)), Game.of(colony))
   scene.draw(canvas, colony, @round.followed, @lens.view())
   @census = Census.of(colony)
   @told = @round.followed.map(id => Story.of(colony, id))
@@ -230,9 +232,9 @@ fn panel_boxes() -> List<Box> {
     })
 }
 
-fn fit_lens(window: Vec2) {
+fn fit_lens(window: Vec2, game: Game) {
   // A refusal may take fewer lines than the hint, and the view isn't to move for that.
-  if @is_guiding and @refusal is not none and window == @lens.window { return }
+  if game == :under_way and @refusal is not none and window == @lens.window { return }
 
   clear = find_clearing()
   @lens.resize(window, clearing: clear)

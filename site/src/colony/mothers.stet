@@ -74,17 +74,24 @@ pub fn Mothers.summon(edit self, id: Family) {
 
 // The mother whom the viewer is guiding, at sea or ashore.
 pub fn Mothers.guided(self) -> Family? {
-  if @guided_ashore() is some(one) { one.id() } else { @awaited }
+  if @awaited is some(id) { id } else { @guided_ashore()?.id() }
 }
 
 pub fn Mothers.guided_ashore(self) -> read Mother? { @ashore.first_where(one => one.is_guided()) }
 
-// Takes note that a family is on the card. Unless she's guided, that puts a gold ring on her pup.
+// The viewer has to find a guided mother's pup by ear, so nothing may point it out unless she's
+// lying with it.
+pub fn Mothers.is_pup_secret(self, id: Family) -> Bool {
+  @guided() == id and not (@find(id) is some(one) and one.is_with_pup())
+}
+
+// Takes note that a family is on the card, which puts a gold ring on a pup that isn't a secret.
 pub fn Mothers.note_followed(edit self, id: Family) {
+  proved require @are_each_in_one_place()
   claim identical(self, Mothers { ..old self, shown: @shown })
   claim if @at_sea.has(id) and @awaited != id { @shown.has(id) } else { @shown == old @shown }
 
-  if @at_sea.has(id) and @awaited != id and not @shown.has(id) { @shown.push(id) }
+  if @at_sea.has(id) and not @is_pup_secret(id) and not @shown.has(id) { @shown.push(id) }
 }
 
 // Hands back any guided mother, and guides the next one due whose pup hasn't been shown. Everyone

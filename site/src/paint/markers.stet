@@ -35,7 +35,7 @@ fn of_family(colony: World, id: Family, time: F32) -> List<Marker> {
 
   var marks = List<Marker>()
   is_with_pup = colony.mothers.find(id) is some(one) and one.is_with_pup()
-  if not is_with_pup and colony.mothers.guided() != id {
+  if not is_with_pup and not colony.mothers.is_pup_secret(id) {
     marks.push(Marker {
       shape: :circle,
       at: colony.pups.all[id].body.at,
