@@ -7,6 +7,8 @@ import ./colony/nursing
 import ./colony/seeking
 import ./colony/world { World }
 import ./commands
+import ./device
+import ./framing
 import ./rules/milk { Milk }
 import ./rules/search { Search }
 import ./panels { ArrowButton, FamilyCard, Title }
@@ -27,7 +29,7 @@ claim never uses nursing.step except [mothers.run_errand]
 view Page() {
   <main class="dark" on.keydown={commands.press(event)}>
     <Beach/>
-    if visit.has_gpu == false {
+    if device.has_gpu == false {
       <p class="alert">"This page needs WebGPU."</p>
     } else {
       <Title/>
@@ -50,9 +52,9 @@ view Beach() {
     aria-label="A beach packed with fur seal pups, where mothers call and search for their own."
     on.mount={await visit.play(element)}
     on.pointerdown={if event.button == 0 { @pointers.press(event) }}
-    on.pointermove={if @pointers.move(event) is some(motion) { visit.move_camera(motion) }}
+    on.pointermove={if @pointers.move(event) is some(motion) { framing.move_by_hand(motion) }}
     on.pointerup={if @pointers.lift(event) { visit.use_tool(visit.tool, event.x, event.y) }}
     on.pointercancel={@pointers.cancel(event)}
-    on.wheel.prevent={visit.move_camera(gestures.wheel(event, always_zooms: true))}
+    on.wheel.prevent={framing.move_by_hand(gestures.wheel(event, always_zooms: true))}
   ></canvas>
 }

@@ -2,6 +2,7 @@
 import extra/gestures
 import widgets/dialog
 import widgets/shortcuts { Command }
+import ./framing
 import ./visit { Tool }
 
 type Action = use(Tool) | another | come_back | pause | help
@@ -26,7 +27,7 @@ var shows_help = false
 pub fn show_help() { @shows_help = true }
 
 pub fn press(event: KeyEvent) {
-  middle = visit.window_size.to_f64() / 2.0
+  middle = framing.window_size.to_f64() / 2.0
   match @listener.press(event, all) {
     some(:use(tool)) => visit.use_tool(tool, middle.x, middle.y)
     some(:another) => visit.follow_newcomer()
@@ -36,7 +37,7 @@ pub fn press(event: KeyEvent) {
     none => {
       // No button has a use for the arrows, so they move the view wherever the focus is.
       anywhere = KeyEvent { ..event, target_is_self: true }
-      visit.move_camera(gestures.key(anywhere, middle.x * 2.0, middle.y * 2.0) else return)
+      framing.move_by_hand(gestures.key(anywhere, middle.x * 2.0, middle.y * 2.0) else return)
     }
   }
 }
