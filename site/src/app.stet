@@ -2,11 +2,13 @@
 import browser
 import extra/gestures
 import widgets/tooltips
+import ./card
 import ./colony/mothers { Mothers }
 import ./colony/nursing
 import ./colony/seeking
 import ./colony/world { World }
 import ./commands
+import ./controls
 import ./device
 import ./framing
 import ./rules/milk { Milk }
@@ -33,9 +35,9 @@ view Page() {
       <p class="alert">"This page needs WebGPU."</p>
     } else {
       <Title/>
-      if visit.told is some(told) {
+      if card.told is some(told) {
         <FamilyCard told={told}/>
-        for arrow in visit.pointing { <ArrowButton arrow={arrow} id={told.id}/> }
+        for arrow in card.pointing { <ArrowButton arrow={arrow} id={told.id}/> }
       }
       <Toolbar/>
     }
@@ -53,7 +55,7 @@ view Beach() {
     on.mount={await visit.play(element)}
     on.pointerdown={if event.button == 0 { @pointers.press(event) }}
     on.pointermove={if @pointers.move(event) is some(motion) { framing.move_by_hand(motion) }}
-    on.pointerup={if @pointers.lift(event) { visit.use_tool(visit.tool, event.x, event.y) }}
+    on.pointerup={if @pointers.lift(event) { controls.use_tool(controls.tool, event.x, event.y) }}
     on.pointercancel={@pointers.cancel(event)}
     on.wheel.prevent={framing.move_by_hand(gestures.wheel(event, always_zooms: true))}
   ></canvas>

@@ -4,7 +4,6 @@ import test_tabs { css }
 import ./following
 import ./helpers/reading { name_on_card }
 import ./helpers/viewer { Viewer }
-import ./story
 import ./visit { Opening }
 
 with test_tabs

@@ -2,8 +2,8 @@
 import extra/gestures
 import widgets/dialog
 import widgets/shortcuts { Command }
+import ./controls { Tool }
 import ./framing
-import ./visit { Tool }
 
 type Action = use(Tool) | another | come_back | pause | help
 
@@ -29,10 +29,10 @@ pub fn show_help() { @shows_help = true }
 pub fn press(event: KeyEvent) {
   middle = framing.window_size.to_f64() / 2.0
   match @listener.press(event, all) {
-    some(:use(tool)) => visit.use_tool(tool, middle.x, middle.y)
-    some(:another) => visit.follow_newcomer()
-    some(:come_back) => visit.come_back()
-    some(:pause) => visit.toggle_pause()
+    some(:use(tool)) => controls.use_tool(tool, middle.x, middle.y)
+    some(:another) => controls.ask_for_another()
+    some(:come_back) => controls.come_back()
+    some(:pause) => controls.toggle_pause()
     some(:help) => show_help()
     none => {
       // No button has a use for the arrows, so they move the view wherever the focus is.

@@ -2,11 +2,9 @@
 import shading { Vec2, direction, vec2 }
 import test_tabs { BoundingBox, css, wait }
 import ./colony/beach
-import ./following
 import ./helpers/boxes { expect_panels_to_fit, is_inside, panels, short_windows, window_box }
 import ./helpers/reading { beats_on_card, is_card_color, name_on_card }
 import ./helpers/viewer { Viewer }
-import ./rules/family { Family }
 import ./story
 
 with test_tabs

@@ -1,6 +1,7 @@
 // The title with its counts, and the card and the arrows of the family that's being followed.
 import icons { Icon }
 import ./arrows { Arrow }
+import ./controls
 import ./edge
 import ./paint/markers
 import ./paint/rings
@@ -27,12 +28,8 @@ pub view FamilyCard(told: Story) {
     <div class="who">
       <VoiceRing id={told.id}/>
       <h2>{story.name(told.id)}</h2>
-      <button class="ghost small" on.click={visit.follow_newcomer()}>"Another"</button>
-      <button
-        class="ghost small icon"
-        aria-label="Stop following"
-        on.click={visit.stop_following()}
-      >
+      <button class="ghost small" on.click={controls.ask_for_another()}>"Another"</button>
+      <button class="ghost small icon" aria-label="Stop following" on.click={controls.close_card()}>
         <Icon name={icons.x}/>
       </button>
     </div>
@@ -99,7 +96,7 @@ pub view ArrowButton(arrow: Arrow, id: Family) {
     style.height="{edge.side}px"
     style.color="rgb({F64(color.r)} {F64(color.g)} {F64(color.b)})"
     data-allow-double-press=""
-    on.click={visit.come_back()}
+    on.click={controls.come_back()}
   >
     <Icon name={icons.arrow_right} style.rotate="{F64(arrow.radians)}rad"/>
     "{arrow.meters} m"

@@ -1,7 +1,8 @@
 // The buttons along the bottom, which choose what a tap on the beach does.
 import icons { Icon }
+import ./card
 import ./commands
-import ./visit { Refusal, Tool }
+import ./controls { Refusal, Tool }
 
 table hint(tool: Tool) -> Str {
   :surf   => "Tap the beach to send a wave."
@@ -20,13 +21,13 @@ pub view Toolbar() {
     <p class="hint">
       // This stays when it's empty, since a screen reader may miss a status that has just appeared.
       <span role="status">
-        if visit.refusal is some(why) { {reason(why)} }
+        if controls.refusal is some(why) { {reason(why)} }
       </span>
-      if visit.refusal is none {
-        if visit.tool == :guide and visit.told?.game != :under_way {
+      if controls.refusal is none {
+        if controls.tool == :guide and card.told?.game != :under_way {
           "Tap the beach to guide the next mother to her pup."
         } else {
-          {hint(visit.tool)}
+          {hint(controls.tool)}
         }
         <span class="wide-only">" Drag to look around, and scroll to zoom."</span>
       }
@@ -37,9 +38,9 @@ pub view Toolbar() {
       <ToolButton tool={:follow} icon={icons.binoculars} label="Follow"/>
       <ToolButton tool={:guide} icon={icons.ear} label="Guide"/>
       <IconButton
-        icon={if visit.is_paused { icons.play } else { icons.pause }}
-        label={if visit.is_paused { "Play" } else { "Pause" }}
-        on.click={visit.toggle_pause()}
+        icon={if controls.is_paused { icons.play } else { icons.pause }}
+        label={if controls.is_paused { "Play" } else { "Pause" }}
+        on.click={controls.toggle_pause()}
       />
       <IconButton icon={icons.info} label="About" on.click={commands.show_help()}/>
     </div>
@@ -47,7 +48,7 @@ pub view Toolbar() {
 }
 
 view ToolButton(tool: Tool, icon: icons.Drawing, label: Str) {
-  <button class="ghost" aria-pressed={visit.tool == tool} on.click={visit.choose(tool)}>
+  <button class="ghost" aria-pressed={controls.tool == tool} on.click={controls.choose(tool)}>
     <Icon name={icon}/>{label}
   </button>
 }
