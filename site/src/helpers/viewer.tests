@@ -32,8 +32,8 @@ pub fn Viewer.new(
   if has_touch { tab.add_touch_screen() }
   tab.resize(width, height)
   tab.set_frame_rate(10)
-  tab.visit("/")
   tab.set_gpu_drawing(false)
+  tab.visit("/")
   var lens = Camera()
   lens.resize(vec2(F32(width), F32(height)))
   Viewer { tab, twin: World.under_way(tenths: opening_tenths), lens }
